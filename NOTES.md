@@ -1,0 +1,18 @@
+# Notes
+
+## Open questions about the spec
+
+1. **Should a claim on several boats be steered away from a boat that others need (marshalling)?** It isn't. It draws on its boats in proportion to what each can offer it. So one boat can have a surplus while a lower claim on another boat goes short.
+2. **May a creditor who stepped behind make up its loss from another boat's surplus?** It may not, since the spec redistributes only the parties' own money.
+3. **What if the agreements themselves form a circle,** as when A steps behind B and B steps behind A? On that boat those agreements cancel each other, and the report says so. If a later one was meant to replace an earlier one, leave the earlier one out.
+4. **If A steps behind B, and B gives its share to C, must A refill B?** No. A didn't sign with C, so it answers only for what the ordinary ranking left B short.
+5. **Can one claim rank differently on different boats?** No. It has one class and one date, and the ranking rules are the same for the whole fleet.
+
+## Rules that must always hold
+
+1. Costs, payouts and surplus equal each boat's price, to the cent.
+2. No claim is paid more than it's owed, however many boats it's against.
+3. A creditor who signed no agreement gets exactly what it would get if there were no agreements.
+4. In the ordinary shares, a boat pays nothing to a lower claim, or as surplus, while a higher claim on it is short.
+5. An agreement moves money only from the creditor who stepped behind to the one it stepped behind, and only on a boat that it covers.
+6. Every circle of priorities is reported, with how it was settled.

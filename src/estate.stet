@@ -1,0 +1,63 @@
+// What the administrator supplies: the boats, the ranking rules, the claims and the agreements.
+import json { Json }
+import time
+
+pub type Amount = Decimal(2)
+pub type Money = Amount where it >= 0
+pub type Name = Text where not it.is_blank(), "can't be blank"
+pub type BoatNames = List<Name> where it.size > 0, "must name at least one boat"
+
+pub data Estate {
+  classes: List<Class>,  // From the highest ranking to the lowest.
+  boats: List<Boat>,
+  claims: List<Claim>,
+}
+
+pub data Class { name: Name, order: Order = :pro_rata }
+
+// How claims rank within a class. Claims of the same date share pro rata.
+pub type Order = pro_rata | oldest_first | newest_first
+
+// The costs of arresting and selling a boat are paid before any claim on it.
+pub data Boat { name: Name, price: Money, costs: Money = 0 }
+
+pub data Claim {
+  id: Name,
+  creditor: Name,
+  class: Name,
+  amount: Money,  // The whole debt, and not an amount for each boat.
+  boats: BoatNames,
+  date: time.Date? = none,  // Needed in a class that ranks by date.
+}
+
+pub Estate is Json
+
+// A mistake in an estate, which the administrator has to correct before anything is paid.
+pub type Problem =
+  | repeated_class(Text)
+  | repeated_boat(Text)
+  | repeated_claim(Text)
+  | unknown_class(claim_id: Text, class: Text)
+  | unknown_boat(claim_id: Text, boat: Text)
+  | boat_named_twice(claim_id: Text, boat: Text)
+  | missing_date(claim_id: Text, class: Text)
+  | prices_too_large
+
+pub Problem is Shown {
+  fn text(self) -> Text {
+    match self {
+      :repeated_class(name) => "two classes are named \"{name}\""
+      :repeated_boat(name) => "two boats are named \"{name}\""
+      :repeated_claim(id) => "two claims have the id \"{id}\""
+      :unknown_class(id, class) => "claim \"{id}\": there's no class named \"{class}\""
+      :unknown_boat(id, boat) => "claim \"{id}\": there's no boat named \"{boat}\""
+      :boat_named_twice(id, boat) => "claim \"{id}\" names the boat \"{boat}\" twice"
+      :missing_date(id, class) => "claim \"{id}\" needs a date, since \"{class}\" ranks by date"
+      :prices_too_large => "the prices add up to more than {Amount.units(Int.max_value())}"
+    }
+  }
+}
+
+// Reads an estate from JSON. An unknown field is refused, since a misspelled "costs" or "order"
+// would otherwise change the payouts without a word.
+pub fn read_estate(source: [u8]) -> Estate { json.decode_strict<Estate>(source) }

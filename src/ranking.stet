@@ -1,0 +1,65 @@
+// Checks the claims against the boats and the classes, and puts them in their ordinary order.
+import time
+import ./estate { Boat, Claim, Class, Problem }
+
+// One claim's hold on one boat. `boat` and `debt` are positions in the estate's boats and claims.
+// Rank 1 is paid first, and liens of equal rank share.
+pub data Lien { boat: Size, debt: Size, rank: Size }
+
+// Returns every lien, by boat and then by rank.
+pub fn ranked_liens(classes: [Class], boats: [Boat], claims: [Claim]) -> List<Lien> {
+  boat_positions = positions(boats.map(boat => boat.name), name => :repeated_boat(name))
+  _ = positions(claims.map(debt => debt.id), id => :repeated_claim(id))
+  ranks = ranks_of(classes, claims)
+
+  var liens = List<Lien>()
+  for at, debt in claims {
+    var named = Set<Size>()
+    for name in debt.boats {
+      boat = boat_positions.get(name) else fail Problem.unknown_boat(debt.id, name)
+      if not named.add(boat) { fail Problem.boat_named_twice(debt.id, name) }
+      liens.push(Lien { boat, debt: at, rank: ranks[at] })
+    }
+  }
+
+  liens.sort_by(lien => (lien.boat, lien.rank))
+  liens
+}
+
+// Returns each name's position, or fails with `repeated` of a name that appears twice.
+pub fn positions(names: [Text], repeated: fn(Text) -> Problem) -> Map<Text, Size> {
+  var found = Map<Text, Size>()
+  for at, name in names {
+    if found.has(name) { fail repeated(name) }
+    found[name] = at
+  }
+
+  found
+}
+
+// Numbers the ranks from 1 across the whole fleet, and returns each claim's.
+fn ranks_of(classes: [Class], claims: [Claim]) -> List<Size> {
+  class_positions = positions(classes.map(class => class.name), name => :repeated_class(name))
+  places = claims.map(debt => {
+    at = class_positions.get(debt.class) else fail Problem.unknown_class(debt.id, debt.class)
+    (at, place_in_class(classes[at], debt))
+  })
+
+  var ladder = places.sorted()
+  ladder.dedup()
+  places.map(place => ladder.partition_point(step => step <= place))
+}
+
+// Returns a number that's lower for a claim that its class pays sooner.
+fn place_in_class(class: Class, debt: Claim) -> Int {
+  match class.order {
+    :pro_rata => 0
+    :oldest_first => day_number(debt)
+    :newest_first => -day_number(debt)
+  }
+}
+
+fn day_number(debt: Claim) -> Int {
+  date = debt.date else fail Problem.missing_date(debt.id, debt.class)
+  time.days_between(time.date(Moment.epoch()), date)
+}

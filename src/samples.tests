@@ -1,0 +1,34 @@
+// Short ways to write an estate in a test.
+import time
+import ./estate { Boat, Claim, Class, Money }
+
+pub fn usual_classes() -> List<Class> {
+  [
+    Class { name: "wages" },
+    Class { name: "salvage", order: :newest_first },
+    Class { name: "mortgage", order: :oldest_first },
+    Class { name: "repairs" },
+    Class { name: "loans" },
+  ]
+}
+
+pub fn boat(name: Str, price: Money, costs: Money = 0) -> Boat { Boat { name, price, costs } }
+
+// The creditor is the id up to any slash, so "bank/1" and "bank/2" are both the bank's. `boats` are
+// separated by spaces.
+pub fn debt(
+  id: Str,
+  class: Str,
+  amount: Money,
+  boats: Str = "A",
+  date: Str = "2026-01-01",
+) -> Claim {
+  Claim {
+    id,
+    creditor: id.cut('/').0,
+    class,
+    amount,
+    boats: boats.words().map(name => Text(name)),
+    date: time.Date.read(date),
+  }
+}

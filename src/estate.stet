@@ -11,6 +11,7 @@ pub data Estate {
   classes: List<Class>,  // From the highest ranking to the lowest.
   boats: List<Boat>,
   claims: List<Claim>,
+  agreements: List<Agreement> = [],
 }
 
 pub data Class { name: Name, order: Order = :pro_rata }
@@ -30,6 +31,14 @@ pub data Claim {
   date: time.Date? = none,  // Needed in a class that ranks by date.
 }
 
+// `creditor` steps behind the creditor `behind`, with all the claims that either of them has.
+pub data Agreement {
+  id: Name,
+  creditor: Name,
+  behind: Name,
+  boats: BoatNames? = none,  // The boats that it covers, or none for the whole fleet.
+}
+
 pub Estate is Json
 
 // A mistake in an estate, which the administrator has to correct before anything is paid.
@@ -41,6 +50,10 @@ pub type Problem =
   | unknown_boat(claim_id: Text, boat: Text)
   | boat_named_twice(claim_id: Text, boat: Text)
   | missing_date(claim_id: Text, class: Text)
+  | repeated_agreement(Text)
+  | unknown_party(agreement: Text, creditor: Text)
+  | unknown_covered_boat(agreement: Text, boat: Text)
+  | behind_itself(agreement: Text)
   | prices_too_large
 
 pub Problem is Shown {
@@ -53,6 +66,10 @@ pub Problem is Shown {
       :unknown_boat(id, boat) => "claim \"{id}\": there's no boat named \"{boat}\""
       :boat_named_twice(id, boat) => "claim \"{id}\" names the boat \"{boat}\" twice"
       :missing_date(id, class) => "claim \"{id}\" needs a date, since \"{class}\" ranks by date"
+      :repeated_agreement(id) => "two agreements have the id \"{id}\""
+      :unknown_party(id, creditor) => "agreement \"{id}\": \"{creditor}\" has no claim"
+      :unknown_covered_boat(id, boat) => "agreement \"{id}\": there's no boat named \"{boat}\""
+      :behind_itself(id) => "agreement \"{id}\": a creditor can't step behind itself"
       :prices_too_large => "the prices add up to more than {Amount.units(Int.max_value())}"
     }
   }

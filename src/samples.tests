@@ -1,6 +1,6 @@
 // Short ways to write an estate in a test.
 import time
-import ./estate { Boat, Claim, Class, Money }
+import ./estate { Agreement, Boat, Claim, Class, Money }
 
 pub fn usual_classes() -> List<Class> {
   [
@@ -31,4 +31,12 @@ pub fn debt(
     boats: boats.words().map(name => Text(name)),
     date: time.Date.read(date),
   }
+}
+
+// Reads "bank behind fund", or "bank behind fund on A B". The words are also the agreement's id.
+pub fn agreement(words: Str) -> Agreement {
+  [creditor, "behind", behind, ..] = words.words().list() else panic("not an agreement")
+  boats = words.cut_text(" on ").1
+  if boats is none { return Agreement { id: words, creditor, behind } }
+  Agreement { id: words, creditor, behind, boats: (boats else "").words().map(name => Text(name)) }
 }

@@ -16,15 +16,15 @@ fn with_tool(scene: fn()) {
 test "a file or standard input is settled" with scenarios {
   expected = """
     A, sold for 1,500.00
-      Rank  Claim    Creditor      Paid
-            Costs                100.00
-         1  w1       Ann       1,000.50
-            Surplus              399.50
+      Rank  Claim    Creditor  Ordinary      Paid
+            Costs                          100.00
+         1  w1       Ann       1,000.50  1,000.50
+            Surplus                        399.50
 
     B, sold for 5.00
-      Rank  Claim    Creditor  Paid
-            Costs              5.00
-            Surplus            0.00
+      Rank  Claim    Creditor  Ordinary  Paid
+            Costs                        5.00
+            Surplus                      0.00
       The price left 2.00 of the costs unpaid.
 
     Claims

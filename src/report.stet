@@ -2,14 +2,16 @@
 import printf
 import unicode
 import ./estate { Amount }
-import ./settlement { BoatAccount, ClaimAccount, Payout, Settlement }
+import ./settlement { BoatAccount, ClaimAccount, Payout, Settlement, Transfer }
 
 pub fn text_report(settled: Settlement) -> Text {
   payouts = settled.payouts.group_by(payout => payout.boat)
+  transfers = settled.transfers.group_by(transfer => transfer.boat)
 
   var sections = List<Text>()
   for boat in settled.boats {
     sections.push(boat_section(boat, on_boat(payouts, boat.name)))
+    if transfers.get(boat.name) is some(made) { sections.push(transfers_section(made)) }
   }
 
   sections.push(claims_section(settled.claims))
@@ -24,21 +26,31 @@ fn on_boat<T>(by_boat: Map<Text, List<T>>, boat: Str) -> [T] {
 }
 
 fn boat_section(boat: BoatAccount, payouts: [Payout]) -> Text {
-  var rows: List<List<Text>> = [["Rank", "Claim", "Creditor", "Paid"]]
-  rows.push(["", "Costs", "", figure(boat.costs)])
+  var rows: List<List<Text>> = [["Rank", "Claim", "Creditor", "Ordinary", "Paid"]]
+  rows.push(["", "Costs", "", "", figure(boat.costs)])
   for payout in payouts {
-    rows.push(["{payout.rank}", payout.claim_id, payout.creditor, figure(payout.paid)])
+    Payout { rank, claim_id, creditor, ordinary, paid, .. } = payout
+    rows.push(["{rank}", claim_id, creditor, figure(ordinary), figure(paid)])
   }
 
-  rows.push(["", "Surplus", "", figure(boat.surplus)])
+  rows.push(["", "Surplus", "", "", figure(boat.surplus)])
 
   var text = line("{boat.name}, sold for {figure(boat.price)}")
-  text += indented(unicode.format_table(rows, [:right, :left, :left, :right]))
+  text += indented(unicode.format_table(rows, [:right, :left, :left, :right, :right]))
   if boat.unpaid_costs > 0 {
     text += line("  The price left {figure(boat.unpaid_costs)} of the costs unpaid.")
   }
 
   text
+}
+
+fn transfers_section(transfers: [Transfer]) -> Text {
+  transfers.map(transfer => line("  {transfer_sentence(transfer)}")).join("")
+}
+
+fn transfer_sentence(transfer: Transfer) -> Text {
+  Transfer { agreement, from_claim, to_claim, amount, .. } = transfer
+  "Under {agreement}, {from_claim} hands {figure(amount)} to {to_claim}."
 }
 
 fn claims_section(claims: [ClaimAccount]) -> Text {

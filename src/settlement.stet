@@ -1,13 +1,17 @@
 // The library's entry point: `settle` takes an estate, and says who is paid what.
 import json { Json }
 import ./estate { Boat, Claim, Estate, Money, Problem }
+import ./chains
 import ./ledger { Ledger, Route }
+import ./promises
 import ./ranking { Lien }
+import ./redistribution { Handover }
 
 pub data Settlement {
   boats: List<BoatAccount>,    // In the estate's order.
   claims: List<ClaimAccount>,  // In the estate's order.
   payouts: List<Payout>,       // One for each claim on each of its boats, by boat and then by rank.
+  transfers: List<Transfer>,   // In the order they were made.
 }
 
 pub data BoatAccount {
@@ -24,9 +28,13 @@ pub data Payout {
   boat: Text,
   claim_id: Text,
   creditor: Text,
-  rank: Size,  // The claim's ordinary rank in the fleet, from 1.
+  rank: Size,       // The claim's ordinary rank in the fleet, from 1.
+  ordinary: Money,  // What it would be paid if there were no agreements.
   paid: Money,
 }
+
+// Money that an agreement moved from one claim to another.
+pub data Transfer { boat: Text, agreement: Text, from_claim: Text, to_claim: Text, amount: Money }
 
 pub Settlement is Json
 
@@ -34,15 +42,20 @@ pub Settlement is Json
 pub fn settle(estate: Estate) -> Settlement {
   check_total_price(estate.boats)
   liens = ranking.ranked_liens(estate.classes, estate.boats, estate.claims)
+  promised = chains.cancel_contradictions(promises.promises_in(estate, liens))
+
   ordinary = ordinary_shares(estate.boats, estate.claims, liens)
+  var books = copy ordinary
+  handovers = redistribution.redistribute(edit books, promised.standing)
 
   Settlement {
     boats: List.filled_by(
       estate.boats.size,
-      at => boat_account(estate.boats[at], ordinary.proceeds[at]),
+      at => boat_account(estate.boats[at], books.proceeds[at]),
     ),
-    claims: claim_accounts(estate.claims, ordinary),
-    payouts: payouts(estate, ordinary),
+    claims: claim_accounts(estate.claims, books),
+    payouts: payouts(estate, ordinary, books),
+    transfers: handovers.map(handover => transfer(estate, liens, handover)),
   }
 }
 
@@ -86,12 +99,26 @@ fn claim_accounts(claims: [Claim], books: Ledger) -> List<ClaimAccount> {
   })
 }
 
-fn payouts(estate: Estate, books: Ledger) -> List<Payout> {
-  books.shares.map(share => Payout {
-    boat: estate.boats[share.lien.boat].name,
-    claim_id: estate.claims[share.lien.debt].id,
-    creditor: estate.claims[share.lien.debt].creditor,
-    rank: share.lien.rank,
-    paid: share.held,
+fn payouts(estate: Estate, ordinary: Ledger, books: Ledger) -> List<Payout> {
+  List.filled_by(books.shares.size, at => {
+    Lien { boat, debt, rank } = books.shares[at].lien
+    Payout {
+      boat: estate.boats[boat].name,
+      claim_id: estate.claims[debt].id,
+      creditor: estate.claims[debt].creditor,
+      rank,
+      ordinary: ordinary.shares[at].held,
+      paid: books.shares[at].held,
+    }
   })
+}
+
+fn transfer(estate: Estate, liens: [Lien], handover: Handover) -> Transfer {
+  Transfer {
+    boat: estate.boats[liens[handover.from_lien].boat].name,
+    agreement: estate.agreements[handover.agreement].id,
+    from_claim: estate.claims[liens[handover.from_lien].debt].id,
+    to_claim: estate.claims[liens[handover.to_lien].debt].id,
+    amount: handover.amount,
+  }
 }

@@ -1,7 +1,7 @@
-import ./samples { boat, debt, usual_classes }
+import ./samples { agreement, boat, debt, usual_classes }
 
-fn settled(boats: [Boat], claims: [Claim]) -> Settlement {
-  settle(Estate { classes: usual_classes(), boats, claims })
+fn settled(boats: [Boat], claims: [Claim], agreements: [Str] = []) -> Settlement {
+  settle(Estate { classes: usual_classes(), boats, claims, agreements: agreements.map(agreement) })
 }
 
 // Lists the payouts, as in "A cook 10.00, A bank 5.00".
@@ -57,4 +57,94 @@ test "prices that can't be added up are refused" {
     [boat("A", most - 1), boat("B", 1)],
     [debt("bank", "loans", most, "A B")],
   ).claims[0].unpaid == 0
+}
+
+// A bank, a yard and a fund, which rank in that order.
+fn three_creditors(bank: Money, yard: Money, fund: Money) -> List<Claim> {
+  [debt("bank", "mortgage", bank), debt("yard", "repairs", yard), debt("fund", "loans", fund)]
+}
+
+test "the creditor between the two parties is neither helped nor harmed" {
+  deal = ["bank behind fund"]
+
+  // The fund is owed more than the bank's share, and gets no more than that.
+  result = settled([boat("A", 80)], three_creditors(50, 40, 70), deal)
+  expect result.summary() == "A bank 0.00, A yard 30.00, A fund 50.00"
+  expect result.payouts.map(payout => payout.ordinary) == [50, 30, 0]
+  expect result.transfers == [
+    Transfer { boat: "A", agreement: deal[0], from_claim: "bank", to_claim: "fund", amount: 50 },
+  ]
+
+  // The fund is owed less, and the bank keeps the rest.
+  expect settled([boat("A", 80)], three_creditors(50, 40, 20), deal).summary()
+    == "A bank 30.00, A yard 30.00, A fund 20.00"
+
+  // The fund has an ordinary share, and is only topped up.
+  expect settled([boat("A", 100)], three_creditors(50, 40, 20), deal).summary()
+    == "A bank 40.00, A yard 40.00, A fund 20.00"
+}
+
+test "stepping behind a higher creditor changes nothing" {
+  expect settled([boat("A", 60)], three_creditors(50, 40, 20), ["yard behind bank"]).transfers == []
+}
+
+test "money is passed along a chain, however it's listed" {
+  chain = ["bank behind yard", "yard behind fund"]
+  expect settled(
+    [boat("A", 50)],
+    three_creditors(50, 40, 30),
+    each(chain[..], chain.reversed()[..]),
+  ).summary() == "A bank 10.00, A yard 10.00, A fund 30.00"
+}
+
+test "nobody makes good what another creditor gave away" {
+  chain = ["bank behind yard", "yard behind fund"]
+  expect settled([boat("A", 90)], three_creditors(50, 40, 30), chain).summary()
+    == "A bank 50.00, A yard 10.00, A fund 30.00"
+}
+
+test "a creditor who stepped behind both of the others pays first" {
+  deals = ["yard behind fund", "bank behind yard", "bank behind fund"]
+  expect settled([boat("A", 90)], three_creditors(50, 40, 30), deals).summary()
+    == "A bank 20.00, A yard 40.00, A fund 30.00"
+}
+
+test "of two who stepped behind the same creditor, the lower pays first" {
+  deals = ["bank behind fund", "yard behind fund"]
+  expect settled([boat("A", 90)], three_creditors(50, 40, 45), deals).summary()
+    == "A bank 45.00, A yard 0.00, A fund 45.00"
+}
+
+test "of two who were let ahead, the higher is paid first" {
+  deals = ["bank behind fund", "bank behind yard"]
+  expect settled([boat("A", 50)], three_creditors(50, 40, 30), deals).summary()
+    == "A bank 0.00, A yard 40.00, A fund 10.00"
+}
+
+test "equals who were let ahead share pro rata, even if a promise was made twice" {
+  claims = [debt("bank", "mortgage", 30), debt("x", "loans", 40), debt("y", "loans", 20)]
+  deals = ["bank behind x", "bank behind y", "bank behind y on A"]
+  expect settled([boat("A", 30)], claims, deals).summary() == "A bank 0.00, A x 20.00, A y 10.00"
+}
+
+test "agreements that contradict each other cancel, and the others stand" {
+  deals = ["bank behind yard", "yard behind bank", "yard behind fund"]
+  expect settled([boat("A", 60)], three_creditors(50, 40, 30), deals).summary()
+    == "A bank 50.00, A yard 0.00, A fund 10.00"
+}
+
+test "a claim that's let ahead on two boats is still paid once" {
+  claims = [debt("bank", "mortgage", 400, "A B"), debt("fund", "loans", 100, "A B")]
+  boats = [boat("A", 300), boat("B", 100)]
+  expect settled(boats, claims, ["bank behind fund"]).summary()
+    == "A bank 225.00, A fund 75.00, B bank 75.00, B fund 25.00"
+  expect settled(boats, claims, ["bank behind fund on B"]).summary()
+    == "A bank 300.00, A fund 0.00, B bank 0.00, B fund 100.00"
+}
+
+test "an agreement leaves the surplus alone, and money never changes boats" {
+  claims = [debt("bank", "mortgage", 100, "A B"), debt("yard", "repairs", 200, "A")]
+  result = settled([boat("A", 100), boat("B", 100)], claims, ["bank behind yard"])
+  expect result.summary() == "A bank 0.00, A yard 100.00, B bank 50.00"
+  expect result.boats.map(account => account.surplus) == [0, 50]
 }

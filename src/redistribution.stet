@@ -1,0 +1,53 @@
+// Carries out the agreements. A creditor who stepped behind keeps its rank, and hands over what it
+// was paid there. That's why the claims that rank between the two parties are never affected.
+import ./chains { Turn }
+import ./estate { Money }
+import ./ledger { Ledger, Route }
+import ./promises { Promise }
+
+// Money that one lien handed to another on the same boat.
+pub data Handover { agreement: Size, from_lien: Size, to_lien: Size, amount: Money }
+
+// A promise as it applies to one lien of each party. Duties with a lower stage are met first, and
+// those of the same stage share.
+data Duty { agreement: Size, from_lien: Size, to_lien: Size, stage: Stage }
+
+// Within a turn, the lowest ranking money is handed over first, to the highest ranking claim.
+type Stage = (Turn, Int, Size)
+
+// Hands over money under the promises, and returns the handovers in the order they were made.
+pub fn redistribute(edit books: Ledger, standing: [Promise]) -> List<Handover> {
+  duties = duties_in_order(books, standing)
+
+  var handovers = List<Handover>()
+  for equals in duties.chunks_by(duty => duty.stage) {
+    by_route = Map.of(equals, duty => (route_of(duty), duty))
+    for flow in books.divide(equals.map(route_of)) {
+      Duty { agreement, from_lien, to_lien, .. } = by_route[flow.route]
+      handovers.push(Handover { agreement, from_lien, to_lien, amount: flow.amount })
+    }
+  }
+
+  handovers
+}
+
+fn route_of(duty: Duty) -> Route { Route { fund: :share(duty.from_lien), lien: duty.to_lien } }
+
+fn duties_in_order(books: Ledger, standing: [Promise]) -> List<Duty> {
+  turns = chains.turns(standing)
+
+  var duties = List<Duty>()
+  for at, promise in standing {
+    for from_lien in promise.junior.liens {
+      for to_lien in promise.senior.liens {
+        stage = (turns[at], -books.shares[from_lien].lien.rank, books.shares[to_lien].lien.rank)
+        duties.push(Duty { agreement: promise.agreement, from_lien, to_lien, stage })
+      }
+    }
+  }
+
+  // A promise that was made twice counts once, under the agreement that's listed first.
+  duties.sort_by(duty => (duty.stage, duty.from_lien, duty.to_lien))
+  duties.dedup_by(route_of)
+  duties
+}

@@ -1,0 +1,129 @@
+// Who is ahead of whom on one boat, once its agreements are laid over the ordinary ranking, and
+// where that runs in a circle. Claims are numbered from 0, in their ordinary order.
+
+pub type Precedence {
+  ranks: List<Size>,
+  // For each (ahead, behind) pair that an agreement decides, the first agreement that says so.
+  agreed: Map<(Int, Int), Size> = Map(),
+}
+
+pub type Reason = higher_rank | equal_rank | agreement(Size)
+
+// `ahead` mustn't be paid after `behind`.
+pub data Step { ahead: Int, behind: Int, reason: Reason }
+
+// Claims that can't be put in any order, since from each the steps lead to all the others.
+// `example` is one way round.
+pub data Tangle { members: List<Int>, example: List<Step> }
+
+pub fn Precedence.new(take ranks: List<Size>) -> Precedence {
+  require ranks.is_sorted()
+
+  Precedence { ranks }
+}
+
+pub fn Precedence.agree(edit self, ahead: Int, behind: Int, agreement: Size) {
+  if not @agreed.has((ahead, behind)) { @agreed[(ahead, behind)] = agreement }
+}
+
+// Returns the tangles, from the first to be paid to the last. Claims that merely rank equally are
+// no tangle, so each one has an agreement in it.
+pub fn Precedence.tangles(self) -> List<Tangle> {
+  groups = @groups()
+  var group_of = List.filled(@ranks.size, 0)
+  for group, members in groups {
+    for member in members { group_of[member] = group }
+  }
+
+  inside = @agreed.keys()
+    .filter(pair => group_of[pair.0] == group_of[pair.1])
+    .group_by(pair => group_of[pair.0])
+
+  var tangles = List<Tangle>()
+  for group, members in groups {
+    pairs = inside.get(group) else continue
+    (ahead, behind) = pairs[0]
+    example = @path(members, behind, ahead) + [@step(ahead, behind)]
+    tangles.push(Tangle { members, example })
+  }
+
+  tangles
+}
+
+// Returns why `ahead` mustn't be paid after `behind`, or none if it may be.
+fn Precedence.reason(self, ahead: Int, behind: Int) -> Reason? {
+  if @agreed.get((ahead, behind)) is some(agreement) { return :agreement(agreement) }
+  if @agreed.has((behind, ahead)) or @ranks[ahead] > @ranks[behind] { return none }
+  if @ranks[ahead] == @ranks[behind] { :equal_rank } else { :higher_rank }
+}
+
+fn Precedence.step(self, ahead: Int, behind: Int) -> Step {
+  Step { ahead, behind, reason: @reason(ahead, behind) else panic("the caller found this step") }
+}
+
+// Returns the strongly connected groups in order of payment.
+//
+// There's a step between every two claims, which is too many to list. So this scores them like a
+// league in which everyone plays everyone. A group ends wherever the leaders have taken every point
+// from their games against the rest.
+fn Precedence.groups(self) -> List<List<Int>> {
+  scores = @scores()
+  league = List.filled_by(scores.size, at => at).sorted_by(at => -scores[at])
+
+  var groups = List<List<Int>>(), start = 0, points = 0
+  for at, member in league {
+    points += scores[member]
+    leaders = at + 1
+    if points == leaders * (leaders - 1) + 2 * leaders * (league.size - leaders) {
+      groups.push(league[start..leaders].sorted())
+      start = leaders
+    }
+  }
+
+  groups
+}
+
+// A claim scores 2 for each one that it's ahead of, and 1 for each with steps both ways.
+fn Precedence.scores(self) -> List<Int> {
+  var scores = @ranks.map(rank => {
+    higher = @ranks.partition_point(other => other < rank)
+    lower = @ranks.size - @ranks.partition_point(other => other <= rank)
+    equal = @ranks.size - higher - lower - 1
+    2 * lower + equal
+  })
+
+  for (ahead, behind), _ in @agreed {
+    by_rank = 1 + (@ranks[behind] - @ranks[ahead]).sign()
+    if @agreed.has((behind, ahead)) {
+      scores[ahead] += 1 - by_rank  // The opposite pair corrects the other claim.
+    } else {
+      scores[ahead] += 2 - by_rank
+      scores[behind] -= 2 - by_rank
+    }
+  }
+
+  scores
+}
+
+// Returns the fewest steps that lead from `start` to `goal`, both of which are in the group.
+fn Precedence.path(self, group: [Int], start: Int, goal: Int) -> List<Step> {
+  var came_from = Map<Int, Int>(), queue = Deque<Int>(), at = start
+  var unseen = group.filter(member => member != start)
+  while @reason(at, goal) is none {
+    for next in unseen.filter(member => @reason(at, member) is not none) {
+      came_from[next] = at
+      queue.push_back(next)
+    }
+
+    unseen.retain(member => not came_from.has(member))
+    at = queue.pop_front() else panic("the members of a group all reach each other")
+  }
+
+  var steps: List<Step> = [@step(at, goal)]
+  while at != start {
+    steps.push(@step(came_from[at], at))
+    at = came_from[at]
+  }
+
+  steps.reversed()
+}

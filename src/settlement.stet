@@ -1,7 +1,8 @@
 // The library's entry point: `settle` takes an estate, and says who is paid what.
 import json { Json }
 import ./estate { Boat, Claim, Estate, Money, Problem }
-import ./chains
+import ./chains { Sorted }
+import ./circles { Circle, Outcome }
 import ./ledger { Ledger, Route }
 import ./promises
 import ./ranking { Lien }
@@ -12,6 +13,7 @@ pub data Settlement {
   claims: List<ClaimAccount>,  // In the estate's order.
   payouts: List<Payout>,       // One for each claim on each of its boats, by boat and then by rank.
   transfers: List<Transfer>,   // In the order they were made.
+  circles: List<Circle>,
 }
 
 pub data BoatAccount {
@@ -42,11 +44,15 @@ pub Settlement is Json
 pub fn settle(estate: Estate) -> Settlement {
   check_total_price(estate.boats)
   liens = ranking.ranked_liens(estate.classes, estate.boats, estate.claims)
-  promised = chains.cancel_contradictions(promises.promises_in(estate, liens))
+  promised = promises.promises_in(estate, liens)
+  Sorted { standing, canceled } = chains.cancel_contradictions(promised)
 
   ordinary = ordinary_shares(estate.boats, estate.claims, liens)
   var books = copy ordinary
-  handovers = redistribution.redistribute(edit books, promised.standing)
+  handovers = redistribution.redistribute(edit books, standing)
+
+  payouts = list_payouts(estate, ordinary, books)
+  transfers = handovers.map(handover => transfer(estate, liens, handover))
 
   Settlement {
     boats: List.filled_by(
@@ -54,8 +60,9 @@ pub fn settle(estate: Estate) -> Settlement {
       at => boat_account(estate.boats[at], books.proceeds[at]),
     ),
     claims: claim_accounts(estate.claims, books),
-    payouts: payouts(estate, ordinary, books),
-    transfers: handovers.map(handover => transfer(estate, liens, handover)),
+    circles: circles.explain(estate, Outcome { promises: promised, canceled, payouts, transfers }),
+    payouts,
+    transfers,
   }
 }
 
@@ -99,7 +106,7 @@ fn claim_accounts(claims: [Claim], books: Ledger) -> List<ClaimAccount> {
   })
 }
 
-fn payouts(estate: Estate, ordinary: Ledger, books: Ledger) -> List<Payout> {
+fn list_payouts(estate: Estate, ordinary: Ledger, books: Ledger) -> List<Payout> {
   List.filled_by(books.shares.size, at => {
     Lien { boat, debt, rank } = books.shares[at].lien
     Payout {

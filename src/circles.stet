@@ -1,0 +1,115 @@
+// Explains each circle of priorities: why it's a circle, and what became of each claim in it.
+import ./estate { Estate, Money }
+import ./precedence { Precedence, Step }
+import ./promises { Promise }
+import ./settlement { Payout, Transfer }
+
+// Claims on one boat for which no order of payment satisfies both the ranking and the agreements.
+pub data Circle {
+  boat: Text,
+  links: List<Link>,      // One way round. The last link leads back to the first.
+  canceled: List<Text>,   // Agreements that contradict each other, and had no effect on this boat.
+  members: List<Member>,  // Every claim that's caught in it, in their ordinary order.
+}
+
+// One claim that mustn't be paid after another, and why.
+pub data Link { ahead: Text, behind: Text, reason: Reason }
+pub type Reason = higher_rank | equal_rank | agreement(Text)
+
+pub data Member {
+  claim_id: Text,
+  has_signed: Bool,  // Whether its creditor is a party to any agreement.
+  ordinary: Money,
+  paid: Money,
+  moved_by: List<Text>,  // The agreements under which it gave or got money on this boat.
+}
+
+// What has been decided, which is all that an explanation draws on. There's a payout for each lien.
+pub data Outcome {
+  promises: [Promise],
+  canceled: [Promise],
+  payouts: [Payout],
+  transfers: [Transfer],
+}
+
+// Returns the circles, by boat and then from the first to be paid to the last.
+pub fn explain(estate: Estate, outcome: Outcome) -> List<Circle> {
+  signers = Set<Text>.of(estate.agreements.flat_map(each => [each.creditor, each.behind]))
+  promised = outcome.promises.group_by(promise => estate.boats[promise.boat].name)
+  canceled = canceled_by_lien(outcome.canceled)
+  movers = movers_by_claim(outcome.transfers)
+
+  var circles = List<Circle>(), first = 0
+  for payouts in outcome.payouts.chunks_by(payout => payout.boat[..]) {
+    boat = payouts[0].boat
+    if promised.get(boat) is some(promises) {
+      for tangle in precedence_on_boat(payouts, first, promises).tangles() {
+        dropped = tangle.members.filter_map(at => canceled.get(first + at)).join([])
+        circles.push(Circle {
+          boat,
+          links: tangle.example.map(step => link(estate, payouts, step)),
+          canceled: Set.of(dropped.sorted()).keys().map(at => estate.agreements[at].id),
+          members: tangle.members.map(at => member(payouts[at], signers, movers)),
+        })
+      }
+    }
+
+    first += payouts.size
+  }
+
+  circles
+}
+
+// `first` is the position of the boat's first lien in the fleet.
+fn precedence_on_boat(payouts: [Payout], first: Int, promises: [Promise]) -> Precedence {
+  var order = Precedence.new(payouts.map(payout => payout.rank))
+  for promise in promises {
+    for ahead in promise.senior.liens {
+      for behind in promise.junior.liens {
+        order.agree(ahead - first, behind - first, promise.agreement)
+      }
+    }
+  }
+
+  order
+}
+
+// For each lien, the canceled agreements in which its creditor stepped behind.
+fn canceled_by_lien(canceled: [Promise]) -> Map<Int, List<Size>> {
+  var by_lien = Map<Int, List<Size>>()
+  for promise in canceled {
+    for lien in promise.junior.liens { by_lien.get_or_insert(lien, []).push(promise.agreement) }
+  }
+
+  by_lien
+}
+
+// For each boat and claim, the agreements that moved its money.
+type Movers = Map<(Text, Text), Set<Text>>
+
+fn movers_by_claim(transfers: [Transfer]) -> Movers {
+  var movers: Movers = Map()
+  for transfer in transfers {
+    for id in [transfer.from_claim, transfer.to_claim] {
+      movers.get_or_insert((transfer.boat, id), Set()).add(transfer.agreement)
+    }
+  }
+
+  movers
+}
+
+fn link(estate: Estate, payouts: [Payout], step: Step) -> Link {
+  reason: Reason = match step.reason {
+    :higher_rank => :higher_rank
+    :equal_rank => :equal_rank
+    :agreement(at) => :agreement(estate.agreements[at].id)
+  }
+
+  Link { ahead: payouts[step.ahead].claim_id, behind: payouts[step.behind].claim_id, reason }
+}
+
+fn member(payout: Payout, signers: Set<Text>, movers: Movers) -> Member {
+  Payout { boat, claim_id, creditor, ordinary, paid, .. } = payout
+  moved_by = movers.get((boat, claim_id))?.keys() else []
+  Member { claim_id, has_signed: signers.has(creditor), ordinary, paid, moved_by }
+}

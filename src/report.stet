@@ -1,17 +1,24 @@
 // Writes a settlement for people to read.
 import printf
 import unicode
+import ./circles { Circle, Link, Member }
 import ./estate { Amount }
 import ./settlement { BoatAccount, ClaimAccount, Payout, Settlement, Transfer }
 
 pub fn text_report(settled: Settlement) -> Text {
   payouts = settled.payouts.group_by(payout => payout.boat)
   transfers = settled.transfers.group_by(transfer => transfer.boat)
+  circles_by_boat = settled.circles.group_by(circle => circle.boat)
 
   var sections = List<Text>()
   for boat in settled.boats {
     sections.push(boat_section(boat, on_boat(payouts, boat.name)))
     if transfers.get(boat.name) is some(made) { sections.push(transfers_section(made)) }
+    for circle in on_boat(circles_by_boat, boat.name) { sections.push(circle_section(circle)) }
+  }
+
+  if not settled.idle_agreements.is_empty() {
+    sections.push(line("Agreements that moved no money: {settled.idle_agreements.join(", ")}"))
   }
 
   sections.push(claims_section(settled.claims))
@@ -51,6 +58,41 @@ fn transfers_section(transfers: [Transfer]) -> Text {
 fn transfer_sentence(transfer: Transfer) -> Text {
   Transfer { agreement, from_claim, to_claim, amount, .. } = transfer
   "Under {agreement}, {from_claim} hands {figure(amount)} to {to_claim}."
+}
+
+fn circle_section(circle: Circle) -> Text {
+  var text = line("  These priorities run in a circle:")
+  for link in circle.links { text += line("    {link_sentence(link)}") }
+
+  if not circle.canceled.is_empty() {
+    text += line(
+      "  Canceled on this boat, as they contradict each other: {circle.canceled.join(", ")}"
+    )
+  }
+
+  text += line("  Each claim was given its ordinary share, and only the parties' money was moved:")
+  for member in circle.members { text += line("    {member_sentence(member)}") }
+
+  text
+}
+
+fn link_sentence(link: Link) -> Text {
+  match link.reason {
+    :higher_rank => "{link.ahead} ranks ahead of {link.behind}."
+    :equal_rank => "{link.ahead} ranks equally with {link.behind}."
+    :agreement(id) => "{link.ahead} goes ahead of {link.behind} under {id}."
+  }
+}
+
+fn member_sentence(member: Member) -> Text {
+  Member { claim_id, has_signed, ordinary, paid, moved_by } = member
+  if not has_signed {
+    "{claim_id} stays at {figure(paid)}, since its creditor signed no agreement."
+  } else if moved_by.is_empty() {
+    "{claim_id} stays at {figure(paid)}, since no agreement moved money to or from it."
+  } else {
+    "{claim_id} goes from {figure(ordinary)} to {figure(paid)} under {moved_by.join(", ")}."
+  }
 }
 
 fn claims_section(claims: [ClaimAccount]) -> Text {

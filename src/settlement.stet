@@ -1,6 +1,6 @@
 // The library's entry point: `settle` takes an estate, and says who is paid what.
 import json { Json }
-import ./estate { Boat, Claim, Estate, Money, Problem }
+import ./estate { Agreement, Boat, Claim, Estate, Money, Problem }
 import ./chains { Sorted }
 import ./circles { Circle, Outcome }
 import ./ledger { Ledger, Route }
@@ -14,6 +14,7 @@ pub data Settlement {
   payouts: List<Payout>,       // One for each claim on each of its boats, by boat and then by rank.
   transfers: List<Transfer>,   // In the order they were made.
   circles: List<Circle>,
+  idle_agreements: List<Text>,  // Those that moved no money.
 }
 
 pub data BoatAccount {
@@ -61,6 +62,7 @@ pub fn settle(estate: Estate) -> Settlement {
     ),
     claims: claim_accounts(estate.claims, books),
     circles: circles.explain(estate, Outcome { promises: promised, canceled, payouts, transfers }),
+    idle_agreements: idle_agreements(estate.agreements, transfers),
     payouts,
     transfers,
   }
@@ -128,4 +130,9 @@ fn transfer(estate: Estate, liens: [Lien], handover: Handover) -> Transfer {
     to_claim: estate.claims[liens[handover.to_lien].debt].id,
     amount: handover.amount,
   }
+}
+
+fn idle_agreements(agreements: [Agreement], transfers: [Transfer]) -> List<Text> {
+  used = Set.of(transfers.map(transfer => transfer.agreement))
+  agreements.map(agreement => Text(agreement.id)).filter(id => not used.has(id))
 }

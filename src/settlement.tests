@@ -85,7 +85,8 @@ test "the creditor between the two parties is neither helped nor harmed" {
 }
 
 test "stepping behind a higher creditor changes nothing" {
-  expect settled([boat("A", 60)], three_creditors(50, 40, 20), ["yard behind bank"]).transfers == []
+  result = settled([boat("A", 60)], three_creditors(50, 40, 20), ["yard behind bank"])
+  expect result.transfers == [] and result.idle_agreements == ["yard behind bank"]
 }
 
 test "money is passed along a chain, however it's listed" {

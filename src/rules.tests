@@ -1,0 +1,260 @@
+// Tries the rules in NOTES.md on random estates. The checks read only the estate and the
+// settlement, and call none of the library's helpers.
+import random
+import ./estate { Agreement, Amount, Claim, Estate, Money }
+import ./samples { boat, debt, usual_classes }
+import ./settlement { Payout, Settlement, settle }
+
+// There are few boats, creditors and dates, so that ties, chains and rings are common. Amounts of a
+// few cents show up rounding, and huge ones show up overflow.
+fn random_estate(edit rng: random.Rng) -> Estate {
+  scale = [6, 10_000, 1 << 61][rng.below(3)]
+  fleet = ["A", "B", "C"].first_items(1 + rng.below(3)).map(name => Text(name))
+  classes = usual_classes()
+
+  var boats = fleet.map(name => boat(name, 0))
+  for edit each in boats {
+    each.price = Money.units(rng.below(2 * scale) / 2 + rng.below(scale / 4))
+    each.costs = Money.units(rng.below(scale / 3))
+  }
+
+  var claims = List<Claim>()
+  for at in 0..1 + rng.below(9) {
+    id = "c{rng.below(6)}/{at}"
+    class = classes[rng.below(classes.size)].name
+    amount = Money.units(rng.below(scale) / (1 + rng.below(3)))
+    named = some_of(edit rng, fleet).join(" ")
+    claims.push(debt(id, class, amount, named, "2026-01-0{1 + rng.below(3)}"))
+  }
+
+  var agreements = List<Agreement>()
+  for at in 0..rng.below(7) {
+    creditor = claims[rng.below(claims.size)].creditor
+    behind = claims[rng.below(claims.size)].creditor
+    var deal = Agreement { id: "deed {at}", creditor, behind }
+    if rng.below(3) == 0 { deal.boats = some_of(edit rng, fleet).map(name => name) }
+    if creditor != behind { agreements.push(deal) }
+  }
+
+  Estate { classes, boats, claims, agreements }
+}
+
+fn some_of(edit rng: random.Rng, names: [Text]) -> List<Text> {
+  var shuffled = copy names
+  rng.shuffle(edit shuffled)
+  shuffled.first_items(1 + rng.below(names.size))
+}
+
+fn for_random_estates(seed: u64, check: fn(Estate, Settlement)) {
+  var rng = random.new(seed)
+  for _ in 0..20 {
+    given = random_estate(edit rng)
+    check(given, settle(given))
+  }
+}
+
+fn claim_of(given: Estate, payout: Payout) -> Claim {
+  given.claims.first_where(each => each.id == payout.claim_id) else panic("no such claim")
+}
+
+fn outranks(given: Estate, a: Claim, b: Claim) -> Bool {
+  for class in given.classes {
+    if a.class != class.name and b.class != class.name { continue }
+    if a.class != b.class { return a.class == class.name }
+    (some(first), some(second)) = (a.date, b.date) else panic("every claim here has a date")
+    return match class.order {
+      :pro_rata => false
+      :oldest_first => first < second
+      :newest_first => first > second
+    }
+  }
+
+  panic("no such class")
+}
+
+// What the ordinary ranking leaves unpaid on a claim, across the fleet.
+fn shortfall(result: Settlement, owed: Claim) -> Amount {
+  owed.amount - result.payouts.filter(each => each.claim_id == owed.id).sum(each => each.ordinary)
+}
+
+fn received(result: Settlement, id: Str) -> Amount {
+  result.transfers.filter(each => each.to_claim == id).sum(each => each.amount)
+}
+
+fn covers(deal: Agreement, boat_name: Str) -> Bool {
+  if deal.boats is some(names) { names.any(name => name == boat_name) } else { true }
+}
+
+fn payouts_to(result: Settlement, creditor: Str, boat_name: Str) -> List<Payout> {
+  result.payouts.filter(each => each.creditor == creditor and each.boat == boat_name)
+}
+
+// Whether agreements on this boat lead from the creditor who was let ahead back to the other.
+fn is_contradicted(given: Estate, result: Settlement, deal: Agreement, boat_name: Str) -> Bool {
+  var reached = Set<Text>.of([deal.behind])
+  for _ in given.agreements {
+    for other in given.agreements {
+      applies = covers(other, boat_name) and payouts_to(result, other.behind, boat_name) != []
+      if applies and reached.has(other.creditor) { reached.add(other.behind) }
+    }
+  }
+
+  reached.has(deal.creditor)
+}
+
+test "costs, payouts and surplus equal each price" (seed: u64) {
+  for_random_estates(seed, (given, result) => {
+    for at, sold in given.boats {
+      account = result.boats[at]
+      paid = result.payouts.filter(each => each.boat == sold.name).sum(each => each.paid)
+      expect account.costs + paid + account.surplus == sold.price
+      expect account.costs + account.unpaid_costs == sold.costs
+      expect account.unpaid_costs == 0 or account.costs == sold.price
+    }
+  })
+}
+
+test "a claim is paid at most once, and only by its own boats" (seed: u64) {
+  for_random_estates(seed, (given, result) => {
+    for at, owed in given.claims {
+      payouts = result.payouts.filter(each => each.claim_id == owed.id)
+      paid = payouts.sum(each => each.paid)
+      expect paid <= owed.amount and shortfall(result, owed) >= 0
+      expect result.claims[at].paid == paid and result.claims[at].unpaid == owed.amount - paid
+      expect payouts.map(each => each.boat).sorted() == owed.boats.map(name => Text(name)).sorted()
+    }
+  })
+}
+
+test "agreements neither help nor harm anyone who didn't sign" (seed: u64) {
+  for_random_estates(seed, (given, result) => {
+    without = settle(Estate { ..given, agreements: [] })
+    expect result.boats == without.boats
+    for at, payout in result.payouts {
+      expect payout.ordinary == without.payouts[at].paid
+      if given.agreements.all(deal => deal.creditor != payout.creditor) {
+        expect payout.paid >= payout.ordinary
+      }
+
+      if given.agreements.all(deal => deal.behind != payout.creditor) {
+        expect payout.paid <= payout.ordinary
+      }
+    }
+  })
+}
+
+test "no ordinary share or surplus is paid past a claim that's short" (seed: u64) {
+  for_random_estates(seed, (given, result) => {
+    for payout in result.payouts {
+      owed = claim_of(given, payout)
+      if shortfall(result, owed) == 0 { continue }
+      expect result.boats.all(account => account.name != payout.boat or account.surplus == 0)
+      for other in result.payouts {
+        if other.boat == payout.boat and outranks(given, owed, claim_of(given, other)) {
+          expect other.ordinary == 0
+        }
+      }
+    }
+  })
+}
+
+test "equals who are both short get the same rate from a boat, to the cent" (seed: u64) {
+  for_random_estates(seed, (given, result) => {
+    short = result.payouts.filter(each => shortfall(result, claim_of(given, each)) > 0)
+    for payout in short {
+      owed = claim_of(given, payout)
+      equals = short.filter(each => {
+        other = claim_of(given, each)
+        each.boat == payout.boat
+          and not outranks(given, owed, other)
+          and not outranks(given, other, owed)
+      })
+
+      pot = equals.sum(each => i128(each.ordinary.units))
+      whole = equals.sum(each => i128(claim_of(given, each).amount.units))
+      exact = pot * owed.amount.units
+      expect exact / whole <= payout.ordinary.units <= (exact + whole - 1) / whole
+    }
+  })
+}
+
+test "the transfers account for every change, and each is between an agreement's parties" (
+  seed: u64,
+) {
+  for_random_estates(seed, (given, result) => {
+    for payout in result.payouts {
+      here = result.transfers.filter(each => each.boat == payout.boat)
+      got = here.filter(each => each.to_claim == payout.claim_id).sum(each => each.amount)
+      gave = here.filter(each => each.from_claim == payout.claim_id).sum(each => each.amount)
+      expect payout.paid == payout.ordinary + got - gave
+      expect received(result, payout.claim_id) <= shortfall(result, claim_of(given, payout))
+    }
+
+    for moved in result.transfers {
+      deal =
+        given.agreements.first_where(each => each.id == moved.agreement) else panic("no such id")
+      expect moved.amount > 0 and covers(deal, moved.boat)
+      expect payouts_to(result, deal.creditor, moved.boat)
+        .any(each => each.claim_id == moved.from_claim)
+      expect payouts_to(result, deal.behind, moved.boat)
+        .any(each => each.claim_id == moved.to_claim)
+      expect not is_contradicted(given, result, deal, moved.boat)
+    }
+  })
+}
+
+test "every promise is kept, or else reported as canceled" (seed: u64) {
+  for_random_estates(seed, (given, result) => {
+    for deal in given.agreements {
+      for sold in given.boats {
+        juniors = payouts_to(result, deal.creditor, sold.name)
+        seniors = payouts_to(result, deal.behind, sold.name)
+        if not covers(deal, sold.name) or juniors == [] or seniors == [] { continue }
+
+        is_canceled =
+          result.circles.any(each => each.boat == sold.name and each.canceled.has(deal.id))
+        expect is_canceled == is_contradicted(given, result, deal, sold.name)
+        if is_canceled or juniors.all(each => each.paid == 0) { continue }
+        for senior in seniors {
+          expect received(result, senior.claim_id) == shortfall(result, claim_of(given, senior))
+        }
+      }
+    }
+  })
+}
+
+// Whether `a` mustn't be paid after `b`, on their boat.
+fn precedes(given: Estate, a: Payout, b: Payout) -> Bool {
+  deals = given.agreements.filter(deal => covers(deal, a.boat))
+  if deals.any(deal => deal.behind == a.creditor and deal.creditor == b.creditor) { return true }
+  if deals.any(deal => deal.behind == b.creditor and deal.creditor == a.creditor) { return false }
+  not outranks(given, claim_of(given, b), claim_of(given, a))
+}
+
+test "any three claims that can't be put in order are in a reported circle" (seed: u64) {
+  for_random_estates(seed, (given, result) => {
+    for _, here in result.payouts.group_by(each => each.boat) {
+      steps = here.map(a => here.map(b => precedes(given, a, b)))
+      for a in 0..here.size {
+        for b in 0..here.size {
+          for c in 0..here.size {
+            if not steps[a][b] or not steps[b][c] or steps[a][c] { continue }
+            expect result.circles.any(
+              circle => circle.boat == here[a].boat and [a, b, c].all(at => {
+                circle.members.any(member => member.claim_id == here[at].claim_id)
+              })
+            )
+          }
+        }
+      }
+    }
+  })
+}
+
+test "the random estates often have transfers, circles and canceled agreements" {
+  var rng = random.new(1)
+  results = List.filled_by(500, _ => settle(random_estate(edit rng)))
+  expect results.count(result => result.transfers.size > 1) > 50
+  expect results.count(result => result.circles.size > 0) > 50
+  expect results.count(result => result.circles.any(circle => circle.canceled != [])) > 25
+}

@@ -1,0 +1,71 @@
+#!/usr/bin/env python3
+"""Settles estates far larger than a real fleet's with the built program, and checks the sums."""
+import collections
+import decimal
+import json
+import os
+import random
+import subprocess
+import time
+
+CLASSES = [
+    {"name": "salvage", "order": "newest_first"},
+    {"name": "wages"},
+    {"name": "mortgage", "order": "oldest_first"},
+    {"name": "repairs"},
+]
+
+
+def make_estate(boat_count, claim_count, creditor_count, agreement_count):
+    rng = random.Random(1)
+    names = [f"boat {n}" for n in range(boat_count)]
+    fair_price = 5000 * claim_count // boat_count
+    boats = [{"name": name, "price": rng.randrange(fair_price // 2, fair_price), "costs": 100} for name in names]
+    claims = [
+        {
+            "id": f"claim {n}",
+            "creditor": f"creditor {n % creditor_count}",
+            "class": rng.choice(CLASSES)["name"],
+            "amount": rng.randrange(1_000_000) / 100,
+            "boats": rng.sample(names, min(boat_count, rng.choice([1, 1, 2, 5]))),
+            "date": f"{rng.randrange(2010, 2027)}-{rng.randrange(1, 13):02}-{rng.randrange(1, 29):02}",
+        }
+        for n in range(claim_count)
+    ]
+    agreements = []
+    for n in range(agreement_count):
+        junior, senior = rng.sample(range(creditor_count // 2), 2)
+        agreements.append({"id": f"deed {n}", "creditor": f"creditor {junior}", "behind": f"creditor {senior}"})
+    return {"classes": CLASSES, "boats": boats, "claims": claims, "agreements": agreements}
+
+
+def run(estate, *options):
+    command = [os.environ["PROGRAM"], *options]
+    return subprocess.run(command, input=json.dumps(estate), text=True, stdout=subprocess.PIPE, check=True).stdout
+
+
+def settle(estate):
+    return json.loads(run(estate, "--json"), parse_float=decimal.Decimal)
+
+
+def check(estate):
+    started = time.monotonic()
+    assert "run in a circle" in run(estate)
+    print(f"{len(estate['boats'])} boats, {len(estate['claims'])} claims: {time.monotonic() - started:.1f} s")
+
+    result, without = settle(estate), settle({**estate, "agreements": []})
+    assert result["transfers"]
+    signers = {deal[role] for deal in estate["agreements"] for role in ("creditor", "behind")}
+    by_boat, by_claim = collections.Counter(), collections.Counter()
+    for payout, plain in zip(result["payouts"], without["payouts"]):
+        by_boat[payout["boat"]] += payout["paid"]
+        by_claim[payout["claim_id"]] += payout["paid"]
+        assert payout["creditor"] in signers or payout["paid"] == plain["paid"], payout
+    for boat, account in zip(estate["boats"], result["boats"]):
+        assert account["costs"] + by_boat[boat["name"]] + account["surplus"] == boat["price"], account
+    for claim in estate["claims"]:
+        assert by_claim[claim["id"]] <= decimal.Decimal(str(claim["amount"])), claim
+
+
+check(make_estate(boat_count=500, claim_count=50_000, creditor_count=2_000, agreement_count=2_000))
+check(make_estate(boat_count=1, claim_count=50_000, creditor_count=2_000, agreement_count=500))

@@ -7,6 +7,8 @@ import ./promises { Promise }
 pub data Sorted { standing: List<Promise>, canceled: List<Promise> }
 
 pub fn cancel_contradictions(promises: [Promise]) -> Sorted {
+  claim every promise in result.standing { promises.has(promise) }
+
   chains = Chains.of(promises.map(parties_on_boat))
   Sorted {
     standing: promises.filter(promise => not chains.is_in_ring(parties_on_boat(promise))),

@@ -39,6 +39,10 @@ pub data Agreement {
   boats: BoatNames? = none,  // The boats that it covers, or none for the whole fleet.
 }
 
+pub fn Agreement.covers(self, boat: Str) -> Bool {
+  if @boats is some(names) { names.any(name => name == boat) } else { true }
+}
+
 pub Estate is Json
 
 // A mistake in an estate, which the administrator has to correct before anything is paid.

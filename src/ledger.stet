@@ -22,7 +22,48 @@ pub type Ledger {
   pub readonly room: List<Money>,
 }
 
+// All the cents on a boat, whether or not they've been paid out.
+pub spec fn Ledger.cents_on(self, boat: Int) -> Int {
+  (@proceeds.get(boat)?.units else 0)
+    + @shares.sum(share => if share.lien.boat == boat { share.held.units } else { 0 })
+}
+
+// The cents that a claim holds, on all its boats.
+pub spec fn Ledger.cents_held_by(self, debt: Int) -> Int {
+  @shares.sum(share => if share.lien.debt == debt { share.held.units } else { 0 })
+}
+
+// The most cents that a claim could end up with.
+pub spec fn Ledger.ceiling(self, debt: Int) -> Int {
+  @cents_held_by(debt) + (@room.get(debt)?.units else 0)
+}
+
+// Whether this ledger has the same liens as an earlier one and the same money on each boat, and no
+// claim's ceiling has risen.
+pub spec fn Ledger.follows(self, earlier: Ledger) -> Bool {
+  @shares.size == earlier.shares.size
+    and @proceeds.size == earlier.proceeds.size
+    and @room.size == earlier.room.size
+    and every at, share in @shares { share.lien == earlier.shares[at].lien }
+    and every boat in 0..@proceeds.size { @cents_on(boat) == earlier.cents_on(boat) }
+    and every debt in 0..@room.size { @ceiling(debt) <= earlier.ceiling(debt) }
+}
+
+pub spec fn Ledger.stays_on_one_boat(self, route: Route) -> Bool {
+  route.lien < @shares.size and match route.fund {
+    :proceeds(boat) => boat == @shares[route.lien].lien.boat
+    :share(lien) => lien < @shares.size and @shares[lien].lien.boat == @shares[route.lien].lien.boat
+  }
+}
+
 pub fn Ledger.new(liens: [Lien], take proceeds: List<Money>, take debts: List<Money>) -> Ledger {
+  claim result.shares.size == liens.size
+    and result.proceeds == old proceeds
+    and result.room == old debts
+  claim every at, share in result.shares { share.lien == liens[at] and share.held == 0 }
+  claim every boat, money in result.proceeds { result.cents_on(boat) == money.units }
+  claim every debt, money in result.room { result.ceiling(debt) == money.units }
+
   Ledger { shares: liens.map(lien => Share { lien, held: 0 }), proceeds, room: debts }
 }
 
@@ -33,17 +74,38 @@ pub fn Ledger.new(liens: [Lien], take proceeds: List<Money>, take debts: List<Mo
 // just what it needs and drops out, which leaves more for the others in the next round. Once no
 // claim is offered enough, they all take what they're offered.
 pub fn Ledger.divide(edit self, routes: [Route]) -> List<Flow> {
+  proved require every route in routes { @stays_on_one_boat(route) }
+  claim @follows(old self)
+  claim @changed_only_along(routes, old self)
+  claim every route in routes { not @is_open(route) }
+
   var paid = List<Flow>()
   loop {
+    invariant @follows(old self)
+    invariant @changed_only_along(routes, old self)
+
     open = routes.filter(route => @is_open(route))
     if open.is_empty() { return paid }
 
     offers = @offers(open)
     in_full = @payments_in_full(offers)
     flows = if in_full.is_empty() { offers } else { in_full }
-    for flow in flows { @apply(flow) }
+    prove every flow in flows { routes.has(flow.route) }
+    @apply_all(flows)
+
     paid.extend(flows.filter(flow => flow.amount > 0))
   }
+}
+
+// Whether money has left only the funds of these routes, and reached only their liens.
+pub spec fn Ledger.changed_only_along(self, routes: [Route], earlier: Ledger) -> Bool {
+  @shares.size == earlier.shares.size
+    and every at, share in @shares {
+      (share.held >= earlier.shares[at].held
+          or any route in routes { route.fund is :share(lien) and lien == at })
+        and (share.held <= earlier.shares[at].held or any route in routes { route.lien == at })
+    }
+    and (@proceeds == earlier.proceeds or any route in routes { route.fund is :proceeds(_) })
 }
 
 fn Ledger.balance(self, fund: Fund) -> Money {
@@ -61,10 +123,24 @@ fn Ledger.is_open(self, route: Route) -> Bool {
 
 // Splits each fund among its routes, in proportion to the whole of what their claims may receive.
 fn Ledger.offers(self, routes: [Route]) -> List<Flow> {
+  claim every offer in result { routes.has(offer.route) }
+  claim every fund: Fund { drawn(result, fund) <= @cents_in(fund) }
+
+  by_fund = routes.group_by(route => route.fund)
   var offers = List<Flow>()
-  for fund, rivals in routes.group_by(route => route.fund) {
+  for fund, rivals in by_fund {
+    invariant every other: Fund {
+      drawn(offers, other) <= if _rest.has(other) { 0 } else { @cents_in(other) }
+    }
+
     wants = rivals.map(route => Flow { route, amount: @room[@debt_of(route)] })
-    offers.extend(scaled(wants, @balance(fund)))
+    parts = scaled(wants, @balance(fund))
+    prove every part in parts { part.route.fund == fund }
+    prove every other: Fund {
+      drawn(parts, other) == if other == fund { @cents_in(fund) } else { 0 }
+    }
+
+    offers.extend(parts)
   }
 
   offers
@@ -72,25 +148,145 @@ fn Ledger.offers(self, routes: [Route]) -> List<Flow> {
 
 // Returns what each claim that's offered enough takes, which is in proportion to its offers.
 fn Ledger.payments_in_full(self, offers: [Flow]) -> List<Flow> {
+  proved require every offer in offers { offer.route.lien < @shares.size }
+  claim every payment in result {
+    any offer in offers { offer.route == payment.route }
+  }
+
+  claim every fund: Fund { drawn(result, fund) <= drawn(offers, fund) }
+  claim every debt in 0..@room.size { @credited(result, debt) <= @room[debt].units }
+  claim if result.is_empty() {
+    every debt in 0..@room.size { @credited(offers, debt) <= @room[debt].units }
+  }
+
+  by_debt = offers.group_by(offer => @debt_of(offer.route))
+  spec var done: [Int] = []
   var payments = List<Flow>()
-  for debt, offered in offers.group_by(offer => @debt_of(offer.route)) {
+  for debt, offered in by_debt {
+    invariant every other in 0..@room.size {
+      @credited(payments, other) <= if _rest.has(other) { 0 } else { @room[other].units }
+    }
+
+    invariant if payments.is_empty() {
+      every other in 0..@room.size {
+        _rest.has(other) or @credited(offers, other) <= @room[other].units
+      }
+    }
+
+    invariant every other, _ in _rest { not done.has(other) }
+    invariant every fund: Fund { drawn(payments, fund) <= @drawn_by(done, offers, fund) }
+
+    prove every fund: Fund {
+      @drawn_by(done + [debt], offers, fund)
+        == @drawn_by(done, offers, fund)
+          + drawn(offers.filter(offer => @is_for(offer.route, debt)), fund)
+    } by {
+      one_more_claim(self, done, debt, offers, fund)
+    }
+
+    spec done = done + [debt]
+    prove offered == offers.filter(offer => @is_for(offer.route, debt))
+    prove every offer in offered { @is_for(offer.route, debt) }
+    prove @credited(offers, debt) == offered.sum(offer => offer.amount.units)
     if offered.sum(offer => offer.amount) >= @room[debt] {
-      payments.extend(scaled(offered, @room[debt]))
+      parts = scaled(offered, @room[debt])
+      prove every part in parts { @is_for(part.route, debt) }
+      prove every other in 0..@room.size {
+        @credited(parts, other) == if other == debt { @room[debt].units } else { 0 }
+      }
+
+      prove every fund: Fund { drawn(parts, fund) <= drawn(offered, fund) }
+      payments.extend(parts)
     }
   }
 
   payments
 }
 
+spec fn drawn(flows: [Flow], fund: Fund) -> Int {
+  claim result >= 0
+
+  flows.sum(flow => if flow.route.fund == fund { flow.amount.units } else { 0 })
+}
+
+spec fn Ledger.drawn_by(self, debts: [Int], flows: [Flow], fund: Fund) -> Int {
+  claim 0 <= result <= drawn(flows, fund)
+
+  flows.sum(
+    flow => if flow.route.fund == fund
+        and flow.route.lien < @shares.size
+        and debts.has(@shares[flow.route.lien].lien.debt) {
+      flow.amount.units
+    } else {
+      0
+    }
+  )
+}
+
+proof fn one_more_claim(books: Ledger, debts: [Int], debt: Int, flows: [Flow], fund: Fund) {
+  require not debts.has(debt)
+  claim books.drawn_by(debts + [debt], flows, fund)
+    == books.drawn_by(debts, flows, fund)
+      + drawn(flows.filter(flow => books.is_for(flow.route, debt)), fund)
+}
+
+spec fn Ledger.credited(self, flows: [Flow], debt: Int) -> Int {
+  claim result >= 0
+
+  flows.sum(flow => if @is_for(flow.route, debt) { flow.amount.units } else { 0 })
+}
+
+spec fn Ledger.is_for(self, route: Route, debt: Int) -> Bool {
+  route.lien < @shares.size and @shares[route.lien].lien.debt == debt
+}
+
+spec fn Ledger.cents_in(self, fund: Fund) -> Int {
+  match fund {
+    :proceeds(boat) => if boat < @proceeds.size { @proceeds[boat].units } else { 0 }
+    :share(lien) => if lien < @shares.size { @shares[lien].held.units } else { 0 }
+  }
+}
+
 // Scales flows up or down so that they add up to exactly `total`. The odd cents go to the largest
 // fractions, and then to the earliest flows.
 fn scaled(flows: [Flow], total: Money) -> List<Flow> {
+  claim result.size == flows.size and every at, flow in result { flow.route == flows[at].route }
+  claim result.sum(flow => flow.amount.units) == total.units
+  claim if total.units <= flows.sum(flow => flow.amount.units) {
+    every at, flow in result { flow.amount <= flows[at].amount }
+  }
+
   parts = total.split_by_weights(flows.map(flow => flow.amount.units))
     else panic("an open route has something to weigh")
   List.filled_by(flows.size, at => Flow { route: flows[at].route, amount: parts[at] })
 }
 
+fn Ledger.apply_all(edit self, flows: [Flow]) {
+  proved require every flow in flows { @stays_on_one_boat(flow.route) }
+  proved require every fund: Fund { drawn(flows, fund) <= @cents_in(fund) }
+  proved require every debt in 0..@room.size { @credited(flows, debt) <= @room[debt].units }
+  claim @follows(old self)
+  claim @changed_only_along(flows.map(flow => flow.route), old self)
+
+  for at, flow in flows {
+    invariant @follows(old self)
+    invariant @changed_only_along(flows.map(each => each.route), old self)
+    invariant every fund: Fund { drawn(flows[at..], fund) <= @cents_in(fund) }
+    invariant every debt in 0..@room.size {
+      (old self).credited(flows[at..], debt) <= @room[debt].units
+    }
+
+    @apply(flow)
+  }
+}
+
 fn Ledger.apply(edit self, flow: Flow) {
+  proved require @stays_on_one_boat(flow.route)
+  proved require flow.amount.units <= @cents_in(flow.route.fund)
+  proved require every debt, most in @room { not @is_for(flow.route, debt) or flow.amount <= most }
+  claim @follows(old self)
+  claim @changed_only_along([flow.route], old self)
+
   match flow.route.fund {
     :proceeds(boat) => @proceeds[boat] -= flow.amount
     :share(lien) => @shares[lien].held -= flow.amount

@@ -1,5 +1,5 @@
 // Works out which agreements apply on which boats.
-import ./estate { Agreement, Estate, Name, Problem }
+import ./estate { Agreement, Estate, Problem }
 import ./ranking { Lien }
 
 // An agreement as it applies on one boat, which it covers and on which both parties have liens.
@@ -16,17 +16,42 @@ pub data Party { creditor: Text, liens: List<Size> }
 // The positions of the liens that each creditor has on each boat.
 type Holdings = Map<(Size, Text), List<Size>>
 
+// Whether a promise is one that the estate's agreement makes, and lists only its parties' liens.
+pub spec fn Promise.is_agreed(self, estate: Estate, liens: [Lien]) -> Bool {
+  agreement = estate.agreements.get(@agreement) else return false
+  boat = estate.boats.get(@boat) else return false
+  agreement.covers(boat.name)
+    and every at in @junior.liens { is_held(estate, liens, at, @boat, agreement.creditor) }
+    and every at in @senior.liens { is_held(estate, liens, at, @boat, agreement.behind) }
+}
+
+pub spec fn is_held(estate: Estate, liens: [Lien], at: Int, boat: Int, creditor: Str) -> Bool {
+  lien = liens.get(at) else return false
+  lien.boat == boat
+    and lien.debt < estate.claims.size
+    and estate.claims[lien.debt].creditor == creditor
+}
+
 // Checks the agreements, and returns their promises in the same order.
 pub fn promises_in(estate: Estate, liens: [Lien]) -> List<Promise> {
+  proved require every lien in liens { lien.debt < estate.claims.size }
+  claim if succeeds {
+    every promise in result { promise.is_agreed(estate, liens) }
+  }
+
   check_agreements(estate)
   holdings: Holdings = List<Size>
     .filled_by(liens.size, at => at)
     .group_by(at => (liens[at].boat, estate.claims[liens[at].debt].creditor))
 
+  prove every key, group in holdings {
+    every at in group { is_held(estate, liens, at, key.0, key.1) }
+  }
+
   var promises = List<Promise>()
   for at, agreement in estate.agreements {
     for boat in 0..estate.boats.size {
-      if not covers(agreement, estate.boats[boat].name) { continue }
+      if not agreement.covers(estate.boats[boat].name) { continue }
       junior = party(holdings, boat, agreement.creditor) else continue
       senior = party(holdings, boat, agreement.behind) else continue
       promises.push(Promise { agreement: at, boat, junior, senior })
@@ -34,10 +59,6 @@ pub fn promises_in(estate: Estate, liens: [Lien]) -> List<Promise> {
   }
 
   promises
-}
-
-fn covers(agreement: Agreement, boat: Name) -> Bool {
-  if agreement.boats is some(names) { names.has(boat) } else { true }
 }
 
 fn party(holdings: Holdings, boat: Size, creditor: Text) -> Party? {

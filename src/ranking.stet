@@ -8,6 +8,14 @@ pub data Lien { boat: Size, debt: Size, rank: Size }
 
 // Returns every lien, by boat and then by rank.
 pub fn ranked_liens(classes: [Class], boats: [Boat], claims: [Claim]) -> List<Lien> {
+  claim if succeeds {
+    every lien in result { lien.boat < boats.size and lien.debt < claims.size }
+  }
+
+  claim if succeeds {
+    are_distinct(boats.map(boat => boat.name)) and are_distinct(claims.map(debt => debt.id))
+  }
+
   boat_positions = positions(boats.map(boat => boat.name), name => :repeated_boat(name))
   _ = positions(claims.map(debt => debt.id), id => :repeated_claim(id))
   ranks = ranks_of(classes, claims)
@@ -26,10 +34,23 @@ pub fn ranked_liens(classes: [Class], boats: [Boat], claims: [Claim]) -> List<Li
   liens
 }
 
+pub spec fn are_distinct(names: [Text]) -> Bool {
+  every a, first in names {
+    every b, second in names { a == b or first != second }
+  }
+}
+
 // Returns each name's position, or fails with `repeated` of a name that appears twice.
 pub fn positions(names: [Text], repeated: fn(Text) -> Problem) -> Map<Text, Size> {
+  claim if succeeds { are_distinct(names) }
+  claim if succeeds {
+    every name, at in result { at < names.size and names[at] == name }
+  }
+
   var found = Map<Text, Size>()
   for at, name in names {
+    invariant every earlier in 0..at { found.get(names[earlier]) == earlier }
+
     if found.has(name) { fail repeated(name) }
     found[name] = at
   }

@@ -17,10 +17,24 @@ type Stage = (Turn, Int, Size)
 
 // Hands over money under the promises, and returns the handovers in the order they were made.
 pub fn redistribute(edit books: Ledger, standing: [Promise]) -> List<Handover> {
+  proved require every promise in standing {
+    every at in promise.junior.liens { is_on_boat(books, at, promise.boat) }
+      and every at in promise.senior.liens { is_on_boat(books, at, promise.boat) }
+  }
+
+  claim books.follows(old books) and books.proceeds == old books.proceeds
+  claim changed_only_for_parties(standing, old books, books)
+
   duties = duties_in_order(books, standing)
 
   var handovers = List<Handover>()
   for equals in duties.chunks_by(duty => duty.stage) {
+    invariant books.follows(old books) and books.proceeds == old books.proceeds
+    invariant changed_only_for_parties(standing, old books, books)
+
+    prove every duty in equals { duties.has(duty) }
+    prove every duty in equals { is_promised(duty, standing) }
+    prove every duty in equals { books.stays_on_one_boat(route_of(duty)) }
     by_route = Map.of(equals, duty => (route_of(duty), duty))
     for flow in books.divide(equals.map(route_of)) {
       Duty { agreement, from_lien, to_lien, .. } = by_route[flow.route]
@@ -31,15 +45,43 @@ pub fn redistribute(edit books: Ledger, standing: [Promise]) -> List<Handover> {
   handovers
 }
 
+pub spec fn is_on_boat(books: Ledger, lien: Int, boat: Int) -> Bool {
+  0 <= lien < books.shares.size and books.shares[lien].lien.boat == boat
+}
+
+// Whether only those who stepped behind have less, and only those who were let ahead have more.
+pub spec fn changed_only_for_parties(standing: [Promise], earlier: Ledger, later: Ledger) -> Bool {
+  later.shares.size == earlier.shares.size and every at, share in later.shares {
+    (share.held >= earlier.shares[at].held
+        or any promise in standing { promise.junior.liens.has(at) })
+      and (share.held <= earlier.shares[at].held
+        or any promise in standing { promise.senior.liens.has(at) })
+  }
+}
+
+spec fn is_promised(duty: Duty, standing: [Promise]) -> Bool {
+  any promise in standing {
+    promise.junior.liens.has(duty.from_lien) and promise.senior.liens.has(duty.to_lien)
+  }
+}
+
 fn route_of(duty: Duty) -> Route { Route { fund: :share(duty.from_lien), lien: duty.to_lien } }
 
 fn duties_in_order(books: Ledger, standing: [Promise]) -> List<Duty> {
+  claim every duty in result { is_promised(duty, standing) }
+
   turns = chains.turns(standing)
 
   var duties = List<Duty>()
   for at, promise in standing {
+    invariant every duty in duties { is_promised(duty, standing) }
+
     for from_lien in promise.junior.liens {
+      invariant every duty in duties { is_promised(duty, standing) }
+
       for to_lien in promise.senior.liens {
+        invariant every duty in duties { is_promised(duty, standing) }
+
         stage = (turns[at], -books.shares[from_lien].lien.rank, books.shares[to_lien].lien.rank)
         duties.push(Duty { agreement: promise.agreement, from_lien, to_lien, stage })
       }

@@ -77,12 +77,27 @@ fn costs_paid(boat: Boat) -> Money { min(boat.costs, boat.price) }
 
 // Pays the costs, and then each rank in turn across the whole fleet.
 fn ordinary_shares(boats: [Boat], claims: [Claim], liens: [Lien]) -> Ledger {
+  claim result.shares.size == liens.size
+    and result.proceeds.size == boats.size
+    and result.room.size == claims.size
+  claim every at, share in result.shares { share.lien == liens[at] }
+  claim every at, boat in boats {
+    costs_paid(boat).units + result.cents_on(at) == boat.price.units
+  }
+
+  claim every at, debt in claims { result.ceiling(at) <= debt.amount.units }
+
   proceeds: List<Money> = boats.map(boat => boat.price - costs_paid(boat))
   var books = Ledger.new(liens, proceeds, claims.map(debt => debt.amount))
+  spec start = books
 
   var routes = List.filled_by(liens.size, at => Route { fund: :proceeds(liens[at].boat), lien: at })
   routes.sort_by(route => liens[route.lien].rank)
-  for equals in routes.chunks_by(route => liens[route.lien].rank) { _ = books.divide(equals) }
+  for equals in routes.chunks_by(route => liens[route.lien].rank) {
+    invariant books.follows(start)
+
+    _ = books.divide(equals)
+  }
 
   books
 }

@@ -24,8 +24,11 @@ pub type Ledger {
 
 // All the cents on a boat, whether or not they've been paid out.
 pub spec fn Ledger.cents_on(self, boat: Int) -> Int {
-  (@proceeds.get(boat)?.units else 0)
-    + @shares.sum(share => if share.lien.boat == boat { share.held.units } else { 0 })
+  (@proceeds.get(boat)?.units else 0) + @cents_paid_on(boat)
+}
+
+pub spec fn Ledger.cents_paid_on(self, boat: Int) -> Int {
+  @shares.sum(share => if share.lien.boat == boat { share.held.units } else { 0 })
 }
 
 // The cents that a claim holds, on all its boats.

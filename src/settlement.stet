@@ -43,6 +43,12 @@ pub Settlement is Json
 
 // Divides the price of every boat, or fails with the first mistake that it finds in the estate.
 pub fn settle(estate: Estate) -> Settlement {
+  claim if succeeds { accounts_for_every_cent(estate, result) }
+  claim if succeeds { pays_no_claim_twice(estate, result) }
+  claim if succeeds {
+    every payout in result.payouts { differs_only_as_agreed(estate, payout) }
+  }
+
   check_total_price(estate.boats)
   liens = ranking.ranked_liens(estate.classes, estate.boats, estate.claims)
   promised = promises.promises_in(estate, liens)
@@ -66,6 +72,64 @@ pub fn settle(estate: Estate) -> Settlement {
     payouts,
     transfers,
   }
+}
+
+// Costs, payouts and surplus equal each boat's price.
+pub spec fn accounts_for_every_cent(estate: Estate, settled: Settlement) -> Bool {
+  settled.boats.size == estate.boats.size and every at, boat in estate.boats {
+    settled.boats[at].name == boat.name
+      and settled.boats[at].price == boat.price
+      and settled.boats[at].costs == min(boat.costs, boat.price)
+      and settled.boats[at].costs.units
+          + cents_paid_from(settled.payouts, boat.name)
+          + settled.boats[at].surplus.units
+        == boat.price.units
+  }
+}
+
+// A claim's payouts add up to what its account says, which is no more than it's owed.
+pub spec fn pays_no_claim_twice(estate: Estate, settled: Settlement) -> Bool {
+  settled.claims.size == estate.claims.size and every at, debt in estate.claims {
+    cents_paid_to(settled.payouts, debt.id) <= debt.amount.units
+      and settled.claims[at].id == debt.id
+      and settled.claims[at].paid.units == cents_paid_to(settled.payouts, debt.id)
+  }
+}
+
+// A payout is below its ordinary share only if its creditor stepped behind on that boat, and above
+// it only if its creditor was let ahead there.
+pub spec fn differs_only_as_agreed(estate: Estate, payout: Payout) -> Bool {
+  (payout.paid >= payout.ordinary or any deal in estate.agreements {
+    deal.creditor == payout.creditor and deal.covers(payout.boat)
+  })
+    and (payout.paid <= payout.ordinary or any deal in estate.agreements {
+      deal.behind == payout.creditor and deal.covers(payout.boat)
+    })
+}
+
+// Whatever the agreements are, a creditor who signed none is paid what it would be with none at
+// all, and so are the costs and the surplus.
+pub proof fn agreements_leave_others_alone(estate: Estate, plain: Estate) {
+  require plain == Estate { ..estate, agreements: [] }
+
+  claim if settle(estate) returns settled and settle(plain) returns without {
+    settled.boats == without.boats
+      and settled.payouts.size == without.payouts.size
+      and every at, payout in settled.payouts {
+        payout.ordinary == without.payouts[at].paid
+          and (payout == without.payouts[at] or any deal in estate.agreements {
+            deal.creditor == payout.creditor or deal.behind == payout.creditor
+          })
+      }
+  }
+}
+
+pub spec fn cents_paid_from(payouts: [Payout], boat: Str) -> Int {
+  payouts.sum(payout => if payout.boat == boat { payout.paid.units } else { 0 })
+}
+
+pub spec fn cents_paid_to(payouts: [Payout], claim_id: Str) -> Int {
+  payouts.sum(payout => if payout.claim_id == claim_id { payout.paid.units } else { 0 })
 }
 
 // No sum of payments can be more than the total price, so none overflows if this doesn't.
@@ -114,6 +178,11 @@ fn boat_account(boat: Boat, surplus: Money) -> BoatAccount {
 }
 
 fn claim_accounts(claims: [Claim], books: Ledger) -> List<ClaimAccount> {
+  claim result.size == claims.size
+  claim every at, account in result {
+    account.id == claims[at].id and account.paid.units == books.cents_held_by(at)
+  }
+
   var totals = List<Money>.filled(claims.size, 0)
   for share in books.shares { totals[share.lien.debt] += share.held }
 
@@ -124,6 +193,31 @@ fn claim_accounts(claims: [Claim], books: Ledger) -> List<ClaimAccount> {
 }
 
 fn list_payouts(estate: Estate, ordinary: Ledger, books: Ledger) -> List<Payout> {
+  proved require ordinary.shares.size == books.shares.size
+  proved require every share in books.shares {
+    share.lien.boat < estate.boats.size and share.lien.debt < estate.claims.size
+  }
+
+  proved require ranking.are_distinct(estate.boats.map(boat => boat.name))
+  proved require ranking.are_distinct(estate.claims.map(debt => debt.id))
+  claim result.size == books.shares.size
+  claim every at, payout in result {
+    payout.boat == estate.boats[books.shares[at].lien.boat].name
+      and payout.claim_id == estate.claims[books.shares[at].lien.debt].id
+      and payout.creditor == estate.claims[books.shares[at].lien.debt].creditor
+      and payout.rank == books.shares[at].lien.rank
+      and payout.ordinary == ordinary.shares[at].held
+      and payout.paid == books.shares[at].held
+  }
+
+  claim every at, boat in estate.boats {
+    cents_paid_from(result, boat.name) == books.cents_paid_on(at)
+  }
+
+  claim every at, debt in estate.claims {
+    cents_paid_to(result, debt.id) == books.cents_held_by(at)
+  }
+
   List.filled_by(books.shares.size, at => {
     Lien { boat, debt, rank } = books.shares[at].lien
     Payout {

@@ -80,12 +80,16 @@ pub fn Ledger.divide(edit self, routes: [Route]) -> List<Flow> {
   proved require every route in routes { @stays_on_one_boat(route) }
   claim @follows(old self)
   claim @changed_only_along(routes, old self)
-  claim every route in routes { not @is_open(route) }
+  claim if every route in routes { route.fund is :proceeds(_) } { @only_paid_out_since(old self) }
+  claim every route in routes { @cents_in(route.fund) == 0 or @room[@debt_of(route)] == 0 }
 
   var paid = List<Flow>()
   loop {
     invariant @follows(old self)
     invariant @changed_only_along(routes, old self)
+    invariant if every route in routes { route.fund is :proceeds(_) } {
+      @only_paid_out_since(old self)
+    }
 
     open = routes.filter(route => @is_open(route))
     if open.is_empty() { return paid }
@@ -109,6 +113,18 @@ pub spec fn Ledger.changed_only_along(self, routes: [Route], earlier: Ledger) ->
         and (share.held <= earlier.shares[at].held or any route in routes { route.lien == at })
     }
     and (@proceeds == earlier.proceeds or any route in routes { route.fund is :proceeds(_) })
+}
+
+// Whether money has only gone from the boats' proceeds to their liens.
+pub spec fn Ledger.only_paid_out_since(self, earlier: Ledger) -> Bool {
+  @follows(earlier)
+    and every boat, left in @proceeds { left <= earlier.proceeds[boat] }
+    and every debt, left in @room {
+      left <= earlier.room[debt] and @ceiling(debt) == earlier.ceiling(debt)
+    }
+    and every at, share in @shares {
+      share.held == earlier.shares[at].held or earlier.cents_in(:proceeds(share.lien.boat)) > 0
+    }
 }
 
 fn Ledger.balance(self, fund: Fund) -> Money {
@@ -243,7 +259,7 @@ spec fn Ledger.is_for(self, route: Route, debt: Int) -> Bool {
   route.lien < @shares.size and @shares[route.lien].lien.debt == debt
 }
 
-spec fn Ledger.cents_in(self, fund: Fund) -> Int {
+pub spec fn Ledger.cents_in(self, fund: Fund) -> Int {
   match fund {
     :proceeds(boat) => if boat < @proceeds.size { @proceeds[boat].units } else { 0 }
     :share(lien) => if lien < @shares.size { @shares[lien].held.units } else { 0 }
@@ -270,10 +286,17 @@ fn Ledger.apply_all(edit self, flows: [Flow]) {
   proved require every debt in 0..@room.size { @credited(flows, debt) <= @room[debt].units }
   claim @follows(old self)
   claim @changed_only_along(flows.map(flow => flow.route), old self)
+  claim if every flow in flows { flow.route.fund is :proceeds(_) } {
+    @only_paid_out_since(old self)
+  }
 
   for at, flow in flows {
     invariant @follows(old self)
     invariant @changed_only_along(flows.map(each => each.route), old self)
+    invariant if every each in flows { each.route.fund is :proceeds(_) } {
+      @only_paid_out_since(old self)
+    }
+
     invariant every fund: Fund { drawn(flows[at..], fund) <= @cents_in(fund) }
     invariant every debt in 0..@room.size {
       (old self).credited(flows[at..], debt) <= @room[debt].units
@@ -289,6 +312,7 @@ fn Ledger.apply(edit self, flow: Flow) {
   proved require every debt, most in @room { not @is_for(flow.route, debt) or flow.amount <= most }
   claim @follows(old self)
   claim @changed_only_along([flow.route], old self)
+  claim if flow.route.fund is :proceeds(_) { @only_paid_out_since(old self) }
 
   match flow.route.fund {
     :proceeds(boat) => @proceeds[boat] -= flow.amount

@@ -16,14 +16,48 @@ pub fn ranked_liens(classes: [Class], boats: [Boat], claims: [Claim]) -> List<Li
     are_distinct(boats.map(boat => boat.name)) and are_distinct(claims.map(debt => debt.id))
   }
 
+  claim if succeeds {
+    every lien in result {
+      any name in claims[lien.debt].boats { name == boats[lien.boat].name }
+    }
+  }
+
+  claim if succeeds {
+    every at, debt in claims {
+      every name in debt.boats { has_lien(result, boats, at, name) }
+    }
+  }
+
   boat_positions = positions(boats.map(boat => boat.name), name => :repeated_boat(name))
   _ = positions(claims.map(debt => debt.id), id => :repeated_claim(id))
   ranks = ranks_of(classes, claims)
 
   var liens = List<Lien>()
   for at, debt in claims {
+    invariant every lien in liens {
+      lien.boat < boats.size
+        and lien.debt < claims.size
+        and any name in claims[lien.debt].boats { name == boats[lien.boat].name }
+    }
+
+    invariant every done in 0..at {
+      every name in claims[done].boats { has_lien(liens, boats, done, name) }
+    }
+
     var named = Set<Size>()
-    for name in debt.boats {
+    for place, name in debt.boats {
+      invariant every lien in liens {
+        lien.boat < boats.size
+          and lien.debt < claims.size
+          and any each in claims[lien.debt].boats { each == boats[lien.boat].name }
+      }
+
+      invariant every done in 0..at {
+        every each in claims[done].boats { has_lien(liens, boats, done, each) }
+      }
+
+      invariant every done in 0..place { has_lien(liens, boats, at, debt.boats[done]) }
+
       boat = boat_positions.get(name) else fail Problem.unknown_boat(debt.id, name)
       if not named.add(boat) { fail Problem.boat_named_twice(debt.id, name) }
       liens.push(Lien { boat, debt: at, rank: ranks[at] })
@@ -32,6 +66,12 @@ pub fn ranked_liens(classes: [Class], boats: [Boat], claims: [Claim]) -> List<Li
 
   liens.sort_by(lien => (lien.boat, lien.rank))
   liens
+}
+
+pub spec fn has_lien(liens: [Lien], boats: [Boat], debt: Int, boat: Str) -> Bool {
+  any lien in liens {
+    lien.debt == debt and lien.boat < boats.size and boats[lien.boat].name == boat
+  }
 }
 
 pub spec fn are_distinct(names: [Text]) -> Bool {

@@ -46,6 +46,12 @@ pub fn settle(estate: Estate) -> Settlement {
   claim if succeeds { accounts_for_every_cent(estate, result) }
   claim if succeeds { pays_no_claim_twice(estate, result) }
   claim if succeeds {
+    every payout in result.payouts { is_on_a_claimed_boat(estate, payout) }
+  }
+
+  claim if succeeds { lists_every_lien(estate, result) }
+  claim if succeeds { follows_the_ranks(estate, result) }
+  claim if succeeds {
     every payout in result.payouts { differs_only_as_agreed(estate, payout) }
   }
 
@@ -59,6 +65,13 @@ pub fn settle(estate: Estate) -> Settlement {
   handovers = redistribution.redistribute(edit books, standing)
 
   payouts = list_payouts(estate, ordinary, books)
+
+  // This links each payout to the agreements through the promises that list its lien.
+  prove every at, payout in payouts { differs_only_as_agreed(estate, payout) } by {
+    prove every promise in standing { promise.is_agreed(estate, liens) }
+    changes_were_agreed(estate, liens, standing, at, payout)
+  }
+
   transfers = handovers.map(handover => transfer(estate, liens, handover))
 
   Settlement {
@@ -94,6 +107,41 @@ pub spec fn pays_no_claim_twice(estate: Estate, settled: Settlement) -> Bool {
       and settled.claims[at].id == debt.id
       and settled.claims[at].paid.units == cents_paid_to(settled.payouts, debt.id)
   }
+}
+
+pub spec fn is_on_a_claimed_boat(estate: Estate, payout: Payout) -> Bool {
+  any debt in estate.claims {
+    debt.id == payout.claim_id
+      and debt.creditor == payout.creditor
+      and any name in debt.boats { name == payout.boat }
+  }
+}
+
+pub spec fn lists_every_lien(estate: Estate, settled: Settlement) -> Bool {
+  every debt in estate.claims {
+    every name in debt.boats {
+      any payout in settled.payouts { payout.claim_id == debt.id and payout.boat == name }
+    }
+  }
+}
+
+// If the ordinary shares leave a claim short, its boats have no surplus, and no ordinary share for
+// a lower rank.
+pub spec fn follows_the_ranks(estate: Estate, settled: Settlement) -> Bool {
+  every debt in estate.claims {
+    ordinary_cents_of(settled.payouts, debt.id) == debt.amount.units
+      or every short in settled.payouts {
+        short.claim_id != debt.id
+          or (every boat in settled.boats { boat.name != short.boat or boat.surplus == 0 }
+            and every other in settled.payouts {
+              other.boat != short.boat or other.rank <= short.rank or other.ordinary == 0
+            })
+      }
+  }
+}
+
+pub spec fn ordinary_cents_of(payouts: [Payout], claim_id: Str) -> Int {
+  payouts.sum(payout => if payout.claim_id == claim_id { payout.ordinary.units } else { 0 })
 }
 
 // A payout is below its ordinary share only if its creditor stepped behind on that boat, and above
@@ -132,6 +180,24 @@ pub spec fn cents_paid_to(payouts: [Payout], claim_id: Str) -> Int {
   payouts.sum(payout => if payout.claim_id == claim_id { payout.paid.units } else { 0 })
 }
 
+proof fn changes_were_agreed(
+  estate: Estate,
+  liens: [Lien],
+  standing: [promises.Promise],
+  at: Int,
+  payout: Payout,
+) {
+  require every promise in standing { promise.is_agreed(estate, liens) }
+  require 0 <= at < liens.size,
+    liens[at].boat < estate.boats.size,
+    liens[at].debt < estate.claims.size
+  require payout.boat == estate.boats[liens[at].boat].name
+  require payout.creditor == estate.claims[liens[at].debt].creditor
+  require payout.paid >= payout.ordinary or any promise in standing { promise.junior.liens.has(at) }
+  require payout.paid <= payout.ordinary or any promise in standing { promise.senior.liens.has(at) }
+  claim differs_only_as_agreed(estate, payout)
+}
+
 // No sum of payments can be more than the total price, so none overflows if this doesn't.
 fn check_total_price(boats: [Boat]) {
   if boats.sum(boat => i128(boat.price.units)) > Int.max_value() { fail Problem.prices_too_large }
@@ -141,6 +207,7 @@ fn costs_paid(boat: Boat) -> Money { min(boat.costs, boat.price) }
 
 // Pays the costs, and then each rank in turn across the whole fleet.
 fn ordinary_shares(boats: [Boat], claims: [Claim], liens: [Lien]) -> Ledger {
+  proved require every lien in liens { lien.boat < boats.size and lien.debt < claims.size }
   claim result.shares.size == liens.size
     and result.proceeds.size == boats.size
     and result.room.size == claims.size
@@ -149,21 +216,43 @@ fn ordinary_shares(boats: [Boat], claims: [Claim], liens: [Lien]) -> Ledger {
     costs_paid(boat).units + result.cents_on(at) == boat.price.units
   }
 
-  claim every at, debt in claims { result.ceiling(at) <= debt.amount.units }
+  claim every at, debt in claims { result.ceiling(at) == debt.amount.units }
+  claim every lien in liens { is_respected(lien, result) }
 
   proceeds: List<Money> = boats.map(boat => boat.price - costs_paid(boat))
   var books = Ledger.new(liens, proceeds, claims.map(debt => debt.amount))
   spec start = books
 
-  var routes = List.filled_by(liens.size, at => Route { fund: :proceeds(liens[at].boat), lien: at })
-  routes.sort_by(route => liens[route.lien].rank)
-  for equals in routes.chunks_by(route => liens[route.lien].rank) {
-    invariant books.follows(start)
+  routes = List.filled_by(liens.size, at => Route { fund: :proceeds(liens[at].boat), lien: at })
+  by_rank = routes.group_by(route => liens[route.lien].rank)
+  lowest = liens.map(lien => lien.rank).max() else return books
+  for rank in 0..lowest + 1 {
+    invariant books.only_paid_out_since(start)
+    invariant every share in books.shares { share.lien.rank < rank or share.held == 0 }
+    invariant every lien in liens { lien.rank >= rank or is_respected(lien, books) }
+
+    prove every at, lien in liens { routes[at].lien == at and by_rank.has(lien.rank) }
+    equals = by_rank.get(rank) else continue
+    prove every at, lien in liens { lien.rank != rank or equals.has(routes[at]) }
+    prove every route in equals {
+      liens[route.lien].rank == rank and route.fund is :proceeds(_)
+    }
 
     _ = books.divide(equals)
   }
 
   books
+}
+
+// Whether a lien's claim is paid in full, or else its boat has nothing left and has paid nothing to
+// a lower rank.
+spec fn is_respected(lien: Lien, books: Ledger) -> Bool {
+  lien.debt < books.room.size
+    and lien.boat < books.proceeds.size
+    and (books.room[lien.debt] == 0
+      or (books.proceeds[lien.boat] == 0 and every share in books.shares {
+        share.lien.boat != lien.boat or share.lien.rank <= lien.rank or share.held == 0
+      }))
 }
 
 fn boat_account(boat: Boat, surplus: Money) -> BoatAccount {
@@ -193,7 +282,7 @@ fn claim_accounts(claims: [Claim], books: Ledger) -> List<ClaimAccount> {
 }
 
 fn list_payouts(estate: Estate, ordinary: Ledger, books: Ledger) -> List<Payout> {
-  proved require ordinary.shares.size == books.shares.size
+  proved require books.follows(ordinary)
   proved require every share in books.shares {
     share.lien.boat < estate.boats.size and share.lien.debt < estate.claims.size
   }
@@ -216,6 +305,10 @@ fn list_payouts(estate: Estate, ordinary: Ledger, books: Ledger) -> List<Payout>
 
   claim every at, debt in estate.claims {
     cents_paid_to(result, debt.id) == books.cents_held_by(at)
+  }
+
+  claim every at, debt in estate.claims {
+    ordinary_cents_of(result, debt.id) == ordinary.cents_held_by(at)
   }
 
   List.filled_by(books.shares.size, at => {

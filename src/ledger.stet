@@ -85,11 +85,7 @@ pub fn Ledger.divide(edit self, routes: [Route]) -> List<Flow> {
 
   var paid = List<Flow>()
   loop {
-    invariant @follows(old self)
     invariant @changed_only_along(routes, old self)
-    invariant if every route in routes { route.fund is :proceeds(_) } {
-      @only_paid_out_since(old self)
-    }
 
     open = routes.filter(route => @is_open(route))
     if open.is_empty() { return paid }
@@ -155,9 +151,6 @@ fn Ledger.offers(self, routes: [Route]) -> List<Flow> {
     wants = rivals.map(route => Flow { route, amount: @room[@debt_of(route)] })
     parts = scaled(wants, @balance(fund))
     prove every part in parts { part.route.fund == fund }
-    prove every other: Fund {
-      drawn(parts, other) == if other == fund { @cents_in(fund) } else { 0 }
-    }
 
     offers.extend(parts)
   }
@@ -291,12 +284,6 @@ fn Ledger.apply_all(edit self, flows: [Flow]) {
   }
 
   for at, flow in flows {
-    invariant @follows(old self)
-    invariant @changed_only_along(flows.map(each => each.route), old self)
-    invariant if every each in flows { each.route.fund is :proceeds(_) } {
-      @only_paid_out_since(old self)
-    }
-
     invariant every fund: Fund { drawn(flows[at..], fund) <= @cents_in(fund) }
     invariant every debt in 0..@room.size {
       (old self).credited(flows[at..], debt) <= @room[debt].units

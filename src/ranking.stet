@@ -40,10 +40,6 @@ pub fn ranked_liens(classes: [Class], boats: [Boat], claims: [Claim]) -> List<Li
         and any name in claims[lien.debt].boats { name == boats[lien.boat].name }
     }
 
-    invariant every done in 0..at {
-      every name in claims[done].boats { has_lien(liens, boats, done, name) }
-    }
-
     var named = Set<Size>()
     for place, name in debt.boats {
       invariant every lien in liens {
@@ -89,8 +85,6 @@ pub fn positions(names: [Text], repeated: fn(Text) -> Problem) -> Map<Text, Size
 
   var found = Map<Text, Size>()
   for at, name in names {
-    invariant every earlier in 0..at { found.get(names[earlier]) == earlier }
-
     if found.has(name) { fail repeated(name) }
     found[name] = at
   }

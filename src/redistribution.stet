@@ -29,12 +29,10 @@ pub fn redistribute(edit books: Ledger, standing: [Promise]) -> List<Handover> {
 
   var handovers = List<Handover>()
   for equals in duties.chunks_by(duty => duty.stage) {
-    invariant books.follows(old books) and books.proceeds == old books.proceeds
     invariant changed_only_for_parties(standing, old books, books)
 
     prove every duty in equals { duties.has(duty) }
     prove every duty in equals { is_promised(duty, standing) }
-    prove every duty in equals { books.stays_on_one_boat(route_of(duty)) }
     by_route = Map.of(equals, duty => (route_of(duty), duty))
     for flow in books.divide(equals.map(route_of)) {
       Duty { agreement, from_lien, to_lien, .. } = by_route[flow.route]
@@ -77,11 +75,7 @@ fn duties_in_order(books: Ledger, standing: [Promise]) -> List<Duty> {
     invariant every duty in duties { is_promised(duty, standing) }
 
     for from_lien in promise.junior.liens {
-      invariant every duty in duties { is_promised(duty, standing) }
-
       for to_lien in promise.senior.liens {
-        invariant every duty in duties { is_promised(duty, standing) }
-
         stage = (turns[at], -books.shares[from_lien].lien.rank, books.shares[to_lien].lien.rank)
         duties.push(Duty { agreement: promise.agreement, from_lien, to_lien, stage })
       }

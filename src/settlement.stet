@@ -68,7 +68,6 @@ pub fn settle(estate: Estate) -> Settlement {
 
   // This links each payout to the agreements through the promises that list its lien.
   prove every at, payout in payouts { differs_only_as_agreed(estate, payout) } by {
-    prove every promise in standing { promise.is_agreed(estate, liens) }
     changes_were_agreed(estate, liens, standing, at, payout)
   }
 

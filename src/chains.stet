@@ -2,10 +2,10 @@
 import graph
 import ./promises { Promise }
 
-// Promises contradict each other if following them leads back to the same creditor on the same
-// boat. Nobody in such a ring can be put first, so they're all canceled.
 pub data Sorted { standing: List<Promise>, canceled: List<Promise> }
 
+// Promises contradict each other if following them leads back to the same creditor on the same
+// boat. Nobody in such a ring can be put first, so they're all canceled.
 pub fn cancel_contradictions(promises: [Promise]) -> Sorted {
   claim every promise in result.standing { promises.has(promise) }
 

@@ -1,5 +1,7 @@
 // Keeps track of where every cent is. Money moves only by `Ledger.divide`, which both the ordinary
 // shares and the agreements use.
+part ledger_terms
+
 import ./estate { Money }
 import ./ranking { Lien }
 
@@ -20,43 +22,6 @@ pub type Ledger {
   // How much more each claim may receive. Handing money over doesn't raise it again, so nobody has
   // to make good what another creditor chose to give away.
   pub readonly room: List<Money>,
-}
-
-// All the cents on a boat, whether or not they've been paid out.
-pub spec fn Ledger.cents_on(self, boat: Int) -> Int {
-  (@proceeds.get(boat)?.units else 0) + @cents_paid_on(boat)
-}
-
-pub spec fn Ledger.cents_paid_on(self, boat: Int) -> Int {
-  @shares.sum(share => if share.lien.boat == boat { share.held.units } else { 0 })
-}
-
-// The cents that a claim holds, on all its boats.
-pub spec fn Ledger.cents_held_by(self, debt: Int) -> Int {
-  @shares.sum(share => if share.lien.debt == debt { share.held.units } else { 0 })
-}
-
-// The most cents that a claim could end up with.
-pub spec fn Ledger.ceiling(self, debt: Int) -> Int {
-  @cents_held_by(debt) + (@room.get(debt)?.units else 0)
-}
-
-// Whether this ledger has the same liens as an earlier one and the same money on each boat, and no
-// claim's ceiling has risen.
-pub spec fn Ledger.follows(self, earlier: Ledger) -> Bool {
-  @shares.size == earlier.shares.size
-    and @proceeds.size == earlier.proceeds.size
-    and @room.size == earlier.room.size
-    and every at, share in @shares { share.lien == earlier.shares[at].lien }
-    and every boat in 0..@proceeds.size { @cents_on(boat) == earlier.cents_on(boat) }
-    and every debt in 0..@room.size { @ceiling(debt) <= earlier.ceiling(debt) }
-}
-
-pub spec fn Ledger.stays_on_one_boat(self, route: Route) -> Bool {
-  route.lien < @shares.size and match route.fund {
-    :proceeds(boat) => boat == @shares[route.lien].lien.boat
-    :share(lien) => lien < @shares.size and @shares[lien].lien.boat == @shares[route.lien].lien.boat
-  }
 }
 
 pub fn Ledger.new(liens: [Lien], take proceeds: List<Money>, take debts: List<Money>) -> Ledger {
@@ -98,29 +63,6 @@ pub fn Ledger.divide(edit self, routes: [Route]) -> List<Flow> {
 
     paid.extend(flows.filter(flow => flow.amount > 0))
   }
-}
-
-// Whether money has left only the funds of these routes, and reached only their liens.
-pub spec fn Ledger.changed_only_along(self, routes: [Route], earlier: Ledger) -> Bool {
-  @shares.size == earlier.shares.size
-    and every at, share in @shares {
-      (share.held >= earlier.shares[at].held
-          or any route in routes { route.fund is :share(lien) and lien == at })
-        and (share.held <= earlier.shares[at].held or any route in routes { route.lien == at })
-    }
-    and (@proceeds == earlier.proceeds or any route in routes { route.fund is :proceeds(_) })
-}
-
-// Whether money has only gone from the boats' proceeds to their liens.
-pub spec fn Ledger.only_paid_out_since(self, earlier: Ledger) -> Bool {
-  @follows(earlier)
-    and every boat, left in @proceeds { left <= earlier.proceeds[boat] }
-    and every debt, left in @room {
-      left <= earlier.room[debt] and @ceiling(debt) == earlier.ceiling(debt)
-    }
-    and every at, share in @shares {
-      share.held == earlier.shares[at].held or earlier.cents_in(:proceeds(share.lien.boat)) > 0
-    }
 }
 
 fn Ledger.balance(self, fund: Fund) -> Money {
@@ -175,6 +117,7 @@ fn Ledger.payments_in_full(self, offers: [Flow]) -> List<Flow> {
   spec var done: [Int] = []
   var payments = List<Flow>()
   for debt, offered in by_debt {
+    // Each claim comes up once and takes no more than its own offers, so no fund is overdrawn.
     invariant every other in 0..@room.size {
       @credited(payments, other) <= if _rest.has(other) { 0 } else { @room[other].units }
     }
@@ -213,50 +156,6 @@ fn Ledger.payments_in_full(self, offers: [Flow]) -> List<Flow> {
   }
 
   payments
-}
-
-spec fn drawn(flows: [Flow], fund: Fund) -> Int {
-  claim result >= 0
-
-  flows.sum(flow => if flow.route.fund == fund { flow.amount.units } else { 0 })
-}
-
-spec fn Ledger.drawn_by(self, debts: [Int], flows: [Flow], fund: Fund) -> Int {
-  claim 0 <= result <= drawn(flows, fund)
-
-  flows.sum(
-    flow => if flow.route.fund == fund
-        and flow.route.lien < @shares.size
-        and debts.has(@shares[flow.route.lien].lien.debt) {
-      flow.amount.units
-    } else {
-      0
-    }
-  )
-}
-
-proof fn one_more_claim(books: Ledger, debts: [Int], debt: Int, flows: [Flow], fund: Fund) {
-  require not debts.has(debt)
-  claim books.drawn_by(debts + [debt], flows, fund)
-    == books.drawn_by(debts, flows, fund)
-      + drawn(flows.filter(flow => books.is_for(flow.route, debt)), fund)
-}
-
-spec fn Ledger.credited(self, flows: [Flow], debt: Int) -> Int {
-  claim result >= 0
-
-  flows.sum(flow => if @is_for(flow.route, debt) { flow.amount.units } else { 0 })
-}
-
-spec fn Ledger.is_for(self, route: Route, debt: Int) -> Bool {
-  route.lien < @shares.size and @shares[route.lien].lien.debt == debt
-}
-
-pub spec fn Ledger.cents_in(self, fund: Fund) -> Int {
-  match fund {
-    :proceeds(boat) => if boat < @proceeds.size { @proceeds[boat].units } else { 0 }
-    :share(lien) => if lien < @shares.size { @shares[lien].held.units } else { 0 }
-  }
 }
 
 // Scales flows up or down so that they add up to exactly `total`. The odd cents go to the largest

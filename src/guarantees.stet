@@ -1,0 +1,126 @@
+// What `settle` guarantees of every settlement that it returns. None of this runs.
+part of settlement
+
+// Costs, payouts and surplus equal each boat's price.
+pub spec fn accounts_for_every_cent(estate: Estate, settled: Settlement) -> Bool {
+  settled.boats.size == estate.boats.size and every at, boat in estate.boats {
+    settled.boats[at].name == boat.name
+      and settled.boats[at].price == boat.price
+      and settled.boats[at].costs == min(boat.costs, boat.price)
+      and settled.boats[at].costs.units
+          + cents_paid_from(settled.payouts, boat.name)
+          + settled.boats[at].surplus.units
+        == boat.price.units
+  }
+}
+
+// A claim's payouts add up to what its account says, which is no more than it's owed.
+pub spec fn pays_no_claim_twice(estate: Estate, settled: Settlement) -> Bool {
+  settled.claims.size == estate.claims.size and every at, debt in estate.claims {
+    cents_paid_to(settled.payouts, debt.id) <= debt.amount.units
+      and settled.claims[at].id == debt.id
+      and settled.claims[at].paid.units == cents_paid_to(settled.payouts, debt.id)
+  }
+}
+
+// A payout is for one of the estate's claims, to its creditor, from a boat that it's against.
+pub spec fn is_on_a_claimed_boat(estate: Estate, payout: Payout) -> Bool {
+  any debt in estate.claims {
+    debt.id == payout.claim_id
+      and debt.creditor == payout.creditor
+      and any name in debt.boats { name == payout.boat }
+  }
+}
+
+// No claim is left out of the payouts of a boat that it's against.
+pub spec fn lists_every_lien(estate: Estate, settled: Settlement) -> Bool {
+  every debt in estate.claims {
+    every name in debt.boats {
+      any payout in settled.payouts { payout.claim_id == debt.id and payout.boat == name }
+    }
+  }
+}
+
+// If the ordinary shares leave a claim short, its boats have no surplus, and no ordinary share for
+// a lower rank.
+pub spec fn follows_the_ranks(estate: Estate, settled: Settlement) -> Bool {
+  every debt in estate.claims {
+    ordinary_cents_of(settled.payouts, debt.id) == debt.amount.units
+      or every short in settled.payouts {
+        short.claim_id != debt.id
+          or (every boat in settled.boats { boat.name != short.boat or boat.surplus == 0 }
+            and every other in settled.payouts {
+              other.boat != short.boat or other.rank <= short.rank or other.ordinary == 0
+            })
+      }
+  }
+}
+
+// A payout is below its ordinary share only if its creditor stepped behind on that boat, and above
+// it only if its creditor was let ahead there.
+pub spec fn differs_only_as_agreed(estate: Estate, payout: Payout) -> Bool {
+  (payout.paid >= payout.ordinary or any deal in estate.agreements {
+    deal.creditor == payout.creditor and deal.covers(payout.boat)
+  })
+    and (payout.paid <= payout.ordinary or any deal in estate.agreements {
+      deal.behind == payout.creditor and deal.covers(payout.boat)
+    })
+}
+
+// Whatever the agreements are, a creditor who signed none is paid what it would be with none at
+// all, and so are the costs and the surplus.
+pub proof fn agreements_leave_others_alone(estate: Estate, plain: Estate) {
+  require plain == Estate { ..estate, agreements: [] }
+
+  claim if settle(estate) returns settled and settle(plain) returns without {
+    settled.boats == without.boats
+      and settled.payouts.size == without.payouts.size
+      and every at, payout in settled.payouts {
+        payout.ordinary == without.payouts[at].paid
+          and (payout == without.payouts[at] or any deal in estate.agreements {
+            deal.creditor == payout.creditor or deal.behind == payout.creditor
+          })
+      }
+  }
+}
+
+pub spec fn cents_paid_from(payouts: [Payout], boat: Str) -> Int {
+  payouts.sum(payout => if payout.boat == boat { payout.paid.units } else { 0 })
+}
+
+pub spec fn cents_paid_to(payouts: [Payout], claim_id: Str) -> Int {
+  payouts.sum(payout => if payout.claim_id == claim_id { payout.paid.units } else { 0 })
+}
+
+pub spec fn ordinary_cents_of(payouts: [Payout], claim_id: Str) -> Int {
+  payouts.sum(payout => if payout.claim_id == claim_id { payout.ordinary.units } else { 0 })
+}
+
+// Whether a lien's claim is paid in full, or else its boat has nothing left and has paid nothing to
+// a lower rank.
+spec fn is_respected(lien: Lien, books: Ledger) -> Bool {
+  lien.debt < books.room.size
+    and lien.boat < books.proceeds.size
+    and (books.room[lien.debt] == 0
+      or (books.proceeds[lien.boat] == 0 and every share in books.shares {
+        share.lien.boat != lien.boat or share.lien.rank <= lien.rank or share.held == 0
+      }))
+}
+
+proof fn changes_were_agreed(
+  estate: Estate,
+  liens: [Lien],
+  standing: [Promise],
+  at: Int,
+  payout: Payout,
+) {
+  require every promise in standing { promise.is_agreed(estate, liens) }
+  require 0 <= at < liens.size,
+    liens[at].boat < estate.boats.size,
+    liens[at].debt < estate.claims.size
+  require payout.boat == estate.boats[liens[at].boat].name
+  require payout.creditor == estate.claims[liens[at].debt].creditor
+  require payout.paid >= payout.ordinary or any promise in standing { promise.junior.liens.has(at) }
+  require payout.paid <= payout.ordinary or any promise in standing { promise.senior.liens.has(at) }
+  claim differs_only_as_agreed(estate, payout)
+}

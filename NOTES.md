@@ -16,3 +16,17 @@
 4. In the ordinary shares, a boat pays nothing to a lower claim, or as surplus, while a higher claim on it is short.
 5. An agreement moves money only from the creditor who stepped behind to the one it stepped behind, and only on a boat that it covers.
 6. Every circle of priorities is reported, with how it was settled.
+
+## Other rules
+
+- Costs above a boat's price are paid up to the price. The rest is reported as unpaid, and no other boat pays it.
+- Claims of the same date, in a class that ranks by date, share pro rata.
+- Among equals, a claim on several boats counts in full against each. If that offers it more than it's owed, it takes the same fraction of each offer, and the rest is offered again to the others.
+- Odd cents go to the largest fractions. In a tie they go to the claim, or come from the boat, that's listed first.
+- An agreement covers all the claims of both creditors, but acts only on boats where both have one. Money never changes boats.
+- A chain of agreements is worked from the back: a creditor hands over after everyone who stands behind it has, and passes on what it got from them.
+- Apart from that, the lowest ranking money is handed over first, and to the highest ranking claim first. Equals share pro rata.
+- If two agreements make the same promise on a boat, it counts once, under the one that's listed first.
+- A circle is reported even if no money had to move. Passing only some of a group of equal claims counts as a circle.
+- Names and ids are compared exactly, so "Quay Yard" and "quay yard" are two creditors.
+- The whole estate is refused for an unknown field, class, boat or party, a blank or repeated name or id, a claim that names a boat twice or lacks a date that it needs, an empty list of boats in a claim or an agreement, a creditor who steps behind itself, or prices that add up to more than 92,233,720,368,547,758.07.

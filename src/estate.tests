@@ -26,3 +26,15 @@ test "a misspelled field or a blank name is refused" {
   boat = each(`{"name": "A", "price": 1, "cost": 1}`, `{"name": " ", "price": 1}`)
   expect read_estate(with_boat(boat)) fails json.Error { .. }
 }
+
+test "an agreement covers the whole fleet unless it names boats, and it can't name none" {
+  start = `{"classes": [], "boats": [], "claims": [], "agreements": [{"id": "d", "creditor": "a", "behind": "b"`
+  expect read_estate(start + "}]}").agreements[0].covers("B")
+
+  limited = read_estate(start + `, "boats": ["A"]}]}`).agreements[0]
+  expect limited.covers("A") and not limited.covers("B")
+  expect read_estate(start + `, "boats": []}]}`) fails json.Error {
+    path: "agreements[0].boats",
+    ..,
+  }
+}

@@ -105,10 +105,21 @@ fn claims_section(claims: [ClaimAccount]) -> Text {
 }
 
 fn creditors_section(claims: [ClaimAccount]) -> Text {
-  rows: List<List<Text>> = claims
-    .group_by(debt => debt.creditor)
-    .map((creditor, debts) => [creditor, figure(debts.sum(debt => debt.paid))])
+  rows: List<List<Text>> = totals_to_pay(claims).map((creditor, total) => [creditor, figure(total)])
   "To pay\n" + indented(unicode.format_table(rows, [:left, :right]))
+}
+
+// The administrator pays from this, so it has every creditor, with all that its claims are paid.
+fn totals_to_pay(claims: [ClaimAccount]) -> Map<Text, Amount> {
+  claim every debt in claims { result.has(debt.creditor) }
+  claim every creditor, total in result {
+    total.units == claims.sum(debt => if debt.creditor == creditor { debt.paid.units } else { 0 })
+  }
+
+  var totals = Map<Text, Amount>()
+  for debt in claims { totals.get_or_insert(debt.creditor, 0) += debt.paid }
+
+  totals
 }
 
 fn figure(amount: Amount) -> Text { amount.text().with_commas() }

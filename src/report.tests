@@ -1,4 +1,5 @@
 import ./estate { Estate }
+import ./random_estates { for_random_estates }
 import ./samples { agreement, boat, debt, usual_classes }
 
 const fleet: [u8] = embed "../examples/fleet.json"
@@ -31,4 +32,66 @@ test "a circle through equal claims and contradicting agreements" {
 
     Agreements that moved no money: y behind z, z behind y
     """)
+}
+
+test "a creditor is to be paid for all its claims, on all boats, after the agreements" {
+  settled = settlement.settle(Estate {
+    classes: usual_classes(),
+    boats: [boat("A", 1000), boat("B", 700.25)],
+    claims: [
+      debt("bank/1", "mortgage", 900),
+      debt("yard", "repairs", 300),
+      debt("bank/2", "loans", 800, "A B"),
+      debt("fund", "loans", 5),
+    ],
+    agreements: [agreement("bank behind yard")],
+  })
+
+  expect text_report(settled).ends_with("""
+    To pay
+      bank  1,400.25
+      yard    300.00
+      fund      0.00
+
+    """)
+}
+
+// Reads the rows below a heading, without their padding and commas.
+fn rows_under(report: Str, heading: Str) -> List<Text> {
+  section = report.split_text("\n\n").first_where(each => each.starts_with(heading))
+    else panic("no such heading")
+  section.lines()[1..].map(row => row.replace(",", "").words().list().join(" "))
+}
+
+test "the list to pay has each creditor once, with the sum of its payouts" (seed: u64) {
+  for_random_estates(seed, (given, result) => {
+    creditors = Set.of(given.claims.map(each => each.creditor)).keys()
+    expect rows_under(text_report(result), "To pay") == creditors.map(creditor => {
+      "{creditor} {result.payouts.filter(each => each.creditor == creditor).sum(each => each.paid)}"
+    })
+  })
+}
+
+test "the tables of boats and claims show the settlement's figures" (seed: u64) {
+  for_random_estates(seed, (_, result) => {
+    report = text_report(result)
+    expect rows_under(report, "Claims")[1..] == result.claims.map(
+      each => "{each.id} {each.creditor} {each.amount} {each.paid} {each.unpaid}"
+    )
+
+    for sold in result.boats {
+      var rows: List<Text> = ["Costs {sold.costs}"]
+      for each in result.payouts.filter(payout => payout.boat == sold.name) {
+        rows.push("{each.rank} {each.claim_id} {each.creditor} {each.ordinary} {each.paid}")
+      }
+
+      rows.push("Surplus {sold.surplus}")
+      if sold.unpaid_costs > 0 {
+        rows.push("The price left {sold.unpaid_costs} of the costs unpaid.")
+      }
+
+      expect rows_under(report, "{sold.name}, sold for {sold.price.text().with_commas()}\n")[1..]
+        == rows
+    }
+  })
 }

@@ -1,57 +1,9 @@
 // Tries the rules in NOTES.md on random estates. The checks read only the estate and the
 // settlement, and call none of the library's helpers.
 import random
-import ./estate { Agreement, Amount, Claim, Estate, Money }
-import ./samples { boat, debt, usual_classes }
+import ./estate { Agreement, Amount, Claim, Estate }
+import ./random_estates { for_random_estates, random_estate }
 import ./settlement { Payout, Settlement, settle }
-
-// There are few boats, creditors and dates, so that ties, chains and rings are common. Amounts of a
-// few cents show up rounding, and huge ones show up overflow.
-fn random_estate(edit rng: random.Rng) -> Estate {
-  scale = [6, 10_000, 1 << 61][rng.below(3)]
-  fleet = ["A", "B", "C"].first_items(1 + rng.below(3)).map(name => Text(name))
-  classes = usual_classes()
-
-  var boats = fleet.map(name => boat(name, 0))
-  for edit each in boats {
-    each.price = Money.units(rng.below(2 * scale) / 2 + rng.below(scale / 4))
-    each.costs = Money.units(rng.below(scale / 3))
-  }
-
-  var claims = List<Claim>()
-  for at in 0..1 + rng.below(9) {
-    id = "c{rng.below(6)}/{at}"
-    class = classes[rng.below(classes.size)].name
-    amount = Money.units(rng.below(scale) / (1 + rng.below(3)))
-    named = some_of(edit rng, fleet).join(" ")
-    claims.push(debt(id, class, amount, named, "2026-01-0{1 + rng.below(3)}"))
-  }
-
-  var agreements = List<Agreement>()
-  for at in 0..rng.below(7) {
-    creditor = claims[rng.below(claims.size)].creditor
-    behind = claims[rng.below(claims.size)].creditor
-    var deal = Agreement { id: "deed {at}", creditor, behind }
-    if rng.below(3) == 0 { deal.boats = some_of(edit rng, fleet).map(name => name) }
-    if creditor != behind { agreements.push(deal) }
-  }
-
-  Estate { classes, boats, claims, agreements }
-}
-
-fn some_of(edit rng: random.Rng, names: [Text]) -> List<Text> {
-  var shuffled = copy names
-  rng.shuffle(edit shuffled)
-  shuffled.first_items(1 + rng.below(names.size))
-}
-
-fn for_random_estates(seed: u64, check: fn(Estate, Settlement)) {
-  var rng = random.new(seed)
-  for _ in 0..20 {
-    given = random_estate(edit rng)
-    check(given, settle(given))
-  }
-}
 
 fn claim_of(given: Estate, payout: Payout) -> Claim {
   given.claims.first_where(each => each.id == payout.claim_id) else panic("no such claim")

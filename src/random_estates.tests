@@ -1,0 +1,53 @@
+// Makes small random estates, for tests to try their rules on.
+import random
+import ./estate { Agreement, Claim, Estate, Money }
+import ./samples { boat, debt, usual_classes }
+import ./settlement { Settlement, settle }
+
+// There are few boats, creditors and dates, so that ties, chains and rings are common. Amounts of a
+// few cents show up rounding, and huge ones show up overflow.
+pub fn random_estate(edit rng: random.Rng) -> Estate {
+  scale = [6, 10_000, 1 << 61][rng.below(3)]
+  fleet = ["A", "B", "C"].first_items(1 + rng.below(3)).map(name => Text(name))
+  classes = usual_classes()
+
+  var boats = fleet.map(name => boat(name, 0))
+  for edit each in boats {
+    each.price = Money.units(rng.below(2 * scale) / 2 + rng.below(scale / 4))
+    each.costs = Money.units(rng.below(scale / 3))
+  }
+
+  var claims = List<Claim>()
+  for at in 0..1 + rng.below(9) {
+    id = "c{rng.below(6)}/{at}"
+    class = classes[rng.below(classes.size)].name
+    amount = Money.units(rng.below(scale) / (1 + rng.below(3)))
+    named = some_of(edit rng, fleet).join(" ")
+    claims.push(debt(id, class, amount, named, "2026-01-0{1 + rng.below(3)}"))
+  }
+
+  var agreements = List<Agreement>()
+  for at in 0..rng.below(7) {
+    creditor = claims[rng.below(claims.size)].creditor
+    behind = claims[rng.below(claims.size)].creditor
+    var deal = Agreement { id: "deed {at}", creditor, behind }
+    if rng.below(3) == 0 { deal.boats = some_of(edit rng, fleet).map(name => name) }
+    if creditor != behind { agreements.push(deal) }
+  }
+
+  Estate { classes, boats, claims, agreements }
+}
+
+fn some_of(edit rng: random.Rng, names: [Text]) -> List<Text> {
+  var shuffled = copy names
+  rng.shuffle(edit shuffled)
+  shuffled.first_items(1 + rng.below(names.size))
+}
+
+pub fn for_random_estates(seed: u64, check: fn(Estate, Settlement)) {
+  var rng = random.new(seed)
+  for _ in 0..20 {
+    given = random_estate(edit rng)
+    check(given, settle(given))
+  }
+}

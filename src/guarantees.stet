@@ -67,6 +67,16 @@ pub spec fn differs_only_as_agreed(estate: Estate, payout: Payout) -> Bool {
     })
 }
 
+// The idle agreements are exactly those under which there's no transfer.
+pub spec fn lists_the_idle(agreements: [Agreement], transfers: [Transfer], idle: [Text]) -> Bool {
+  every deal in agreements {
+    idle.has(deal.id) == every moved in transfers { moved.agreement != deal.id }
+  }
+    and every id in idle {
+      any deal in agreements { deal.id == id }
+    }
+}
+
 // Whatever the agreements are, a creditor who signed none is paid what it would be with none at
 // all, and so are the costs and the surplus.
 pub proof fn agreements_leave_others_alone(estate: Estate, plain: Estate) {

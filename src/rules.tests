@@ -155,6 +155,13 @@ test "the transfers account for every change, and each is between an agreement's
   })
 }
 
+test "the idle agreements are those that moved no money, as they were listed" (seed: u64) {
+  for_random_estates(seed, (given, result) => {
+    idle = given.agreements.filter(deal => result.transfers.all(each => each.agreement != deal.id))
+    expect result.idle_agreements == idle.map(deal => Text(deal.id))
+  })
+}
+
 test "every promise is kept, or else reported as canceled" (seed: u64) {
   for_random_estates(seed, (given, result) => {
     for deal in given.agreements {

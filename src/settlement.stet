@@ -50,6 +50,10 @@ pub fn settle(estate: Estate) -> Settlement {
   claim if succeeds { lists_every_lien(estate, result) }
   claim if succeeds { follows_the_ranks(estate, result) }
   claim if succeeds {
+    lists_the_idle(estate.agreements, result.transfers, result.idle_agreements)
+  }
+
+  claim if succeeds {
     every payout in result.payouts { is_on_a_claimed_boat(estate, payout) }
   }
 
@@ -214,6 +218,8 @@ fn transfer(estate: Estate, liens: [Lien], handover: Handover) -> Transfer {
 }
 
 fn idle_agreements(agreements: [Agreement], transfers: [Transfer]) -> List<Text> {
+  claim lists_the_idle(agreements, transfers, result)
+
   used = Set.of(transfers.map(transfer => transfer.agreement))
   agreements.map(agreement => Text(agreement.id)).filter(id => not used.has(id))
 }

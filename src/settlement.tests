@@ -89,6 +89,13 @@ test "stepping behind a higher creditor changes nothing" {
   expect result.transfers == [] and result.idle_agreements == ["yard behind bank"]
 }
 
+test "an agreement is idle only if none of the transfers was made under it" {
+  deals = ["bank behind yard", "fund behind bank on B", "yard behind fund"]
+  result = settled([boat("A", 50), boat("B", 1)], three_creditors(50, 40, 30), deals)
+  expect result.transfers.map(moved => moved.agreement) == ["bank behind yard", "yard behind fund"]
+  expect result.idle_agreements == ["fund behind bank on B"]
+}
+
 test "money is passed along a chain, however it's listed" {
   chain = ["bank behind yard", "yard behind fund"]
   expect settled(

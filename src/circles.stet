@@ -1,5 +1,5 @@
 // Explains each circle of priorities: why it's a circle, and what became of each claim in it.
-import ./estate { Estate, Money }
+import ./estate { Agreement, Estate, Money }
 import ./precedence { Precedence, Step }
 import ./promises { Promise }
 import ./settlement { Payout, Transfer }
@@ -32,9 +32,32 @@ pub data Outcome {
   transfers: [Transfer],
 }
 
+// Whether each member has the figures of its payout on the circle's boat, and is said to have
+// signed just if its creditor is a party to an agreement.
+pub spec fn Circle.is_true_to(self, agreements: [Agreement], payouts: [Payout]) -> Bool {
+  every member in @members {
+    any payout in payouts {
+      payout.boat == @boat and member.describes(payout, agreements)
+    }
+  }
+}
+
+pub spec fn Member.describes(self, payout: Payout, agreements: [Agreement]) -> Bool {
+  @claim_id == payout.claim_id
+    and @ordinary == payout.ordinary
+    and @paid == payout.paid
+    and @has_signed == is_party(payout.creditor, agreements)
+}
+
+pub spec fn is_party(creditor: Str, agreements: [Agreement]) -> Bool {
+  any deal in agreements { deal.creditor == creditor or deal.behind == creditor }
+}
+
 // Returns the circles, by boat and then from the first to be paid to the last.
 pub fn explain(estate: Estate, outcome: Outcome) -> List<Circle> {
-  signers = Set<Text>.of(estate.agreements.flat_map(each => [each.creditor, each.behind]))
+  claim every circle in result { circle.is_true_to(estate.agreements, outcome.payouts) }
+
+  signers = signers_of(estate.agreements)
   promised = outcome.promises.group_by(promise => estate.boats[promise.boat].name)
   canceled = canceled_by_lien(outcome.canceled)
   movers = movers_by_claim(outcome.transfers)
@@ -58,6 +81,12 @@ pub fn explain(estate: Estate, outcome: Outcome) -> List<Circle> {
   }
 
   circles
+}
+
+fn signers_of(agreements: [Agreement]) -> Set<Text> {
+  claim every name: Text { result.has(name) == is_party(name, agreements) }
+
+  Set<Text>.of(agreements.flat_map(each => [each.creditor, each.behind]))
 }
 
 // `first` is the position of the boat's first lien in the fleet.

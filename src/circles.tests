@@ -35,6 +35,36 @@ test "a circle is explained, on the boat that has one" {
   ]
 }
 
+test "a signer who passes on all that it's handed has still signed" {
+  deals = ["crew behind fund", "fund behind lender"]
+  result = settlement.settle(Estate {
+    classes: usual_classes(),
+    boats: [boat("A", 30)],
+    claims: [
+      debt("crew", "wages", 30),
+      debt("fund", "repairs", 30),
+      debt("lender", "loans", 30),
+      debt("yard", "mortgage", 5),
+    ],
+    agreements: deals.map(agreement),
+  })
+
+  expect result.circles.map(circle => circle.members) == [
+    [
+      Member { claim_id: "crew", has_signed: true, ordinary: 30, paid: 0, moved_by: [deals[0]] },
+      Member { claim_id: "yard", has_signed: false, ordinary: 0, paid: 0, moved_by: [] },
+      Member {
+        claim_id: "fund",
+        has_signed: true,
+        ordinary: 0,
+        paid: 0,
+        moved_by: [deals[0], deals[1]],
+      },
+      Member { claim_id: "lender", has_signed: true, ordinary: 0, paid: 30, moved_by: [deals[1]] },
+    ],
+  ]
+}
+
 test "a circle is reported even if there's enough for everyone" {
   [circle] = circles_of(500, ["bank behind fund"]) else panic("expected one circle")
   expect circle.members.all(member => member.paid == member.ordinary and member.moved_by == [])

@@ -95,3 +95,33 @@ test "the tables of boats and claims show the settlement's figures" (seed: u64) 
     }
   })
 }
+
+test "each transfer, circle and member is reported under its boat, in true words" (seed: u64) {
+  for_random_estates(seed, (given, result) => {
+    parts = text_report(result).replace(",", "").split_text(" sold for ").list()[1..]
+    for at, sold in result.boats {
+      lines = parts[at].lines().map(each => Text(each.trim()))
+      expect lines.filter(each => each.starts_with("Under "))
+        == result.transfers
+          .filter(each => each.boat == sold.name)
+          .map(
+            each => "Under {each.agreement} {each.from_claim} hands {each.amount} to {each.to_claim}."
+          )
+
+      here = result.circles.filter(circle => circle.boat == sold.name)
+      expect lines.count(each => each == "These priorities run in a circle:") == here.size
+      for member in here.flat_map(circle => circle.members) {
+        Member { claim_id, ordinary, paid, moved_by, .. } = member
+        creditor = claim_id.cut('/').0
+        has_signed =
+          given.agreements.any(deal => deal.creditor == creditor or deal.behind == creditor)
+        expect lines.has("{claim_id} stays at {paid} since its creditor signed no agreement.")
+          == not has_signed
+        expect lines.has("{claim_id} stays at {paid} since no agreement moved money to or from it.")
+          == (has_signed and moved_by == [])
+        expect lines.has("{claim_id} goes from {ordinary} to {paid} under {moved_by.join(" ")}.")
+          == (moved_by != [])
+      }
+    }
+  })
+}

@@ -1,6 +1,7 @@
 // Tries the rules in NOTES.md on random estates. The checks read only the estate and the
 // settlement, and call none of the library's helpers.
 import random
+import ./circles { Member }
 import ./estate { Agreement, Amount, Claim, Estate }
 import ./random_estates { for_random_estates, random_estate }
 import ./settlement { Payout, Settlement, settle }
@@ -206,6 +207,110 @@ test "any three claims that can't be put in order are in a reported circle" (see
           }
         }
       }
+    }
+  })
+}
+
+// Returns the largest groups of a boat's claims that all precede each other, by way of any others,
+// and have an agreement among them. They're in order of payment.
+fn knots(given: Estate, here: [Payout]) -> List<List<Text>> {
+  var reaches = here.map(a => here.map(b => precedes(given, a, b)))
+  everyone = List.filled_by(here.size, at => at)
+  for via in everyone {
+    for a in everyone {
+      for b in everyone {
+        if reaches[a][via] and reaches[via][b] { reaches[a][b] = true }
+      }
+    }
+  }
+
+  groups = everyone
+    .sorted_by(a => reaches[a].count(is_reached => not is_reached))
+    .map(a => everyone.filter(b => reaches[a][b] and reaches[b][a]).map(b => here[b]))
+    .filter(group => group.any(a => group.any(b => deal_between(given, a, b) is not none)))
+  Set.of(groups.map(group => group.map(each => each.claim_id))).keys()
+}
+
+// Returns the first agreement that lets `ahead` pass `behind` on their boat.
+fn deal_between(given: Estate, ahead: Payout, behind: Payout) -> Agreement? {
+  given.agreements.first_where(
+    deal => covers(deal, ahead.boat)
+      and deal.behind == ahead.creditor
+      and deal.creditor == behind.creditor
+  )
+}
+
+fn payout_of(result: Settlement, id: Str, boat_name: Str) -> Payout {
+  result.payouts.first_where(each => each.claim_id == id and each.boat == boat_name)
+    else panic("no such payout")
+}
+
+test "circles of any length are reported, and nothing else is" (seed: u64) {
+  for_random_estates(seed, (given, result) => {
+    expected = given.boats.flat_map(sold => {
+      here = result.payouts.filter(each => each.boat == sold.name)
+      knots(given, here).map(ids => (Text(sold.name), ids))
+    })
+
+    expect result.circles.map(circle => (circle.boat, circle.members.map(each => each.claim_id)))
+      == expected
+  })
+}
+
+test "a circle's links go round it, and each gives the true reason" (seed: u64) {
+  for_random_estates(seed, (given, result) => {
+    for circle in result.circles {
+      expect circle.links.any(link => link.reason is :agreement(_))
+      for at, link in circle.links {
+        expect link.behind == circle.links[(at + 1) % circle.links.size].ahead
+        expect circle.members.any(member => member.claim_id == link.ahead)
+
+        ahead = payout_of(result, link.ahead, circle.boat)
+        behind = payout_of(result, link.behind, circle.boat)
+        expect precedes(given, ahead, behind)
+        if deal_between(given, ahead, behind) is some(deal) {
+          expect link.reason == :agreement(deal.id)
+        } else if outranks(given, claim_of(given, ahead), claim_of(given, behind)) {
+          expect link.reason == :higher_rank
+        } else {
+          expect link.reason == :equal_rank
+        }
+      }
+    }
+  })
+}
+
+test "a circle says what became of each member, and which of its agreements were canceled" (
+  seed: u64,
+) {
+  for_random_estates(seed, (given, result) => {
+    for circle in result.circles {
+      payouts = circle.members.map(member => payout_of(result, member.claim_id, circle.boat))
+      for at, member in circle.members {
+        Payout { claim_id, creditor, ordinary, paid, .. } = payouts[at]
+        moves = result.transfers.filter(
+          each => each.boat == circle.boat
+            and (each.from_claim == claim_id or each.to_claim == claim_id)
+        )
+        expect member == Member {
+          claim_id,
+          has_signed: given.agreements.any(
+            deal => deal.creditor == creditor or deal.behind == creditor
+          ),
+          ordinary,
+          paid,
+          moved_by: Set.of(moves.map(each => each.agreement)).keys(),
+        }
+      }
+
+      canceled = given.agreements.filter(deal => {
+        covers(deal, circle.boat)
+          and payouts.any(each => each.creditor == deal.creditor)
+          and payouts.any(each => each.creditor == deal.behind)
+          and is_contradicted(given, result, deal, circle.boat)
+      })
+
+      expect circle.canceled == canceled.map(deal => Text(deal.id))
     }
   })
 }

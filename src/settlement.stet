@@ -61,6 +61,10 @@ pub fn settle(estate: Estate) -> Settlement {
     every payout in result.payouts { differs_only_as_agreed(estate, payout) }
   }
 
+  claim if succeeds {
+    every circle in result.circles { circle.is_true_to(estate.agreements, result.payouts) }
+  }
+
   check_total_price(estate.boats)
   liens = ranking.ranked_liens(estate.classes, estate.boats, estate.claims)
   promised = promises.promises_in(estate, liens)

@@ -41,6 +41,22 @@ pub spec fn lists_every_lien(estate: Estate, settled: Settlement) -> Bool {
   }
 }
 
+// One payout has a lower number for its rank than another just if the classes and dates put its
+// claim first. So two claims have the same rank just if neither comes first.
+pub spec fn ranks_by_the_rules(estate: Estate, settled: Settlement) -> Bool {
+  every a in settled.payouts {
+    every b in settled.payouts {
+      every first in estate.claims {
+        every second in estate.claims {
+          first.id != a.claim_id
+            or second.id != b.claim_id
+            or (a.rank < b.rank) == ranking.outranks(estate.classes, first, second)
+        }
+      }
+    }
+  }
+}
+
 // If the ordinary shares leave a claim short, its boats have no surplus, and no ordinary share for
 // a lower rank.
 pub spec fn follows_the_ranks(estate: Estate, settled: Settlement) -> Bool {

@@ -1,6 +1,6 @@
 // Checks the claims against the boats and the classes, and puts them in their ordinary order.
 import time
-import ./estate { Boat, Claim, Class, Problem }
+import ./estate { Boat, Claim, Class, Order, Problem }
 
 // One claim's hold on one boat. `boat` and `debt` are positions in the estate's boats and claims.
 // Rank 1 is paid first, and liens of equal rank share.
@@ -28,6 +28,14 @@ pub fn ranked_liens(classes: [Class], boats: [Boat], claims: [Claim]) -> List<Li
     }
   }
 
+  claim if succeeds {
+    every a in result {
+      every b in result {
+        (a.rank < b.rank) == outranks(classes, claims[a.debt], claims[b.debt])
+      }
+    }
+  }
+
   boat_positions = positions(boats.map(boat => boat.name), name => :repeated_boat(name))
   _ = positions(claims.map(debt => debt.id), id => :repeated_claim(id))
   ranks = ranks_of(classes, claims)
@@ -40,6 +48,8 @@ pub fn ranked_liens(classes: [Class], boats: [Boat], claims: [Claim]) -> List<Li
         and any name in claims[lien.debt].boats { name == boats[lien.boat].name }
     }
 
+    invariant every lien in liens { lien.rank == ranks[lien.debt] }
+
     var named = Set<Size>()
     for place, name in debt.boats {
       invariant every lien in liens {
@@ -48,6 +58,7 @@ pub fn ranked_liens(classes: [Class], boats: [Boat], claims: [Claim]) -> List<Li
           and any each in claims[lien.debt].boats { each == boats[lien.boat].name }
       }
 
+      invariant every lien in liens { lien.rank == ranks[lien.debt] }
       invariant every done in 0..at {
         every each in claims[done].boats { has_lien(liens, boats, done, each) }
       }
@@ -62,6 +73,27 @@ pub fn ranked_liens(classes: [Class], boats: [Boat], claims: [Claim]) -> List<Li
 
   liens.sort_by(lien => (lien.boat, lien.rank))
   liens
+}
+
+// Whether the ranking rules put `a` ahead of `b`: by its class, or by its date in the same class.
+pub spec fn outranks(classes: [Class], a: Claim, b: Claim) -> Bool {
+  any i, higher in classes {
+    any j, lower in classes {
+      higher.name == a.class
+        and lower.name == b.class
+        and (i < j or (i == j and is_sooner(higher.order, a, b)))
+    }
+  }
+}
+
+pub spec fn is_sooner(order: Order, a: Claim, b: Claim) -> Bool {
+  first = a.date else return false
+  second = b.date else return false
+  match order {
+    :pro_rata => false
+    :oldest_first => first.is_before(second)
+    :newest_first => second.is_before(first)
+  }
 }
 
 pub spec fn has_lien(liens: [Lien], boats: [Boat], debt: Int, boat: Str) -> Bool {
@@ -94,11 +126,30 @@ pub fn positions(names: [Text], repeated: fn(Text) -> Problem) -> Map<Text, Size
 
 // Numbers the ranks from 1 across the whole fleet, and returns each claim's.
 fn ranks_of(classes: [Class], claims: [Claim]) -> List<Size> {
+  claim if succeeds {
+    result.size == claims.size and every a, first in claims {
+      every b, second in claims { (result[a] < result[b]) == outranks(classes, first, second) }
+    }
+  }
+
   class_positions = positions(classes.map(class => class.name), name => :repeated_class(name))
   places = claims.map(debt => {
     at = class_positions.get(debt.class) else fail Problem.unknown_class(debt.id, debt.class)
     (at, place_in_class(classes[at], debt))
   })
+
+  prove every a, first in claims {
+    every b, second in claims { (places[a] < places[b]) == outranks(classes, first, second) }
+  }
+
+  numbered(places)
+}
+
+// Numbers the places from 1 in their order, and gives equal ones the same number.
+fn numbered(places: [(Size, Int)]) -> List<Size> {
+  claim result.size == places.size and every a, first in places {
+    every b, second in places { (result[a] < result[b]) == (first < second) }
+  }
 
   var ladder = places.sorted()
   ladder.dedup()

@@ -48,6 +48,7 @@ pub fn settle(estate: Estate) -> Settlement {
   claim if succeeds { accounts_for_every_cent(estate, result) }
   claim if succeeds { pays_no_claim_twice(estate, result) }
   claim if succeeds { lists_every_lien(estate, result) }
+  claim if succeeds { ranks_by_the_rules(estate, result) }
   claim if succeeds { follows_the_ranks(estate, result) }
   claim if succeeds {
     lists_the_idle(estate.agreements, result.transfers, result.idle_agreements)

@@ -7,6 +7,7 @@ pub spec fn accounts_for_every_cent(estate: Estate, settled: Settlement) -> Bool
     settled.boats[at].name == boat.name
       and settled.boats[at].price == boat.price
       and settled.boats[at].costs == min(boat.costs, boat.price)
+      and settled.boats[at].costs.units + settled.boats[at].unpaid_costs.units == boat.costs.units
       and settled.boats[at].costs.units
           + cents_paid_from(settled.payouts, boat.name)
           + settled.boats[at].surplus.units
@@ -18,9 +19,16 @@ pub spec fn accounts_for_every_cent(estate: Estate, settled: Settlement) -> Bool
 pub spec fn pays_no_claim_twice(estate: Estate, settled: Settlement) -> Bool {
   settled.claims.size == estate.claims.size and every at, debt in estate.claims {
     cents_paid_to(settled.payouts, debt.id) <= debt.amount.units
-      and settled.claims[at].id == debt.id
+      and is_account_of(debt, settled.claims[at])
       and settled.claims[at].paid.units == cents_paid_to(settled.payouts, debt.id)
   }
+}
+
+pub spec fn is_account_of(debt: Claim, account: ClaimAccount) -> Bool {
+  account.id == debt.id
+    and account.creditor == debt.creditor
+    and account.amount == debt.amount
+    and account.paid.units + account.unpaid.units == debt.amount.units
 }
 
 // A payout is for one of the estate's claims, to its creditor, from a boat that it's against.
@@ -37,6 +45,15 @@ pub spec fn lists_every_lien(estate: Estate, settled: Settlement) -> Bool {
   every debt in estate.claims {
     every name in debt.boats {
       any payout in settled.payouts { payout.claim_id == debt.id and payout.boat == name }
+    }
+  }
+}
+
+// No claim has two payouts from one boat.
+pub spec fn lists_no_lien_twice(settled: Settlement) -> Bool {
+  every a, first in settled.payouts {
+    every b, second in settled.payouts {
+      a == b or first.boat != second.boat or first.claim_id != second.claim_id
     }
   }
 }

@@ -36,6 +36,8 @@ pub fn ranked_liens(classes: [Class], boats: [Boat], claims: [Claim]) -> List<Li
     }
   }
 
+  claim if succeeds { has_no_repeats(result) }
+
   boat_positions = positions(boats.map(boat => boat.name), name => :repeated_boat(name))
   _ = positions(claims.map(debt => debt.id), id => :repeated_claim(id))
   ranks = ranks_of(classes, claims)
@@ -49,6 +51,7 @@ pub fn ranked_liens(classes: [Class], boats: [Boat], claims: [Claim]) -> List<Li
     }
 
     invariant every lien in liens { lien.rank == ranks[lien.debt] }
+    invariant has_no_repeats(liens) and every lien in liens { lien.debt < at }
 
     var named = Set<Size>()
     for place, name in debt.boats {
@@ -59,6 +62,8 @@ pub fn ranked_liens(classes: [Class], boats: [Boat], claims: [Claim]) -> List<Li
       }
 
       invariant every lien in liens { lien.rank == ranks[lien.debt] }
+      invariant has_no_repeats(liens)
+      invariant every lien in liens { lien.debt < at or (lien.debt == at and named.has(lien.boat)) }
       invariant every done in 0..at {
         every each in claims[done].boats { has_lien(liens, boats, done, each) }
       }
@@ -99,6 +104,15 @@ pub spec fn is_sooner(order: Order, a: Claim, b: Claim) -> Bool {
 pub spec fn has_lien(liens: [Lien], boats: [Boat], debt: Int, boat: Str) -> Bool {
   any lien in liens {
     lien.debt == debt and lien.boat < boats.size and boats[lien.boat].name == boat
+  }
+}
+
+// Whether no claim has two liens on one boat.
+pub spec fn has_no_repeats(liens: [Lien]) -> Bool {
+  every a, first in liens {
+    every b, second in liens {
+      a == b or first.boat != second.boat or first.debt != second.debt
+    }
   }
 }
 

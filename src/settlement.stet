@@ -47,7 +47,10 @@ pub Settlement is Json
 pub fn settle(estate: Estate) -> Settlement {
   claim if succeeds { accounts_for_every_cent(estate, result) }
   claim if succeeds { pays_no_claim_twice(estate, result) }
-  claim if succeeds { lists_every_lien(estate, result) }
+  claim if succeeds {
+    lists_every_lien(estate, result) and lists_no_lien_twice(result)
+  }
+
   claim if succeeds { ranks_by_the_rules(estate, result) }
   claim if succeeds { follows_the_ranks(estate, result) }
   claim if succeeds {
@@ -157,7 +160,7 @@ fn boat_account(boat: Boat, surplus: Money) -> BoatAccount {
 fn claim_accounts(claims: [Claim], books: Ledger) -> List<ClaimAccount> {
   claim result.size == claims.size
   claim every at, account in result {
-    account.id == claims[at].id and account.paid.units == books.cents_held_by(at)
+    is_account_of(claims[at], account) and account.paid.units == books.cents_held_by(at)
   }
 
   var totals = List<Money>.filled(claims.size, 0)

@@ -40,6 +40,8 @@ pub data Agreement {
 }
 
 pub fn Agreement.covers(self, boat: Str) -> Bool {
+  claim result == (@boats is none or (@boats is some(names) and any name in names { name == boat }))
+
   if @boats is some(names) { names.any(name => name == boat) } else { true }
 }
 

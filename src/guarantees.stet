@@ -33,10 +33,12 @@ pub spec fn is_account_of(debt: Claim, account: ClaimAccount) -> Bool {
 
 // A payout is for one of the estate's claims, to its creditor, from a boat that it's against.
 pub spec fn is_on_a_claimed_boat(estate: Estate, payout: Payout) -> Bool {
+  has_claim(estate, payout.creditor, payout.claim_id, payout.boat)
+}
+
+pub spec fn has_claim(estate: Estate, creditor: Str, claim_id: Str, boat: Str) -> Bool {
   any debt in estate.claims {
-    debt.id == payout.claim_id
-      and debt.creditor == payout.creditor
-      and any name in debt.boats { name == payout.boat }
+    debt.id == claim_id and debt.creditor == creditor and any name in debt.boats { name == boat }
   }
 }
 
@@ -98,6 +100,19 @@ pub spec fn differs_only_as_agreed(estate: Estate, payout: Payout) -> Bool {
     and (payout.paid <= payout.ordinary or any deal in estate.agreements {
       deal.behind == payout.creditor and deal.covers(payout.boat)
     })
+}
+
+// A transfer is made under one of the estate's agreements, on a boat that it covers. It goes from a
+// claim of the creditor who stepped behind in that agreement, to a claim of the one it let ahead.
+pub spec fn is_between_its_parties(estate: Estate, moved: Transfer) -> Bool {
+  moved.amount > 0
+    and any deal in estate.agreements { deal.id == moved.agreement }
+    and every deal in estate.agreements {
+      deal.id != moved.agreement
+        or (deal.covers(moved.boat)
+          and has_claim(estate, deal.creditor, moved.from_claim, moved.boat)
+          and has_claim(estate, deal.behind, moved.to_claim, moved.boat))
+    }
 }
 
 // The idle agreements are exactly those under which there's no transfer.
@@ -166,4 +181,38 @@ proof fn changes_were_agreed(
   require payout.paid >= payout.ordinary or any promise in standing { promise.junior.liens.has(at) }
   require payout.paid <= payout.ordinary or any promise in standing { promise.senior.liens.has(at) }
   claim differs_only_as_agreed(estate, payout)
+}
+
+// Whether a transfer is a handover, with names in place of its positions.
+spec fn is_named(estate: Estate, liens: [Lien], handover: Handover, moved: Transfer) -> Bool {
+  deal = estate.agreements.get(handover.agreement) else return false
+  from_lien = liens.get(handover.from_lien) else return false
+  to_lien = liens.get(handover.to_lien) else return false
+  from_lien.boat < estate.boats.size
+    and from_lien.debt < estate.claims.size
+    and to_lien.debt < estate.claims.size
+    and moved.agreement == deal.id
+    and moved.boat == estate.boats[from_lien.boat].name
+    and moved.from_claim == estate.claims[from_lien.debt].id
+    and moved.to_claim == estate.claims[to_lien.debt].id
+    and moved.amount == handover.amount
+}
+
+proof fn transfer_was_agreed(
+  estate: Estate,
+  liens: [Lien],
+  standing: [Promise],
+  handover: Handover,
+  moved: Transfer,
+) {
+  require every promise in standing { promise.is_agreed(estate, liens) }
+  require every lien in liens {
+    lien.boat < estate.boats.size
+      and lien.debt < estate.claims.size
+      and any name in estate.claims[lien.debt].boats { name == estate.boats[lien.boat].name }
+  }
+
+  require ranking.are_distinct(estate.agreements.map(each => each.id))
+  require handover.was_promised(standing), is_named(estate, liens, handover, moved)
+  claim is_between_its_parties(estate, moved)
 }

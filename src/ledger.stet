@@ -47,10 +47,12 @@ pub fn Ledger.divide(edit self, routes: [Route]) -> List<Flow> {
   claim @changed_only_along(routes, old self)
   claim if every route in routes { route.fund is :proceeds(_) } { @only_paid_out_since(old self) }
   claim every route in routes { @cents_in(route.fund) == 0 or @room[@debt_of(route)] == 0 }
+  claim every flow in result { routes.has(flow.route) and flow.amount > 0 }
 
   var paid = List<Flow>()
   loop {
     invariant @changed_only_along(routes, old self)
+    invariant every flow in paid { routes.has(flow.route) and flow.amount > 0 }
 
     open = routes.filter(route => @is_open(route))
     if open.is_empty() { return paid }

@@ -25,6 +25,11 @@ pub spec fn Promise.is_agreed(self, estate: Estate, liens: [Lien]) -> Bool {
     and every at in @senior.liens { is_held(estate, liens, at, @boat, agreement.behind) }
 }
 
+// Whether this is the agreement's promise that one lien steps behind another.
+pub spec fn Promise.binds(self, agreement: Int, from_lien: Size, to_lien: Size) -> Bool {
+  @agreement == agreement and @junior.liens.has(from_lien) and @senior.liens.has(to_lien)
+}
+
 pub spec fn is_held(estate: Estate, liens: [Lien], at: Int, boat: Int, creditor: Str) -> Bool {
   lien = liens.get(at) else return false
   lien.boat == boat
@@ -38,6 +43,8 @@ pub fn promises_in(estate: Estate, liens: [Lien]) -> List<Promise> {
   claim if succeeds {
     every promise in result { promise.is_agreed(estate, liens) }
   }
+
+  claim if succeeds { ranking.are_distinct(estate.agreements.map(each => each.id)) }
 
   check_agreements(estate)
   holdings: Holdings = List<Size>
@@ -67,6 +74,8 @@ fn party(holdings: Holdings, boat: Size, creditor: Text) -> Party? {
 
 // A misspelled name is refused, since it would otherwise leave an agreement without effect.
 fn check_agreements(estate: Estate) {
+  claim if succeeds { ranking.are_distinct(estate.agreements.map(each => each.id)) }
+
   _ = ranking.positions(estate.agreements.map(each => each.id), id => :repeated_agreement(id))
   creditors = Set.of(estate.claims.map(debt => debt.creditor))
   fleet = Set.of(estate.boats.map(boat => boat.name))

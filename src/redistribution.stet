@@ -24,17 +24,21 @@ pub fn redistribute(edit books: Ledger, standing: [Promise]) -> List<Handover> {
 
   claim books.follows(old books) and books.proceeds == old books.proceeds
   claim changed_only_for_parties(standing, old books, books)
+  claim every handover in result { handover.was_promised(standing) }
 
   duties = duties_in_order(books, standing)
 
   var handovers = List<Handover>()
   for equals in duties.chunks_by(duty => duty.stage) {
     invariant changed_only_for_parties(standing, old books, books)
+    invariant every handover in handovers { handover.was_promised(standing) }
 
     prove every duty in equals { duties.has(duty) }
     prove every duty in equals { is_promised(duty, standing) }
     by_route = Map.of(equals, duty => (route_of(duty), duty))
     for flow in books.divide(equals.map(route_of)) {
+      invariant every handover in handovers { handover.was_promised(standing) }
+
       Duty { agreement, from_lien, to_lien, .. } = by_route[flow.route]
       handovers.push(Handover { agreement, from_lien, to_lien, amount: flow.amount })
     }
@@ -58,9 +62,11 @@ pub spec fn changed_only_for_parties(standing: [Promise], earlier: Ledger, later
 }
 
 spec fn is_promised(duty: Duty, standing: [Promise]) -> Bool {
-  any promise in standing {
-    promise.junior.liens.has(duty.from_lien) and promise.senior.liens.has(duty.to_lien)
-  }
+  any promise in standing { promise.binds(duty.agreement, duty.from_lien, duty.to_lien) }
+}
+
+pub spec fn Handover.was_promised(self, standing: [Promise]) -> Bool {
+  @amount > 0 and any promise in standing { promise.binds(@agreement, @from_lien, @to_lien) }
 }
 
 fn route_of(duty: Duty) -> Route { Route { fund: :share(duty.from_lien), lien: duty.to_lien } }

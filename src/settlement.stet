@@ -66,6 +66,10 @@ pub fn settle(estate: Estate) -> Settlement {
   }
 
   claim if succeeds {
+    every moved in result.transfers { is_between_its_parties(estate, moved) }
+  }
+
+  claim if succeeds {
     every circle in result.circles { circle.is_true_to(estate.agreements, result.payouts) }
   }
 
@@ -86,6 +90,9 @@ pub fn settle(estate: Estate) -> Settlement {
   }
 
   transfers = handovers.map(handover => transfer(estate, liens, handover))
+  prove every at, moved in transfers { is_between_its_parties(estate, moved) } by {
+    transfer_was_agreed(estate, liens, standing, handovers[at], moved)
+  }
 
   Settlement {
     boats: List.filled_by(

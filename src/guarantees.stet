@@ -115,6 +115,19 @@ pub spec fn is_between_its_parties(estate: Estate, moved: Transfer) -> Bool {
     }
 }
 
+// The transfers account for the whole difference between a payout and its ordinary share.
+pub spec fn differs_by_its_transfers(payout: Payout, transfers: [Transfer]) -> Bool {
+  payout.paid.units
+    == payout.ordinary.units
+      + cents_got(transfers, payout.claim_id, payout.boat)
+      - cents_given(transfers, payout.claim_id, payout.boat)
+}
+
+// No claim is handed more than the ordinary shares left it short, even if it gave some away.
+pub spec fn makes_good_only_shortfalls(estate: Estate, settled: Settlement) -> Bool {
+  every debt in estate.claims { cents_still_short(settled, debt) >= 0 }
+}
+
 // The idle agreements are exactly those under which there's no transfer.
 pub spec fn lists_the_idle(agreements: [Agreement], transfers: [Transfer], idle: [Text]) -> Bool {
   every deal in agreements {
@@ -154,6 +167,33 @@ pub spec fn ordinary_cents_of(payouts: [Payout], claim_id: Str) -> Int {
   payouts.sum(payout => if payout.claim_id == claim_id { payout.ordinary.units } else { 0 })
 }
 
+pub spec fn cents_got(transfers: [Transfer], claim_id: Str, boat: Str) -> Int {
+  transfers.sum(moved => if moved.to_claim == claim_id and moved.boat == boat {
+    moved.amount.units
+  } else {
+    0
+  })
+}
+
+pub spec fn cents_given(transfers: [Transfer], claim_id: Str, boat: Str) -> Int {
+  transfers.sum(moved => if moved.from_claim == claim_id and moved.boat == boat {
+    moved.amount.units
+  } else {
+    0
+  })
+}
+
+pub spec fn cents_handed_to(transfers: [Transfer], claim_id: Str) -> Int {
+  transfers.sum(moved => if moved.to_claim == claim_id { moved.amount.units } else { 0 })
+}
+
+// What's left of a claim after its ordinary shares and all that it was handed, on all its boats.
+pub spec fn cents_still_short(settled: Settlement, debt: Claim) -> Int {
+  debt.amount.units
+    - ordinary_cents_of(settled.payouts, debt.id)
+    - cents_handed_to(settled.transfers, debt.id)
+}
+
 // Whether a lien's claim is paid in full, or else its boat has nothing left and has paid nothing to
 // a lower rank.
 spec fn is_respected(lien: Lien, books: Ledger) -> Bool {
@@ -189,6 +229,7 @@ spec fn is_named(estate: Estate, liens: [Lien], handover: Handover, moved: Trans
   from_lien = liens.get(handover.from_lien) else return false
   to_lien = liens.get(handover.to_lien) else return false
   from_lien.boat < estate.boats.size
+    and to_lien.boat == from_lien.boat
     and from_lien.debt < estate.claims.size
     and to_lien.debt < estate.claims.size
     and moved.agreement == deal.id
@@ -215,4 +256,40 @@ proof fn transfer_was_agreed(
   require ranking.are_distinct(estate.agreements.map(each => each.id))
   require handover.was_promised(standing), is_named(estate, liens, handover, moved)
   claim is_between_its_parties(estate, moved)
+}
+
+// Names are distinct, so adding up transfers by name is the same as adding up flows by position.
+proof fn transfers_add_up(
+  estate: Estate,
+  liens: [Lien],
+  books: Ledger,
+  handovers: [Handover],
+  transfers: [Transfer],
+) {
+  require ranking.are_distinct(estate.boats.map(boat => boat.name))
+  require ranking.are_distinct(estate.claims.map(debt => debt.id))
+  require ranking.has_no_repeats(liens)
+  require every lien in liens {
+    lien.boat < estate.boats.size and lien.debt < estate.claims.size
+  }
+
+  require books.shares.size == liens.size
+    and every at, share in books.shares { share.lien == liens[at] }
+  require transfers.size == handovers.size
+    and every at, moved in transfers { is_named(estate, liens, handovers[at], moved) }
+
+  spec flows = redistribution.flows_of(handovers)
+  claim every at, lien in liens {
+    cents_got(transfers, estate.claims[lien.debt].id, estate.boats[lien.boat].name)
+      == ledger.brought(flows, at)
+  }
+
+  claim every at, lien in liens {
+    cents_given(transfers, estate.claims[lien.debt].id, estate.boats[lien.boat].name)
+      == ledger.drawn(flows, :share(at))
+  }
+
+  claim every at, debt in estate.claims {
+    cents_handed_to(transfers, debt.id) == books.credited(flows, at)
+  }
 }

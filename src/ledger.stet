@@ -48,10 +48,12 @@ pub fn Ledger.divide(edit self, routes: [Route]) -> List<Flow> {
   claim if every route in routes { route.fund is :proceeds(_) } { @only_paid_out_since(old self) }
   claim every route in routes { @cents_in(route.fund) == 0 or @room[@debt_of(route)] == 0 }
   claim every flow in result { routes.has(flow.route) and flow.amount > 0 }
+  claim @changed_by(result, old self)
 
   var paid = List<Flow>()
   loop {
     invariant @changed_only_along(routes, old self)
+    invariant @changed_by(paid, old self)
     invariant every flow in paid { routes.has(flow.route) and flow.amount > 0 }
 
     open = routes.filter(route => @is_open(route))
@@ -180,11 +182,13 @@ fn Ledger.apply_all(edit self, flows: [Flow]) {
   proved require every debt in 0..@room.size { @credited(flows, debt) <= @room[debt].units }
   claim @follows(old self)
   claim @changed_only_along(flows.map(flow => flow.route), old self)
+  claim @changed_by(flows, old self)
   claim if every flow in flows { flow.route.fund is :proceeds(_) } {
     @only_paid_out_since(old self)
   }
 
   for at, flow in flows {
+    invariant @changed_by(flows[..at], old self)
     invariant every fund: Fund { drawn(flows[at..], fund) <= @cents_in(fund) }
     invariant every debt in 0..@room.size {
       (old self).credited(flows[at..], debt) <= @room[debt].units
@@ -200,6 +204,7 @@ fn Ledger.apply(edit self, flow: Flow) {
   proved require every debt, most in @room { not @is_for(flow.route, debt) or flow.amount <= most }
   claim @follows(old self)
   claim @changed_only_along([flow.route], old self)
+  claim @changed_by([flow], old self)
   claim if flow.route.fund is :proceeds(_) { @only_paid_out_since(old self) }
 
   match flow.route.fund {

@@ -61,8 +61,26 @@ pub spec fn Ledger.only_paid_out_since(self, earlier: Ledger) -> Bool {
     }
 }
 
+// Whether the shares and the claims' room have changed by just what these flows moved.
+pub spec fn Ledger.changed_by(self, flows: [Flow], earlier: Ledger) -> Bool {
+  @shares.size == earlier.shares.size
+    and @room.size == earlier.room.size
+    and every at, share in @shares {
+      share.held.units
+        == earlier.shares[at].held.units + brought(flows, at) - drawn(flows, :share(at))
+    }
+    and every debt, left in @room {
+      left.units == earlier.room[debt].units - earlier.credited(flows, debt)
+    }
+}
+
+// The cents that these flows bring to a lien.
+pub spec fn brought(flows: [Flow], lien: Int) -> Int {
+  flows.sum(flow => if flow.route.lien == lien { flow.amount.units } else { 0 })
+}
+
 // The cents that these flows take from a fund.
-spec fn drawn(flows: [Flow], fund: Fund) -> Int {
+pub spec fn drawn(flows: [Flow], fund: Fund) -> Int {
   claim result >= 0
 
   flows.sum(flow => if flow.route.fund == fund { flow.amount.units } else { 0 })
@@ -91,13 +109,13 @@ proof fn one_more_claim(books: Ledger, debts: [Int], debt: Int, flows: [Flow], f
 }
 
 // The cents that these flows bring to a claim.
-spec fn Ledger.credited(self, flows: [Flow], debt: Int) -> Int {
+pub spec fn Ledger.credited(self, flows: [Flow], debt: Int) -> Int {
   claim result >= 0
 
   flows.sum(flow => if @is_for(flow.route, debt) { flow.amount.units } else { 0 })
 }
 
-spec fn Ledger.is_for(self, route: Route, debt: Int) -> Bool {
+pub spec fn Ledger.is_for(self, route: Route, debt: Int) -> Bool {
   route.lien < @shares.size and @shares[route.lien].lien.debt == debt
 }
 

@@ -2,7 +2,7 @@
 // was paid there. That's why the claims that rank between the two parties are never affected.
 import ./chains { Turn }
 import ./estate { Money }
-import ./ledger { Ledger, Route }
+import ./ledger { Flow, Ledger, Route }
 import ./promises { Promise }
 
 // Money that one lien handed to another on the same boat.
@@ -25,18 +25,23 @@ pub fn redistribute(edit books: Ledger, standing: [Promise]) -> List<Handover> {
   claim books.follows(old books) and books.proceeds == old books.proceeds
   claim changed_only_for_parties(standing, old books, books)
   claim every handover in result { handover.was_promised(standing) }
+  claim books.changed_by(flows_of(result), old books)
 
   duties = duties_in_order(books, standing)
 
   var handovers = List<Handover>()
   for equals in duties.chunks_by(duty => duty.stage) {
     invariant changed_only_for_parties(standing, old books, books)
+    invariant books.changed_by(flows_of(handovers), old books)
     invariant every handover in handovers { handover.was_promised(standing) }
 
     prove every duty in equals { duties.has(duty) }
     prove every duty in equals { is_promised(duty, standing) }
     by_route = Map.of(equals, duty => (route_of(duty), duty))
-    for flow in books.divide(equals.map(route_of)) {
+    spec made = flows_of(handovers)
+    flows = books.divide(equals.map(route_of))
+    for at, flow in flows {
+      invariant flows_of(handovers) == made + flows[..at]
       invariant every handover in handovers { handover.was_promised(standing) }
 
       Duty { agreement, from_lien, to_lien, .. } = by_route[flow.route]
@@ -67,6 +72,13 @@ spec fn is_promised(duty: Duty, standing: [Promise]) -> Bool {
 
 pub spec fn Handover.was_promised(self, standing: [Promise]) -> Bool {
   @amount > 0 and any promise in standing { promise.binds(@agreement, @from_lien, @to_lien) }
+}
+
+pub spec fn flows_of(handovers: [Handover]) -> [Flow] {
+  handovers.map(each => Flow {
+    route: Route { fund: :share(each.from_lien), lien: each.to_lien },
+    amount: each.amount,
+  })
 }
 
 fn route_of(duty: Duty) -> Route { Route { fund: :share(duty.from_lien), lien: duty.to_lien } }

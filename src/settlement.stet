@@ -70,6 +70,11 @@ pub fn settle(estate: Estate) -> Settlement {
   }
 
   claim if succeeds {
+    every payout in result.payouts { differs_by_its_transfers(payout, result.transfers) }
+  }
+
+  claim if succeeds { makes_good_only_shortfalls(estate, result) }
+  claim if succeeds {
     every circle in result.circles { circle.is_true_to(estate.agreements, result.payouts) }
   }
 
@@ -93,6 +98,8 @@ pub fn settle(estate: Estate) -> Settlement {
   prove every at, moved in transfers { is_between_its_parties(estate, moved) } by {
     transfer_was_agreed(estate, liens, standing, handovers[at], moved)
   }
+
+  proof transfers_add_up(estate, liens, ordinary, handovers, transfers)
 
   Settlement {
     boats: List.filled_by(

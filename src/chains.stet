@@ -1,6 +1,7 @@
 // Follows chains of promises, in which one creditor steps behind another who steps behind a third.
 import graph
 import ./promises { Promise }
+import ./rings { Link }
 
 pub data Sorted { standing: List<Promise>, canceled: List<Promise> }
 
@@ -8,12 +9,58 @@ pub data Sorted { standing: List<Promise>, canceled: List<Promise> }
 // boat. Nobody in such a ring can be put first, so they're all canceled.
 pub fn cancel_contradictions(promises: [Promise]) -> Sorted {
   claim every promise in result.standing { promises.has(promise) }
+  claim every promise in promises {
+    result.standing.has(promise) or is_contradicted(promise, promises)
+  }
 
   chains = Chains.of(promises.map(parties_on_boat))
+  canceled = promises.filter(promise => chains.is_in_ring(parties_on_boat(promise)))
+  by_ring = canceled.group_by(promise => (promise.boat, chains.group(parties_on_boat(promise).0)))
+  for key, ring in by_ring {
+    invariant every done, members in by_ring {
+      _rest.has(done) or every promise in members { is_contradicted(promise, promises) }
+    }
+
+    prove every promise in ring { canceled.has(promise) and promise.boat == key.0 }
+    confirm_ring(promises, key.0, ring)
+  }
+
+  prove every promise in canceled { is_contradicted(promise, promises) } by {
+    spec key = (promise.boat, chains.group(parties_on_boat(promise).0))
+    prove by_ring.has(key) and by_ring[key].has(promise)
+  }
+
   Sorted {
     standing: promises.filter(promise => not chains.is_in_ring(parties_on_boat(promise))),
-    canceled: promises.filter(promise => chains.is_in_ring(parties_on_boat(promise))),
+    canceled,
   }
+}
+
+fn confirm_ring(promises: [Promise], boat: Size, ring: [Promise]) {
+  proved require every promise in ring { promises.has(promise) and promise.boat == boat }
+  claim every promise in ring { is_contradicted(promise, promises) }
+
+  links = ring.map(parties)
+  if not rings.is_one_ring(links) { panic("the parties in a group lead to each other") }
+  prove every link in links { links_on(promises, boat).has(link) }
+  prove every at, promise in ring { is_contradicted(promise, promises) } by {
+    rings.more_links_lead_there_too(links, links_on(promises, boat), links[at].1, links[at].0)
+  }
+}
+
+// Whether the promises on its boat lead from the creditor that it lets ahead back to the other.
+pub spec fn is_contradicted(promise: Promise, promises: [Promise]) -> Bool {
+  rings.leads_to(links_on(promises, promise.boat), promise.senior.creditor, promise.junior.creditor)
+}
+
+pub spec fn links_on(promises: [Promise], boat: Int) -> [Link] {
+  claim every each in promises {
+    each.boat != boat or result.has((each.junior.creditor, each.senior.creditor))
+  }
+
+  promises
+    .filter(each => each.boat == boat)
+    .map(each => (each.junior.creditor, each.senior.creditor))
 }
 
 // A promise with a lower turn is kept first.
@@ -66,7 +113,9 @@ fn Chains.of(links: [(P, P)]) -> Chains<P> {
   Chains { places }
 }
 
-fn Chains.is_in_ring(self, link: (P, P)) -> Bool { @places[link.0].group == @places[link.1].group }
+fn Chains.group(self, party: P) -> Size { @places[party].group }
+
+fn Chains.is_in_ring(self, link: (P, P)) -> Bool { @group(link.0) == @group(link.1) }
 
 // Returns the length of the longest chain behind a party, which is 0 if it's in none.
 fn Chains.depth(self, party: P) -> Size { @places.get(party)?.depth else 0 }

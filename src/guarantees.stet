@@ -37,9 +37,12 @@ pub spec fn is_on_a_claimed_boat(estate: Estate, payout: Payout) -> Bool {
 }
 
 pub spec fn has_claim(estate: Estate, creditor: Str, claim_id: Str, boat: Str) -> Bool {
-  any debt in estate.claims {
-    debt.id == claim_id and debt.creditor == creditor and any name in debt.boats { name == boat }
-  }
+  any debt in estate.claims { debt.id == claim_id and is_against(debt, creditor, boat) }
+}
+
+// Whether this is a claim of that creditor against that boat.
+pub spec fn is_against(debt: Claim, creditor: Str, boat: Str) -> Bool {
+  debt.creditor == creditor and any name in debt.boats { name == boat }
 }
 
 // No claim is left out of the payouts of a boat that it's against.
@@ -126,6 +129,43 @@ pub spec fn differs_by_its_transfers(payout: Payout, transfers: [Transfer]) -> B
 // No claim is handed more than the ordinary shares left it short, even if it gave some away.
 pub spec fn makes_good_only_shortfalls(estate: Estate, settled: Settlement) -> Bool {
   every debt in estate.claims { cents_still_short(settled, debt) >= 0 }
+}
+
+// On each boat that an agreement covers, each claim of the creditor who stepped behind hands over
+// its whole ordinary share, unless the other creditor's claims on that boat are made good first.
+// The only exception is a ring of agreements.
+pub spec fn is_carried_out(estate: Estate, settled: Settlement, deal: Agreement) -> Bool {
+  every junior in settled.payouts {
+    junior.creditor != deal.creditor
+      or not deal.covers(junior.boat)
+      or is_in_ring(estate, deal, junior.boat)
+      or cents_given(settled.transfers, junior.claim_id, junior.boat) >= junior.ordinary.units
+      or every debt in estate.claims {
+        not is_against(debt, deal.behind, junior.boat) or cents_still_short(settled, debt) == 0
+      }
+  }
+}
+
+// Whether the agreements that act on a boat lead from the creditor that this one lets ahead back to
+// the one who stepped behind.
+pub spec fn is_in_ring(estate: Estate, deal: Agreement, boat: Str) -> Bool {
+  rings.leads_to(links_on(estate, boat), deal.behind, deal.creditor)
+}
+
+pub spec fn links_on(estate: Estate, boat: Str) -> [Link] {
+  claim every deal in estate.agreements {
+    not acts_on(estate, deal, boat) or result.has((deal.creditor, deal.behind))
+  }
+
+  estate.agreements
+    .filter(deal => acts_on(estate, deal, boat))
+    .map(deal => (deal.creditor, deal.behind))
+}
+
+pub spec fn acts_on(estate: Estate, deal: Agreement, boat: Str) -> Bool {
+  deal.covers(boat)
+    and any debt in estate.claims { is_against(debt, deal.creditor, boat) }
+    and any debt in estate.claims { is_against(debt, deal.behind, boat) }
 }
 
 // The idle agreements are exactly those under which there's no transfer.
@@ -223,6 +263,15 @@ proof fn changes_were_agreed(
   claim differs_only_as_agreed(estate, payout)
 }
 
+// Whether each lien is that of one of the estate's claims, on a boat that it's against.
+spec fn are_claimed(estate: Estate, liens: [Lien]) -> Bool {
+  every lien in liens {
+    lien.boat < estate.boats.size
+      and lien.debt < estate.claims.size
+      and any name in estate.claims[lien.debt].boats { name == estate.boats[lien.boat].name }
+  }
+}
+
 // Whether a transfer is a handover, with names in place of its positions.
 spec fn is_named(estate: Estate, liens: [Lien], handover: Handover, moved: Transfer) -> Bool {
   deal = estate.agreements.get(handover.agreement) else return false
@@ -247,12 +296,7 @@ proof fn transfer_was_agreed(
   moved: Transfer,
 ) {
   require every promise in standing { promise.is_agreed(estate, liens) }
-  require every lien in liens {
-    lien.boat < estate.boats.size
-      and lien.debt < estate.claims.size
-      and any name in estate.claims[lien.debt].boats { name == estate.boats[lien.boat].name }
-  }
-
+  require are_claimed(estate, liens)
   require ranking.are_distinct(estate.agreements.map(each => each.id))
   require handover.was_promised(standing), is_named(estate, liens, handover, moved)
   claim is_between_its_parties(estate, moved)
@@ -291,5 +335,118 @@ proof fn transfers_add_up(
 
   claim every at, debt in estate.claims {
     cents_handed_to(transfers, debt.id) == books.credited(flows, at)
+  }
+}
+
+// A ring of promises is a ring of the estate's agreements.
+proof fn ring_was_agreed(estate: Estate, liens: [Lien], promised: [Promise], promise: Promise) {
+  require are_claimed(estate, liens)
+  require every each in promised { each.is_agreed(estate, liens) }
+  require promise.is_agreed(estate, liens), chains.is_contradicted(promise, promised)
+
+  spec boat = estate.boats[promise.boat].name
+  claim is_in_ring(estate, estate.agreements[promise.agreement], boat)
+
+  prove every each in promised {
+    if each.boat == promise.boat { acts_on(estate, estate.agreements[each.agreement], boat) }
+  } by {
+    prove is_against(estate.claims[liens[each.junior.liens[0]].debt], each.junior.creditor, boat)
+    prove is_against(estate.claims[liens[each.senior.liens[0]].debt], each.senior.creditor, boat)
+  }
+
+  rings.more_links_lead_there_too(
+    chains.links_on(promised, promise.boat),
+    links_on(estate, boat),
+    promise.senior.creditor,
+    promise.junior.creditor,
+  )
+}
+
+// This is `is_carried_out`, in terms of the liens and the ledgers.
+spec fn is_met_on_every_boat(
+  estate: Estate,
+  liens: [Lien],
+  deal: Agreement,
+  ordinary: Ledger,
+  books: Ledger,
+  flows: [Flow],
+) -> Bool {
+  every boat, sold in estate.boats {
+    not deal.covers(sold.name)
+      or is_in_ring(estate, deal, sold.name)
+      or every from_lien in 0..liens.size {
+        every to_lien in 0..liens.size {
+          not promises.is_held(estate, liens, from_lien, boat, deal.creditor)
+            or not promises.is_held(estate, liens, to_lien, boat, deal.behind)
+            or redistribution.is_met(from_lien, to_lien, ordinary, books, flows)
+        }
+      }
+  }
+}
+
+proof fn promises_were_met(
+  estate: Estate,
+  liens: [Lien],
+  promised: [Promise],
+  ordinary: Ledger,
+  books: Ledger,
+  flows: [Flow],
+) {
+  require are_claimed(estate, liens)
+  require every promise in promised { promise.is_agreed(estate, liens) }
+  require every at in 0..estate.agreements.size {
+    every boat in 0..estate.boats.size { promises.binds_all(promised, estate, liens, at, boat) }
+  }
+
+  require every promise in promised {
+    chains.is_contradicted(promise, promised)
+      or redistribution.is_kept(promise, ordinary, books, flows)
+  }
+
+  claim every deal in estate.agreements {
+    is_met_on_every_boat(estate, liens, deal, ordinary, books, flows)
+  }
+
+  prove every promise in promised {
+    if chains.is_contradicted(promise, promised) {
+      is_in_ring(estate, estate.agreements[promise.agreement], estate.boats[promise.boat].name)
+    }
+  } by {
+    ring_was_agreed(estate, liens, promised, promise)
+  }
+}
+
+proof fn agreement_was_carried_out(
+  estate: Estate,
+  liens: [Lien],
+  deal: Agreement,
+  ordinary: Ledger,
+  books: Ledger,
+  flows: [Flow],
+  settled: Settlement,
+) {
+  require are_claimed(estate, liens)
+  require ranking.are_distinct(estate.boats.map(boat => boat.name))
+  require every at, debt in estate.claims {
+    every name in debt.boats { ranking.has_lien(liens, estate.boats, at, name) }
+  }
+
+  require ordinary.shares.size == liens.size
+    and every at, share in ordinary.shares { share.lien == liens[at] }
+  require settled.payouts.size == liens.size and every at, payout in settled.payouts {
+    payout.boat == estate.boats[liens[at].boat].name
+      and payout.creditor == estate.claims[liens[at].debt].creditor
+      and payout.ordinary == ordinary.shares[at].held
+      and cents_given(settled.transfers, payout.claim_id, payout.boat)
+        == ledger.drawn(flows, :share(at))
+  }
+
+  require books.room.size == estate.claims.size
+    and every at, debt in estate.claims { cents_still_short(settled, debt) == books.room[at].units }
+  require is_met_on_every_boat(estate, liens, deal, ordinary, books, flows)
+  claim is_carried_out(estate, settled, deal)
+
+  prove every at, lien in liens {
+    promises.is_held(estate, liens, at, lien.boat, estate.claims[lien.debt].creditor)
   }
 }

@@ -76,6 +76,8 @@ pub spec fn Ledger.changed_by(self, flows: [Flow], earlier: Ledger) -> Bool {
 
 // The cents that these flows bring to a lien.
 pub spec fn brought(flows: [Flow], lien: Int) -> Int {
+  claim result >= 0
+
   flows.sum(flow => if flow.route.lien == lien { flow.amount.units } else { 0 })
 }
 

@@ -21,6 +21,10 @@ pub spec fn Promise.is_agreed(self, estate: Estate, liens: [Lien]) -> Bool {
   agreement = estate.agreements.get(@agreement) else return false
   boat = estate.boats.get(@boat) else return false
   agreement.covers(boat.name)
+    and @junior.creditor == agreement.creditor
+    and @senior.creditor == agreement.behind
+    and @junior.liens.size > 0
+    and @senior.liens.size > 0
     and every at in @junior.liens { is_held(estate, liens, at, @boat, agreement.creditor) }
     and every at in @senior.liens { is_held(estate, liens, at, @boat, agreement.behind) }
 }
@@ -37,6 +41,25 @@ pub spec fn is_held(estate: Estate, liens: [Lien], at: Int, boat: Int, creditor:
     and estate.claims[lien.debt].creditor == creditor
 }
 
+// Whether a promise binds each lien of the agreement's junior on this boat to each of its senior's.
+pub spec fn binds_all(
+  promises: [Promise],
+  estate: Estate,
+  liens: [Lien],
+  agreement: Int,
+  boat: Int,
+) -> Bool {
+  deal = estate.agreements.get(agreement) else return false
+  sold = estate.boats.get(boat) else return false
+  not deal.covers(sold.name) or every from_lien in 0..liens.size {
+    every to_lien in 0..liens.size {
+      not is_held(estate, liens, from_lien, boat, deal.creditor)
+        or not is_held(estate, liens, to_lien, boat, deal.behind)
+        or any promise in promises { promise.binds(agreement, from_lien, to_lien) }
+    }
+  }
+}
+
 // Checks the agreements, and returns their promises in the same order.
 pub fn promises_in(estate: Estate, liens: [Lien]) -> List<Promise> {
   proved require every lien in liens { lien.debt < estate.claims.size }
@@ -45,6 +68,11 @@ pub fn promises_in(estate: Estate, liens: [Lien]) -> List<Promise> {
   }
 
   claim if succeeds { ranking.are_distinct(estate.agreements.map(each => each.id)) }
+  claim if succeeds {
+    every at in 0..estate.agreements.size {
+      every boat in 0..estate.boats.size { binds_all(result, estate, liens, at, boat) }
+    }
+  }
 
   check_agreements(estate)
   holdings: Holdings = List<Size>
@@ -55,9 +83,25 @@ pub fn promises_in(estate: Estate, liens: [Lien]) -> List<Promise> {
     every at in group { is_held(estate, liens, at, key.0, key.1) }
   }
 
+  prove every at, lien in liens {
+    holdings.get((lien.boat, estate.claims[lien.debt].creditor)) is some(group) and group.has(at)
+  }
+
   var promises = List<Promise>()
   for at, agreement in estate.agreements {
+    invariant every promise in promises { promise.is_agreed(estate, liens) }
+    invariant every done in 0..at {
+      every boat in 0..estate.boats.size { binds_all(promises, estate, liens, done, boat) }
+    }
+
     for boat in 0..estate.boats.size {
+      invariant every promise in promises { promise.is_agreed(estate, liens) }
+      invariant every done in 0..at {
+        every each in 0..estate.boats.size { binds_all(promises, estate, liens, done, each) }
+      }
+
+      invariant every done in 0..boat { binds_all(promises, estate, liens, at, done) }
+
       if not agreement.covers(estate.boats[boat].name) { continue }
       junior = party(holdings, boat, agreement.creditor) else continue
       senior = party(holdings, boat, agreement.behind) else continue

@@ -26,11 +26,20 @@ pub fn redistribute(edit books: Ledger, standing: [Promise]) -> List<Handover> {
   claim changed_only_for_parties(standing, old books, books)
   claim every handover in result { handover.was_promised(standing) }
   claim books.changed_by(flows_of(result), old books)
+  claim every promise in standing { is_kept(promise, old books, books, flows_of(result)) }
 
   duties = duties_in_order(books, standing)
 
   var handovers = List<Handover>()
-  for equals in duties.chunks_by(duty => duty.stage) {
+  stages = duties.chunks_by(duty => duty.stage)
+  for done, equals in stages {
+    invariant books.follows(old books)
+    invariant every earlier in 0..done {
+      every duty in stages[earlier] {
+        is_met(duty.from_lien, duty.to_lien, old books, books, flows_of(handovers))
+      }
+    }
+
     invariant changed_only_for_parties(standing, old books, books)
     invariant books.changed_by(flows_of(handovers), old books)
     invariant every handover in handovers { handover.was_promised(standing) }
@@ -49,7 +58,45 @@ pub fn redistribute(edit books: Ledger, standing: [Promise]) -> List<Handover> {
     }
   }
 
+  prove every duty in duties {
+    any equals in stages { equals.has(duty) }
+  }
+
+  prove every duty in duties {
+    is_met(duty.from_lien, duty.to_lien, old books, books, flows_of(handovers))
+  }
+
   handovers
+}
+
+pub spec fn is_kept(promise: Promise, earlier: Ledger, later: Ledger, flows: [Flow]) -> Bool {
+  every from_lien in promise.junior.liens {
+    every to_lien in promise.senior.liens { is_met(from_lien, to_lien, earlier, later, flows) }
+  }
+}
+
+// Whether one lien has handed over as much as it began with, or else the other's claim needs no
+// more.
+pub spec fn is_met(
+  from_lien: Size,
+  to_lien: Size,
+  earlier: Ledger,
+  later: Ledger,
+  flows: [Flow],
+) -> Bool {
+  senior = earlier.shares.get(to_lien) else return false
+  (later.room.get(senior.lien.debt)?.units else 0) == 0
+    or ledger.drawn(flows, :share(from_lien)) >= earlier.cents_in(:share(from_lien))
+}
+
+spec fn has_duty(duties: [Duty], from_lien: Int, to_lien: Int) -> Bool {
+  any duty in duties { duty.from_lien == from_lien and duty.to_lien == to_lien }
+}
+
+spec fn has_duties_of(duties: [Duty], promise: Promise) -> Bool {
+  every from_lien in promise.junior.liens {
+    every to_lien in promise.senior.liens { has_duty(duties, from_lien, to_lien) }
+  }
 }
 
 pub spec fn is_on_boat(books: Ledger, lien: Int, boat: Int) -> Bool {
@@ -85,15 +132,31 @@ fn route_of(duty: Duty) -> Route { Route { fund: :share(duty.from_lien), lien: d
 
 fn duties_in_order(books: Ledger, standing: [Promise]) -> List<Duty> {
   claim every duty in result { is_promised(duty, standing) }
+  claim every promise in standing { has_duties_of(result, promise) }
 
   turns = chains.turns(standing)
 
   var duties = List<Duty>()
   for at, promise in standing {
     invariant every duty in duties { is_promised(duty, standing) }
+    invariant every done in 0..at { has_duties_of(duties, standing[done]) }
 
-    for from_lien in promise.junior.liens {
-      for to_lien in promise.senior.liens {
+    for i, from_lien in promise.junior.liens {
+      invariant every done in 0..at { has_duties_of(duties, standing[done]) }
+      invariant every done in 0..i {
+        every to_lien in promise.senior.liens {
+          has_duty(duties, promise.junior.liens[done], to_lien)
+        }
+      }
+
+      for j, to_lien in promise.senior.liens {
+        invariant every done in 0..at { has_duties_of(duties, standing[done]) }
+        invariant every done in 0..i {
+          every each in promise.senior.liens { has_duty(duties, promise.junior.liens[done], each) }
+        }
+
+        invariant every done in 0..j { has_duty(duties, from_lien, promise.senior.liens[done]) }
+
         stage = (turns[at], -books.shares[from_lien].lien.rank, books.shares[to_lien].lien.rank)
         duties.push(Duty { agreement: promise.agreement, from_lien, to_lien, stage })
       }
@@ -102,6 +165,9 @@ fn duties_in_order(books: Ledger, standing: [Promise]) -> List<Duty> {
 
   // A promise that was made twice counts once, under the agreement that's listed first.
   duties.sort_by(duty => (duty.stage, duty.from_lien, duty.to_lien))
+  spec sorted = duties
+  prove every promise in standing { has_duties_of(sorted, promise) }
   duties.dedup_by(route_of)
+  prove every duty in sorted { has_duty(duties, duty.from_lien, duty.to_lien) }
   duties
 }

@@ -5,10 +5,11 @@ import json { Json }
 import ./chains { Sorted }
 import ./circles { Circle, Outcome }
 import ./estate { Agreement, Boat, Claim, Estate, Money, Problem }
-import ./ledger { Ledger, Route }
+import ./ledger { Flow, Ledger, Route }
 import ./promises { Promise }
 import ./ranking { Lien }
 import ./redistribution { Handover }
+import ./rings { Link }
 
 pub data Settlement {
   boats: List<BoatAccount>,    // In the estate's order.
@@ -75,6 +76,10 @@ pub fn settle(estate: Estate) -> Settlement {
 
   claim if succeeds { makes_good_only_shortfalls(estate, result) }
   claim if succeeds {
+    every deal in estate.agreements { is_carried_out(estate, result, deal) }
+  }
+
+  claim if succeeds {
     every circle in result.circles { circle.is_true_to(estate.agreements, result.payouts) }
   }
 
@@ -101,7 +106,7 @@ pub fn settle(estate: Estate) -> Settlement {
 
   proof transfers_add_up(estate, liens, ordinary, handovers, transfers)
 
-  Settlement {
+  settled = Settlement {
     boats: List.filled_by(
       estate.boats.size,
       at => boat_account(estate.boats[at], books.proceeds[at]),
@@ -112,6 +117,14 @@ pub fn settle(estate: Estate) -> Settlement {
     payouts,
     transfers,
   }
+
+  spec flows = redistribution.flows_of(handovers)
+  proof promises_were_met(estate, liens, promised, ordinary, books, flows)
+  prove every deal in estate.agreements { is_carried_out(estate, settled, deal) } by {
+    agreement_was_carried_out(estate, liens, deal, ordinary, books, flows, settled)
+  }
+
+  settled
 }
 
 // No sum of payments can be more than the total price, so none overflows if this doesn't.

@@ -233,220 +233,3 @@ pub spec fn cents_still_short(settled: Settlement, debt: Claim) -> Int {
     - ordinary_cents_of(settled.payouts, debt.id)
     - cents_handed_to(settled.transfers, debt.id)
 }
-
-// Whether a lien's claim is paid in full, or else its boat has nothing left and has paid nothing to
-// a lower rank.
-spec fn is_respected(lien: Lien, books: Ledger) -> Bool {
-  lien.debt < books.room.size
-    and lien.boat < books.proceeds.size
-    and (books.room[lien.debt] == 0
-      or (books.proceeds[lien.boat] == 0 and every share in books.shares {
-        share.lien.boat != lien.boat or share.lien.rank <= lien.rank or share.held == 0
-      }))
-}
-
-proof fn changes_were_agreed(
-  estate: Estate,
-  liens: [Lien],
-  standing: [Promise],
-  at: Int,
-  payout: Payout,
-) {
-  require every promise in standing { promise.is_agreed(estate, liens) }
-  require 0 <= at < liens.size,
-    liens[at].boat < estate.boats.size,
-    liens[at].debt < estate.claims.size
-  require payout.boat == estate.boats[liens[at].boat].name
-  require payout.creditor == estate.claims[liens[at].debt].creditor
-  require payout.paid >= payout.ordinary or any promise in standing { promise.junior.liens.has(at) }
-  require payout.paid <= payout.ordinary or any promise in standing { promise.senior.liens.has(at) }
-  claim differs_only_as_agreed(estate, payout)
-}
-
-// Whether each lien is that of one of the estate's claims, on a boat that it's against.
-spec fn are_claimed(estate: Estate, liens: [Lien]) -> Bool {
-  every lien in liens {
-    lien.boat < estate.boats.size
-      and lien.debt < estate.claims.size
-      and any name in estate.claims[lien.debt].boats { name == estate.boats[lien.boat].name }
-  }
-}
-
-// Whether a transfer is a handover, with names in place of its positions.
-spec fn is_named(estate: Estate, liens: [Lien], handover: Handover, moved: Transfer) -> Bool {
-  deal = estate.agreements.get(handover.agreement) else return false
-  from_lien = liens.get(handover.from_lien) else return false
-  to_lien = liens.get(handover.to_lien) else return false
-  from_lien.boat < estate.boats.size
-    and to_lien.boat == from_lien.boat
-    and from_lien.debt < estate.claims.size
-    and to_lien.debt < estate.claims.size
-    and moved.agreement == deal.id
-    and moved.boat == estate.boats[from_lien.boat].name
-    and moved.from_claim == estate.claims[from_lien.debt].id
-    and moved.to_claim == estate.claims[to_lien.debt].id
-    and moved.amount == handover.amount
-}
-
-proof fn transfer_was_agreed(
-  estate: Estate,
-  liens: [Lien],
-  standing: [Promise],
-  handover: Handover,
-  moved: Transfer,
-) {
-  require every promise in standing { promise.is_agreed(estate, liens) }
-  require are_claimed(estate, liens)
-  require ranking.are_distinct(estate.agreements.map(each => each.id))
-  require handover.was_promised(standing), is_named(estate, liens, handover, moved)
-  claim is_between_its_parties(estate, moved)
-}
-
-// Names are distinct, so adding up transfers by name is the same as adding up flows by position.
-proof fn transfers_add_up(
-  estate: Estate,
-  liens: [Lien],
-  books: Ledger,
-  handovers: [Handover],
-  transfers: [Transfer],
-) {
-  require ranking.are_distinct(estate.boats.map(boat => boat.name))
-  require ranking.are_distinct(estate.claims.map(debt => debt.id))
-  require ranking.has_no_repeats(liens)
-  require every lien in liens {
-    lien.boat < estate.boats.size and lien.debt < estate.claims.size
-  }
-
-  require books.shares.size == liens.size
-    and every at, share in books.shares { share.lien == liens[at] }
-  require transfers.size == handovers.size
-    and every at, moved in transfers { is_named(estate, liens, handovers[at], moved) }
-
-  spec flows = redistribution.flows_of(handovers)
-  claim every at, lien in liens {
-    cents_got(transfers, estate.claims[lien.debt].id, estate.boats[lien.boat].name)
-      == ledger.brought(flows, at)
-  }
-
-  claim every at, lien in liens {
-    cents_given(transfers, estate.claims[lien.debt].id, estate.boats[lien.boat].name)
-      == ledger.drawn(flows, :share(at))
-  }
-
-  claim every at, debt in estate.claims {
-    cents_handed_to(transfers, debt.id) == books.credited(flows, at)
-  }
-}
-
-// A ring of promises is a ring of the estate's agreements.
-proof fn ring_was_agreed(estate: Estate, liens: [Lien], promised: [Promise], promise: Promise) {
-  require are_claimed(estate, liens)
-  require every each in promised { each.is_agreed(estate, liens) }
-  require promise.is_agreed(estate, liens), chains.is_contradicted(promise, promised)
-
-  spec boat = estate.boats[promise.boat].name
-  claim is_in_ring(estate, estate.agreements[promise.agreement], boat)
-
-  prove every each in promised {
-    if each.boat == promise.boat { acts_on(estate, estate.agreements[each.agreement], boat) }
-  } by {
-    prove is_against(estate.claims[liens[each.junior.liens[0]].debt], each.junior.creditor, boat)
-    prove is_against(estate.claims[liens[each.senior.liens[0]].debt], each.senior.creditor, boat)
-  }
-
-  rings.more_links_lead_there_too(
-    chains.links_on(promised, promise.boat),
-    links_on(estate, boat),
-    promise.senior.creditor,
-    promise.junior.creditor,
-  )
-}
-
-// This is `is_carried_out`, in terms of the liens and the ledgers.
-spec fn is_met_on_every_boat(
-  estate: Estate,
-  liens: [Lien],
-  deal: Agreement,
-  ordinary: Ledger,
-  books: Ledger,
-  flows: [Flow],
-) -> Bool {
-  every boat, sold in estate.boats {
-    not deal.covers(sold.name)
-      or is_in_ring(estate, deal, sold.name)
-      or every from_lien in 0..liens.size {
-        every to_lien in 0..liens.size {
-          not promises.is_held(estate, liens, from_lien, boat, deal.creditor)
-            or not promises.is_held(estate, liens, to_lien, boat, deal.behind)
-            or redistribution.is_met(from_lien, to_lien, ordinary, books, flows)
-        }
-      }
-  }
-}
-
-proof fn promises_were_met(
-  estate: Estate,
-  liens: [Lien],
-  promised: [Promise],
-  ordinary: Ledger,
-  books: Ledger,
-  flows: [Flow],
-) {
-  require are_claimed(estate, liens)
-  require every promise in promised { promise.is_agreed(estate, liens) }
-  require every at in 0..estate.agreements.size {
-    every boat in 0..estate.boats.size { promises.binds_all(promised, estate, liens, at, boat) }
-  }
-
-  require every promise in promised {
-    chains.is_contradicted(promise, promised)
-      or redistribution.is_kept(promise, ordinary, books, flows)
-  }
-
-  claim every deal in estate.agreements {
-    is_met_on_every_boat(estate, liens, deal, ordinary, books, flows)
-  }
-
-  prove every promise in promised {
-    if chains.is_contradicted(promise, promised) {
-      is_in_ring(estate, estate.agreements[promise.agreement], estate.boats[promise.boat].name)
-    }
-  } by {
-    ring_was_agreed(estate, liens, promised, promise)
-  }
-}
-
-proof fn agreement_was_carried_out(
-  estate: Estate,
-  liens: [Lien],
-  deal: Agreement,
-  ordinary: Ledger,
-  books: Ledger,
-  flows: [Flow],
-  settled: Settlement,
-) {
-  require are_claimed(estate, liens)
-  require ranking.are_distinct(estate.boats.map(boat => boat.name))
-  require every at, debt in estate.claims {
-    every name in debt.boats { ranking.has_lien(liens, estate.boats, at, name) }
-  }
-
-  require ordinary.shares.size == liens.size
-    and every at, share in ordinary.shares { share.lien == liens[at] }
-  require settled.payouts.size == liens.size and every at, payout in settled.payouts {
-    payout.boat == estate.boats[liens[at].boat].name
-      and payout.creditor == estate.claims[liens[at].debt].creditor
-      and payout.ordinary == ordinary.shares[at].held
-      and cents_given(settled.transfers, payout.claim_id, payout.boat)
-        == ledger.drawn(flows, :share(at))
-  }
-
-  require books.room.size == estate.claims.size
-    and every at, debt in estate.claims { cents_still_short(settled, debt) == books.room[at].units }
-  require is_met_on_every_boat(estate, liens, deal, ordinary, books, flows)
-  claim is_carried_out(estate, settled, deal)
-
-  prove every at, lien in liens {
-    promises.is_held(estate, liens, at, lien.boat, estate.claims[lien.debt].creditor)
-  }
-}

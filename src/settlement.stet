@@ -1,5 +1,5 @@
 // The library's entry point: `settle` takes an estate, and says who is paid what.
-part guarantees
+part guarantees, settlement_lemmas
 
 import json { Json }
 import ./chains { Sorted }

@@ -7,6 +7,7 @@
 3. **What if the agreements themselves form a circle,** as when A steps behind B and B steps behind A? On that boat those agreements cancel each other, and the report says so. If a later one was meant to replace an earlier one, leave the earlier one out.
 4. **If A steps behind B, and B gives its share to C, must A refill B?** No. A didn't sign with C, so it answers only for what the ordinary ranking left B short.
 5. **Can one claim rank differently on different boats?** No. It has one class and one date, and the ranking rules are the same for the whole fleet.
+6. **Is it close enough to round each boat's offers to the cent by themselves?** It's taken to be. Equals who claim against just one boat get their exact shares, rounded up or down. But a claim on several boats can be paid in full by an odd cent from each, and then the rest is offered again. Its equals bear those cents, which add up if there are many such claims: against two boats of 10.00, a thousand claims of 0.01 get 7.75 in all, and not 0.20, beside one of 1,000.00.
 
 ## Rules that must always hold
 

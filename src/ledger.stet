@@ -38,9 +38,9 @@ pub fn Ledger.new(liens: [Lien], take proceeds: List<Money>, take debts: List<Mo
 // Pays along routes of equal rank until each one's fund is empty or its claim has no more room, and
 // returns the payments. No route is paid more than once.
 //
-// In each round, every fund offers all that it has, pro rata. A claim that's offered enough takes
-// just what it needs and drops out, which leaves more for the others in the next round. Once no
-// claim is offered enough, they all take what they're offered.
+// In each round, every fund offers all that it has, pro rata. If any claim is offered too much,
+// those that are offered enough take just what they need and drop out, which leaves more for the
+// others in the next round. Once no claim is offered too much, they all take what they're offered.
 pub fn Ledger.divide(edit self, routes: [Route]) -> List<Flow> {
   proved require every route in routes { @stays_on_one_boat(route) }
   claim @follows(old self)
@@ -105,6 +105,9 @@ fn Ledger.offers(self, routes: [Route]) -> List<Flow> {
 }
 
 // Returns what each claim that's offered enough takes, which is in proportion to its offers.
+//
+// It returns nothing unless one is offered too much. There'd be no rest to offer again, and another
+// round would only deal out the odd cents a second time, at the cost of those who got them in this.
 fn Ledger.payments_in_full(self, offers: [Flow]) -> List<Flow> {
   proved require every offer in offers { offer.route.lien < @shares.size }
   claim every payment in result {
@@ -119,14 +122,14 @@ fn Ledger.payments_in_full(self, offers: [Flow]) -> List<Flow> {
 
   by_debt = offers.group_by(offer => @debt_of(offer.route))
   spec var done: [Int] = []
-  var payments = List<Flow>()
+  var payments = List<Flow>(), has_excess = false
   for debt, offered in by_debt {
     // Each claim comes up once and takes no more than its own offers, so no fund is overdrawn.
     invariant every other in 0..@room.size {
       @credited(payments, other) <= if _rest.has(other) { 0 } else { @room[other].units }
     }
 
-    invariant if payments.is_empty() {
+    invariant if payments.is_empty() or not has_excess {
       every other in 0..@room.size {
         _rest.has(other) or @credited(offers, other) <= @room[other].units
       }
@@ -147,7 +150,9 @@ fn Ledger.payments_in_full(self, offers: [Flow]) -> List<Flow> {
     prove offered == offers.filter(offer => @is_for(offer.route, debt))
     prove every offer in offered { @is_for(offer.route, debt) }
     prove @credited(offers, debt) == offered.sum(offer => offer.amount.units)
-    if offered.sum(offer => offer.amount) >= @room[debt] {
+    total = offered.sum(offer => offer.amount)
+    if total > @room[debt] { has_excess = true }
+    if total >= @room[debt] {
       parts = scaled(offered, @room[debt])
       prove every part in parts { @is_for(part.route, debt) }
       prove every other in 0..@room.size {
@@ -159,7 +164,7 @@ fn Ledger.payments_in_full(self, offers: [Flow]) -> List<Flow> {
     }
   }
 
-  payments
+  if has_excess { payments } else { [] }
 }
 
 // Scales flows up or down so that they add up to exactly `total`. The odd cents go to the largest

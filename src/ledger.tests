@@ -34,6 +34,22 @@ test "a claim that no boat can satisfy counts in full against each" {
   expect divided([50, 20], [100, 100], [(0, 0), (0, 1), (1, 0)]).holdings() == "25.00 20.00 25.00"
 }
 
+type Cents = Int where 0 <= it <= 40
+
+test "one fund pays each claim its exact share, rounded up or down" (
+  fund: Cents,
+  owed: List<Cents>,
+) {
+  whole = owed.sum(cents => Int(cents))
+  holds: List<(Size, Size)> = List.filled_by(owed.size, at => (at, 0))
+  ledger = divided([Money.units(fund)], owed.map(cents => Money.units(cents)), holds)
+  for at, share in ledger.shares {
+    // This is multiplied by `whole`, to keep it a whole number.
+    exact = min(fund, whole) * owed[at]
+    expect (share.held.units * whole - exact).abs() < max(whole, 1)
+  }
+}
+
 test "empty funds and claims for nothing move no money" {
   ledger = divided([0, 5], [7, 0], [(0, 0), (1, 1)])
   expect ledger.holdings() == "0.00 0.00" and ledger.proceeds == [0, 5]

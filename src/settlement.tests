@@ -48,6 +48,16 @@ test "a fleet mortgage draws on what each boat has left after higher claims" {
   expect result.boats.map(account => account.surplus) == [30, 0]
 }
 
+test "claims that an odd cent pays in full take nothing more from their equals" {
+  // The large claim's exact share is 9.90099, and its fraction of a cent is the largest.
+  small = List.filled_by(1000, at => debt("small/{at}", "loans", 0.01))
+  expect settled([boat("A", 10)], [debt("large", "loans", 1000)] + small).claims[0].paid == 9.91
+
+  // The exact shares are 999.9954, 499.9977 and 4,999.9769, and there are two odd cents.
+  claims = [debt("x", "loans", 1000), debt("y", "loans", 500), debt("z", "loans", 5000)]
+  expect settled([boat("A", 6499.97)], claims).summary() == "A x 999.99, A y 500.00, A z 4999.98"
+}
+
 test "an empty estate settles" { expect settled([], []).summary() == "" }
 
 test "prices that can't be added up are refused" {

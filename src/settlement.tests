@@ -133,6 +133,13 @@ test "of two who stepped behind the same creditor, the lower pays first" {
     == "A bank 45.00, A yard 0.00, A fund 45.00"
 }
 
+test "of two who stepped behind the same creditor, one with a chain behind it pays last" {
+  claims = three_creditors(50, 40, 45) + [debt("late", "loans", 0)]
+  deals = ["bank behind fund", "yard behind fund", "late behind yard"]
+  expect settled([boat("A", 90)], claims, deals).summary()
+    == "A bank 5.00, A yard 40.00, A fund 45.00, A late 0.00"
+}
+
 test "of two who were let ahead, the higher is paid first" {
   deals = ["bank behind fund", "bank behind yard"]
   expect settled([boat("A", 50)], three_creditors(50, 40, 30), deals).summary()

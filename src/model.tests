@@ -1,0 +1,211 @@
+// A slow, plain version of the payouts, written from NOTES.md. It decides every cent and the order
+// of the transfers, which the proofs leave open. It calls none of the library's helpers.
+import ./estate { Agreement, Claim, Estate }
+import ./random_estates { for_random_estates }
+
+// Money on a boat: its proceeds if `holder` is none, or else what that claim has been paid from it.
+data Pot { boat: Int, holder: Int? }
+
+// A way for a claim to be paid.
+data Tap { pot: Pot, debt: Int, agreement: Text = "" }
+
+type Model {
+  given: Estate,
+  cents: Map<Pot, Int> = Map(),
+  needs: List<Int>,
+  moves: List<Text> = [],
+  stage_ends: List<Size> = [],
+}
+
+fn positions(size: Size) -> List<Int> { List.filled_by(size, at => at) }
+
+// The odd cents go to the largest fractions, and then to the first listed.
+fn pro_rata(total: Int, weights: [Int]) -> List<Int> {
+  whole = weights.sum(weight => i128(weight))
+  var parts = weights.map(weight => Int(i128(total) * weight / whole))
+  by_fraction = positions(weights.size).sorted_by(at => -(i128(total) * weights[at] % whole))
+  odd_cents = total - parts.sum()
+  for at in by_fraction[..odd_cents] { parts[at] += 1 }
+
+  parts
+}
+
+fn Model.cents_in(self, pot: Pot) -> Int { @cents.get(pot) else 0 }
+
+fn Model.pay(edit self, tap: Tap, amount: Int) {
+  @cents.get_or_insert(tap.pot, 0) -= amount
+  @cents.get_or_insert(Pot { boat: tap.pot.boat, holder: tap.debt }, 0) += amount
+  @needs[tap.debt] -= amount
+  if amount > 0 and tap.pot.holder is some(giver) {
+    claims = @given.claims
+    @moves.push(
+      "{@given.boats[tap.pot.boat].name} {tap.agreement} {claims[giver].id} {claims[tap.debt].id} {amount}"
+    )
+  }
+}
+
+fn Model.share_among_equals(edit self, taps: [Tap]) {
+  open = taps.filter(tap => @cents_in(tap.pot) > 0 and @needs[tap.debt] > 0)
+  offers = open.map(tap => {
+    rivals = open.filter(other => other.pot == tap.pot)
+    pro_rata(@cents_in(tap.pot), rivals.map(other => @needs[other.debt]))[
+      rivals.find(tap) else panic("it's there")
+    ]
+  })
+
+  offers_to =
+    positions(@needs.size).map(debt => positions(open.size).filter(at => open[at].debt == debt))
+  excess = positions(@needs.size).map(debt => offers_to[debt].sum(at => offers[at]) - @needs[debt])
+  if excess.all(cents => cents <= 0) {
+    for at, tap in open { @pay(tap, offers[at]) }
+    return
+  }
+
+  for debt, own in offers_to {
+    if own.is_empty() or excess[debt] < 0 { continue }
+    taken = pro_rata(@needs[debt], own.map(at => offers[at]))
+    for nth, at in own { @pay(open[at], taken[nth]) }
+  }
+
+  @share_among_equals(taps)
+}
+
+// A claim with a lower place is paid sooner.
+fn place(given: Estate, owed: Claim) -> (Int, Int) {
+  class = given.classes.find_where(each => each.name == owed.class) else panic("no such class")
+  date = owed.date else panic("every claim here has a date")
+  digits = Int(date.year) * 10_000 + Int(date.month) * 100 + Int(date.day)
+  match given.classes[class].order {
+    :pro_rata => (class, 0)
+    :oldest_first => (class, digits)
+    :newest_first => (class, -digits)
+  }
+}
+
+fn ranks(given: Estate) -> List<Int> {
+  places = given.claims.map(owed => place(given, owed))
+  places.map(own => 1 + Set.of(places.filter(other => other < own)).size)
+}
+
+fn claims_on(given: Estate, boat: Int) -> List<Int> {
+  positions(given.claims.size).filter(debt => given.claims[debt].boats.has(given.boats[boat].name))
+}
+
+fn pay_ordinary_shares(given: Estate) -> Model {
+  var model = Model { given, needs: given.claims.map(owed => owed.amount.units) }
+  for boat, sold in given.boats {
+    model.cents[Pot { boat, holder: none }] = max(sold.price.units - sold.costs.units, 0)
+  }
+
+  rank_of = ranks(given)
+  for rank in 1..=given.claims.size {
+    model.share_among_equals(positions(given.boats.size).flat_map(boat => {
+      claims_on(given, boat)
+        .filter(debt => rank_of[debt] == rank)
+        .map(debt => Tap { pot: Pot { boat, holder: none }, debt })
+    }))
+  }
+
+  model
+}
+
+// An agreement on a boat where it acts.
+data Deal { id: Text, boat: Int, junior: Text, senior: Text }
+
+fn deals_of(given: Estate) -> List<Deal> {
+  var deals = List<Deal>()
+  for agreement in given.agreements {
+    Agreement { id, creditor, behind, boats } = agreement
+    for boat, sold in given.boats {
+      if boats is some(names) and not names.has(sold.name) { continue }
+      present = claims_on(given, boat).map(debt => given.claims[debt].creditor)
+      if present.has(creditor) and present.has(behind) {
+        deals.push(Deal { id, boat, junior: creditor, senior: behind })
+      }
+    }
+  }
+
+  deals
+}
+
+fn leads_to(deals: [Deal], start: Text, goal: Text) -> Bool {
+  var reached = Set<Text>.of([start])
+  for _ in deals {
+    for deal in deals {
+      if reached.has(deal.junior) { reached.add(deal.senior) }
+    }
+  }
+
+  reached.has(goal)
+}
+
+fn is_in_ring(deals: [Deal], deal: Deal) -> Bool { leads_to(deals, deal.senior, deal.junior) }
+
+// The length of the longest chain behind a creditor. Those in a ring count as one.
+fn depth(deals: [Deal], creditor: Text) -> Int {
+  deals
+      .filter(deal => leads_to(deals, deal.senior, creditor) and not is_in_ring(deals, deal))
+      .filter(deal => leads_to(deals, creditor, deal.senior))
+      .map(deal => 1 + depth(deals, deal.junior))
+      .max()
+    else 0
+}
+
+fn Model.hand_over(edit self) {
+  deals = deals_of(@given)
+  standing =
+    deals.filter(deal => not is_in_ring(deals.filter(other => other.boat == deal.boat), deal))
+  crossing = standing.filter(deal => is_in_ring(standing, deal))
+  rank_of = ranks(@given)
+
+  var stages = Map<(Int, Int, Int, Int), List<Tap>>()
+  for boat in 0..@given.boats.size {
+    for giver in claims_on(@given, boat) {
+      for debt in claims_on(@given, boat) {
+        (junior, senior) = (@given.claims[giver].creditor, @given.claims[debt].creditor)
+        deal = standing.first_where(
+          each => each.boat == boat and each.junior == junior and each.senior == senior
+        ) else continue
+        tie_break = depth(crossing.filter(each => each.boat == boat), junior)
+        stage = (depth(standing, junior), tie_break, -rank_of[giver], rank_of[debt])
+        stages.get_or_insert(stage, [])
+          .push(Tap { pot: Pot { boat, holder: giver }, debt, agreement: deal.id })
+      }
+    }
+  }
+
+  for stage in stages.keys().sorted() {
+    @share_among_equals(stages[stage])
+    @stage_ends.push(@moves.size)
+  }
+}
+
+test "every payout and transfer is the plain version's" (seed: u64) {
+  for_random_estates(seed, (given, result) => {
+    ordinary = pay_ordinary_shares(given)
+    var model = copy ordinary
+    model.hand_over()
+
+    rank_of = ranks(given)
+    var expected = List<Text>()
+    for boat, sold in given.boats {
+      for debt in claims_on(given, boat).sorted_by(at => rank_of[at]) {
+        pot = Pot { boat, holder: debt }
+        expected.push(
+          "{sold.name} {given.claims[debt].id} {rank_of[debt]} {ordinary.cents_in(pot)} {model.cents_in(pot)}"
+        )
+      }
+    }
+
+    expect result.payouts.map(
+      each => "{each.boat} {each.claim_id} {each.rank} {each.ordinary.units} {each.paid.units}"
+    ) == expected
+
+    // Transfers among equals are made at once, so they may be listed in any order.
+    moves = result.transfers.map(
+      each => "{each.boat} {each.agreement} {each.from_claim} {each.to_claim} {each.amount.units}"
+    )
+    expect moves.size == model.moves.size
+    for end in model.stage_ends { expect moves[..end].sorted() == model.moves[..end].sorted() }
+  })
+}

@@ -6,7 +6,7 @@ A Stet library, with a small command, that divides the sale proceeds of a charte
 
     stet build
     tmp/main examples/fleet.json           # prints examples/fleet.txt
-    tmp/main --json < examples/fleet.json  # the same settlement, as JSON
+    tmp/main --json < examples/fleet.json  # prints examples/fleet.settled.json
 
 It exits with 1 for a mistake in the estate, 2 for a wrong option or unreadable input, and 3 if output was lost. The report has each boat's payouts, what each claim and creditor gets, and an explanation of each circle:
 

@@ -38,3 +38,46 @@ test "an agreement covers the whole fleet unless it names boats, and it can't na
     ..,
   }
 }
+
+fn message(problem: Problem) -> Text { "{problem}" }
+
+test message {
+  :repeated_class("x")            => `two classes are named "x"`
+  :repeated_boat("A")             => `two boats are named "A"`
+  :repeated_claim("c")            => `two claims have the id "c"`
+  :unknown_class("c", "x")        => `claim "c": there's no class named "x"`
+  :unknown_boat("c", "A")         => `claim "c": there's no boat named "A"`
+  :boat_named_twice("c", "A")     => `claim "c" names the boat "A" twice`
+  :missing_date("c", "x")         => `claim "c" needs a date, since "x" ranks by date`
+  :repeated_agreement("d")        => `two agreements have the id "d"`
+  :unknown_party("d", "Ann")      => `agreement "d": "Ann" has no claim`
+  :unknown_covered_boat("d", "A") => `agreement "d": there's no boat named "A"`
+  :behind_itself("d")             => `agreement "d": a creditor can't step behind itself`
+  :prices_too_large               => "the prices add up to more than 92233720368547758.07"
+}
+
+fn with_claim(fields: Str) -> Text {
+  `{"classes": [], "boats": [], "claims": [{"id": "c", "creditor": "Ann", "class": "x", `
+    + fields
+    + "}]}"
+}
+
+test "a claim is refused for a negative amount, no boats or a date that doesn't exist" {
+  expect read_estate(with_claim(`"amount": -1, "boats": ["A"]`)) fails json.Error {
+    path: "claims[0].amount",
+    ..,
+  }
+
+  expect read_estate(with_claim(`"amount": 1, "boats": []`)) fails json.Error {
+    path: "claims[0].boats",
+    ..,
+  }
+
+  expect read_estate(
+    with_claim(`"amount": 1, "boats": ["A"], "date": "2026-02-29"`)
+  ) fails json.Error { path: "claims[0].date", .. }
+}
+
+test "a field that's given twice is refused" {
+  expect read_estate(with_claim(`"amount": 1, "amount": 2, "boats": ["A"]`)) fails json.Error { .. }
+}

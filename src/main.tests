@@ -48,6 +48,33 @@ test "--json prints the whole settlement" with scenarios {
   })
 }
 
+const fleet: [u8] = embed "../examples/fleet.json"
+const fleet_settled: [u8] = embed "../examples/fleet.settled.json"
+
+// A round trip wouldn't notice a renamed field, but the programs that read this would.
+test "the example's JSON" { expect settlement_text(fleet, true).bytes == fleet_settled }
+
+test "no name in a transfer, a circle or an idle agreement can forge a line" {
+  source = `
+    {
+      "classes": [{"name": "wages"}],
+      "boats": [{"name": "A", "price": 30}],
+      "claims": [
+        {"id": "x~", "creditor": "X", "class": "wages", "amount": 20, "boats": ["A"]},
+        {"id": "y~", "creditor": "Y", "class": "wages", "amount": 20, "boats": ["A"]},
+        {"id": "z~", "creditor": "Z", "class": "wages", "amount": 20, "boats": ["A"]}
+      ],
+      "agreements": [
+        {"id": "1~", "creditor": "X", "behind": "Y"},
+        {"id": "2~", "creditor": "Y", "behind": "Z"},
+        {"id": "3~", "creditor": "Z", "behind": "Y"}
+      ]
+    }
+    `
+  forged = settlement_text(source.replace("~", `\n`), false)
+  expect forged.lines().size == settlement_text(source, false).lines().size
+}
+
 test "a name can't forge a line of the report" {
   forged = small.replace(`"A"`, `"A\nforged"`).replace("Ann", `Ann\nforged`)
   expect not settlement_text(forged, false).contains("\nforged")

@@ -1,6 +1,13 @@
 // What `settle` guarantees of every settlement that it returns. None of this runs.
 part of settlement
 
+// Whether an estate has none of the mistakes that NOTES.md lists. Its types rule out the rest.
+pub spec fn is_valid(estate: Estate) -> Bool {
+  estate.boats.sum(boat => boat.price.units) <= Int.max_value()
+    and ranking.can_be_ranked(estate.classes, estate.boats, estate.claims)
+    and promises.has_valid_agreements(estate)
+}
+
 // Costs, payouts and surplus equal each boat's price.
 pub spec fn accounts_for_every_cent(estate: Estate, settled: Settlement) -> Bool {
   settled.boats.size == estate.boats.size and every at, boat in estate.boats {

@@ -60,6 +60,23 @@ pub spec fn binds_all(
   }
 }
 
+// Whether the agreements have distinct ids, and each names two different creditors who have claims,
+// and only boats of the fleet.
+pub spec fn has_valid_agreements(estate: Estate) -> Bool {
+  ranking.are_distinct(estate.agreements.map(deal => deal.id)) and every deal in estate.agreements {
+    deal.creditor != deal.behind
+      and any debt in estate.claims { debt.creditor == deal.creditor }
+      and any debt in estate.claims { debt.creditor == deal.behind }
+      and if deal.boats is some(names) {
+        every name in names {
+          any boat in estate.boats { boat.name == name }
+        }
+      } else {
+        true
+      }
+  }
+}
+
 // Checks the agreements, and returns their promises in the same order.
 pub fn promises_in(estate: Estate, liens: [Lien]) -> List<Promise> {
   proved require every lien in liens { lien.debt < estate.claims.size }
@@ -67,7 +84,7 @@ pub fn promises_in(estate: Estate, liens: [Lien]) -> List<Promise> {
     every promise in result { promise.is_agreed(estate, liens) }
   }
 
-  claim if succeeds { ranking.are_distinct(estate.agreements.map(each => each.id)) }
+  claim succeeds == has_valid_agreements(estate)
   claim if succeeds {
     every at in 0..estate.agreements.size {
       every boat in 0..estate.boats.size { binds_all(result, estate, liens, at, boat) }
@@ -118,7 +135,7 @@ fn party(holdings: Holdings, boat: Size, creditor: Text) -> Party? {
 
 // A misspelled name is refused, since it would otherwise leave an agreement without effect.
 fn check_agreements(estate: Estate) {
-  claim if succeeds { ranking.are_distinct(estate.agreements.map(each => each.id)) }
+  claim succeeds == has_valid_agreements(estate)
 
   _ = ranking.positions(estate.agreements.map(each => each.id), id => :repeated_agreement(id))
   creditors = Set.of(estate.claims.map(debt => debt.creditor))

@@ -8,6 +8,7 @@ pub data Lien { boat: Size, debt: Size, rank: Size }
 
 // Returns every lien, by boat and then by rank.
 pub fn ranked_liens(classes: [Class], boats: [Boat], claims: [Claim]) -> List<Lien> {
+  claim succeeds == can_be_ranked(classes, boats, claims)
   claim if succeeds {
     every lien in result { lien.boat < boats.size and lien.debt < claims.size }
   }
@@ -53,6 +54,8 @@ pub fn ranked_liens(classes: [Class], boats: [Boat], claims: [Claim]) -> List<Li
     invariant every lien in liens { lien.rank == ranks[lien.debt] }
     invariant has_no_repeats(liens) and every lien in liens { lien.debt < at }
 
+    invariant every done in 0..at { names_its_boats(boats, claims[done]) }
+
     var named = Set<Size>()
     for place, name in debt.boats {
       invariant every lien in liens {
@@ -69,6 +72,15 @@ pub fn ranked_liens(classes: [Class], boats: [Boat], claims: [Claim]) -> List<Li
       }
 
       invariant every done in 0..place { has_lien(liens, boats, at, debt.boats[done]) }
+      invariant every boat in named {
+        boat < boats.size and any done in 0..place { debt.boats[done] == boats[boat].name }
+      }
+
+      invariant every done in 0..place {
+        boat_positions.get(debt.boats[done]) is some(boat)
+          and named.has(boat)
+          and every before in 0..done { debt.boats[before] != debt.boats[done] }
+      }
 
       boat = boat_positions.get(name) else fail Problem.unknown_boat(debt.id, name)
       if not named.add(boat) { fail Problem.boat_named_twice(debt.id, name) }
@@ -78,6 +90,27 @@ pub fn ranked_liens(classes: [Class], boats: [Boat], claims: [Claim]) -> List<Li
 
   liens.sort_by(lien => (lien.boat, lien.rank))
   liens
+}
+
+pub spec fn can_be_ranked(classes: [Class], boats: [Boat], claims: [Claim]) -> Bool {
+  are_distinct(classes.map(class => class.name))
+    and are_distinct(boats.map(boat => boat.name))
+    and are_distinct(claims.map(debt => debt.id))
+    and every debt in claims { fits_a_class(classes, debt) and names_its_boats(boats, debt) }
+}
+
+// Whether the claim's class exists, and the claim has a date if that class ranks by date.
+pub spec fn fits_a_class(classes: [Class], debt: Claim) -> Bool {
+  any class in classes {
+    class.name == debt.class and (class.order == :pro_rata or debt.date is not none)
+  }
+}
+
+// Whether the claim names only boats of the fleet, and each just once.
+pub spec fn names_its_boats(boats: [Boat], debt: Claim) -> Bool {
+  every at, name in debt.boats {
+    any boat in boats { boat.name == name } and every before in 0..at { debt.boats[before] != name }
+  }
 }
 
 // Whether the ranking rules put `a` ahead of `b`: by its class, or by its date in the same class.
@@ -124,13 +157,19 @@ pub spec fn are_distinct(names: [Text]) -> Bool {
 
 // Returns each name's position, or fails with `repeated` of a name that appears twice.
 pub fn positions(names: [Text], repeated: fn(Text) -> Problem) -> Map<Text, Size> {
-  claim if succeeds { are_distinct(names) }
+  claim succeeds == are_distinct(names)
+  claim if succeeds {
+    every name in names { result.has(name) }
+  }
+
   claim if succeeds {
     every name, at in result { at < names.size and names[at] == name }
   }
 
   var found = Map<Text, Size>()
   for at, name in names {
+    invariant every seen, place in found { place < at and names[place] == seen }
+
     if found.has(name) { fail repeated(name) }
     found[name] = at
   }
@@ -140,6 +179,9 @@ pub fn positions(names: [Text], repeated: fn(Text) -> Problem) -> Map<Text, Size
 
 // Numbers the ranks from 1 across the whole fleet, and returns each claim's.
 fn ranks_of(classes: [Class], claims: [Claim]) -> List<Size> {
+  claim succeeds
+    == (are_distinct(classes.map(class => class.name))
+      and every debt in claims { fits_a_class(classes, debt) })
   claim if succeeds {
     result.size == claims.size and every a, first in claims {
       every b, second in claims { (result[a] < result[b]) == outranks(classes, first, second) }

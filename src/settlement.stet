@@ -46,6 +46,7 @@ pub Settlement is Json
 
 // Divides the price of every boat, or fails with the first mistake that it finds in the estate.
 pub fn settle(estate: Estate) -> Settlement {
+  claim succeeds == is_valid(estate)
   claim if succeeds { accounts_for_every_cent(estate, result) }
   claim if succeeds { pays_no_claim_twice(estate, result) }
   claim if succeeds {

@@ -41,7 +41,8 @@ def make_estate(boat_count, claim_count, creditor_count, agreement_count):
 
 def run(estate, *options):
     command = [os.environ["PROGRAM"], *options]
-    return subprocess.run(command, input=json.dumps(estate), text=True, stdout=subprocess.PIPE, check=True).stdout
+    source = json.dumps(estate)
+    return subprocess.run(command, input=source, text=True, stdout=subprocess.PIPE, check=True, timeout=60).stdout
 
 
 def settle(estate):
@@ -50,7 +51,8 @@ def settle(estate):
 
 def check(estate):
     started = time.monotonic()
-    assert "run in a circle" in run(estate)
+    report = run(estate)
+    assert "run in a circle" in report
     print(f"{len(estate['boats'])} boats, {len(estate['claims'])} claims: {time.monotonic() - started:.1f} s")
 
     result, without = settle(estate), settle({**estate, "agreements": []})
@@ -66,6 +68,41 @@ def check(estate):
     for claim in estate["claims"]:
         assert by_claim[claim["id"]] <= decimal.Decimal(str(claim["amount"])), claim
 
+    to_pay = collections.Counter()
+    for payout in result["payouts"]:
+        to_pay[payout["creditor"]] += payout["paid"]
+    rows = [row.strip().rsplit(maxsplit=1) for row in report.split("\nTo pay\n")[1].splitlines()]
+    assert sorted(rows) == sorted([creditor, f"{total:,.2f}"] for creditor, total in to_pay.items())
+
+
+def equal_claims(count, price):
+    """One boat, and a claim of 1.00 for each of `count` creditors."""
+    claims = [{"id": f"c{n}", "creditor": f"c{n}", "class": "wages", "amount": 1, "boats": ["A"]} for n in range(count)]
+    return {"classes": CLASSES, "boats": [{"name": "A", "price": price}], "claims": claims}
+
+
+def check_one_cent_over_or_under(count):
+    """These would take minutes if the claims dropped out one at a time."""
+    over = settle(equal_claims(count, count + 0.01))
+    assert over["boats"][0]["surplus"] == decimal.Decimal("0.01")
+    under = settle(equal_claims(count, count - 0.01))
+    assert [claim["id"] for claim in under["claims"] if claim["unpaid"]] == [f"c{count - 1}"]
+
+
+def check_long_chain_and_ring(count):
+    chain = [{"id": f"d{n}", "creditor": f"c{n}", "behind": f"c{n + 1}"} for n in range(count - 1)]
+    estate = equal_claims(count, count // 2)
+    result = settle({**estate, "agreements": chain})
+    assert (result["claims"][0]["paid"], result["claims"][-1]["paid"]) == (0, 1)
+    assert len(result["transfers"]) == count - 1
+
+    ring = chain + [{"id": "last", "creditor": f"c{count - 1}", "behind": "c0"}]
+    result = settle({**estate, "agreements": ring})
+    assert result["transfers"] == []
+    assert [circle["canceled"] for circle in result["circles"]] == [[deal["id"] for deal in ring]]
+
 
 check(make_estate(boat_count=500, claim_count=50_000, creditor_count=2_000, agreement_count=2_000))
 check(make_estate(boat_count=1, claim_count=50_000, creditor_count=2_000, agreement_count=500))
+check_one_cent_over_or_under(50_000)
+check_long_chain_and_ring(20_000)

@@ -20,6 +20,10 @@ test "a chain is worked from the back, however it's listed" {
   expect turns(read_promises("cd0 ac0 bc0 ab0")) == [(2, 0), (0, 0), (1, 0), (0, 0)]
 }
 
+test "a creditor waits for the longest chain behind it" {
+  expect turns(read_promises("ab0 bc0 xc0 cd0")) == [(0, 0), (1, 0), (0, 0), (2, 0)]
+}
+
 test "a creditor's turn is the same on all its boats" {
   expect turns(read_promises("ab0 bc0 bc1")) == [(0, 0), (1, 0), (1, 0)]
 }

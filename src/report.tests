@@ -125,3 +125,31 @@ test "each transfer, circle and member is reported under its boat, in true words
     }
   })
 }
+
+test "every link, canceled agreement and idle agreement is reported" (seed: u64) {
+  for_random_estates(seed, (_, result) => {
+    report = text_report(result)
+    expect rest_of_lines(report, "Agreements that moved no money: ").flat_map(ids_in)
+      == result.idle_agreements
+    expect rest_of_lines(report, "  Canceled on this boat, as they contradict each other: ")
+        .map(ids_in)
+      == result.circles.map(circle => circle.canceled).filter(ids => ids != [])
+
+    sections = report.split_text("run in a circle:\n").list()[1..]
+    for at, circle in result.circles {
+      sentences = sections[at].lines().split_where(each => not each.starts_with("    "))[0]
+      expect sentences.map(each => Text(each.trim()))
+        == circle.links.map(link => match link.reason {
+          :higher_rank => "{link.ahead} ranks ahead of {link.behind}."
+          :equal_rank => "{link.ahead} ranks equally with {link.behind}."
+          :agreement(id) => "{link.ahead} goes ahead of {link.behind} under {id}."
+        })
+    }
+  })
+}
+
+fn rest_of_lines(report: Str, start: Str) -> List<Text> {
+  report.lines().filter_map(each => each.strip_prefix(start).map(rest => Text(rest)))
+}
+
+fn ids_in(list: Text) -> List<Text> { list.split_text(", ").map(id => Text(id)) }

@@ -43,9 +43,6 @@ fn confirm_ring(promises: [Promise], boat: Size, ring: [Promise]) {
   links = ring.map(parties)
   if not rings.is_one_ring(links) { panic("the parties in a group lead to each other") }
   prove every link in links { links_on(promises, boat).has(link) }
-  prove every at, promise in ring { is_contradicted(promise, promises) } by {
-    rings.more_links_lead_there_too(links, links_on(promises, boat), links[at].1, links[at].0)
-  }
 }
 
 // Whether the promises on its boat lead from the creditor that it lets ahead back to the other.

@@ -195,9 +195,6 @@ fn Ledger.apply_all(edit self, flows: [Flow]) {
   for at, flow in flows {
     invariant @changed_by(flows[..at], old self)
     invariant every fund: Fund { drawn(flows[at..], fund) <= @cents_in(fund) }
-    invariant every debt in 0..@room.size {
-      (old self).credited(flows[at..], debt) <= @room[debt].units
-    }
 
     @apply(flow)
   }

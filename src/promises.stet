@@ -96,17 +96,12 @@ pub fn promises_in(estate: Estate, liens: [Lien]) -> List<Promise> {
     .filled_by(liens.size, at => at)
     .group_by(at => (liens[at].boat, estate.claims[liens[at].debt].creditor))
 
-  prove every key, group in holdings {
-    every at in group { is_held(estate, liens, at, key.0, key.1) }
-  }
-
   prove every at, lien in liens {
     holdings.get((lien.boat, estate.claims[lien.debt].creditor)) is some(group) and group.has(at)
   }
 
   var promises = List<Promise>()
   for at, agreement in estate.agreements {
-    invariant every promise in promises { promise.is_agreed(estate, liens) }
     invariant every done in 0..at {
       every boat in 0..estate.boats.size { binds_all(promises, estate, liens, done, boat) }
     }

@@ -194,10 +194,6 @@ fn ranks_of(classes: [Class], claims: [Claim]) -> List<Size> {
     (at, place_in_class(classes[at], debt))
   })
 
-  prove every a, first in claims {
-    every b, second in claims { (places[a] < places[b]) == outranks(classes, first, second) }
-  }
-
   numbered(places)
 }
 

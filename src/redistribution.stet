@@ -33,7 +33,6 @@ pub fn redistribute(edit books: Ledger, standing: [Promise]) -> List<Handover> {
   var handovers = List<Handover>()
   stages = duties.chunks_by(duty => duty.stage)
   for done, equals in stages {
-    invariant books.follows(old books)
     invariant every earlier in 0..done {
       every duty in stages[earlier] {
         is_met(duty.from_lien, duty.to_lien, old books, books, flows_of(handovers))
@@ -44,14 +43,12 @@ pub fn redistribute(edit books: Ledger, standing: [Promise]) -> List<Handover> {
     invariant books.changed_by(flows_of(handovers), old books)
     invariant every handover in handovers { handover.was_promised(standing) }
 
-    prove every duty in equals { duties.has(duty) }
     prove every duty in equals { is_promised(duty, standing) }
     by_route = Map.of(equals, duty => (route_of(duty), duty))
     spec made = flows_of(handovers)
     flows = books.divide(equals.map(route_of))
     for at, flow in flows {
       invariant flows_of(handovers) == made + flows[..at]
-      invariant every handover in handovers { handover.was_promised(standing) }
 
       Duty { agreement, from_lien, to_lien, .. } = by_route[flow.route]
       handovers.push(Handover { agreement, from_lien, to_lien, amount: flow.amount })
@@ -149,14 +146,7 @@ fn duties_in_order(books: Ledger, standing: [Promise]) -> List<Duty> {
         }
       }
 
-      for j, to_lien in promise.senior.liens {
-        invariant every done in 0..at { has_duties_of(duties, standing[done]) }
-        invariant every done in 0..i {
-          every each in promise.senior.liens { has_duty(duties, promise.junior.liens[done], each) }
-        }
-
-        invariant every done in 0..j { has_duty(duties, from_lien, promise.senior.liens[done]) }
-
+      for to_lien in promise.senior.liens {
         stage = (turns[at], -books.shares[from_lien].lien.rank, books.shares[to_lien].lien.rank)
         duties.push(Duty { agreement: promise.agreement, from_lien, to_lien, stage })
       }
@@ -166,7 +156,6 @@ fn duties_in_order(books: Ledger, standing: [Promise]) -> List<Duty> {
   // A promise that was made twice counts once, under the agreement that's listed first.
   duties.sort_by(duty => (duty.stage, duty.from_lien, duty.to_lien))
   spec sorted = duties
-  prove every promise in standing { has_duties_of(sorted, promise) }
   duties.dedup_by(route_of)
   prove every duty in sorted { has_duty(duties, duty.from_lien, duty.to_lien) }
   duties

@@ -119,6 +119,9 @@ pub fn settle(estate: Estate) -> Settlement {
     transfers,
   }
 
+  // The prover can do without this, but only by a long search.
+  proof ranks_were_followed(estate, liens, ordinary, settled)
+
   spec flows = redistribution.flows_of(handovers)
   proof promises_were_met(estate, liens, promised, ordinary, books, flows)
   prove every deal in estate.agreements { is_carried_out(estate, settled, deal) } by {

@@ -12,6 +12,33 @@ spec fn is_respected(lien: Lien, books: Ledger) -> Bool {
       }))
 }
 
+proof fn ranks_were_followed(estate: Estate, liens: [Lien], ordinary: Ledger, settled: Settlement) {
+  require ranking.are_distinct(estate.boats.map(boat => boat.name))
+  require ranking.are_distinct(estate.claims.map(debt => debt.id))
+  require are_claimed(estate, liens)
+  require every lien in liens { is_respected(lien, ordinary) }
+  require ordinary.shares.size == liens.size
+    and every at, share in ordinary.shares { share.lien == liens[at] }
+  require settled.payouts.size == liens.size and every at, payout in settled.payouts {
+    payout.boat == estate.boats[liens[at].boat].name
+      and payout.claim_id == estate.claims[liens[at].debt].id
+      and payout.rank == liens[at].rank
+      and payout.ordinary == ordinary.shares[at].held
+  }
+
+  require settled.boats.size == estate.boats.size
+    and ordinary.proceeds.size == estate.boats.size
+    and every at, boat in settled.boats {
+      boat.name == estate.boats[at].name and boat.surplus == ordinary.proceeds[at]
+    }
+
+  require ordinary.room.size == estate.claims.size and every at, debt in estate.claims {
+    ordinary_cents_of(settled.payouts, debt.id) + ordinary.room[at].units == debt.amount.units
+  }
+
+  claim follows_the_ranks(estate, settled)
+}
+
 proof fn changes_were_agreed(
   estate: Estate,
   liens: [Lien],
@@ -212,8 +239,4 @@ proof fn agreement_was_carried_out(
     and every at, debt in estate.claims { cents_still_short(settled, debt) == books.room[at].units }
   require is_met_on_every_boat(estate, liens, deal, ordinary, books, flows)
   claim is_carried_out(estate, settled, deal)
-
-  prove every at, lien in liens {
-    promises.is_held(estate, liens, at, lien.boat, estate.claims[lien.debt].creditor)
-  }
 }

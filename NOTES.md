@@ -18,6 +18,8 @@
 4. In the ordinary shares, a boat pays nothing to a lower claim, or as surplus, while a higher claim on it is short.
 5. An agreement moves money only from the creditor who stepped behind to the one it stepped behind, and only on a boat that it covers.
 6. Every circle of priorities is reported, with how it was settled.
+7. Unless it's canceled in a ring, an agreement is carried out: the creditor who stepped behind keeps nothing on that boat while the other is still short.
+8. The "To pay" list has each creditor once, with the sum of its payouts.
 
 ## Other rules
 

@@ -59,12 +59,26 @@ fn main() {
 
 ## What's proved, and what's tested
 
-These are **proved** of every settlement that `settle` returns (src/guarantees.stet):
+`settle` is **proved** to refuse an estate only for a mistake that NOTES.md lists, and never to settle one that has such a mistake. These are proved of every settlement that it returns (src/guarantees.stet):
 
 - Costs, payouts and surplus equal each boat's price, to the cent.
-- A claim's payouts, from all its boats together, are never more than it's owed. It has a payout from each boat that it's against, and from no other.
+- A claim's payouts, from all its boats together, are never more than it's owed, and its account has their sum. It has one payout from each boat that it's against, and none from any other.
 - A creditor who signed no agreement is paid exactly what it would be with no agreements at all. The costs and the surplus are the same too.
-- A payout is below its ordinary share only if its creditor stepped behind under an agreement that covers that boat, and above it only if its creditor was let ahead under one.
-- If the ordinary shares leave a claim short, its boats have no surplus, and no ordinary share for a lower rank. Working out the ranks from the classes and dates is only tested.
+- The ranks are in the order that the classes and dates give, newest or oldest first. If the ordinary shares leave a claim short, its boats have no surplus, and no ordinary share for a lower rank.
+- Each transfer goes from the creditor who stepped behind in its agreement to the one that it stepped behind, on a boat that the agreement covers. The transfers are the whole difference between a payout and its ordinary share, and no claim is handed more than its ordinary shares left it short.
+- An agreement is carried out on each boat that it covers, unless it's in a ring of agreements there. That is, the creditor who stepped behind hands over as much as its ordinary share, to this creditor or to others that it let ahead, or else the other's claims on that boat are made good. That it also passes on what it was handed is only tested.
+- The agreements listed as idle are exactly those with no transfer.
+- A circle's members have their true ordinary shares and payouts, and are said to have signed just if they did. Finding the circles is only tested.
 
-These are **only tested**, on examples and mostly on random estates too: that equal claims share pro rata, that agreements are carried out in full and in the right order, that each transfer is between its agreement's two parties, and that every circle is found and explained. So are reading the JSON, writing the report, and that a valid estate is settled, without a refusal, a panic or a hang. Indexes and sums are checked at run time. A script settles 50,000 claims on 500 boats, which takes about a second.
+The totals for the "To pay" list are proved to leave out no creditor, and to be the sums of what each one's claims are paid. Printing them is only tested.
+
+These are **checked on every call**, and would end it with a panic: that the agreements which are canceled really form a ring, and that indexes and sums are in range.
+
+These are **only tested**, on examples and on random estates:
+
+- How equals share, how a claim draws on several boats, who gets the odd cents, and in what order money is handed over. Every payout and transfer is compared with a plain version (src/model.tests).
+- That every ring of agreements is canceled, and every circle is found, with true links and the right agreements named. They're compared with a search of every pair.
+- That the report shows the settlement's figures and sentences.
+- That a valid estate is settled without a panic or a hang.
+
+Reading and writing JSON, the messages and the exit codes are tested on examples. A script settles 50,000 claims on 500 boats, which takes about a second, and a chain and a ring of 20,000 agreements.

@@ -140,6 +140,20 @@ test "of two who stepped behind the same creditor, one with a chain behind it pa
     == "A bank 5.00, A yard 40.00, A fund 45.00, A late 0.00"
 }
 
+test "the lower still pays first if a third has stepped behind it" {
+  // These leave a straight order: the fund, the bank, the yard and the latecomer.
+  claims = [
+    debt("bank", "mortgage", 50),
+    debt("yard", "mortgage", 40, date: "2026-02-01"),
+    debt("fund", "repairs", 45),
+    debt("late", "loans", 10),
+  ]
+  deals = ["bank behind fund", "yard behind fund", "late behind yard"]
+  result = settled([boat("A", 90)], claims, deals)
+  expect result.circles == []
+  expect result.summary() == "A bank 45.00, A yard 0.00, A fund 45.00, A late 0.00"
+}
+
 test "of two who were let ahead, the higher is paid first" {
   deals = ["bank behind fund", "bank behind yard"]
   expect settled([boat("A", 50)], three_creditors(50, 40, 30), deals).summary()

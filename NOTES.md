@@ -8,7 +8,7 @@
 4. **If A steps behind B, and B gives its share to C, must A refill B?** No. A didn't sign with C, so it answers only for what the ordinary ranking left B short.
 5. **Can one claim rank differently on different boats?** No. It has one class and one date, and the ranking rules are the same for the whole fleet.
 6. **Is it close enough to round each boat's offers to the cent by themselves?** It's taken to be. Equals who claim against just one boat get their exact shares, rounded up or down. But a claim on several boats can be paid in full by an odd cent from each, and then the rest is offered again. Its equals bear those cents, which add up if there are many such claims: against two boats of 10.00, a thousand claims of 0.01 get 7.75 in all, and not 0.20, beside one of 1,000.00.
-7. **If A and B both step behind C, should it matter that someone stands behind B?** It does. B's turn comes later, so A pays first even if B ranks lower, and even if B is handed nothing. A signed an agreement, so the spec allows it.
+7. **If A and B both step behind C, and the priorities run in a circle, who pays first?** The lower ranking one does, unless the other has been sent further back by a chain. If A also stepped behind a still lower D, who stepped behind anyone on that boat, then A pays before B, even if D has nothing to hand over. The alternative is that stepping behind D always sends A back.
 
 ## Rules that must always hold
 
@@ -20,6 +20,7 @@
 6. Every circle of priorities is reported, with how it was settled.
 7. Unless it's canceled in a ring, an agreement is carried out: the creditor who stepped behind keeps nothing on that boat while the other is still short.
 8. The "To pay" list has each creditor once, with the sum of its payouts.
+9. If the ranking and the agreements leave a straight order on a boat, no claim there loses money while one that comes after it keeps any.
 
 ## Other rules
 
@@ -29,8 +30,8 @@
 - Odd cents go to the largest fractions. In a tie they go to the claim, or come from the boat, that's listed first.
 - An agreement covers all the claims of both creditors, but acts only on boats where both have one. Money never changes boats.
 - A chain of agreements is worked from the back: a creditor hands over after everyone who stands behind it has, and passes on what it got from them.
-- So creditors hand over in turns: first all those with nobody behind them on any boat, then those with a chain of one behind them, and so on. If chains on different boats run opposite ways, each boat follows its own.
-- Within a turn, the lowest ranking money is handed over first, and to the highest ranking claim first. Equals share pro rata.
+- So the claims that stepped behind form one line for the fleet, with a place for each claim on each of its boats. They line up by rank, but none takes its place until all those in the line that it stepped behind on that boat have theirs.
+- Money is handed over from the back of the line, and to the highest ranking claim first. Equals share pro rata, and hand over on all boats at once unless a chain has sent one back.
 - If two agreements make the same promise on a boat, it counts once, under the one that's listed first.
 - A circle is reported even if no money had to move. Passing only some of a group of equal claims counts as a circle.
 - Names and ids are compared exactly, so "Quay Yard" and "quay yard" are two creditors.

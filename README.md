@@ -77,6 +77,7 @@ These are **checked on every call**, and would end it with a panic: that the agr
 These are **only tested**, on examples and on random estates:
 
 - How equals share, how a claim draws on several boats, who gets the odd cents, and in what order money is handed over. Every payout and transfer is compared with a plain version (src/model.tests).
+- That a boat with no circle pays in the straight order that its ranking and agreements leave (src/straight_order.tests).
 - That every ring of agreements is canceled, and every circle is found, with true links and the right agreements named. They're compared with a search of every pair.
 - That the report shows the settlement's figures and sentences.
 - That a valid estate is settled without a panic or a hang.

@@ -1,6 +1,6 @@
 // Follows chains of promises, in which one creditor steps behind another who steps behind a third.
 import graph
-import ./promises { Promise }
+import ./promises { Party, Promise }
 import ./rings { Link }
 
 pub data Sorted { standing: List<Promise>, canceled: List<Promise> }
@@ -13,9 +13,9 @@ pub fn cancel_contradictions(promises: [Promise]) -> Sorted {
     result.standing.has(promise) or is_contradicted(promise, promises)
   }
 
-  chains = Chains.of(promises.map(parties_on_boat))
-  canceled = promises.filter(promise => chains.is_in_ring(parties_on_boat(promise)))
-  by_ring = canceled.group_by(promise => (promise.boat, chains.group(parties_on_boat(promise).0)))
+  chains = Chains.of(promises)
+  canceled = promises.filter(promise => chains.is_in_ring(promise))
+  by_ring = canceled.group_by(promise => (promise.boat, chains.group(promise.boat, promise.junior)))
   for key, ring in by_ring {
     invariant every done, members in by_ring {
       _rest.has(done) or every promise in members { is_contradicted(promise, promises) }
@@ -26,14 +26,11 @@ pub fn cancel_contradictions(promises: [Promise]) -> Sorted {
   }
 
   prove every promise in canceled { is_contradicted(promise, promises) } by {
-    spec key = (promise.boat, chains.group(parties_on_boat(promise).0))
+    spec key = (promise.boat, chains.group(promise.boat, promise.junior))
     prove by_ring.has(key) and by_ring[key].has(promise)
   }
 
-  Sorted {
-    standing: promises.filter(promise => not chains.is_in_ring(parties_on_boat(promise))),
-    canceled,
-  }
+  Sorted { standing: promises.filter(promise => not chains.is_in_ring(promise)), canceled }
 }
 
 fn confirm_ring(promises: [Promise], boat: Size, ring: [Promise]) {
@@ -60,59 +57,81 @@ pub spec fn links_on(promises: [Promise], boat: Int) -> [Link] {
     .map(each => (each.junior.creditor, each.senior.creditor))
 }
 
-// A promise with a lower turn is kept first.
-pub type Turn = (Size, Size)
-
-// Returns each standing promise's turn. A creditor's turn comes after that of everyone who stands
-// behind it, so that it can pass on what they hand it.
+// Lines up the liens that have stepped behind, and returns each one's place, from 0 at the front.
 //
-// Chains are followed across the fleet, so that a creditor hands over on all its boats at once. If
-// promises on different boats run opposite ways, each boat's own chain breaks the tie.
-pub fn turns(standing: [Promise]) -> List<Turn> {
-  fleet = Chains.of(standing.map(parties))
-  crossing = standing.filter(promise => fleet.is_in_ring(parties(promise)))
-  boats = Chains.of(crossing.map(parties_on_boat))
-  standing.map(
-    promise => (fleet.depth(parties(promise).0), boats.depth(parties_on_boat(promise).0))
-  )
-}
-
-fn parties(promise: Promise) -> (Text, Text) { (promise.junior.creditor, promise.senior.creditor) }
-
-fn parties_on_boat(promise: Promise) -> ((Size, Text), (Size, Text)) {
-  ((promise.boat, promise.junior.creditor), (promise.boat, promise.senior.creditor))
-}
-
-// Where each party is in a set of links from a junior to a senior. The parties in a ring form one
-// group, and any other is a group by itself.
-type Chains<P: Key + Copy + Owned> { places: Map<P, Place> }
-data Place { group: Size, depth: Size }
-
-fn Chains.of(links: [(P, P)]) -> Chains<P> {
-  links_to = links.group_by(link => link.1)
-  everyone = Set.of(links.map(link => link.0) + links.map(link => link.1)).keys()
-  juniors_first = graph.strongly_connected_components(everyone, links.map(link => (link.1, link.0)))
-
-  var places = Map<P, Place>()
-  for group, members in juniors_first {
-    var depth: Size = 0
-    for member in members {
-      behind = links_to.get(member) else continue
-      for (junior, _) in behind {
-        // The group's own members have no place yet.
-        if places.get(junior) is some(place) { depth = max(depth, place.depth + 1) }
-      }
-    }
-
-    for member in members { places[member] = Place { group, depth } }
+// They line up by rank, and equals share a place. But none takes its place until all that it
+// stepped behind have theirs. So a promise can send its junior further back, but not its senior.
+pub fn line_up(standing: [Promise], rank_of: fn(Size) -> Size) -> Map<Size, Size> {
+  // For each lien, the liens that are behind it, and how many it's still waiting for.
+  var behind = Map<Size, List<Size>>(), waits = Map<Size, Int>()
+  for promise in standing {
+    for lien in promise.junior.liens { waits[lien] = 0 }
   }
 
-  Chains { places }
+  for promise in standing {
+    for senior in promise.senior.liens.filter(lien => waits.has(lien)) {
+      behind.get_or_insert(senior, []).extend(promise.junior.liens)
+      for junior in promise.junior.liens { waits[junior] += 1 }
+    }
+  }
+
+  free = waits.keys().filter(lien => waits[lien] == 0)
+  var ready = Heap.of(free.map(lien => Ranked { rank: rank_of(lien), lien }), is_higher)
+  var places = Map<Size, Size>()
+  while not ready.is_empty() {
+    place = places.size
+    for lien in pop_highest(edit ready) {
+      places[lien] = place
+      juniors = behind.get(lien) else continue
+      for junior in juniors {
+        waits[junior] -= 1
+        if waits[junior] == 0 {
+          ready.push(Ranked { rank: rank_of(junior), lien: junior }, is_higher)
+        }
+      }
+    }
+  }
+
+  places
 }
 
-fn Chains.group(self, party: P) -> Size { @places[party].group }
+data Ranked { rank: Size, lien: Size }
 
-fn Chains.is_in_ring(self, link: (P, P)) -> Bool { @group(link.0) == @group(link.1) }
+fn is_higher(a: Ranked, b: Ranked) -> Bool { a.rank < b.rank }
 
-// Returns the length of the longest chain behind a party, which is 0 if it's in none.
-fn Chains.depth(self, party: P) -> Size { @places.get(party)?.depth else 0 }
+// Removes and returns all the liens of the highest rank.
+fn pop_highest(edit ready: Heap<Ranked>) -> List<Size> {
+  first = ready.pop(is_higher) else return []
+  var liens: List<Size> = [first.lien]
+  while ready.peek() is some(next) and next.rank == first.rank {
+    liens.push(next.lien)
+    ready.pop(is_higher)
+  }
+
+  liens
+}
+
+fn parties(promise: Promise) -> Link { (promise.junior.creditor, promise.senior.creditor) }
+
+// Each creditor's group on each boat. Those in a ring form one group, and any other is a group by
+// itself.
+type Chains { groups: Map<(Size, Text), Size> }
+
+fn Chains.of(promises: [Promise]) -> Chains {
+  links =
+    promises.map(each => ((each.boat, each.junior.creditor), (each.boat, each.senior.creditor)))
+  everyone = Set.of(links.map(link => link.0) + links.map(link => link.1)).keys()
+
+  var groups = Map<(Size, Text), Size>()
+  for group, members in graph.strongly_connected_components(everyone, links) {
+    for member in members { groups[member] = group }
+  }
+
+  Chains { groups }
+}
+
+fn Chains.group(self, boat: Size, party: Party) -> Size { @groups[(boat, party.creditor)] }
+
+fn Chains.is_in_ring(self, promise: Promise) -> Bool {
+  @group(promise.boat, promise.junior) == @group(promise.boat, promise.senior)
+}

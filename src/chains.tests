@@ -1,13 +1,24 @@
-import ./promises { Party }
-
 // Reads promises such as "ab0", in which a steps behind b on boat 0.
 fn read_promises(words: Str) -> List<Promise> {
-  words.words().map(word => Promise {
-    agreement: 0,
-    boat: Size(word[2..].to_int() else panic("not a boat")),
-    junior: Party { creditor: word[0..1], liens: [] },
-    senior: Party { creditor: word[1..2], liens: [] },
+  words.words().map(word => {
+    boat = Size(word[2..].to_int() else panic("not a boat"))
+    Promise { agreement: 0, boat, junior: party(word[0], boat), senior: party(word[1], boat) }
   })
+}
+
+// A creditor has one lien on each boat, which is numbered from the boat and its letter.
+fn party(letter: u8, boat: Size) -> Party {
+  Party { creditor: "{Char(letter)}", liens: [boat * 256 + letter] }
+}
+
+// Returns the line from the front, as in "a0=a1 b0". The creditors rank in alphabetical order.
+fn line_of(words: Str) -> Text {
+  places = line_up(read_promises(words), lien => lien % 256)
+  places.keys()
+    .sorted_by(lien => (places[lien], lien))
+    .chunks_by(lien => places[lien])
+    .map(equals => equals.map(lien => "{Char(u8(lien % 256))}{lien / 256}").join("="))
+    .join(" ")
 }
 
 test "only the promises in a ring on one boat are canceled" {
@@ -16,18 +27,26 @@ test "only the promises in a ring on one boat are canceled" {
   expect sorted.standing == read_promises("cd0 ea0 ab1 ba2")
 }
 
-test "a chain is worked from the back, however it's listed" {
-  expect turns(read_promises("cd0 ac0 bc0 ab0")) == [(2, 0), (0, 0), (1, 0), (0, 0)]
+test "those who stepped behind line up by rank" { expect line_of("cz0 az0 by0") == "a0 b0 c0" }
+
+test "a chain is lined up in its own order, however it's listed" {
+  expect line_of("cd0 ac0 bc0 ab0") == "c0 b0 a0"
 }
 
-test "a creditor waits for the longest chain behind it" {
-  expect turns(read_promises("ab0 bc0 xc0 cd0")) == [(0, 0), (1, 0), (0, 0), (2, 0)]
+test "a creditor stands ahead of every chain behind it" {
+  expect line_of("ab0 bc0 xc0 cd0") == "c0 b0 a0 x0"
 }
 
-test "a creditor's turn is the same on all its boats" {
-  expect turns(read_promises("ab0 bc0 bc1")) == [(0, 0), (1, 0), (1, 0)]
+test "a creditor keeps its place when another steps behind it" {
+  expect line_of("bz0 cz0 dc0") == "b0 c0 d0"
+  expect line_of("bz0 cz0 ac0") == "b0 c0 a0"
+}
+
+test "a creditor's place is the same on all its boats, unless it's sent back on one" {
+  expect line_of("ab0 bc0 bc1") == "b0=b1 a0"
+  expect line_of("ab0 bc0 ac1") == "a1 b0 a0"
 }
 
 test "where boats disagree, each follows its own chain" {
-  expect turns(read_promises("ab0 bc0 cb1 ba1")) == [(0, 0), (0, 1), (0, 0), (0, 1)]
+  expect line_of("ab0 bc0 cb1 ba1") == "b0=b1 a0 c1"
 }

@@ -141,36 +141,47 @@ fn leads_to(deals: [Deal], start: Text, goal: Text) -> Bool {
 
 fn is_in_ring(deals: [Deal], deal: Deal) -> Bool { leads_to(deals, deal.senior, deal.junior) }
 
-// The length of the longest chain behind a creditor. Those in a ring count as one.
-fn depth(deals: [Deal], creditor: Text) -> Int {
-  deals
-      .filter(deal => leads_to(deals, deal.senior, creditor) and not is_in_ring(deals, deal))
-      .filter(deal => leads_to(deals, creditor, deal.senior))
-      .map(deal => 1 + depth(deals, deal.junior))
-      .max()
-    else 0
-}
-
-fn Model.hand_over(edit self) {
-  deals = deals_of(@given)
+// Returns the taps of the agreements that aren't in a ring.
+fn agreed_taps(given: Estate) -> List<Tap> {
+  deals = deals_of(given)
   standing =
     deals.filter(deal => not is_in_ring(deals.filter(other => other.boat == deal.boat), deal))
-  crossing = standing.filter(deal => is_in_ring(standing, deal))
-  rank_of = ranks(@given)
 
-  var stages = Map<(Int, Int, Int, Int), List<Tap>>()
-  for boat in 0..@given.boats.size {
-    for giver in claims_on(@given, boat) {
-      for debt in claims_on(@given, boat) {
-        (junior, senior) = (@given.claims[giver].creditor, @given.claims[debt].creditor)
+  var taps = List<Tap>()
+  for boat in 0..given.boats.size {
+    for holder in claims_on(given, boat) {
+      for debt in claims_on(given, boat) {
+        (junior, senior) = (given.claims[holder].creditor, given.claims[debt].creditor)
         deal = standing.first_where(
           each => each.boat == boat and each.junior == junior and each.senior == senior
         ) else continue
-        tie_break = depth(crossing.filter(each => each.boat == boat), junior)
-        stage = (depth(standing, junior), tie_break, -rank_of[giver], rank_of[debt])
-        stages.get_or_insert(stage, [])
-          .push(Tap { pot: Pot { boat, holder: giver }, debt, agreement: deal.id })
+        taps.push(Tap { pot: Pot { boat, holder }, debt, agreement: deal.id })
       }
+    }
+  }
+
+  taps
+}
+
+fn giver(tap: Tap) -> Int { tap.pot.holder else panic("a claim holds this pot") }
+
+// Returns the taps by the place of their pots in the line, from the front.
+fn lined_up(taps: [Tap], rank_of: [Int]) -> List<List<Tap>> {
+  waiting = taps
+    .filter(tap => taps.any(other => other.pot == Pot { boat: tap.pot.boat, holder: tap.debt }))
+    .map(tap => tap.pot)
+  ready = taps.filter(tap => not waiting.has(tap.pot))
+  highest = ready.map(tap => rank_of[giver(tap)]).min() else return []
+  front = ready.filter(tap => rank_of[giver(tap)] == highest)
+  [front] + lined_up(taps.filter(tap => not front.has(tap)), rank_of)
+}
+
+fn Model.hand_over(edit self) {
+  rank_of = ranks(@given)
+  var stages = Map<(Int, Int), List<Tap>>()
+  for turn, taps in lined_up(agreed_taps(@given), rank_of).reversed() {
+    for tap in taps {
+      stages.get_or_insert((turn, rank_of[tap.debt]), []).push(tap)
     }
   }
 

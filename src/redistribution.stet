@@ -1,6 +1,6 @@
 // Carries out the agreements. A creditor who stepped behind keeps its rank, and hands over what it
 // was paid there. That's why the claims that rank between the two parties are never affected.
-import ./chains { Turn }
+import ./chains
 import ./estate { Money }
 import ./ledger { Flow, Ledger, Route }
 import ./promises { Promise }
@@ -12,8 +12,9 @@ pub data Handover { agreement: Size, from_lien: Size, to_lien: Size, amount: Mon
 // those of the same stage share.
 data Duty { agreement: Size, from_lien: Size, to_lien: Size, stage: Stage }
 
-// Within a turn, the lowest ranking money is handed over first, to the highest ranking claim.
-type Stage = (Turn, Int, Size)
+// Money is handed over from the back of the line, so that a lien can pass on what it was handed. It
+// goes to the highest ranking claim first.
+type Stage = (Int, Size)
 
 // Hands over money under the promises, and returns the handovers in the order they were made.
 pub fn redistribute(edit books: Ledger, standing: [Promise]) -> List<Handover> {
@@ -131,7 +132,7 @@ fn duties_in_order(books: Ledger, standing: [Promise]) -> List<Duty> {
   claim every duty in result { is_promised(duty, standing) }
   claim every promise in standing { has_duties_of(result, promise) }
 
-  turns = chains.turns(standing)
+  places = chains.line_up(standing, lien => books.shares[lien].lien.rank)
 
   var duties = List<Duty>()
   for at, promise in standing {
@@ -147,7 +148,7 @@ fn duties_in_order(books: Ledger, standing: [Promise]) -> List<Duty> {
       }
 
       for to_lien in promise.senior.liens {
-        stage = (turns[at], -books.shares[from_lien].lien.rank, books.shares[to_lien].lien.rank)
+        stage = (-places[from_lien], books.shares[to_lien].lien.rank)
         duties.push(Duty { agreement: promise.agreement, from_lien, to_lien, stage })
       }
     }

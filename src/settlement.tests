@@ -133,13 +133,6 @@ test "of two who stepped behind the same creditor, the lower pays first" {
     == "A bank 45.00, A yard 0.00, A fund 45.00"
 }
 
-test "of two who stepped behind the same creditor, one with a chain behind it pays last" {
-  claims = three_creditors(50, 40, 45) + [debt("late", "loans", 0)]
-  deals = ["bank behind fund", "yard behind fund", "late behind yard"]
-  expect settled([boat("A", 90)], claims, deals).summary()
-    == "A bank 5.00, A yard 40.00, A fund 45.00, A late 0.00"
-}
-
 test "the lower still pays first if a third has stepped behind it" {
   // These leave a straight order: the fund, the bank, the yard and the latecomer.
   claims = [
@@ -152,6 +145,24 @@ test "the lower still pays first if a third has stepped behind it" {
   result = settled([boat("A", 90)], claims, deals)
   expect result.circles == []
   expect result.summary() == "A bank 45.00, A yard 0.00, A fund 45.00, A late 0.00"
+}
+
+test "nor does it matter how that third one ranks" {
+  claims = three_creditors(50, 40, 45) + [debt("late", each("loans", "wages"), 0)]
+  deals = ["bank behind fund", "yard behind fund", "late behind yard"]
+  expect settled([boat("A", 90)], claims, deals).claims.map(account => account.paid)
+    == [45, 0, 45, 0]
+}
+
+test "an agreement for one boat doesn't change who pays first on another" {
+  claims = [
+    debt("bank", "mortgage", 50, "A B"),
+    debt("yard", "repairs", 40, "A B"),
+    debt("fund", "loans", 45),
+  ]
+  deals = ["bank behind fund", "yard behind fund", "bank behind yard on B"]
+  expect settled([boat("A", 90), boat("B", 0)], claims, deals).claims.map(account => account.paid)
+    == [45, 0, 45]
 }
 
 test "of two who were let ahead, the higher is paid first" {

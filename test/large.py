@@ -5,6 +5,7 @@ import decimal
 import json
 import os
 import random
+import resource
 import subprocess
 import time
 
@@ -102,7 +103,31 @@ def check_long_chain_and_ring(count):
     assert [circle["canceled"] for circle in result["circles"]] == [[deal["id"] for deal in ring]]
 
 
+def cpu_seconds(estate):
+    before = resource.getrusage(resource.RUSAGE_CHILDREN)
+    run(estate)
+    after = resource.getrusage(resource.RUSAGE_CHILDREN)
+    return after.ru_utime + after.ru_stime - before.ru_utime - before.ru_stime
+
+
+def check_agreements_are_cheap(estate, pairs):
+    """Compares with the same estate and no agreements, so the machine's speed doesn't matter."""
+    deals = [{"id": f"d{n}", "creditor": f"c{junior}", "behind": f"c{senior}"} for n, (junior, senior) in enumerate(pairs)]
+    plain, agreed = cpu_seconds(estate), cpu_seconds({**estate, "agreements": deals})
+    assert agreed < 20 * plain, f"{agreed:.1f} s with {pairs[:2]} and so on, and {plain:.1f} s without"
+
+
+def check_wide_circle(count):
+    """The first claim steps behind the last, around two large classes."""
+    estate = equal_claims(count, count // 2)
+    for n, claim in enumerate(estate["claims"]):
+        claim["date"] = "2026-01-01"
+        claim["class"] = "salvage" if n == 0 else "wages" if n < count // 2 else "mortgage" if n < count - 1 else "repairs"
+    check_agreements_are_cheap(estate, [(count // 2, 1), (0, count - 1)])
+
+
 check(make_estate(boat_count=500, claim_count=50_000, creditor_count=2_000, agreement_count=2_000))
 check(make_estate(boat_count=1, claim_count=50_000, creditor_count=2_000, agreement_count=500))
 check_one_cent_over_or_under(50_000)
 check_long_chain_and_ring(20_000)
+check_wide_circle(50_000)

@@ -1,6 +1,7 @@
 #!/usr/bin/env python3
 """Settles estates far larger than a real fleet's with the built program, and checks the sums."""
 import collections
+import datetime
 import decimal
 import json
 import os
@@ -110,11 +111,31 @@ def cpu_seconds(estate):
     return after.ru_utime + after.ru_stime - before.ru_utime - before.ru_stime
 
 
-def check_agreements_are_cheap(estate, pairs):
+def check_agreements_are_cheap(estate, *pair_lists):
     """Compares with the same estate and no agreements, so the machine's speed doesn't matter."""
-    deals = [{"id": f"d{n}", "creditor": f"c{junior}", "behind": f"c{senior}"} for n, (junior, senior) in enumerate(pairs)]
-    plain, agreed = cpu_seconds(estate), cpu_seconds({**estate, "agreements": deals})
-    assert agreed < 20 * plain, f"{agreed:.1f} s with {pairs[:2]} and so on, and {plain:.1f} s without"
+    plain = cpu_seconds(estate)
+    for pairs in pair_lists:
+        deals = [{"id": f"d{n}", "creditor": f"c{junior}", "behind": f"c{senior}"} for n, (junior, senior) in enumerate(pairs)]
+        agreed = cpu_seconds({**estate, "agreements": deals})
+        assert agreed < 20 * plain, f"{agreed:.1f} s with {pairs[:2]} and so on, and {plain:.1f} s without"
+
+
+def check_shapes_of_agreements(count):
+    """Tries chains, rings, stars and drawn pairs, both ways up, on claims with few ranks or many."""
+    rng = random.Random(1)
+    chain = [(n, n + 1) for n in range(count - 1)]
+    jump = [(count - 1, 0)]
+    star = [(n, count - 1) for n in range(count - 1)]
+    shapes = [chain, jump + chain, chain + jump, star]
+    shapes += [[tuple(rng.sample(range(count), 2)) for _ in range(size)] for size in (3, 10, 100, count)]
+    shapes += [[(senior, junior) for junior, senior in shape] for shape in shapes]
+
+    for ranks in (1, 4, count):
+        estate = equal_claims(count, count // 2)
+        for n, claim in enumerate(estate["claims"]):
+            claim["class"] = "mortgage"
+            claim["date"] = str(datetime.date(1940, 1, 1) + datetime.timedelta(n * ranks // count))
+        check_agreements_are_cheap(estate, *shapes)
 
 
 def check_wide_circle(count):
@@ -130,4 +151,5 @@ check(make_estate(boat_count=500, claim_count=50_000, creditor_count=2_000, agre
 check(make_estate(boat_count=1, claim_count=50_000, creditor_count=2_000, agreement_count=500))
 check_one_cent_over_or_under(50_000)
 check_long_chain_and_ring(20_000)
+check_shapes_of_agreements(20_000)
 check_wide_circle(50_000)

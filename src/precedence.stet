@@ -43,7 +43,7 @@ pub fn Precedence.tangles(self) -> List<Tangle> {
   for group, members in groups {
     pairs = inside.get(group) else continue
     (ahead, behind) = pairs[0]
-    example = @path(members, behind, ahead) + [@step(ahead, behind)]
+    example = @path(members, pairs, behind, ahead) + [@step(ahead, behind)]
     tangles.push(Tangle { members, example })
   }
 
@@ -106,16 +106,25 @@ fn Precedence.scores(self) -> List<Int> {
 }
 
 // Returns the fewest steps that lead from `start` to `goal`, both of which are in the group.
-fn Precedence.path(self, group: [Int], start: Int, goal: Int) -> List<Step> {
+// `pairs` are those in the group that an agreement decides.
+fn Precedence.path(self, group: [Int], pairs: [(Int, Int)], start: Int, goal: Int) -> List<Step> {
+  pairs_from = pairs.group_by(pair => pair.0)
   var came_from = Map<Int, Int>(), queue = Deque<Int>(), at = start
-  var unseen = group.filter(member => member != start)
+  var waiting = copy group
   while @reason(at, goal) is none {
-    for next in unseen.filter(member => @reason(at, member) is not none) {
+    // Only an agreement leads to a higher rank, so there's no need to look through those. The
+    // others stop waiting unless an agreement bars the step, which keeps the whole search linear.
+    no_higher = waiting.split_off(waiting.partition_point(member => @ranks[member] < @ranks[at]))
+    waiting.extend(no_higher.filter(member => @reason(at, member) is none))
+    var onward = no_higher.filter(member => @reason(at, member) is not none)
+    if pairs_from.get(at) is some(passed) { onward.extend(passed.map(pair => pair.1)) }
+
+    for next in onward.sorted() {
+      if next == start or came_from.has(next) { continue }
       came_from[next] = at
       queue.push_back(next)
     }
 
-    unseen.retain(member => not came_from.has(member))
     at = queue.pop_front() else panic("the members of a group all reach each other")
   }
 

@@ -1,23 +1,44 @@
 #!/bin/sh
-# Adds the library to a new project, as its users would, and calls it from there.
+# Adds the library to a new project, as its users would. From there, a caller has to be able to do
+# all that the command does, build an estate itself, and tell one mistake from another.
 set -eu
 
 project=$(cd "$(dirname "$0")/.." && pwd)
 stet new caller tool empty
 cd caller
 stet add "$project" fleet/yacht_claims
+cp "$project/examples/fleet.json" src/
 
 cat > src/main.stet <<'END'
-import fleet/yacht_claims { Boat, Claim, Class, Estate }
+import json
+import fleet/yacht_claims { Agreement, Boat, Claim, Class, Estate }
+
+const example: [u8] = embed "fleet.json"
 
 fn main() {
-  settled = yacht_claims.settle(Estate {
-    classes: [Class { name: "wages" }],
+  settled = yacht_claims.settle(yacht_claims.read_estate(example))
+  Console.print(yacht_claims.text_report(settled).trim_end())
+  Console.print(json.pretty(json.encode(settled)))
+
+  var given = Estate {
+    classes: [Class { name: "wages", order: :pro_rata }],
     boats: [Boat { name: "A", price: 80 }],
     claims: [Claim { id: "w", creditor: "Ann", class: "wages", amount: 50, boats: ["A"] }],
-  })
+  }
 
-  Console.print("{settled.payouts[0].paid}")
+  Console.print("{yacht_claims.settle(given).payouts[0].paid}")
+
+  given.agreements.push(Agreement { id: "deed", creditor: "Ann", behind: "Bob" })
+  _ = yacht_claims.settle(given) catch e {
+    if e is :unknown_party(_, name) { Console.print("{name}: {e}") }
+    return
+  }
 }
 END
-[ "$(stet run)" = "50.00" ]
+stet run > printed
+
+cat "$project/examples/fleet.txt" "$project/examples/fleet.settled.json" - > expected <<'END'
+50.00
+Bob: agreement "deed": "Bob" has no claim
+END
+diff expected printed

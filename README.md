@@ -34,14 +34,13 @@ The input is a JSON object with these lists, as in [examples/fleet.json](example
 
 ## Use the library
 
-src/estate.stet has the input's types, and src/settlement.stet has `settle` and its result. `settle` reads and writes nothing, and fails with an `estate.Problem` if the estate has a mistake. From a module in src/:
+In your own project, run `stet add THIS_FOLDER fleet/yacht_claims`. [yacht_claims.stet](yacht_claims.stet) has `read_estate`, `settle`, `text_report` and their types, and needs no grants. `settle` reads and writes nothing, and fails with a `Problem` if the estate has a mistake.
 
 ```stet
-import ./estate { Agreement, Boat, Claim, Class, Estate }
-import ./settlement
+import fleet/yacht_claims { Agreement, Boat, Claim, Class, Estate }
 
 fn main() {
-  settled = settlement.settle(Estate {
+  settled = yacht_claims.settle(Estate {
     classes: [Class { name: "mortgage" }, Class { name: "repairs" }, Class { name: "loans" }],
     boats: [Boat { name: "Aurora", price: 80 }],
     claims: [

@@ -6,9 +6,7 @@ import cli
 import io
 import json
 import system
-import ./estate
-import ./report
-import ./settlement
+import yacht_claims
 
 // Divides the sale proceeds of yachts among the claims against them.
 data Options {
@@ -19,8 +17,8 @@ data Options {
 Options is cli.Cli { file as "FILE", as_json as "--json" }
 
 fn settlement_text(source: [u8], as_json: Bool) -> Text {
-  settled = settlement.settle(estate.read_estate(source))
-  if as_json { json.pretty(json.encode(settled)) + "\n" } else { report.text_report(settled) }
+  settled = yacht_claims.settle(yacht_claims.read_estate(source))
+  if as_json { json.pretty(json.encode(settled)) + "\n" } else { yacht_claims.text_report(settled) }
 }
 
 fn read_input(file: cli.File?) -> List<u8> { io.reader_or_stdin(file?.path()).read_all() }

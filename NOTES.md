@@ -3,12 +3,18 @@
 ## Open questions about the spec
 
 1. **Should a claim on several boats be steered away from a boat that others need (marshalling)?** It isn't. It draws on its boats in proportion to what each can offer it. So one boat can have a surplus while a lower claim on another boat goes short.
-2. **May a creditor who stepped behind make up its loss from another boat's surplus?** It may not, since the spec redistributes only the parties' own money.
+2. **May a creditor who stepped behind make up its loss from another boat's surplus?** It may not, since the spec redistributes only the parties' own money. In examples/fleet.json the bank is left 70,000.00 short, while Breeze, which it has a mortgage on, has a surplus of 20,000.00.
 3. **What if the agreements themselves form a circle,** as when A steps behind B and B steps behind A? On that boat those agreements cancel each other, and the report says so. If a later one was meant to replace an earlier one, leave the earlier one out.
 4. **If A steps behind B, and B gives its share to C, must A refill B?** No. A didn't sign with C, so it answers only for what the ordinary ranking left B short.
 5. **Can one claim rank differently on different boats?** No. It has one class and one date, and the ranking rules are the same for the whole fleet.
-6. **Is it close enough to round each boat's offers to the cent by themselves?** It's taken to be. Equals who claim against just one boat get their exact shares, rounded up or down. But a claim on several boats can be paid in full by an odd cent from each, and then the rest is offered again. Its equals bear those cents, which add up if there are many such claims: against two boats of 10.00, a thousand claims of 0.01 get 7.75 in all, and not 0.20, beside one of 1,000.00.
-7. **If A and B both step behind C, and the priorities run in a circle, who pays first?** The lower ranking one does, unless the other has been sent further back by a chain. If A also stepped behind a still lower D, who stepped behind anyone on that boat, then A pays before B, even if D has nothing to hand over. The alternative is that stepping behind D always sends A back.
+6. **Is it close enough to round each boat's offers, and each claim's handovers, to the cent by themselves?** It's taken to be. On a single boat the ordinary shares are exact, rounded up or down. Elsewhere the odd cents add up, and the alternative is to round each claim's total once.
+   - A claim on several boats can be paid in full by an odd cent from each, and then the rest is offered again. Against two boats of 10.00, a thousand claims of 0.01 get 7.75 in all, and not 0.20, beside one of 1,000.00. It's slow too: 16,000 such claims can take 6 seconds.
+   - A thousand claims of 1.00 that step behind three equals give them 340.00, 330.00 and 330.00, since the first listed wins every tie.
+7. **If A and B both step behind C, who pays first where the ranking and the agreements don't settle it?** The lower ranking one does, unless a chain has sent the other further back.
+   - Say that A also stepped behind D, who ranks below B, which makes a circle. Once D steps behind anyone on that boat, A pays before B, even if D has nothing to hand over. The alternative is that stepping behind D always sends A back.
+   - A chain acts only on its own boat. If A stepped behind B on one boat, B may pay C there while A keeps money on another. The alternative is to send A back on every boat, which can upset a straight order there.
+8. **Should names that differ only in case, in spaces at the ends or in how an accent was typed be refused?** They aren't, and count as two creditors. So an agreement silently misses a claim whose creditor is spelled the other way, though "Café" may look the same on both rows of the report.
+9. **Is a transfer for each pair of claims wanted?** It's what's reported. If a creditor with 250 equal claims on a boat steps behind another with 250, that's 62,500 transfers, and 2,000 each need 1.8 GB. The alternative is one transfer for each pair of creditors.
 
 ## Rules that must always hold
 
@@ -18,7 +24,7 @@
 4. In the ordinary shares, a boat pays nothing to a lower claim, or as surplus, while a higher claim on it is short.
 5. An agreement moves money only from the creditor who stepped behind to the one it stepped behind, and only on a boat that it covers.
 6. Every circle of priorities is reported, with how it was settled.
-7. Unless it's canceled in a ring, an agreement is carried out: the creditor who stepped behind keeps nothing on that boat while the other is still short.
+7. Unless it's canceled in a ring, an agreement is carried out: the creditor who stepped behind keeps nothing on that boat while the other is still short. What the other has itself handed over doesn't count as short (question 4).
 8. The "To pay" list has each creditor once, with the sum of its payouts.
 9. If the ranking and the agreements leave a straight order on a boat, no claim there loses money while one that comes after it keeps any.
 

@@ -65,7 +65,7 @@ fn main() {
 - A creditor who signed no agreement is paid exactly what it would be with no agreements at all. The costs and the surplus are the same too.
 - The ranks are in the order that the classes and dates give, newest or oldest first. If the ordinary shares leave a claim short, its boats have no surplus, and no ordinary share for a lower rank.
 - Each transfer goes from the creditor who stepped behind in its agreement to the one that it stepped behind, on a boat that the agreement covers. The transfers are the whole difference between a payout and its ordinary share, and no claim is handed more than its ordinary shares left it short.
-- An agreement is carried out on each boat that it covers, unless it's in a ring of agreements there. That is, the creditor who stepped behind hands over as much as its ordinary share, to this creditor or to others that it let ahead, or else the other's claims on that boat are made good. That it also passes on what it was handed is only tested.
+- An agreement is carried out on each boat that it covers, unless it's in a ring of agreements there. That is, the creditor who stepped behind hands over as much as its ordinary share, to this creditor or to others that it let ahead, or else the other's claims on that boat have been handed all that their ordinary shares left them short. That it also passes on what it was handed is only tested.
 - The agreements listed as idle are exactly those with no transfer.
 - A circle's members have their true ordinary shares and payouts, and are said to have signed just if they did. Finding the circles is only tested.
 
@@ -81,4 +81,4 @@ These are **only tested**, on examples and on random estates:
 - That the report shows the settlement's figures and sentences.
 - That a valid estate is settled without a panic or a hang.
 
-Reading and writing JSON, the messages and the exit codes are tested on examples. A script settles 50,000 claims on 500 boats, which takes about a second, and a chain and a ring of 20,000 agreements.
+Reading and writing JSON, the messages and the exit codes are tested on examples. A script settles 50,000 claims on 500 boats, which takes about a second, and a chain and a ring of 20,000 agreements. Questions 6 and 9 in NOTES.md have estates that are much slower. Another script uses the library from a new project.

@@ -1,0 +1,87 @@
+// An agreement on the side mustn't change what the parties to other agreements are paid.
+import ./estate { Boat, Claim, Class, Estate }
+import ./samples { agreement, boat, debt, usual_classes }
+import ./settlement { Settlement, settle }
+
+// The claims are each in a class of their own, and rank as they're listed.
+fn settled_in_order(boats: [Boat], claims: [Claim], agreements: [Str]) -> Settlement {
+  classes = claims.map(owed => Class { name: owed.class })
+  settle(Estate { classes, boats, claims, agreements: agreements.map(agreement) })
+}
+
+fn Settlement.paid(self) -> Text { @claims.map(each => "{each.id} {each.paid}").join(", ") }
+
+fn with_side_agreements(agreements: [Str]) -> Settlement {
+  claims = [
+    debt("Bank", "1", 50_000),
+    debt("Yard", "2", 40_000),
+    debt("Fund", "3", 45_000),
+    debt("Dock", "4", 10_000),
+    debt("Agent", "5", 10_000),
+  ]
+  usual: List<Str> = ["Bank behind Fund", "Yard behind Fund", "Bank behind Dock"]
+  settled_in_order([boat("A", 90_000)], claims, usual + agreements)
+}
+
+test "a side agreement moves only its own parties' money" {
+  expect with_side_agreements([]).paid()
+    == "Bank 35000.00, Yard 0.00, Fund 45000.00, Dock 10000.00, Agent 0.00"
+
+  result = with_side_agreements(["Dock behind Agent"])
+  expect result.paid() == "Bank 35000.00, Yard 0.00, Fund 45000.00, Dock 0.00, Agent 10000.00"
+  expect result.transfers.map(each => "{each.from_claim} {each.to_claim} {each.amount}")
+    == ["Yard Fund 40000.00", "Bank Fund 5000.00", "Bank Dock 10000.00", "Dock Agent 10000.00"]
+}
+
+test "stepping behind a member of the same line sends a claim back" {
+  expect with_side_agreements(["Dock behind Agent", "Dock behind Fund"]).paid()
+    == "Bank 0.00, Yard 40000.00, Fund 45000.00, Dock 0.00, Agent 5000.00"
+}
+
+test "a side agreement on one boat doesn't change what another boat pays" {
+  claims = [
+    debt("Bank", "1", 120_000, "Aurora Breeze"),
+    debt("Fund", "2", 80_000, "Aurora Breeze"),
+    debt("Dock", "3", 30_000, "Aurora"),
+    debt("Agent", "4", 30_000, "Aurora"),
+  ]
+  deals = ["Bank behind Fund", "Bank behind Dock", "Dock behind Agent"]
+  result = settled_in_order([boat("Aurora", 60_000), boat("Breeze", 60_000)], claims, deals)
+  expect result.payouts.map(each => "{each.boat} {each.claim_id} {each.paid}") == [
+    "Aurora Bank 0.00",
+    "Aurora Fund 40000.00",
+    "Aurora Dock 0.00",
+    "Aurora Agent 20000.00",
+    "Breeze Bank 20000.00",
+    "Breeze Fund 40000.00",
+  ]
+}
+
+test "lines that would wait for each other are one" {
+  claims = ["P", "Q", "R", "S"].map(name => debt(name, name, 10_000))
+    + ["X", "Y"].map(name => debt(name, name, 5_000))
+  deals = ["P behind X", "R behind X", "Q behind Y", "S behind Y", "P behind S", "Q behind R"]
+  expect settled_in_order([boat("A", 30_000)], claims, deals).paid()
+    == "P 0.00, Q 10000.00, R 5000.00, S 5000.00, X 5000.00, Y 5000.00"
+}
+
+test "a side agreement between claims of the same ranks doesn't move another line's odd cent" {
+  // The exact shares are 999.9954, 499.9977 and 4,999.9769, and there are two odd cents.
+  claims = [
+    debt("bank", "mortgage", 7000),
+    debt("x", "loans", 1000),
+    debt("y", "loans", 500),
+    debt("z", "loans", 5000),
+    debt("dock", "mortgage", 100, "B"),
+    debt("agent", "loans", 10, "B"),
+  ]
+  deals = ["bank behind x", "bank behind y", "bank behind z", "dock behind agent"]
+  result = settle(Estate {
+    classes: usual_classes(),
+    boats: [boat("A", 6499.97), boat("B", 100)],
+    claims,
+    agreements: deals.map(agreement),
+  })
+
+  expect result.paid() == "bank 0.00, x 999.99, y 500.00, z 4999.98, dock 90.00, agent 10.00"
+}

@@ -1,7 +1,8 @@
 // A slow, plain version of the payouts, written from NOTES.md. It decides every cent and the order
 // of the transfers, which the proofs leave open. It calls none of the library's helpers.
 import ./estate { Agreement, Claim, Estate }
-import ./random_estates { for_random_estates }
+import ./random_estates { for_small_and_crowded_estates }
+import ./settlement { Transfer }
 
 // Money on a boat: its proceeds if `holder` is none, or else what that claim has been paid from it.
 data Pot { boat: Int, holder: Int? }
@@ -176,10 +177,66 @@ fn lined_up(taps: [Tap], rank_of: [Int]) -> List<List<Tap>> {
   [front] + lined_up(taps.filter(tap => not front.has(tap)), rank_of)
 }
 
-fn Model.hand_over(edit self) {
+// The taps of the creditors in one line.
+data Line { taps: List<Tap>, members: Set<Text>, let_ahead: Set<Text> }
+
+fn Line.joined(self, other: Line) -> Line {
+  Line {
+    taps: @taps + other.taps,
+    members: @members.union(other.members),
+    let_ahead: @let_ahead.union(other.let_ahead),
+  }
+}
+
+fn Line.made(self, given: Estate, moved: Transfer) -> Bool {
+  given.claims.any(owed => owed.id == moved.from_claim and @members.has(owed.creditor))
+}
+
+// Whether `later` would wait for `sooner`, directly or through other lines.
+fn waits_for(lines: [Line], later: Line, sooner: Line) -> Bool {
+  var handed_to = copy sooner.let_ahead
+  for _ in lines {
+    for line in lines {
+      if line.members.has_any(handed_to) { handed_to.add_all(line.let_ahead) }
+    }
+  }
+
+  later.members.has_any(handed_to)
+}
+
+// Joins two lines at a time, until no two are the same.
+fn joined_where(lines: [Line], are_one: fn(Line, Line) -> Bool) -> List<Line> {
+  for a in lines {
+    b = lines.first_where(other => other != a and are_one(a, other)) else continue
+    return joined_where(lines.filter(other => other != a and other != b) + [a.joined(b)], are_one)
+  }
+
+  copy lines
+}
+
+fn lines_of(given: Estate) -> List<Line> {
+  singles = agreed_taps(given).map(tap => Line {
+    taps: [tap],
+    members: Set<Text>.of([given.claims[giver(tap)].creditor]),
+    let_ahead: Set<Text>.of([given.claims[tap.debt].creditor]),
+  })
+
+  lines = joined_where(
+    singles,
+    (a, b) => a.let_ahead.has_any(b.let_ahead) or a.members.has_any(b.members),
+  )
+  joined_where(lines, (a, b) => waits_for(lines, a, b) and waits_for(lines, b, a))
+}
+
+// Afterward, `moves` and `stage_ends` have just this line's.
+fn Model.hand_over(edit self, line: Line) {
+  @moves.clear()
+  @stage_ends.clear()
+
   rank_of = ranks(@given)
   var stages = Map<(Int, Int), List<Tap>>()
-  for turn, taps in lined_up(agreed_taps(@given), rank_of).reversed() {
+  in_order = line.taps.sorted_by(tap => (tap.pot.boat, giver(tap), tap.debt))
+  for turn, taps in lined_up(in_order, rank_of).reversed() {
     for tap in taps {
       stages.get_or_insert((turn, rank_of[tap.debt]), []).push(tap)
     }
@@ -192,10 +249,26 @@ fn Model.hand_over(edit self) {
 }
 
 test "every payout and transfer is the plain version's" (seed: u64) {
-  for_random_estates(seed, (given, result) => {
+  for_small_and_crowded_estates(seed, (given, result) => {
     ordinary = pay_ordinary_shares(given)
     var model = copy ordinary
-    model.hand_over()
+    var waiting = lines_of(given)
+    while not waiting.is_empty() {
+      next = waiting.find_where(
+        line => waiting.all(other => other == line or not waits_for(waiting, line, other))
+      ) else panic("lines that wait for each other are one")
+      line = waiting.remove(next)
+      model.hand_over(line)
+
+      // Transfers among equals are made at once, so they may be listed in any order.
+      moves = result.transfers
+        .filter(each => line.made(given, each))
+        .map(
+          each => "{each.boat} {each.agreement} {each.from_claim} {each.to_claim} {each.amount.units}"
+        )
+      expect moves.size == model.moves.size
+      for end in model.stage_ends { expect moves[..end].sorted() == model.moves[..end].sorted() }
+    }
 
     rank_of = ranks(given)
     var expected = List<Text>()
@@ -211,12 +284,31 @@ test "every payout and transfer is the plain version's" (seed: u64) {
     expect result.payouts.map(
       each => "{each.boat} {each.claim_id} {each.rank} {each.ordinary.units} {each.paid.units}"
     ) == expected
+  })
+}
 
-    // Transfers among equals are made at once, so they may be listed in any order.
-    moves = result.transfers.map(
-      each => "{each.boat} {each.agreement} {each.from_claim} {each.to_claim} {each.amount.units}"
-    )
-    expect moves.size == model.moves.size
-    for end in model.stage_ends { expect moves[..end].sorted() == model.moves[..end].sorted() }
+test "a line hands over completely before one that waits for it starts" (seed: u64) {
+  for_small_and_crowded_estates(seed, (given, result) => {
+    lines = lines_of(given)
+    turns = result.transfers.map(moved => {
+      lines.find_where(line => line.made(given, moved)) else panic("every giver is in a line")
+    })
+
+    for at, turn in turns {
+      expect turns[at..].all(next => next == turn or not waits_for(lines, lines[turn], lines[next]))
+    }
+  })
+}
+
+test "with no chain, the transfers are listed from the lowest giver, and to the highest claim" (
+  seed: u64,
+) {
+  for_small_and_crowded_estates(seed, (given, result) => {
+    lines = lines_of(given)
+    if lines.any(line => lines.any(other => line.let_ahead.has_any(other.members))) { return }
+    rank_of = Map.of(result.payouts, each => (each.claim_id, each.rank))
+    expect result.transfers
+      .map(each => (-rank_of[each.from_claim], rank_of[each.to_claim]))
+      .is_sorted()
   })
 }

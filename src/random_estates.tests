@@ -4,9 +4,12 @@ import ./estate { Agreement, Claim, Estate, Money }
 import ./samples { boat, debt, usual_classes }
 import ./settlement { Settlement, settle }
 
+// How many of each an estate may have.
+pub data Limits { creditors: Int = 6, claims: Int = 9, agreements: Int = 6 }
+
 // There are few boats, creditors and dates, so that ties, chains and rings are common. Amounts of a
 // few cents show up rounding, and huge ones show up overflow.
-pub fn random_estate(edit rng: random.Rng) -> Estate {
+pub fn random_estate(edit rng: random.Rng, most: Limits = Limits {}) -> Estate {
   scale = [6, 10_000, 1 << 61][rng.below(3)]
   fleet = ["A", "B", "C"].first_items(1 + rng.below(3)).map(name => Text(name))
   classes = usual_classes()
@@ -18,8 +21,8 @@ pub fn random_estate(edit rng: random.Rng) -> Estate {
   }
 
   var claims = List<Claim>()
-  for at in 0..1 + rng.below(9) {
-    id = "c{rng.below(6)}/{at}"
+  for at in 0..1 + rng.below(most.claims) {
+    id = "c{rng.below(most.creditors)}/{at}"
     class = classes[rng.below(classes.size)].name
     amount = Money.units(rng.below(scale) / (1 + rng.below(3)))
     named = some_of(edit rng, fleet).join(" ")
@@ -27,7 +30,7 @@ pub fn random_estate(edit rng: random.Rng) -> Estate {
   }
 
   var agreements = List<Agreement>()
-  for at in 0..rng.below(7) {
+  for at in 0..rng.below(most.agreements + 1) {
     creditor = claims[rng.below(claims.size)].creditor
     behind = claims[rng.below(claims.size)].creditor
     var deal = Agreement { id: "deed {at}", creditor, behind }
@@ -48,6 +51,17 @@ pub fn for_random_estates(seed: u64, check: fn(Estate, Settlement)) {
   var rng = random.new(seed)
   for _ in 0..20 {
     given = random_estate(edit rng)
+    check(given, settle(given))
+  }
+}
+
+// It takes a crowd to have several lines of creditors, and lines that wait for each other.
+pub fn for_small_and_crowded_estates(seed: u64, check: fn(Estate, Settlement)) {
+  for_random_estates(seed, check)
+
+  var rng = random.new(seed)
+  for _ in 0..20 {
+    given = random_estate(edit rng, Limits { creditors: 12, claims: 18, agreements: 14 })
     check(given, settle(given))
   }
 }

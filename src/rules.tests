@@ -3,7 +3,7 @@
 import random
 import ./circles { Member }
 import ./estate { Agreement, Amount, Claim, Estate }
-import ./random_estates { for_random_estates, random_estate }
+import ./random_estates { for_random_estates, for_small_and_crowded_estates, random_estate }
 import ./settlement { Payout, Settlement, settle }
 
 fn claim_of(given: Estate, payout: Payout) -> Claim {
@@ -164,7 +164,7 @@ test "the idle agreements are those that moved no money, as they were listed" (s
 }
 
 test "every promise is kept, or else reported as canceled" (seed: u64) {
-  for_random_estates(seed, (given, result) => {
+  for_small_and_crowded_estates(seed, (given, result) => {
     for deal in given.agreements {
       for sold in given.boats {
         juniors = payouts_to(result, deal.creditor, sold.name)

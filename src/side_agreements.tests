@@ -1,7 +1,8 @@
 // An agreement on the side mustn't change what the parties to other agreements are paid.
 import ./estate { Boat, Claim, Class, Estate }
+import ./random_estates { for_small_and_crowded_estates }
 import ./samples { agreement, boat, debt, usual_classes }
-import ./settlement { Settlement, settle }
+import ./settlement { Payout, Settlement, settle }
 
 // The claims are each in a class of their own, and rank as they're listed.
 fn settled_in_order(boats: [Boat], claims: [Claim], agreements: [Str]) -> Settlement {
@@ -84,4 +85,27 @@ test "a side agreement between claims of the same ranks doesn't move another lin
   })
 
   expect result.paid() == "bank 0.00, x 999.99, y 500.00, z 4999.98, dock 90.00, agent 10.00"
+}
+
+// This doesn't know how handovers take turns.
+test "a first step behind a creditor who signed nothing else changes only those two's payouts" (
+  seed: u64,
+) {
+  for_small_and_crowded_estates(seed, (given, before) => {
+    everyone = Set.of(given.claims.map(owed => owed.creditor)).keys()
+    never_behind = everyone.filter(name => given.agreements.all(deal => deal.creditor != name))
+    unsigned = never_behind.filter(name => given.agreements.all(deal => deal.behind != name))
+    for junior in never_behind {
+      for senior in unsigned.filter(name => name != junior) {
+        side = agreement("{junior} behind {senior}")
+        after = settle(Estate { ..given, agreements: [side] + given.agreements })
+        expect after.payouts_to_others([junior, senior])
+          == before.payouts_to_others([junior, senior])
+      }
+    }
+  })
+}
+
+fn Settlement.payouts_to_others(self, parties: [Text]) -> List<Payout> {
+  @payouts.filter(each => not parties.has(each.creditor))
 }

@@ -2,7 +2,7 @@
 // and that order has to be respected. These tests don't know how handovers take turns.
 import random
 import ./estate { Agreement, Estate, Money }
-import ./random_estates { for_random_estates }
+import ./random_estates { for_small_and_crowded_estates }
 import ./samples { agreement, boat, debt, usual_classes }
 import ./settlement { Payout, settle }
 
@@ -75,7 +75,7 @@ fn comes_before(given: Estate, a: Payout, b: Payout) -> Bool {
 test "on a boat with no circle, no claim loses money while one that comes after it keeps any" (
   seed: u64,
 ) {
-  for_random_estates(seed, (given, result) => {
+  for_small_and_crowded_estates(seed, (given, result) => {
     for name, here in result.payouts.group_by(each => each.boat) {
       if result.circles.any(circle => circle.boat == name) { continue }
       for loser in here.filter(each => each.paid < each.ordinary) {

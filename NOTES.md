@@ -10,9 +10,7 @@
 6. **Is it close enough to round each boat's offers, and each claim's handovers, to the cent by themselves?** It's taken to be. On a single boat the ordinary shares are exact, rounded up or down. Elsewhere the odd cents add up, and the alternative is to round each claim's total once.
    - A claim on several boats can be paid in full by an odd cent from each, and then the rest is offered again. Against two boats of 10.00, a thousand claims of 0.01 get 7.75 in all, and not 0.20, beside one of 1,000.00. It's slow too: 16,000 such claims can take 6 seconds.
    - A thousand claims of 1.00 that step behind three equals give them 340.00, 330.00 and 330.00, since the first listed wins every tie.
-7. **If A and B both step behind C, who pays first where the ranking and the agreements don't settle it?** The lower ranking one does, unless a chain has sent the other further back.
-   - Say that A also stepped behind D, who ranks below B, which makes a circle. Once D steps behind anyone on that boat, A pays before B, even if D has nothing to hand over. The alternative is that stepping behind D always sends A back.
-   - A chain acts only on its own boat. If A stepped behind B on one boat, B may pay C there while A keeps money on another. The alternative is to send A back on every boat, which can upset a straight order there.
+7. **May an estate with no chain of agreements be paid an odd cent differently than under the single line for the fleet?** It may, since rule 10 can't hold otherwise. If two lines had claims of the same ranks, one could have the other's odd cents dealt again. A bank that hands 6,499.97 to equals of 1,000, 500 and 5,000 now always gives them 999.99, 500.00 and 4,999.98. An agreement between two others used to make that 1,000.00, 500.00 and 4,999.97.
 8. **Should names that differ only in case, in spaces at the ends or in how an accent was typed be refused?** They aren't, and count as two creditors. So an agreement silently misses a claim whose creditor is spelled the other way, though "Café" may look the same on both rows of the report.
 9. **Is a transfer for each pair of claims wanted?** It's what's reported. If a creditor with 250 equal claims on a boat steps behind another with 250, that's 62,500 transfers, and 2,000 each need 1.8 GB. The alternative is one transfer for each pair of creditors.
 
@@ -27,6 +25,7 @@
 7. Unless it's canceled in a ring, an agreement is carried out: the creditor who stepped behind keeps nothing on that boat while the other is still short. What the other has itself handed over doesn't count as short (question 4).
 8. The "To pay" list has each creditor once, with the sum of its payouts.
 9. If the ranking and the agreements leave a straight order on a boat, no claim there loses money while one that comes after it keeps any.
+10. If a creditor that has stepped behind nobody steps behind one that has signed nothing else, only those two creditors' payouts change.
 
 ## Other rules
 
@@ -36,8 +35,13 @@
 - Odd cents go to the largest fractions. In a tie they go to the claim, or come from the boat, that's listed first.
 - An agreement covers all the claims of both creditors, but acts only on boats where both have one. Money never changes boats.
 - A chain of agreements is worked from the back: a creditor hands over after everyone who stands behind it has, and passes on what it got from them.
-- So the claims that stepped behind form one line for the fleet, with a place for each claim on each of its boats. They line up by rank, but none takes its place until all those in the line that it stepped behind on that boat have theirs.
+- Creditors that step behind the same creditor, on any boats, are in the same line. Lines with a member in common are one.
+- If a creditor has stepped behind a member of another line, its own line hands over completely before that one starts. Lines that would wait for each other, directly or through others, are one.
+- An agreement counts toward the lines only where it acts: on a boat that it covers, where both parties have a claim, and where it isn't canceled in a ring.
+- A line has a place for each of its claims on each boat where that claim stepped behind. They line up by rank, but none takes its place until all those in the same line that it stepped behind on that boat have theirs.
+- So a chain sends a claim back only on its own boat. If A stepped behind B on one boat, B may pay C there while A keeps money on another.
 - Money is handed over from the back of the line, and to the highest ranking claim first. Equals share pro rata, and hand over on all boats at once unless a chain has sent one back.
+- The transfers of lines that don't wait for each other may be mixed in the list. With no chain, it runs from the lowest ranking giver, and to the highest ranking claim first. Ties are listed a line at a time.
 - If two agreements make the same promise on a boat, it counts once, under the one that's listed first.
 - A circle is reported even if no money had to move. Passing only some of a group of equal claims counts as a circle.
 - Names and ids are compared exactly, so "Quay Yard" and "quay yard" are two creditors.

@@ -32,6 +32,10 @@ The input is a JSON object with these lists, as in [examples/fleet.json](example
 
 [NOTES.md](NOTES.md) has the finer rules, and the questions that the spec leaves open.
 
+## Limits
+
+- Creditors that step behind the same creditor form a line, which decides who pays first. In a circle within one line, an agreement can still change which of the other signers pays first. Say that a bank and a lower yard both step behind a fund, and the bank also behind a still lower dock. The yard pays the fund first. But once the dock steps behind the fund too, it's in their line, and the bank pays first.
+
 ## Use the library
 
 In your own project, run `stet add THIS_FOLDER fleet/yacht_claims`. [yacht_claims.stet](yacht_claims.stet) has `read_estate`, `settle`, `text_report` and their types, and needs no grants. `settle` reads and writes nothing, and fails with a `Problem` if the estate has a mistake.
@@ -75,8 +79,9 @@ These are **checked on every call**, and would end it with a panic: that the agr
 
 These are **only tested**, on examples and on random estates:
 
-- How equals share, how a claim draws on several boats, who gets the odd cents, and in what order money is handed over. Every payout and transfer is compared with a plain version (src/model.tests).
+- How equals share, how a claim draws on several boats, who gets the odd cents, who is in which line, and in what order money is handed over. Every payout and transfer is compared with a plain version (src/model.tests).
 - That a boat with no circle pays in the straight order that its ranking and agreements leave (src/straight_order.tests).
+- That if a creditor that has stepped behind nobody steps behind one that has signed nothing else, no other creditor's payout changes (src/side_agreements.tests).
 - That every ring of agreements is canceled, and every circle is found, with true links and the right agreements named. They're compared with a search of every pair.
 - That the report shows the settlement's figures and sentences.
 - That a valid estate is settled without a panic or a hang.

@@ -57,7 +57,8 @@ pub spec fn links_on(promises: [Promise], boat: Int) -> [Link] {
     .map(each => (each.junior.creditor, each.senior.creditor))
 }
 
-// Lines up the liens that have stepped behind, and returns each one's place, from 0 at the front.
+// Lines up the liens that step behind in these promises, and returns each one's place, from 0 at
+// the front.
 //
 // They line up by rank, and equals share a place. But none takes its place until all that it
 // stepped behind have theirs. So a promise can send its junior further back, but not its senior.

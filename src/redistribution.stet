@@ -1,8 +1,8 @@
 // Carries out the agreements. A creditor who stepped behind keeps its rank, and hands over what it
 // was paid there. That's why the claims that rank between the two parties are never affected.
-import ./chains
 import ./estate { Money }
 import ./ledger { Flow, Ledger, Route }
+import ./lines { Position }
 import ./promises { Promise }
 
 // Money that one lien handed to another on the same boat.
@@ -12,9 +12,10 @@ pub data Handover { agreement: Size, from_lien: Size, to_lien: Size, amount: Mon
 // those of the same stage share.
 data Duty { agreement: Size, from_lien: Size, to_lien: Size, stage: Stage }
 
-// Money is handed over from the back of the line, so that a lien can pass on what it was handed. It
-// goes to the highest ranking claim first.
-type Stage = (Int, Size)
+// The deepest lines hand over first, each from the back, so that a lien can pass on what it was
+// handed. Money goes to the highest ranking claim first. No stage has two lines in it, since one
+// line's claims could then have the other's odd cents dealt again.
+type Stage = (Int, Int, Size, Size)
 
 // Hands over money under the promises, and returns the handovers in the order they were made.
 pub fn redistribute(edit books: Ledger, standing: [Promise]) -> List<Handover> {
@@ -132,7 +133,7 @@ fn duties_in_order(books: Ledger, standing: [Promise]) -> List<Duty> {
   claim every duty in result { is_promised(duty, standing) }
   claim every promise in standing { has_duties_of(result, promise) }
 
-  places = chains.line_up(standing, lien => books.shares[lien].lien.rank)
+  positions = lines.positions(standing, lien => books.shares[lien].lien.rank)
 
   var duties = List<Duty>()
   for at, promise in standing {
@@ -147,8 +148,9 @@ fn duties_in_order(books: Ledger, standing: [Promise]) -> List<Duty> {
         }
       }
 
+      Position { line, place } = positions[from_lien]
       for to_lien in promise.senior.liens {
-        stage = (-places[from_lien], books.shares[to_lien].lien.rank)
+        stage = (-line.depth, -place, books.shares[to_lien].lien.rank, line.first_lien)
         duties.push(Duty { agreement: promise.agreement, from_lien, to_lien, stage })
       }
     }

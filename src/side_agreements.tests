@@ -39,6 +39,32 @@ test "stepping behind a member of the same line sends a claim back" {
     == "Bank 0.00, Yard 40000.00, Fund 45000.00, Dock 0.00, Agent 5000.00"
 }
 
+test "an agreement that's canceled in a ring joins no lines" {
+  expect with_side_agreements(["Dock behind Agent", "Dock behind Fund", "Fund behind Dock"]).paid()
+    == with_side_agreements(["Dock behind Agent"]).paid()
+}
+
+test "an agreement for another boat joins the lines only if both parties have a claim there" {
+  (fund_boats, bank_paid) = each(("A", "Bank 35.00"), ("A B", "Bank 0.00"))
+  claims = [
+    debt("Bank", "1", 50),
+    debt("Yard", "2", 40),
+    debt("Fund", "3", 45, fund_boats),
+    debt("Dock", "4", 10, "A B"),
+    debt("Agent", "5", 10),
+  ]
+  deals = [
+    "Bank behind Fund",
+    "Yard behind Fund",
+    "Bank behind Dock",
+    "Dock behind Agent",
+    "Dock behind Fund on B",
+  ]
+  expect settled_in_order([boat("A", 90), boat("B", 0)], claims, deals)
+    .paid()
+    .starts_with(bank_paid)
+}
+
 test "a side agreement on one boat doesn't change what another boat pays" {
   claims = [
     debt("Bank", "1", 120_000, "Aurora Breeze"),

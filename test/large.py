@@ -126,7 +126,7 @@ def check_shapes_of_agreements(count):
     chain = [(n, n + 1) for n in range(count - 1)]
     jump = [(count - 1, 0)]
     star = [(n, count - 1) for n in range(count - 1)]
-    shapes = [chain, jump + chain, chain + jump, star]
+    shapes = [chain, jump + chain, chain + jump, star, chain + star]
     shapes += [[tuple(rng.sample(range(count), 2)) for _ in range(size)] for size in (3, 10, 100, count)]
     shapes += [[(senior, junior) for junior, senior in shape] for shape in shapes]
 

@@ -101,6 +101,33 @@ test "each failure has its message and exit code" with scenarios {
   })
 }
 
+const stray_space = `
+  {
+    "classes": [{"name": "mortgage"}, {"name": "loans"}],
+    "boats": [{"name": "A", "price": 100000}],
+    "claims": [
+      {"id": "m1", "creditor": "Harbour Bank", "class": "mortgage", "amount": 10000, "boats": ["A"]},
+      {"id": "m2", "creditor": "Harbour Bank ", "class": "mortgage", "amount": 90000, "boats": ["A"]},
+      {"id": "t", "creditor": "Tide Capital", "class": "loans", "amount": 70000, "boats": ["A"]}
+    ],
+    "agreements": [{"id": "deed", "creditor": "Harbour Bank", "behind": "Tide Capital"}]
+  }
+  `
+
+test "a stray space after a creditor's name is refused, and doesn't defeat its agreement"
+    with scenarios {
+  with_tool(() => {
+    expect run_command(each("", "--json"), input: stray_space) == CommandResult {
+      exit_code: 1,
+      stderr: `yacht-claims: claims "m1" and "m2" spell a creditor in two ways, "Harbour Bank" and "Harbour Bank " (check the capitals, spaces and accents)`
+        + "\n",
+    }
+  })
+
+  mended = settlement.settle(estate.read_estate(stray_space.replace("Bank ", "Bank")))
+  expect mended.claims.map(account => account.paid) == [3_000, 27_000, 70_000]
+}
+
 test "damaged input is settled or refused, and never panics" (position: u16, new_byte: u8?) {
   var input = copy small.bytes
   index = Int(position) % input.size

@@ -10,6 +10,7 @@ import ./promises { Promise }
 import ./ranking { Lien }
 import ./redistribution { Handover }
 import ./rings { Link }
+import ./spellings
 
 pub data Settlement {
   boats: List<BoatAccount>,    // In the estate's order.

@@ -11,7 +11,7 @@
    - A claim on several boats can be paid in full by an odd cent from each, and then the rest is offered again. Against two boats of 10.00, a thousand claims of 0.01 get 7.75 in all, and not 0.20, beside one of 1,000.00. It's slow too: 16,000 such claims can take 6 seconds.
    - A thousand claims of 1.00 that step behind three equals give them 340.00, 330.00 and 330.00, since the first listed wins every tie.
 7. **May an estate with no chain of agreements be paid an odd cent differently than under the single line for the fleet?** It may, since rule 10 can't hold otherwise. If two lines had claims of the same ranks, one could have the other's odd cents dealt again. A bank that hands 6,499.97 to equals of 1,000, 500 and 5,000 now always gives them 999.99, 500.00 and 4,999.98. An agreement between two others used to make that 1,000.00, 500.00 and 4,999.97.
-8. **Should names that differ only in case, in spaces at the ends or in how an accent was typed be refused?** They aren't, and count as two creditors. So an agreement silently misses a claim whose creditor is spelled the other way, though "Café" may look the same on both rows of the report.
+8. **Are Unicode's usual rules for case and whitespace the right ones for creditors' names?** They're taken to be. So "Großwerft" clashes with "GROSSWERFT", and with "Grosswerft" too. But the Turkish "Işık" and "IŞIK" are two creditors, and so are names that differ by an invisible character that isn't whitespace, such as a zero-width space. An agreement still silently misses one of such a pair.
 9. **Is a transfer for each pair of claims wanted?** It's what's reported. If a creditor with 250 equal claims on a boat steps behind another with 250, that's 62,500 transfers, and 2,000 each need 1.8 GB. The alternative is one transfer for each pair of creditors.
 
 ## Rules that must always hold
@@ -26,6 +26,7 @@
 8. The "To pay" list has each creditor once, with the sum of its payouts.
 9. If the ranking and the agreements leave a straight order on a boat, no claim there loses money while one that comes after it keeps any.
 10. If a creditor that has stepped behind nobody steps behind one that has signed nothing else, only those two creditors' payouts change.
+11. An estate is never settled if two claims' creditors aren't identical, but differ only in case, in whitespace at the ends or between words, or in how an accent was typed.
 
 ## Other rules
 
@@ -44,5 +45,6 @@
 - The transfers of lines that don't wait for each other may be mixed in the list. With no chain, it runs from the lowest ranking giver, and to the highest ranking claim first. Ties are listed a line at a time.
 - If two agreements make the same promise on a boat, it counts once, under the one that's listed first.
 - A circle is reported even if no money had to move. Passing only some of a group of equal claims counts as a circle.
-- Names and ids are compared exactly, so "Quay Yard" and "quay yard" are two creditors.
-- The whole estate is refused for an unknown field, class, boat or party, a blank or repeated name or id, a claim that names a boat twice or lacks a date that it needs, an empty list of boats in a claim or an agreement, a creditor who steps behind itself, or prices that add up to more than 92,233,720,368,547,758.07.
+- Ids, and the names of boats and classes, are compared exactly.
+- For a creditor spelled two ways, the message names the first listed claim that clashes with an earlier one, and the first one that it clashes with. It's looked for after every other mistake.
+- The whole estate is refused for an unknown field, class, boat or party, a blank or repeated name or id, a claim that names a boat twice or lacks a date that it needs, an empty list of boats in a claim or an agreement, a creditor who steps behind itself or is spelled two ways (rule 11), or prices that add up to more than 92,233,720,368,547,758.07.

@@ -30,6 +30,8 @@ The input is a JSON object with these lists, as in [examples/fleet.json](example
 | `claims` | `id`, `creditor`, `class`, `amount`, `boats`, [`date`] | One debt, against one or more boats. A class that ranks by date needs the date, as `2026-03-02`. |
 | [`agreements`] | `id`, `creditor`, `behind`, [`boats`] | `creditor` steps behind the creditor `behind`, on those boats or else on all. |
 
+The estate is refused, even with no agreements, if two claims have creditors whose names differ only in upper and lower case, in whitespace at the ends, in how much or what kind there is between words, or in whether an accented letter was typed as one character or two. The message gives both ids and both spellings. Any other difference makes two creditors, as with "Cafe Nord" and "Café Nord", "Quay Yard" and "QuayYard", or a name with a zero-width space in it. An agreement must spell its parties exactly as their claims do.
+
 [NOTES.md](NOTES.md) has the finer rules, and the questions that the spec leaves open.
 
 ## Limits
@@ -62,7 +64,7 @@ fn main() {
 
 ## What's proved, and what's tested
 
-`settle` is **proved** to refuse an estate only for a mistake that NOTES.md lists, and never to settle one that has such a mistake. These are proved of every settlement that it returns (src/guarantees.stet):
+`settle` is **proved** to refuse an estate only for a mistake that NOTES.md lists, and never to settle one that has such a mistake. Whether two names count as spellings of one is only tested. These are proved of every settlement that it returns (src/guarantees.stet):
 
 - Costs, payouts and surplus equal each boat's price, to the cent.
 - A claim's payouts, from all its boats together, are never more than it's owed, and its account has their sum. It has one payout from each boat that it's against, and none from any other.
@@ -83,6 +85,7 @@ These are **only tested**, on examples and on random estates:
 - That a boat with no circle pays in the straight order that its ranking and agreements leave (src/straight_order.tests).
 - That if a creditor that has stepped behind nobody steps behind one that has signed nothing else, no other creditor's payout changes (src/side_agreements.tests).
 - That every ring of agreements is canceled, and every circle is found, with true links and the right agreements named. They're compared with a search of every pair.
+- Which differences between creditors' names are refused, and which two claims the message names (src/spellings.tests).
 - That the report shows the settlement's figures and sentences.
 - That a valid estate is settled without a panic or a hang.
 

@@ -61,6 +61,7 @@ pub type Problem =
   | unknown_covered_boat(agreement: Text, boat: Text)
   | behind_itself(agreement: Text)
   | prices_too_large
+  | spelled_two_ways(first_id: Text, first: Text, second_id: Text, second: Text)
 
 pub Problem is Shown {
   fn text(self) -> Text {
@@ -77,6 +78,9 @@ pub Problem is Shown {
       :unknown_covered_boat(id, boat) => "agreement \"{id}\": there's no boat named \"{boat}\""
       :behind_itself(id) => "agreement \"{id}\": a creditor can't step behind itself"
       :prices_too_large => "the prices add up to more than {Amount.units(Int.max_value())}"
+      :spelled_two_ways(first_id, first, second_id, second) =>
+        "claims \"{first_id}\" and \"{second_id}\" spell a creditor in two ways, "
+          + "\"{first}\" and \"{second}\" (check the capitals, spaces and accents)"
     }
   }
 }

@@ -88,6 +88,7 @@ pub fn settle(estate: Estate) -> Settlement {
   check_total_price(estate.boats)
   liens = ranking.ranked_liens(estate.classes, estate.boats, estate.claims)
   promised = promises.promises_in(estate, liens)
+  spellings.check_creditors(estate.claims)
   Sorted { standing, canceled } = chains.cancel_contradictions(promised)
 
   ordinary = ordinary_shares(estate.boats, estate.claims, liens)

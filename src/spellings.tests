@@ -1,7 +1,7 @@
 import random
 import ./estate { Estate }
 import ./report { text_report }
-import ./samples { boat, debt, usual_classes }
+import ./samples { agreement, boat, debt, usual_classes }
 import ./settlement { settle }
 
 // One boat of 600, and equal claims of 100 with these ids and creditors.
@@ -53,6 +53,12 @@ test "any other difference makes two creditors, and ids may differ only in case"
     """
 }
 
+test "an agreement must still spell its parties exactly as their claims do" {
+  var given = estate_of("a b", ["Ann", "Bob"])
+  given.agreements.push(agreement("ann behind Bob"))
+  expect settle(given) fails :unknown_party(_, "ann")
+}
+
 // Each row has the ways to type one character. Some rows look much like others.
 const characters: List<List<Text>> = [
   ["e", "E"],
@@ -73,6 +79,16 @@ type Words = List<List<Int>>
 
 fn any_of(edit rng: random.Rng, choices: [Text]) -> Text { choices[rng.below(choices.size)] }
 
+// A name of nothing but zero-width spaces is refused as blank, so one is drawn again.
+fn random_name(edit rng: random.Rng) -> Words {
+  words = List.filled_by(1 + rng.below(2), _ => {
+    List.filled_by(1 + rng.below(2), _ => rng.below(characters.size))
+  })
+
+  is_blank = words.all(word => word.all(row => characters[row][0].is_blank()))
+  if is_blank { random_name(edit rng) } else { words }
+}
+
 fn random_spelling(edit rng: random.Rng, words: Words) -> Text {
   var typed = ""
   for at, word in words {
@@ -90,16 +106,7 @@ test "an estate is refused just if one name was typed in two ways" (seed: u64) {
     var names = List<Words>(), typed = List<Text>()
     for at in 0..5 {
       earlier = rng.below(3 * at + 1)
-      names.push(
-        if earlier < at {
-          names[earlier]
-        } else {
-          List.filled_by(
-            1 + rng.below(2),
-            _ => List.filled_by(1 + rng.below(2), _ => rng.below(characters.size)),
-          )
-        }
-      )
+      names.push(if earlier < at { names[earlier] } else { random_name(edit rng) })
       typed.push(
         if earlier < at and rng.below(2) == 0 {
           typed[earlier]

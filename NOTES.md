@@ -4,15 +4,8 @@
 
 1. **Should a claim on several boats be steered away from a boat that others need (marshalling)?** It isn't. It draws on its boats in proportion to what each can offer it. So one boat can have a surplus while a lower claim on another boat goes short.
 2. **May a creditor who stepped behind make up its loss from another boat's surplus?** It may not, since the spec redistributes only the parties' own money. In examples/fleet.json the bank is left 70,000.00 short, while Breeze, which it has a mortgage on, has a surplus of 20,000.00.
-3. **What if the agreements themselves form a circle,** as when A steps behind B and B steps behind A? On that boat those agreements cancel each other, and the report says so. If a later one was meant to replace an earlier one, leave the earlier one out.
-4. **If A steps behind B, and B gives its share to C, must A refill B?** No. A didn't sign with C, so it answers only for what the ordinary ranking left B short.
-5. **Can one claim rank differently on different boats?** No. It has one class and one date, and the ranking rules are the same for the whole fleet.
-6. **Is it close enough to round each boat's offers, and each claim's handovers, to the cent by themselves?** It's taken to be. On a single boat the ordinary shares are exact, rounded up or down. Elsewhere the odd cents add up, and the alternative is to round each claim's total once.
-   - A claim on several boats can be paid in full by an odd cent from each, and then the rest is offered again. Against two boats of 10.00, a thousand claims of 0.01 get 7.75 in all, and not 0.20, beside one of 1,000.00. It's slow too: 16,000 such claims can take 6 seconds.
-   - A thousand claims of 1.00 that step behind three equals give them 340.00, 330.00 and 330.00, since the first listed wins every tie.
-7. **May an estate with no chain of agreements be paid an odd cent differently than under the single line for the fleet?** It may, since rule 10 can't hold otherwise. If two lines had claims of the same ranks, one could have the other's odd cents dealt again. A bank that hands 6,499.97 to equals of 1,000, 500 and 5,000 now always gives them 999.99, 500.00 and 4,999.98. An agreement between two others used to make that 1,000.00, 500.00 and 4,999.97.
-8. **Are Unicode's usual rules for case and whitespace the right ones for creditors' names?** They're taken to be. So "Großwerft" clashes with "GROSSWERFT", and with "Grosswerft" too. But the Turkish "Işık" and "IŞIK" are two creditors, and so are names that differ by an invisible character that isn't whitespace, such as a zero-width space. An agreement still silently misses one of such a pair.
-9. **Is a transfer for each pair of claims wanted?** It's what's reported. If a creditor with 250 equal claims on a boat steps behind another with 250, that's 62,500 transfers, and 2,000 each need 1.8 GB. The alternative is one transfer for each pair of creditors.
+3. **May an estate with no chain of agreements be paid an odd cent differently than under the single line for the fleet?** It may, since rule 10 can't hold otherwise. If two lines had claims of the same ranks, one could have the other's odd cents dealt again. A bank that hands 6,499.97 to equals of 1,000, 500 and 5,000 now always gives them 999.99, 500.00 and 4,999.98. An agreement between two others used to make that 1,000.00, 500.00 and 4,999.97.
+4. **Are Unicode's usual rules for case and whitespace the right ones for creditors' names?** They're taken to be. So "Großwerft" clashes with "GROSSWERFT", and with "Grosswerft" too. But the Turkish "Işık" and "IŞIK" are two creditors, and so are names that differ by an invisible character that isn't whitespace, such as a zero-width space. An agreement still silently misses one of such a pair.
 
 ## Rules that must always hold
 
@@ -22,7 +15,7 @@
 4. In the ordinary shares, a boat pays nothing to a lower claim, or as surplus, while a higher claim on it is short.
 5. An agreement moves money only from the creditor who stepped behind to the one it stepped behind, and only on a boat that it covers.
 6. Every circle of priorities is reported, with how it was settled.
-7. Unless it's canceled in a ring, an agreement is carried out: the creditor who stepped behind keeps nothing on that boat while the other is still short. What the other has itself handed over doesn't count as short (question 4).
+7. Unless it's canceled in a ring, an agreement is carried out: the creditor who stepped behind keeps nothing on that boat while the other is still short. What the other has itself handed over doesn't count as short.
 8. The "To pay" list has each creditor once, with the sum of its payouts.
 9. If the ranking and the agreements leave a straight order on a boat, no claim there loses money while one that comes after it keeps any.
 10. If a creditor that has stepped behind nobody steps behind one that has signed nothing else, only those two creditors' payouts change.
@@ -31,10 +24,14 @@
 ## Other rules
 
 - Costs above a boat's price are paid up to the price. The rest is reported as unpaid, and no other boat pays it.
+- A claim has one class and one date, and the ranking rules are the same for the whole fleet. So it can't rank differently on different boats.
 - Claims of the same date, in a class that ranks by date, share pro rata.
 - Among equals, a claim on several boats counts in full against each. If that offers it more than it's owed, it takes the same fraction of each offer, and the rest is offered again to the others.
 - Odd cents go to the largest fractions. In a tie they go to the claim, or come from the boat, that's listed first.
+- Each boat's offers, and each claim's handovers, are rounded to the cent by themselves.
 - An agreement covers all the claims of both creditors, but acts only on boats where both have one. Money never changes boats.
+- Agreements that form a ring on a boat, as when A steps behind B and B behind A, cancel each other there, and the report says so. A later agreement doesn't replace an earlier one.
+- If A steps behind B, and B gives its share to C, A needn't refill B. It answers only for what the ordinary ranking left B short.
 - A chain of agreements is worked from the back: a creditor hands over after everyone who stands behind it has, and passes on what it got from them.
 - Creditors that step behind the same creditor, on any boats, are in the same line. Lines with a member in common are one.
 - If a creditor has stepped behind a member of another line, its own line hands over completely before that one starts. Lines that would wait for each other, directly or through others, are one.
@@ -42,6 +39,7 @@
 - A line has a place for each of its claims on each boat where that claim stepped behind. They line up by rank, but none takes its place until all those in the same line that it stepped behind on that boat have theirs.
 - So a chain sends a claim back only on its own boat. If A stepped behind B on one boat, B may pay C there while A keeps money on another.
 - Money is handed over from the back of the line, and to the highest ranking claim first. Equals share pro rata, and hand over on all boats at once unless a chain has sent one back.
+- A transfer is reported for each pair of claims that money moved between on a boat, and not for each pair of creditors.
 - The transfers of lines that don't wait for each other may be mixed in the list. With no chain, it runs from the lowest ranking giver, and to the highest ranking claim first. Ties are listed a line at a time.
 - If two agreements make the same promise on a boat, it counts once, under the one that's listed first.
 - A circle is reported even if no money had to move. Passing only some of a group of equal claims counts as a circle.

@@ -37,6 +37,10 @@ The estate is refused, even with no agreements, if two claims have creditors who
 ## Limits
 
 - Creditors that step behind the same creditor form a line, which decides who pays first. In a circle within one line, an agreement can still change which of the other signers pays first. Say that a bank and a lower yard both step behind a fund, and the bank also behind a still lower dock. The yard pays the fund first. But once the dock steps behind the fund too, it's in their line, and the bank pays first.
+- Each boat's offers, and each claim's handovers, are rounded to the cent by themselves. On a single boat the ordinary shares are exact, rounded up or down. Elsewhere the odd cents add up:
+  - A claim on several boats can be paid in full by an odd cent from each, and then the rest is offered again. Against two boats of 10.00, a thousand claims of 0.01 get 7.75 in all, and not 0.20, beside one of 1,000.00. It's slow too: 16,000 such claims can take 6 seconds.
+  - A thousand claims of 1.00 that step behind three equals give them 340.00, 330.00 and 330.00, since the first listed wins every tie.
+- There's a transfer for each pair of claims. If a creditor with 250 equal claims on a boat steps behind another with 250, that's 62,500 transfers, and 2,000 each need 1.8 GB.
 
 ## Use the library
 
@@ -89,4 +93,4 @@ These are **only tested**, on examples and on random estates:
 - That the report shows the settlement's figures and sentences.
 - That a valid estate is settled without a panic or a hang.
 
-Reading and writing JSON, the messages and the exit codes are tested on examples. A script settles 50,000 claims on 500 boats, which takes about a second, and a chain and a ring of 20,000 agreements. Questions 6 and 9 in NOTES.md have estates that are much slower. Another script uses the library from a new project.
+Reading and writing JSON, the messages and the exit codes are tested on examples. A script settles 50,000 claims on 500 boats, which takes about a second, and a chain and a ring of 20,000 agreements. Some of the estates under Limits are much slower. Another script uses the library from a new project.

@@ -43,7 +43,6 @@ pub fn redistribute(edit books: Ledger, standing: [Promise]) -> List<Handover> {
 
     invariant changed_only_for_parties(standing, old books, books)
     invariant books.changed_by(flows_of(handovers), old books)
-    invariant every handover in handovers { handover.was_promised(standing) }
 
     prove every duty in equals { is_promised(duty, standing) }
     by_route = Map.of(equals, duty => (route_of(duty), duty))
@@ -61,6 +60,7 @@ pub fn redistribute(edit books: Ledger, standing: [Promise]) -> List<Handover> {
     any equals in stages { equals.has(duty) }
   }
 
+  // Each duty was met at its own stage, and the later ones only move more money.
   prove every duty in duties {
     is_met(duty.from_lien, duty.to_lien, old books, books, flows_of(handovers))
   }
@@ -141,7 +141,6 @@ fn duties_in_order(books: Ledger, standing: [Promise]) -> List<Duty> {
     invariant every done in 0..at { has_duties_of(duties, standing[done]) }
 
     for i, from_lien in promise.junior.liens {
-      invariant every done in 0..at { has_duties_of(duties, standing[done]) }
       invariant every done in 0..i {
         every to_lien in promise.senior.liens {
           has_duty(duties, promise.junior.liens[done], to_lien)

@@ -84,6 +84,17 @@ test "a side agreement on one boat doesn't change what another boat pays" {
   ]
 }
 
+test "a line hands over before both a long chain and a short one that wait for it" {
+  claims = [debt("Bank", "Bank", 50), debt("Yard", "Yard", 40), debt("Fund", "Fund", 45)]
+    + ["A", "B", "C", "X", "Y"].map(name => debt(name, name, 10))
+  deals = [
+    "Bank behind Fund", "Yard behind Fund", "Bank behind A", "A behind B", "B behind C",
+    "Bank behind X", "X behind Y",
+  ]
+  expect settled_in_order([boat("A", 90)], claims, deals).paid()
+    == "Bank 25.00, Yard 0.00, Fund 45.00, A 0.00, B 0.00, C 10.00, X 0.00, Y 10.00"
+}
+
 test "lines that would wait for each other are one" {
   claims = ["P", "Q", "R", "S"].map(name => debt(name, name, 10_000))
     + ["X", "Y"].map(name => debt(name, name, 5_000))

@@ -2,34 +2,36 @@
 
 ## Open questions about the spec
 
-1. **Should a claim on several boats be steered away from a boat that others need (marshalling)?** It isn't. It draws on its boats in proportion to what each can offer it. So one boat can have a surplus while a lower claim on another boat goes short.
-2. **May a creditor who stepped behind make up its loss from another boat's surplus?** It may not, since the spec redistributes only the parties' own money. In examples/fleet.json the bank is left 70,000.00 short, while Breeze, which it has a mortgage on, has a surplus of 20,000.00.
-3. **May an estate with no chain of agreements be paid an odd cent differently than under the single line for the fleet?** It may, since rule 10 can't hold otherwise. If two lines had claims of the same ranks, one could have the other's odd cents dealt again. A bank that hands 6,499.97 to equals of 1,000, 500 and 5,000 now always gives them 999.99, 500.00 and 4,999.98. An agreement between two others used to make that 1,000.00, 500.00 and 4,999.97.
-4. **Are Unicode's usual rules for case and whitespace the right ones for creditors' names?** They're taken to be. So "Großwerft" clashes with "GROSSWERFT", and with "Grosswerft" too. But the Turkish "Işık" and "IŞIK" are two creditors, and so are names that differ by an invisible character that isn't whitespace, such as a zero-width space. An agreement still silently misses one of such a pair.
+There are none.
 
 ## Rules that must always hold
 
 1. Costs, payouts and surplus equal each boat's price, to the cent.
-2. No claim is paid more than it's owed, however many boats it's against.
-3. A creditor who signed no agreement gets exactly what it would get if there were no agreements.
+2. No claim is paid more than it's owed, from all its boats and the pool together.
+3. A creditor who signed no agreement gets exactly what it would get if there were no agreements, its dividends included.
 4. In the ordinary shares, a boat pays nothing to a lower claim, or as surplus, while a higher claim on it is short.
-5. An agreement moves money only from the creditor who stepped behind to the one it stepped behind, and only on a boat that it covers.
-6. Every circle of priorities is reported, with how it was settled.
-7. Unless it's canceled in a ring, an agreement is carried out: the creditor who stepped behind keeps nothing on that boat while the other is still short. What the other has itself handed over doesn't count as short.
-8. The "To pay" list has each creditor once, with the sum of its payouts.
-9. If the ranking and the agreements leave a straight order on a boat, no claim there loses money while one that comes after it keeps any.
-10. If a creditor that has stepped behind nobody steps behind one that has signed nothing else, only those two creditors' payouts change.
+5. An agreement moves money only from the creditor who stepped behind to the one it stepped behind, and only on a boat that it covers, or in the pool if it lists no boats.
+6. Every circle of priorities is reported, on a boat or in the pool, with how it was settled.
+7. Unless it's canceled in a ring, an agreement is carried out: the creditor who stepped behind keeps nothing on that boat, or in the pool, while the other is still short. The other's ordinary dividend counts as paid, and what it has itself handed over doesn't count as short.
+8. The "To pay" list has each creditor once, with the sum of its payouts and dividends.
+9. If the ranking and the agreements leave a straight order on a boat or in the pool, no claim there loses money while one that comes after it keeps any.
+10. If a creditor that has stepped behind nobody steps behind one that has signed nothing else, only those two creditors' payouts and dividends change.
 11. An estate is never settled if two claims' creditors aren't identical, but differ only in case, in whitespace at the ends or between words, or in how an accent was typed.
+12. With a pool, nothing is returned to the owner while any claim or cost is unpaid.
+13. The pool's costs, dividends and return equal the boats' surpluses, to the cent.
 
 ## Other rules
 
-- Costs above a boat's price are paid up to the price. The rest is reported as unpaid, and no other boat pays it.
+- Costs above a boat's price are paid up to the price. The rest is reported as unpaid, and only a pool pays it.
 - A claim has one class and one date, and the ranking rules are the same for the whole fleet. So it can't rank differently on different boats.
 - Claims of the same date, in a class that ranks by date, share pro rata.
 - Among equals, a claim on several boats counts in full against each. If that offers it more than it's owed, it takes the same fraction of each offer, and the rest is offered again to the others.
+- A claim on several boats isn't steered away from a boat that others need (marshalling). So one boat can have a surplus while a lower claim on another goes short. Only a pool pays that claim from it.
+- A creditor who stepped behind never makes up its loss from a surplus, with or without a pool.
 - Odd cents go to the largest fractions. In a tie they go to the claim, or come from the boat, that's listed first.
 - Each boat's offers, and each claim's handovers, are rounded to the cent by themselves.
-- An agreement covers all the claims of both creditors, but acts only on boats where both have one. Money never changes boats.
+- Each line deals its own odd cents, even if another has claims of the same ranks. A bank that hands 6,499.97 to equals of 1,000, 500 and 5,000 always gives them 999.99, 500.00 and 4,999.98.
+- An agreement covers all the claims of both creditors, but acts only on boats where both have one, and in the pool if both have a short one. It never moves money between boats.
 - Agreements that form a ring on a boat, as when A steps behind B and B behind A, cancel each other there, and the report says so. A later agreement doesn't replace an earlier one.
 - If A steps behind B, and B gives its share to C, A needn't refill B. It answers only for what the ordinary ranking left B short.
 - A chain of agreements is worked from the back: a creditor hands over after everyone who stands behind it has, and passes on what it got from them.
@@ -44,5 +46,16 @@
 - If two agreements make the same promise on a boat, it counts once, under the one that's listed first.
 - A circle is reported even if no money had to move. Passing only some of a group of equal claims counts as a circle.
 - Ids, and the names of boats and classes, are compared exactly.
+- Creditors' names are compared by Unicode's usual rules for case and whitespace. So "Großwerft" clashes with "GROSSWERFT" and "Grosswerft". But the Turkish "Işık" and "IŞIK" are two creditors, and so are names that differ by an invisible character that isn't whitespace.
 - For a creditor spelled two ways, the message names the first listed claim that clashes with an earlier one, and the first one that it clashes with. It's looked for after every other mistake.
-- The whole estate is refused for an unknown field, class, boat or party, a blank or repeated name or id, a claim that names a boat twice or lacks a date that it needs, an empty list of boats in a claim or an agreement, a creditor who steps behind itself or is spelled two ways (rule 11), or prices that add up to more than 92,233,720,368,547,758.07.
+- The whole estate is refused for an unknown field, class, boat or party, a `pool` other than `by_rank` or `pro_rata` (even `null`), a blank or repeated name or id, a claim that names a boat twice or lacks a date that it needs, an empty list of boats in a claim or an agreement, a creditor who steps behind itself or is spelled two ways (rule 11), or prices that add up to more than 92,233,720,368,547,758.07.
+
+### With a pool
+
+- The boats' surpluses pay the costs that the prices didn't cover, in proportion if there's too little. Then they pay an ordinary dividend on each claim that its ordinary shares left short, whichever boats it's against. The rest is returned to the owner.
+- A short claim counts once, for its shortfall. It has its usual rank under `by_rank`, and rank 1 under `pro_rata`. Odd cents go to the largest fractions, and in a tie to the boat or claim that's listed first.
+- Agreements are carried out on the boats first, where a claim is handed no more than it's short after its ordinary dividend. Then they're carried out in the pool, as on a single boat that has only the short claims, where a claim is handed no more than it's still short.
+- An agreement with no list of boats covers the pool, even if its parties share no boat. One that lists boats never does, but in the pool's circles its parties still count as having signed.
+- The pool has its own lines, rings and circles, which change nothing on the boats. An agreement is idle only if it moved money neither on a boat nor in the pool.
+- The pool's costs list only the boats whose price left some unpaid, in the estate's order. `unpaid` is what the price left, before the pool paid any.
+- The pool's transfers and circles have a boat's fields, apart from `boat`.

@@ -77,21 +77,14 @@ pub spec fn has_valid_agreements(estate: Estate) -> Bool {
   }
 }
 
-// Checks the agreements, and returns their promises in the same order.
+// Returns the agreements' promises, in the same order.
 pub fn promises_in(estate: Estate, liens: [Lien]) -> List<Promise> {
   proved require every lien in liens { lien.debt < estate.claims.size }
-  claim if succeeds {
-    every promise in result { promise.is_agreed(estate, liens) }
+  claim every promise in result { promise.is_agreed(estate, liens) }
+  claim every at in 0..estate.agreements.size {
+    every boat in 0..estate.boats.size { binds_all(result, estate, liens, at, boat) }
   }
 
-  claim succeeds == has_valid_agreements(estate)
-  claim if succeeds {
-    every at in 0..estate.agreements.size {
-      every boat in 0..estate.boats.size { binds_all(result, estate, liens, at, boat) }
-    }
-  }
-
-  check_agreements(estate)
   holdings: Holdings = List<Size>
     .filled_by(liens.size, at => at)
     .group_by(at => (liens[at].boat, estate.claims[liens[at].debt].creditor))
@@ -129,7 +122,7 @@ fn party(holdings: Holdings, boat: Size, creditor: Text) -> Party? {
 }
 
 // A misspelled name is refused, since it would otherwise leave an agreement without effect.
-fn check_agreements(estate: Estate) {
+pub fn check_agreements(estate: Estate) {
   claim succeeds == has_valid_agreements(estate)
 
   _ = ranking.positions(estate.agreements.map(each => each.id), id => :repeated_agreement(id))

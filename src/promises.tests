@@ -8,6 +8,7 @@ fn promises_of(agreements: [Str]) -> List<Promise> {
     debt("fund", "loans", 1, "A B"),
   ]
   estate = Estate { classes: usual_classes(), boats, claims, agreements: agreements.map(agreement) }
+  check_agreements(estate)
   promises_in(estate, ranking.ranked_liens(estate.classes, boats, claims))
 }
 

@@ -87,11 +87,38 @@ pub fn settle(estate: Estate) -> Settlement {
 
   check_total_price(estate.boats)
   liens = ranking.ranked_liens(estate.classes, estate.boats, estate.claims)
-  promised = promises.promises_in(estate, liens)
+  promises.check_agreements(estate)
   spellings.check_creditors(estate.claims)
+
+  carry_out_agreements(estate, liens, ordinary_shares(estate.boats, estate.claims, liens))
+}
+
+// Returns what the agreements make of the ordinary shares.
+fn carry_out_agreements(estate: Estate, liens: [Lien], ordinary: Ledger) -> Settlement {
+  proved require are_liens_of(estate, liens)
+  proved require are_ordinary_shares(estate.boats, estate.claims, liens, ordinary)
+  proved require ranking.are_distinct(estate.agreements.map(deal => deal.id))
+  claim result.payouts.size == liens.size and every at, payout in result.payouts {
+    is_payout_of(estate, liens[at], payout) and payout.ordinary == ordinary.shares[at].held
+  }
+
+  claim result.boats.size == estate.boats.size
+    and every at, boat in result.boats { boat.surplus == ordinary.proceeds[at] }
+
+  claim accounts_for_every_cent(estate, result)
+  claim pays_no_claim_twice(estate, result)
+  claim follows_the_ranks(estate, result)
+  claim lists_the_idle(estate.agreements, result.transfers, result.idle_agreements)
+  claim every payout in result.payouts { differs_only_as_agreed(estate, payout) }
+  claim every moved in result.transfers { is_between_its_parties(estate, moved) }
+  claim every payout in result.payouts { differs_by_its_transfers(payout, result.transfers) }
+  claim makes_good_only_shortfalls(estate, result)
+  claim every deal in estate.agreements { is_carried_out(estate, result, deal) }
+  claim every circle in result.circles { circle.is_true_to(estate.agreements, result.payouts) }
+
+  promised = promises.promises_in(estate, liens)
   Sorted { standing, canceled } = chains.cancel_contradictions(promised)
 
-  ordinary = ordinary_shares(estate.boats, estate.claims, liens)
   var books = copy ordinary
   handovers = redistribution.redistribute(edit books, standing)
 
@@ -143,16 +170,7 @@ fn costs_paid(boat: Boat) -> Money { min(boat.costs, boat.price) }
 // Pays the costs, and then each rank in turn across the whole fleet.
 fn ordinary_shares(boats: [Boat], claims: [Claim], liens: [Lien]) -> Ledger {
   proved require every lien in liens { lien.boat < boats.size and lien.debt < claims.size }
-  claim result.shares.size == liens.size
-    and result.proceeds.size == boats.size
-    and result.room.size == claims.size
-  claim every at, share in result.shares { share.lien == liens[at] }
-  claim every at, boat in boats {
-    costs_paid(boat).units + result.cents_on(at) == boat.price.units
-  }
-
-  claim every at, debt in claims { result.ceiling(at) == debt.amount.units }
-  claim every lien in liens { is_respected(lien, result) }
+  claim are_ordinary_shares(boats, claims, liens, result)
 
   proceeds: List<Money> = boats.map(boat => boat.price - costs_paid(boat))
   var books = Ledger.new(liens, proceeds, claims.map(debt => debt.amount))

@@ -1,6 +1,39 @@
 // Carries what's proved of liens and ledgers over to the names in a settlement. None of this runs.
 part of settlement
 
+// Whether the estate's claims have one lien on each of their boats, and there are no others.
+spec fn are_liens_of(estate: Estate, liens: [Lien]) -> Bool {
+  ranking.are_distinct(estate.boats.map(boat => boat.name))
+    and ranking.are_distinct(estate.claims.map(debt => debt.id))
+    and are_claimed(estate, liens)
+    and ranking.has_no_repeats(liens)
+    and every at, debt in estate.claims {
+      every name in debt.boats { ranking.has_lien(liens, estate.boats, at, name) }
+    }
+}
+
+// Whether the ledger has paid out what the costs left of each price, by rank.
+spec fn are_ordinary_shares(boats: [Boat], claims: [Claim], liens: [Lien], books: Ledger) -> Bool {
+  books.shares.size == liens.size
+    and books.proceeds.size == boats.size
+    and books.room.size == claims.size
+    and every at, share in books.shares { share.lien == liens[at] }
+    and every at, boat in boats {
+      costs_paid(boat).units + books.cents_on(at) == boat.price.units
+    }
+    and every at, debt in claims { books.ceiling(at) == debt.amount.units }
+    and every lien in liens { is_respected(lien, books) }
+}
+
+spec fn is_payout_of(estate: Estate, lien: Lien, payout: Payout) -> Bool {
+  boat = estate.boats.get(lien.boat) else return false
+  debt = estate.claims.get(lien.debt) else return false
+  payout.boat == boat.name
+    and payout.claim_id == debt.id
+    and payout.creditor == debt.creditor
+    and payout.rank == lien.rank
+}
+
 // Whether a lien's claim is paid in full, or else its boat has nothing left and has paid nothing to
 // a lower rank.
 spec fn is_respected(lien: Lien, books: Ledger) -> Bool {

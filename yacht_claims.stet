@@ -15,6 +15,7 @@ pub type Order = estate.Order
 pub type Boat = estate.Boat
 pub type Claim = estate.Claim
 pub type Agreement = estate.Agreement
+pub type PoolRule = estate.PoolRule
 pub type Amount = estate.Amount
 pub type Money = estate.Money
 pub type Name = estate.Name
@@ -30,6 +31,9 @@ pub type Circle = circles.Circle
 pub type Link = circles.Link
 pub type Reason = circles.Reason
 pub type Member = circles.Member
+pub type Pool = settlement.Pool
+pub type PoolCost = settlement.PoolCost
+pub type Dividend = settlement.Dividend
 pub type Problem = estate.Problem
 
 // Reads an estate from JSON, and refuses any unknown field.

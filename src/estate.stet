@@ -12,7 +12,11 @@ pub data Estate {
   boats: List<Boat>,
   claims: List<Claim>,
   agreements: List<Agreement> = [],
+  pool: PoolRule? = none,  // With none, each boat's surplus goes back to the owner.
 }
+
+// How the short claims rank in the pool of the boats' surpluses: as usual, or all equally.
+pub type PoolRule = by_rank | pro_rata
 
 pub data Class { name: Name, order: Order = :pro_rata }
 
@@ -45,7 +49,9 @@ pub fn Agreement.covers(self, boat: Str) -> Bool {
   if @boats is some(names) { names.any(name => name == boat) } else { true }
 }
 
-pub Estate is Json
+// A pool of null is refused like any other wrong value. A claim's or an agreement's null is still
+// none.
+pub Estate is Json { null_is_none = false }
 
 // A mistake in an estate, which the administrator has to correct before anything is paid.
 pub type Problem =

@@ -81,3 +81,28 @@ test "a claim is refused for a negative amount, no boats or a date that doesn't 
 test "a field that's given twice is refused" {
   expect read_estate(with_claim(`"amount": 1, "amount": 2, "boats": ["A"]`)) fails json.Error { .. }
 }
+
+fn with_pool(value: Str) -> Text {
+  `{"classes": [], "boats": [], "claims": [], "pool": ` + value + "}"
+}
+
+test "a pool is by rank or pro rata, and any other value is refused" {
+  expect read_estate(with_boat("")).pool is none
+  expect read_estate(with_pool(`"by_rank"`)).pool == :by_rank
+  expect read_estate(with_pool(`"pro_rata"`)).pool == :pro_rata
+
+  wrong = each(`"yes"`, `""`, `"BY_RANK"`, `"oldest_first"`, "true", "0", "null", "[]")
+  expect read_estate(with_pool(wrong)) fails json.Error { path: "pool", .. }
+}
+
+test "a claim's date and an agreement's boats may be null" {
+  given = read_estate(`
+    {
+      "classes": [],
+      "boats": [],
+      "claims": [{"id": "c", "creditor": "a", "class": "x", "amount": 1, "boats": ["A"], "date": null}],
+      "agreements": [{"id": "d", "creditor": "a", "behind": "b", "boats": null}]
+    }
+    `)
+  expect given.claims[0].date is none and given.agreements[0].boats is none
+}

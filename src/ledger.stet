@@ -35,6 +35,11 @@ pub fn Ledger.new(liens: [Lien], take proceeds: List<Money>, take debts: List<Mo
   Ledger { shares: liens.map(lien => Share { lien, held: 0 }), proceeds, room: debts }
 }
 
+// Lowers each claim's room by what it's paid outside this ledger.
+pub fn Ledger.allow_for(edit self, paid_elsewhere: [Money]) {
+  for debt, amount in paid_elsewhere { @room[debt] -= amount }
+}
+
 // Pays along routes of equal rank until each one's fund is empty or its claim has no more room, and
 // returns the payments. No route is paid more than once.
 //

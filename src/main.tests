@@ -101,6 +101,16 @@ test "each failure has its message and exit code" with scenarios {
   })
 }
 
+test "a pool of \"yes\" is refused, and no report is printed" with scenarios {
+  source = fleet.replace(`"classes"`, `"pool": "yes", "classes"`).utf8_lossy()
+  with_tool(() => {
+    expect run_command(each("", "--json"), input: source) == CommandResult {
+      exit_code: 1,
+      stderr: "yacht-claims: \"pool\": must be by_rank or pro_rata\n",
+    }
+  })
+}
+
 const stray_space = `
   {
     "classes": [{"name": "mortgage"}, {"name": "loans"}],

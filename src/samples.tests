@@ -1,6 +1,6 @@
 // Short ways to write an estate in a test.
 import time
-import ./estate { Agreement, Boat, Claim, Class, Money }
+import ./estate { Agreement, Boat, Claim, Class, Estate, Money, PoolRule }
 
 pub fn usual_classes() -> List<Class> {
   [
@@ -39,4 +39,15 @@ pub fn agreement(words: Str) -> Agreement {
   boats = words.cut_text(" on ").1
   if boats is none { return Agreement { id: words, creditor, behind } }
   Agreement { id: words, creditor, behind, boats: (boats else "").words().map(name => Text(name)) }
+}
+
+// The claims are each in a class of their own, and rank as they're listed.
+pub fn pooled_in_order(
+  pool: PoolRule,
+  boats: [Boat],
+  claims: [Claim],
+  agreements: [Str] = [],
+) -> Estate {
+  classes = claims.map(owed => Class { name: owed.class })
+  Estate { classes, boats, claims, agreements: agreements.map(agreement), pool }
 }

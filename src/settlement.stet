@@ -1,10 +1,10 @@
 // The library's entry point: `settle` takes an estate, and says who is paid what.
-part guarantees, settlement_lemmas
+part pool, guarantees, settlement_lemmas
 
 import json { Json }
 import ./chains { Sorted }
 import ./circles { Circle, Outcome }
-import ./estate { Agreement, Boat, Claim, Estate, Money, Problem }
+import ./estate { Agreement, Boat, Claim, Estate, Money, PoolRule, Problem }
 import ./ledger { Flow, Ledger, Route }
 import ./promises { Promise }
 import ./ranking { Lien }
@@ -14,11 +14,12 @@ import ./spellings
 
 pub data Settlement {
   boats: List<BoatAccount>,    // In the estate's order.
-  claims: List<ClaimAccount>,  // In the estate's order.
+  claims: List<ClaimAccount>,  // In the estate's order, and with their dividends.
   payouts: List<Payout>,       // One for each claim on each of its boats, by boat and then by rank.
   transfers: List<Transfer>,   // In the order they were made.
   circles: List<Circle>,
   idle_agreements: List<Text>,  // Those that moved no money.
+  pool: Pool? = none,
 }
 
 pub data BoatAccount {
@@ -44,6 +45,9 @@ pub data Payout {
 pub data Transfer { boat: Text, agreement: Text, from_claim: Text, to_claim: Text, amount: Money }
 
 pub Settlement is Json
+
+// Money that a claim is paid in another part of the settlement: in the pool, or on the boats.
+data Credit { claim_id: Text, amount: Money }
 
 // Divides the price of every boat, or fails with the first mistake that it finds in the estate.
 pub fn settle(estate: Estate) -> Settlement {
@@ -90,11 +94,19 @@ pub fn settle(estate: Estate) -> Settlement {
   promises.check_agreements(estate)
   spellings.check_creditors(estate.claims)
 
-  carry_out_agreements(estate, liens, ordinary_shares(estate.boats, estate.claims, liens))
+  ordinary = ordinary_shares(estate.boats, estate.claims, liens)
+  rule = estate.pool else return carry_out_agreements(estate, liens, ordinary, [])
+  settle_with_pool(estate, rule, liens, ordinary)
 }
 
-// Returns what the agreements make of the ordinary shares.
-fn carry_out_agreements(estate: Estate, liens: [Lien], ordinary: Ledger) -> Settlement {
+// Returns what the agreements make of the ordinary shares. A claim is handed no more than those and
+// its credits leave it short.
+fn carry_out_agreements(
+  estate: Estate,
+  liens: [Lien],
+  ordinary: Ledger,
+  credits: [Credit],
+) -> Settlement {
   proved require are_liens_of(estate, liens)
   proved require are_ordinary_shares(estate.boats, estate.claims, liens, ordinary)
   proved require ranking.are_distinct(estate.agreements.map(deal => deal.id))
@@ -119,7 +131,9 @@ fn carry_out_agreements(estate: Estate, liens: [Lien], ordinary: Ledger) -> Sett
   promised = promises.promises_in(estate, liens)
   Sorted { standing, canceled } = chains.cancel_contradictions(promised)
 
+  credited = totals_by_claim(credits)
   var books = copy ordinary
+  books.allow_for(estate.claims.map(debt => credited.get(debt.id) else 0))
   handovers = redistribution.redistribute(edit books, standing)
 
   payouts = list_payouts(estate, ordinary, books)
@@ -158,6 +172,13 @@ fn carry_out_agreements(estate: Estate, liens: [Lien], ordinary: Ledger) -> Sett
   }
 
   settled
+}
+
+fn totals_by_claim(credits: [Credit]) -> Map<Text, Money> {
+  var totals = Map<Text, Money>()
+  for credit in credits { totals.get_or_insert(credit.claim_id, 0) += credit.amount }
+
+  totals
 }
 
 // No sum of payments can be more than the total price, so none overflows if this doesn't.

@@ -34,6 +34,8 @@ pub type Member = circles.Member
 pub type Pool = settlement.Pool
 pub type PoolCost = settlement.PoolCost
 pub type Dividend = settlement.Dividend
+pub type PoolTransfer = settlement.PoolTransfer
+pub type PoolCircle = settlement.PoolCircle
 pub type Problem = estate.Problem
 
 // Reads an estate from JSON, and refuses any unknown field.

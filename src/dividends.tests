@@ -1,7 +1,8 @@
-// The pool's costs, ordinary dividends and return, on examples.
+// The pool, on examples.
+import ./circles { Link, Member }
 import ./estate { Amount, Estate, Money, PoolRule }
 import ./samples { agreement, boat, debt, pooled_in_order, usual_classes }
-import ./settlement { Dividend, Pool, PoolCost, Settlement, settle }
+import ./settlement { Pool, PoolCost, Settlement, settle }
 
 const fleet: [u8] = embed "../examples/fleet.json"
 
@@ -99,4 +100,110 @@ test "with nothing unpaid, the whole pool is returned" {
   pool = settle(pooled_in_order(:by_rank, [boat("A", 5)], [debt("nil", "1", 0)])).the_pool()
   expect pool.dividends == [] and pool.returned == 5
   expect settle(pooled_in_order(:pro_rata, [], [])).the_pool().total == 0
+}
+
+fn Settlement.pool_transfers(self) -> List<Text> {
+  @the_pool().transfers.map(each => "{each.from_claim} {each.to_claim} {each.amount}")
+}
+
+// The parties share no boat, and only C, which nobody has a claim on, fetches anything.
+fn on_separate_boats(agreements: [Str], third: Str = "C") -> Settlement {
+  boats = [boat("A", 0), boat("B", 0), boat(third, 80_000)]
+  claims = [debt("Bank", "1", 50_000), debt("Yard", "2", 40_000), debt("Fund", "3", 20_000, "B")]
+  settle(pooled_in_order(:by_rank, boats, claims, agreements))
+}
+
+test "an agreement with no list of boats covers the pool, which has its own circle" {
+  deal = "Bank behind Fund"
+  result = on_separate_boats([deal])
+  expect result.the_pool().dividends.map(each => each.ordinary) == [50_000, 30_000, 0]
+  expect result.paid() == [30_000, 30_000, 20_000]
+  expect result.pool_transfers() == ["Bank Fund 20000.00"]
+  expect result.idle_agreements == [] and result.transfers == [] and result.circles == []
+
+  [circle] = result.the_pool().circles else panic("expected one circle")
+  expect circle.canceled == []
+    and circle.links == [
+      Link { ahead: "Bank", behind: "Yard", reason: :higher_rank },
+      Link { ahead: "Yard", behind: "Fund", reason: :higher_rank },
+      Link { ahead: "Fund", behind: "Bank", reason: :agreement(deal) },
+    ]
+
+  expect circle.members == [
+    Member { claim_id: "Bank", has_signed: true, ordinary: 50_000, paid: 30_000, moved_by: [deal] },
+    Member { claim_id: "Yard", has_signed: false, ordinary: 30_000, paid: 30_000, moved_by: [] },
+    Member { claim_id: "Fund", has_signed: true, ordinary: 0, paid: 20_000, moved_by: [deal] },
+  ]
+}
+
+test "an agreement that lists boats never covers the pool, whatever they're named" {
+  third = each("C", "Pool", "pool", "fleet")
+  deal = "Bank behind Fund on A B {third}"
+  result = on_separate_boats([deal], third)
+  expect result.paid() == [50_000, 30_000, 0]
+  expect result.the_pool().circles == [] and result.idle_agreements == [deal]
+}
+
+test "a party to an agreement that lists boats has still signed, in the pool's circle" {
+  result = on_separate_boats(["Bank behind Fund", "Yard behind Bank on A"])
+  expect result.the_pool().circles[0].members.all(member => member.has_signed)
+}
+
+test "a ring in the pool is canceled there" {
+  deals = ["Bank behind Fund", "Fund behind Bank"]
+  result = on_separate_boats(deals)
+  expect result.paid() == [50_000, 30_000, 0]
+  expect result.the_pool().circles.map(circle => circle.canceled) == [deals.map(id => Text(id))]
+}
+
+test "the pool's circle is reported even if it has no money" {
+  claims = [debt("Bank", "1", 5), debt("Yard", "2", 4), debt("Fund", "3", 2, "B")]
+  result =
+    settle(pooled_in_order(:by_rank, [boat("A", 0), boat("B", 0)], claims, ["Bank behind Fund"]))
+  expect result.the_pool().total == 0 and result.the_pool().circles.size == 1
+}
+
+test "money is handed over on the boats first, and then in the pool" {
+  result = settle(
+    pooled_in_order(
+      :by_rank,
+      [boat("A", 30_000), boat("B", 20_000)],
+      [debt("Bank", "1", 60_000), debt("Fund", "2", 40_000)],
+      ["Bank behind Fund"],
+    )
+  )
+
+  expect result.dividends()
+    == ["Bank 1 30000.00 20000.00 10000.00", "Fund 2 40000.00 0.00 10000.00"]
+  expect result.transfers.map(moved => moved.amount) == [30_000]
+  expect result.pool_transfers() == ["Bank Fund 10000.00"]
+  expect result.paid() == [10_000, 40_000]
+}
+
+fn two_behind_the_fund(rule: PoolRule) -> Settlement {
+  claims = [debt("Bank", "1", 40_000), debt("Yard", "2", 20_000), debt("Fund", "3", 15_000)]
+  deals = ["Bank behind Fund", "Yard behind Fund"]
+  settle(pooled_in_order(rule, [boat("A", 0), boat("B", 30_000)], claims, deals))
+}
+
+test "claims line up by their ranks in the pool" {
+  equal = two_behind_the_fund(:pro_rata)
+  expect equal.the_pool().dividends.map(each => each.ordinary) == [16_000, 8_000, 6_000]
+  expect equal.pool_transfers() == ["Bank Fund 6000.00", "Yard Fund 3000.00"]
+  expect equal.paid() == [10_000, 5_000, 15_000]
+  expect two_behind_the_fund(:by_rank).paid() == [15_000, 0, 15_000]
+}
+
+test "a creditor in the middle of a chain can end with less than with no pool" {
+  given = pooled_in_order(
+    :by_rank,
+    [boat("A", 30_000), boat("B", 0), boat("C", 20_000)],
+    [debt("Bank", "1", 30_000), debt("Yard", "2", 20_000), debt("Fund", "3", 20_000, "B")],
+    ["Bank behind Yard", "Yard behind Fund"],
+  )
+
+  result = settle(given)
+  expect result.dividends() == ["Yard 2 20000.00 20000.00 0.00", "Fund 3 20000.00 0.00 20000.00"]
+  expect result.transfers == [] and result.paid() == [30_000, 0, 20_000]
+  expect settle(Estate { ..given, pool: none }).paid() == [10_000, 20_000, 0]
 }

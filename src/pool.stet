@@ -4,9 +4,11 @@ part of settlement
 
 pub data Pool {
   total: Money,
-  costs: List<PoolCost>,      // For each boat whose price left costs unpaid, in the estate's order.
+  costs: List<PoolCost>,  // For each boat whose price left costs unpaid, in the estate's order.
   dividends: List<Dividend>,  // For each short claim, by rank and then in the estate's order.
-  returned: Money,            // What goes back to the owner.
+  transfers: List<PoolTransfer>,  // In the order they were made.
+  circles: List<PoolCircle>,
+  returned: Money,  // What goes back to the owner.
 }
 
 // `unpaid` is what the boat's price left, and `paid` is the part of that which the pool pays.
@@ -21,9 +23,22 @@ pub data Dividend {
   paid: Money,
 }
 
-// The name of the pool's one boat. That's never in the fleet's estate, so no name can clash with
-// it.
+// These are a Transfer and a Circle, but on no boat.
+pub data PoolTransfer { agreement: Text, from_claim: Text, to_claim: Text, amount: Money }
+pub data PoolCircle { links: List<circles.Link>, canceled: List<Text>, members: List<Member> }
+
+pub fn PoolTransfer.of(moved: Transfer) -> PoolTransfer {
+  Transfer { agreement, from_claim, to_claim, amount, .. } = moved
+  PoolTransfer { agreement, from_claim, to_claim, amount }
+}
+
+pub fn PoolCircle.of(circle: Circle) -> PoolCircle {
+  PoolCircle { links: circle.links, canceled: circle.canceled, members: circle.members }
+}
+
+// The only names of boats in the pool's estate. The fleet's own are left out, so they can't clash.
 const pool_name = "pool"
+const outside_the_pool = "fleet"
 
 // The pool before any agreement is carried out. Each claim has the lien at its own position.
 data OrdinaryPool {
@@ -41,11 +56,29 @@ fn settle_with_pool(estate: Estate, rule: PoolRule, liens: [Lien], ordinary: Led
   start = ordinary_pool(rule, estate.boats, estate.claims, liens, ordinary)
   on_boats = carry_out_agreements(estate, liens, ordinary, ordinary_dividends(start))
 
-  pooled = Estate { classes: [], boats: [start.boat], claims: start.claims }
-  in_pool = carry_out_agreements(pooled, start.liens, start.books, [])
+  pooled = Estate {
+    classes: [],
+    boats: [start.boat],
+    claims: start.claims,
+    agreements: estate.agreements.map(as_in_the_pool),
+  }
+
+  handed =
+    on_boats.transfers.map(moved => Credit { claim_id: moved.to_claim, amount: moved.amount })
+  in_pool = carry_out_agreements(pooled, start.liens, start.books, handed)
 
   pool = pool_account(start, in_pool)
-  Settlement { ..on_boats, claims: with_dividends(on_boats.claims, pool.dividends), pool }
+  Settlement {
+    ..on_boats,
+    claims: with_dividends(on_boats.claims, pool.dividends),
+    idle_agreements: idle_agreements(estate.agreements, on_boats.transfers + in_pool.transfers),
+    pool,
+  }
+}
+
+// An agreement that lists boats never covers the pool. It's kept, since its parties have signed.
+fn as_in_the_pool(deal: Agreement) -> Agreement {
+  if deal.boats is none { deal } else { Agreement { ..deal, boats: [outside_the_pool] } }
 }
 
 fn ordinary_pool(
@@ -110,6 +143,8 @@ fn pool_account(start: OrdinaryPool, in_pool: Settlement) -> Pool {
       Payout { claim_id, creditor, rank, ordinary, paid, .. } = in_pool.payouts[at]
       Dividend { claim_id, creditor, rank, short: start.claims[at].amount, ordinary, paid }
     }),
+    transfers: in_pool.transfers.map(PoolTransfer.of),
+    circles: in_pool.circles.map(PoolCircle.of),
     returned: in_pool.boats[0].surplus,
   }
 }

@@ -3,7 +3,7 @@ part pool, guarantees, settlement_lemmas
 
 import json { Json }
 import ./chains { Sorted }
-import ./circles { Circle, Outcome }
+import ./circles { Circle, Member, Outcome }
 import ./estate { Agreement, Boat, Claim, Estate, Money, PoolRule, Problem }
 import ./ledger { Flow, Ledger, Route }
 import ./promises { Promise }
@@ -18,7 +18,7 @@ pub data Settlement {
   payouts: List<Payout>,       // One for each claim on each of its boats, by boat and then by rank.
   transfers: List<Transfer>,   // In the order they were made.
   circles: List<Circle>,
-  idle_agreements: List<Text>,  // Those that moved no money.
+  idle_agreements: List<Text>,  // Those that moved no money, on a boat or in the pool.
   pool: Pool? = none,
 }
 

@@ -1,14 +1,14 @@
 // The pool, on examples.
 import ./circles { Link, Member }
 import ./estate { Amount, Estate, Money, PoolRule }
-import ./samples { agreement, boat, debt, pooled_in_order, usual_classes }
+import ./samples { agreement, boat, debt, pool_of, pooled_in_order, usual_classes }
 import ./settlement { Pool, PoolCost, Settlement, settle }
 
 const fleet: [u8] = embed "../examples/fleet.json"
 
 fn fleet_with(rule: PoolRule) -> Estate { Estate { ..estate.read_estate(fleet), pool: rule } }
 
-fn Settlement.the_pool(self) -> Pool { @pool else panic("the estate has a pool") }
+fn Settlement.the_pool(self) -> Pool { pool_of(self) }
 
 // Lists the dividends, each with its rank, shortfall, ordinary dividend and payment.
 fn Settlement.dividends(self) -> List<Text> {

@@ -56,6 +56,17 @@ const fleet_settled: [u8] = embed "../examples/fleet.settled.json"
 // A round trip wouldn't notice a renamed field, but the programs that read this would.
 test "the example's JSON" { expect settlement_text(fleet, true).bytes == fleet_settled }
 
+const pooled: [u8] = embed "../examples/pooled.json"
+const pooled_settled: [u8] = embed "../examples/pooled.settled.json"
+
+test "the pooled example's JSON" { expect settlement_text(pooled, true).bytes == pooled_settled }
+
+test "no name in the pool can forge a line" {
+  name = each("Aurora", "overdraft", "Tide", "deed")
+  forged = settlement_text(pooled.replace(name, "{name}\\n"), false)
+  expect forged.lines().size == settlement_text(pooled, false).lines().size
+}
+
 test "no name in a transfer, a circle or an idle agreement can forge a line" {
   source = `
     {

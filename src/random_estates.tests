@@ -1,6 +1,6 @@
 // Makes small random estates, for tests to try their rules on.
 import random
-import ./estate { Agreement, Claim, Estate, Money }
+import ./estate { Agreement, Claim, Estate, Money, PoolRule }
 import ./samples { boat, debt, usual_classes }
 import ./settlement { Settlement, settle }
 
@@ -63,5 +63,31 @@ pub fn for_small_and_crowded_estates(seed: u64, check: fn(Estate, Settlement)) {
   for _ in 0..20 {
     given = random_estate(edit rng, Limits { creditors: 12, claims: 18, agreements: 14 })
     check(given, settle(given))
+  }
+}
+
+// Part of each price moves to a boat that no claim is against. Otherwise there'd seldom be a
+// surplus while claims and costs are unpaid.
+pub fn random_pooled_estate(edit rng: random.Rng, most: Limits = Limits {}) -> Estate {
+  var given = random_estate(edit rng, most)
+  var spare = boat("Pool", 0)
+  for edit each in given.boats {
+    moved = Money.units(each.price.units / 3 * rng.below(4))
+    each.price -= moved
+    spare.price += moved
+  }
+
+  given.boats.push(spare)
+  given.pool = PoolRule.all[rng.below(2)]
+  given
+}
+
+pub fn for_pooled_estates(seed: u64, check: fn(Estate, Settlement)) {
+  var rng = random.new(seed)
+  for most in [Limits {}, Limits { creditors: 12, claims: 18, agreements: 14 }] {
+    for _ in 0..10 {
+      given = random_pooled_estate(edit rng, most)
+      check(given, settle(given))
+    }
   }
 }

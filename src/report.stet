@@ -1,20 +1,40 @@
 // Writes a settlement for people to read.
 import printf
 import unicode
-import ./circles { Circle, Link, Member }
+import ./circles { Link, Member }
 import ./estate { Amount }
-import ./settlement { BoatAccount, ClaimAccount, Payout, Settlement, Transfer }
+import ./settlement {
+  BoatAccount, ClaimAccount, Dividend, Payout, Pool, PoolCircle, PoolTransfer, Settlement,
+}
+
+// The words that differ between a boat's circle and the pool's.
+table Place | name: Str      | share: Str {
+  boat      | "on this boat" | "share"
+  pool      | "in the pool"  | "dividend"
+}
 
 pub fn text_report(settled: Settlement) -> Text {
   payouts = settled.payouts.group_by(payout => payout.boat)
   transfers = settled.transfers.group_by(transfer => transfer.boat)
   circles_by_boat = settled.circles.group_by(circle => circle.boat)
+  surplus_label = if settled.pool is none { "Surplus" } else { "To the pool" }
 
   var sections = List<Text>()
   for boat in settled.boats {
-    sections.push(boat_section(boat, on_boat(payouts, boat.name)))
-    if transfers.get(boat.name) is some(made) { sections.push(transfers_section(made)) }
-    for circle in on_boat(circles_by_boat, boat.name) { sections.push(circle_section(circle)) }
+    sections.push(boat_section(boat, on_boat(payouts, boat.name), surplus_label))
+    if transfers.get(boat.name) is some(made) {
+      sections.push(transfers_section(made.map(PoolTransfer.of)))
+    }
+
+    for circle in on_boat(circles_by_boat, boat.name) {
+      sections.push(circle_section(PoolCircle.of(circle), :boat))
+    }
+  }
+
+  if settled.pool is some(pool) {
+    sections.push(pool_section(pool))
+    if not pool.transfers.is_empty() { sections.push(transfers_section(pool.transfers)) }
+    for circle in pool.circles { sections.push(circle_section(circle, :pool)) }
   }
 
   if not settled.idle_agreements.is_empty() {
@@ -32,7 +52,7 @@ fn on_boat<T>(by_boat: Map<Text, List<T>>, boat: Str) -> [T] {
   if by_boat.get(boat) is some(items) { items } else { [] }
 }
 
-fn boat_section(boat: BoatAccount, payouts: [Payout]) -> Text {
+fn boat_section(boat: BoatAccount, payouts: [Payout], surplus_label: Str) -> Text {
   var rows: List<List<Text>> = [["Rank", "Claim", "Creditor", "Ordinary", "Paid"]]
   rows.push(["", "Costs", "", "", figure(boat.costs)])
   for payout in payouts {
@@ -40,7 +60,7 @@ fn boat_section(boat: BoatAccount, payouts: [Payout]) -> Text {
     rows.push(["{rank}", claim_id, creditor, figure(ordinary), figure(paid)])
   }
 
-  rows.push(["", "Surplus", "", "", figure(boat.surplus)])
+  rows.push(["", surplus_label, "", "", figure(boat.surplus)])
 
   var text = line("{boat.name}, sold for {figure(boat.price)}")
   text += indented(unicode.format_table(rows, [:right, :left, :left, :right, :right]))
@@ -51,26 +71,45 @@ fn boat_section(boat: BoatAccount, payouts: [Payout]) -> Text {
   text
 }
 
-fn transfers_section(transfers: [Transfer]) -> Text {
+fn pool_section(pool: Pool) -> Text {
+  var rows: List<List<Text>> = [["Rank", "Claim", "Creditor", "Short", "Ordinary", "Paid"]]
+  for cost in pool.costs {
+    rows.push(["", "Costs of {cost.boat}", "", figure(cost.unpaid), "", figure(cost.paid)])
+  }
+
+  for dividend in pool.dividends {
+    Dividend { rank, claim_id, creditor, short, ordinary, paid } = dividend
+    rows.push(["{rank}", claim_id, creditor, figure(short), figure(ordinary), figure(paid)])
+  }
+
+  rows.push(["", "Returned to the owner", "", "", "", figure(pool.returned)])
+
+  line("Pool of {figure(pool.total)}")
+    + indented(unicode.format_table(rows, [:right, :left, :left, :right, :right, :right]))
+}
+
+fn transfers_section(transfers: [PoolTransfer]) -> Text {
   transfers.map(transfer => line("  {transfer_sentence(transfer)}")).join("")
 }
 
-fn transfer_sentence(transfer: Transfer) -> Text {
-  Transfer { agreement, from_claim, to_claim, amount, .. } = transfer
+fn transfer_sentence(transfer: PoolTransfer) -> Text {
+  PoolTransfer { agreement, from_claim, to_claim, amount } = transfer
   "Under {agreement}, {from_claim} hands {figure(amount)} to {to_claim}."
 }
 
-fn circle_section(circle: Circle) -> Text {
+fn circle_section(circle: PoolCircle, place: Place) -> Text {
   var text = line("  These priorities run in a circle:")
   for link in circle.links { text += line("    {link_sentence(link)}") }
 
   if not circle.canceled.is_empty() {
     text += line(
-      "  Canceled on this boat, as they contradict each other: {circle.canceled.join(", ")}"
+      "  Canceled {place.name}, as they contradict each other: {circle.canceled.join(", ")}"
     )
   }
 
-  text += line("  Each claim was given its ordinary share, and only the parties' money was moved:")
+  text += line(
+    "  Each claim was given its ordinary {place.share}, and only the parties' money was moved:"
+  )
   for member in circle.members { text += line("    {member_sentence(member)}") }
 
   text

@@ -1,12 +1,46 @@
 import ./estate { Estate }
-import ./random_estates { for_random_estates }
-import ./samples { agreement, boat, debt, usual_classes }
+import ./random_estates { for_pooled_estates, for_random_estates }
+import ./samples { agreement, boat, debt, pool_of, pooled_in_order, usual_classes }
 
 const fleet: [u8] = embed "../examples/fleet.json"
 const fleet_report: [u8] = embed "../examples/fleet.txt"
 
 test "the example's report" {
   expect text_report(settlement.settle(estate.read_estate(fleet))).bytes == fleet_report
+}
+
+const pooled: [u8] = embed "../examples/pooled.json"
+const pooled_report: [u8] = embed "../examples/pooled.txt"
+
+test "the pooled example's report" {
+  expect text_report(settlement.settle(estate.read_estate(pooled))).bytes == pooled_report
+}
+
+test "the example fleet's list to pay includes the dividends" {
+  report = text_report(settlement.settle(Estate { ..estate.read_estate(fleet), pool: :by_rank }))
+  expect report.contains("\nPool of 20,000.00\n") and not report.contains("Surplus")
+  expect rows_under(report, "To pay")[3..]
+    == ["Harbour Bank 115000.00", "Quay Yard 55000.00", "Tide Capital 70000.00"]
+}
+
+test "agreements that are canceled in the pool are reported there" {
+  settled = settlement.settle(
+    pooled_in_order(
+      :by_rank,
+      [boat("A", 0), boat("B", 0), boat("Pool", 8)],
+      [debt("x", "1", 5), debt("y", "2", 4, "B")],
+      ["x behind y", "y behind x"],
+    )
+  )
+
+  expect text_report(settled).contains("""
+      Canceled in the pool, as they contradict each other: x behind y, y behind x
+      Each claim was given its ordinary dividend, and only the parties' money was moved:
+        x stays at 5.00, since no agreement moved money to or from it.
+        y stays at 3.00, since no agreement moved money to or from it.
+
+    Agreements that moved no money: x behind y, y behind x
+    """)
 }
 
 test "a circle through equal claims and contradicting agreements" {
@@ -153,3 +187,39 @@ fn rest_of_lines(report: Str, start: Str) -> List<Text> {
 }
 
 fn ids_in(list: Text) -> List<Text> { list.split_text(", ").map(id => Text(id)) }
+
+test "the pool's section has its figures, and is followed by just its own transfers and circles" (
+  seed: u64,
+) {
+  for_pooled_estates(seed, (_, result) => {
+    (report, pool) = (text_report(result), pool_of(result))
+    heading = "Pool of {pool.total.text().with_commas()}\n"
+    expect rows_under(report, heading)[1..]
+      == pool.costs.map(each => "Costs of {each.boat} {each.unpaid} {each.paid}")
+        + pool.dividends.map(
+          each => "{each.rank} {each.claim_id} {each.creditor} {each.short} {each.ordinary} {each.paid}"
+        )
+        + ["Returned to the owner {pool.returned}"]
+
+    (boats, some(rest)) = report.cut_text(heading) else panic("the heading is there")
+    expect rest_of_lines(boats, "  Under ").size == result.transfers.size
+    expect rest_of_lines(rest.replace(",", ""), "  Under ") == pool.transfers.map(
+      each => "{each.agreement} {each.from_claim} hands {each.amount} to {each.to_claim}."
+    )
+    expect rest_of_lines(rest, "  These priorities").size == pool.circles.size
+    for sold in result.boats {
+      expect rows_under(boats, "{sold.name}, sold for").has("To the pool {sold.surplus}")
+    }
+  })
+}
+
+test "with a pool, the list to pay has each creditor's payouts and dividends" (seed: u64) {
+  for_pooled_estates(seed, (given, result) => {
+    creditors = Set.of(given.claims.map(each => each.creditor)).keys()
+    expect rows_under(text_report(result), "To pay") == creditors.map(creditor => {
+      payouts = result.payouts.filter(each => each.creditor == creditor)
+      dividends = pool_of(result).dividends.filter(each => each.creditor == creditor)
+      "{creditor} {payouts.sum(each => each.paid) + dividends.sum(each => each.paid)}"
+    })
+  })
+}

@@ -1,5 +1,6 @@
 // Short ways to write an estate in a test.
 import time
+import ./settlement { Pool, Settlement }
 import ./estate { Agreement, Boat, Claim, Class, Estate, Money, PoolRule }
 
 pub fn usual_classes() -> List<Class> {
@@ -51,3 +52,5 @@ pub fn pooled_in_order(
   classes = claims.map(owed => Class { name: owed.class })
   Estate { classes, boats, claims, agreements: agreements.map(agreement), pool }
 }
+
+pub fn pool_of(result: Settlement) -> Pool { result.pool else panic("the estate has a pool") }

@@ -11,7 +11,7 @@ cp "$project/examples/fleet.json" src/
 
 cat > src/main.stet <<'END'
 import json
-import fleet/yacht_claims { Agreement, Boat, Claim, Class, Estate }
+import fleet/yacht_claims { Agreement, Boat, Claim, Class, Estate, Pool, PoolRule }
 
 const example: [u8] = embed "fleet.json"
 
@@ -28,6 +28,10 @@ fn main() {
 
   Console.print("{yacht_claims.settle(given).payouts[0].paid}")
 
+  given.pool = PoolRule.pro_rata
+  pool: Pool = yacht_claims.settle(given).pool else panic("it has a pool")
+  Console.print("{pool.returned}")
+
   given.agreements.push(Agreement { id: "deed", creditor: "Ann", behind: "Bob" })
   _ = yacht_claims.settle(given) catch e {
     if e is :unknown_party(_, name) { Console.print("{name}: {e}") }
@@ -39,6 +43,7 @@ stet run > printed
 
 cat "$project/examples/fleet.txt" "$project/examples/fleet.settled.json" - > expected <<'END'
 50.00
+30.00
 Bob: agreement "deed": "Bob" has no claim
 END
 diff expected printed

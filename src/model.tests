@@ -1,10 +1,12 @@
 // A slow, plain version of the payouts, written from NOTES.md. It decides every cent and the order
 // of the transfers, which the proofs leave open. It calls none of the library's helpers.
 import ./estate { Agreement, Claim, Estate }
-import ./random_estates { for_small_and_crowded_estates }
-import ./settlement { Transfer }
+import ./random_estates { for_pooled_estates, for_small_and_crowded_estates }
+import ./samples { pool_of, transfers_in_pool }
+import ./settlement { Settlement, Transfer }
 
 // Money on a boat: its proceeds if `holder` is none, or else what that claim has been paid from it.
+// The pool is numbered after the last boat.
 data Pot { boat: Int, holder: Int? }
 
 // A way for a claim to be paid.
@@ -39,9 +41,8 @@ fn Model.pay(edit self, tap: Tap, amount: Int) {
   @needs[tap.debt] -= amount
   if amount > 0 and tap.pot.holder is some(giver) {
     claims = @given.claims
-    @moves.push(
-      "{@given.boats[tap.pot.boat].name} {tap.agreement} {claims[giver].id} {claims[tap.debt].id} {amount}"
-    )
+    boat = @given.boats.get(tap.pot.boat)?.name else "the pool"
+    @moves.push("{boat} {tap.agreement} {claims[giver].id} {claims[tap.debt].id} {amount}")
   }
 }
 
@@ -110,18 +111,32 @@ fn pay_ordinary_shares(given: Estate) -> Model {
   model
 }
 
+// A boat or the pool, with the claims on it and the agreements that cover it.
+data Site { boat: Int, claims: List<Int>, agreements: List<Agreement> }
+
+fn fleet_of(given: Estate) -> List<Site> {
+  positions(given.boats.size).map(boat => Site {
+    boat,
+    claims: claims_on(given, boat),
+    agreements: given.agreements.filter(each => if each.boats is some(names) {
+      names.has(given.boats[boat].name)
+    } else {
+      true
+    }),
+  })
+}
+
 // An agreement on a boat where it acts.
 data Deal { id: Text, boat: Int, junior: Text, senior: Text }
 
-fn deals_of(given: Estate) -> List<Deal> {
+fn deals_of(given: Estate, sites: [Site]) -> List<Deal> {
   var deals = List<Deal>()
-  for agreement in given.agreements {
-    Agreement { id, creditor, behind, boats } = agreement
-    for boat, sold in given.boats {
-      if boats is some(names) and not names.has(sold.name) { continue }
-      present = claims_on(given, boat).map(debt => given.claims[debt].creditor)
+  for site in sites {
+    present = site.claims.map(debt => given.claims[debt].creditor)
+    for agreement in site.agreements {
+      Agreement { id, creditor, behind, .. } = agreement
       if present.has(creditor) and present.has(behind) {
-        deals.push(Deal { id, boat, junior: creditor, senior: behind })
+        deals.push(Deal { id, boat: site.boat, junior: creditor, senior: behind })
       }
     }
   }
@@ -143,15 +158,16 @@ fn leads_to(deals: [Deal], start: Text, goal: Text) -> Bool {
 fn is_in_ring(deals: [Deal], deal: Deal) -> Bool { leads_to(deals, deal.senior, deal.junior) }
 
 // Returns the taps of the agreements that aren't in a ring.
-fn agreed_taps(given: Estate) -> List<Tap> {
-  deals = deals_of(given)
+fn agreed_taps(given: Estate, sites: [Site]) -> List<Tap> {
+  deals = deals_of(given, sites)
   standing =
     deals.filter(deal => not is_in_ring(deals.filter(other => other.boat == deal.boat), deal))
 
   var taps = List<Tap>()
-  for boat in 0..given.boats.size {
-    for holder in claims_on(given, boat) {
-      for debt in claims_on(given, boat) {
+  for site in sites {
+    boat = site.boat
+    for holder in site.claims {
+      for debt in site.claims {
         (junior, senior) = (given.claims[holder].creditor, given.claims[debt].creditor)
         deal = standing.first_where(
           each => each.boat == boat and each.junior == junior and each.senior == senior
@@ -214,8 +230,8 @@ fn joined_where(lines: [Line], are_one: fn(Line, Line) -> Bool) -> List<Line> {
   copy lines
 }
 
-fn lines_of(given: Estate) -> List<Line> {
-  singles = agreed_taps(given).map(tap => Line {
+fn lines_of(given: Estate, sites: [Site]) -> List<Line> {
+  singles = agreed_taps(given, sites).map(tap => Line {
     taps: [tap],
     members: Set<Text>.of([given.claims[giver(tap)].creditor]),
     let_ahead: Set<Text>.of([given.claims[tap.debt].creditor]),
@@ -229,11 +245,10 @@ fn lines_of(given: Estate) -> List<Line> {
 }
 
 // Afterward, `moves` and `stage_ends` have just this line's.
-fn Model.hand_over(edit self, line: Line) {
+fn Model.hand_over(edit self, line: Line, rank_of: [Int]) {
   @moves.clear()
   @stage_ends.clear()
 
-  rank_of = ranks(@given)
   var stages = Map<(Int, Int), List<Tap>>()
   in_order = line.taps.sorted_by(tap => (tap.pot.boat, giver(tap), tap.debt))
   for turn, taps in lined_up(in_order, rank_of).reversed() {
@@ -248,48 +263,112 @@ fn Model.hand_over(edit self, line: Line) {
   }
 }
 
+// Carries out the agreements on these sites, and expects the same transfers as were `made`.
+fn Model.expect_transfers(edit self, sites: [Site], rank_of: [Int], made: [Transfer]) {
+  var waiting = lines_of(@given, sites), count = 0
+  while not waiting.is_empty() {
+    next = waiting.find_where(
+      line => waiting.all(other => other == line or not waits_for(waiting, line, other))
+    ) else panic("lines that wait for each other are one")
+    line = waiting.remove(next)
+    @hand_over(line, rank_of)
+
+    // Transfers among equals are made at once, so they may be listed in any order.
+    moves = made
+      .filter(each => line.made(@given, each))
+      .map(
+        each => "{each.boat} {each.agreement} {each.from_claim} {each.to_claim} {each.amount.units}"
+      )
+    expect moves.size == @moves.size
+    for end in @stage_ends { expect moves[..end].sorted() == @moves[..end].sorted() }
+    count += moves.size
+  }
+
+  expect made.size == count
+}
+
+fn Model.expect_payouts(self, ordinary: Model, result: Settlement) {
+  rank_of = ranks(@given)
+  var expected = List<Text>()
+  for boat, sold in @given.boats {
+    for debt in claims_on(@given, boat).sorted_by(at => rank_of[at]) {
+      pot = Pot { boat, holder: debt }
+      expected.push(
+        "{sold.name} {@given.claims[debt].id} {rank_of[debt]} {ordinary.cents_in(pot)} {@cents_in(pot)}"
+      )
+    }
+  }
+
+  expect result.payouts.map(
+    each => "{each.boat} {each.claim_id} {each.rank} {each.ordinary.units} {each.paid.units}"
+  ) == expected
+}
+
 test "every payout and transfer is the plain version's" (seed: u64) {
   for_small_and_crowded_estates(seed, (given, result) => {
     ordinary = pay_ordinary_shares(given)
     var model = copy ordinary
-    var waiting = lines_of(given)
-    while not waiting.is_empty() {
-      next = waiting.find_where(
-        line => waiting.all(other => other == line or not waits_for(waiting, line, other))
-      ) else panic("lines that wait for each other are one")
-      line = waiting.remove(next)
-      model.hand_over(line)
+    model.expect_transfers(fleet_of(given), ranks(given), result.transfers)
+    model.expect_payouts(ordinary, result)
+  })
+}
 
-      // Transfers among equals are made at once, so they may be listed in any order.
-      moves = result.transfers
-        .filter(each => line.made(given, each))
-        .map(
-          each => "{each.boat} {each.agreement} {each.from_claim} {each.to_claim} {each.amount.units}"
-        )
-      expect moves.size == model.moves.size
-      for end in model.stage_ends { expect moves[..end].sorted() == model.moves[..end].sorted() }
-    }
+// Pays each what it's owed, or its part of what's `left` if that's too little.
+fn pay_from(edit left: Int, owed: [Int]) -> List<Int> {
+  paid = if owed.sum(cents => i128(cents)) <= left { copy owed } else { pro_rata(left, owed) }
+  left -= paid.sum()
+  paid
+}
 
-    rank_of = ranks(given)
-    var expected = List<Text>()
-    for boat, sold in given.boats {
-      for debt in claims_on(given, boat).sorted_by(at => rank_of[at]) {
-        pot = Pot { boat, holder: debt }
-        expected.push(
-          "{sold.name} {given.claims[debt].id} {rank_of[debt]} {ordinary.cents_in(pot)} {model.cents_in(pot)}"
-        )
+test "with a pool, every cost, dividend, payout and transfer is the plain version's" (seed: u64) {
+  for_pooled_estates(seed, (given, result) => {
+    (pool, boat) = (pool_of(result), given.boats.size)
+    shares = pay_ordinary_shares(given)
+    var left = positions(boat).sum(at => shares.cents_in(Pot { boat: at, holder: none }))
+    expect pool.total.units == left
+
+    unpaid = given.boats.map(sold => max(sold.costs.units - sold.price.units, 0))
+    costs = pay_from(edit left, unpaid)
+    expect pool.costs.map(each => "{each.boat} {each.unpaid.units} {each.paid.units}")
+      == positions(boat)
+        .filter(at => unpaid[at] > 0)
+        .map(at => "{given.boats[at].name} {unpaid[at]} {costs[at]}")
+
+    short = positions(given.claims.size).filter(debt => shares.needs[debt] > 0)
+    rank_of = if given.pool == :by_rank { ranks(given) } else { List.filled(given.claims.size, 1) }
+    var ordinary = copy shares
+    for rank in 1..=given.claims.size {
+      equals = short.filter(debt => rank_of[debt] == rank)
+      for at, cents in pay_from(edit left, equals.map(debt => shares.needs[debt])) {
+        ordinary.pay(Tap { pot: Pot { boat, holder: none }, debt: equals[at] }, cents)
       }
     }
 
-    expect result.payouts.map(
-      each => "{each.boat} {each.claim_id} {each.rank} {each.ordinary.units} {each.paid.units}"
-    ) == expected
+    expect pool.returned.units == left
+
+    var model = copy ordinary
+    site = Site {
+      boat,
+      claims: short,
+      agreements: given.agreements.filter(each => each.boats is none),
+    }
+
+    model.expect_transfers(fleet_of(given), ranks(given), result.transfers)
+    model.expect_transfers([site], rank_of, transfers_in_pool(result))
+    model.expect_payouts(ordinary, result)
+    expect pool.dividends.map(
+      each => "{each.claim_id} {each.rank} {each.short.units} {each.ordinary.units} {each.paid.units}"
+    )
+      == short.sorted_by(debt => rank_of[debt]).map(debt => {
+        pot = Pot { boat, holder: debt }
+        "{given.claims[debt].id} {rank_of[debt]} {shares.needs[debt]} {ordinary.cents_in(pot)} {model.cents_in(pot)}"
+      })
   })
 }
 
 test "a line hands over completely before one that waits for it starts" (seed: u64) {
   for_small_and_crowded_estates(seed, (given, result) => {
-    lines = lines_of(given)
+    lines = lines_of(given, fleet_of(given))
     turns = result.transfers.map(moved => {
       lines.find_where(line => line.made(given, moved)) else panic("every giver is in a line")
     })
@@ -304,7 +383,7 @@ test "with no chain, the transfers are listed from the lowest giver, and to the 
   seed: u64,
 ) {
   for_small_and_crowded_estates(seed, (given, result) => {
-    lines = lines_of(given)
+    lines = lines_of(given, fleet_of(given))
     if lines.any(line => lines.any(other => line.let_ahead.has_any(other.members))) { return }
     rank_of = Map.of(result.payouts, each => (each.claim_id, each.rank))
     expect result.transfers

@@ -1,6 +1,6 @@
 // Short ways to write an estate in a test.
 import time
-import ./settlement { Pool, Settlement }
+import ./settlement { Pool, PoolTransfer, Settlement, Transfer }
 import ./estate { Agreement, Boat, Claim, Class, Estate, Money, PoolRule }
 
 pub fn usual_classes() -> List<Class> {
@@ -54,3 +54,11 @@ pub fn pooled_in_order(
 }
 
 pub fn pool_of(result: Settlement) -> Pool { result.pool else panic("the estate has a pool") }
+
+// Returns the pool's transfers as those of a boat named "the pool".
+pub fn transfers_in_pool(result: Settlement) -> List<Transfer> {
+  pool_of(result).transfers.map(moved => {
+    PoolTransfer { agreement: id, from_claim, to_claim, amount } = moved
+    Transfer { boat: "the pool", agreement: id, from_claim, to_claim, amount }
+  })
+}

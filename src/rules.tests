@@ -3,7 +3,10 @@
 import random
 import ./circles { Member }
 import ./estate { Agreement, Amount, Claim, Estate }
-import ./random_estates { for_random_estates, for_small_and_crowded_estates, random_estate }
+import ./random_estates {
+  for_boats_and_pools, for_pools_as_boats, for_random_estates, for_small_and_crowded_estates,
+  random_estate,
+}
 import ./settlement { Payout, Settlement, settle }
 
 fn claim_of(given: Estate, payout: Payout) -> Claim {
@@ -134,7 +137,7 @@ test "equals who are both short get the same rate from a boat, to the cent" (see
 test "the transfers account for every change, and each is between an agreement's parties" (
   seed: u64,
 ) {
-  for_random_estates(seed, (given, result) => {
+  for_boats_and_pools(seed, (given, result) => {
     for payout in result.payouts {
       here = result.transfers.filter(each => each.boat == payout.boat)
       got = here.filter(each => each.to_claim == payout.claim_id).sum(each => each.amount)
@@ -164,23 +167,26 @@ test "the idle agreements are those that moved no money, as they were listed" (s
 }
 
 test "every promise is kept, or else reported as canceled" (seed: u64) {
-  for_small_and_crowded_estates(seed, (given, result) => {
-    for deal in given.agreements {
-      for sold in given.boats {
-        juniors = payouts_to(result, deal.creditor, sold.name)
-        seniors = payouts_to(result, deal.behind, sold.name)
-        if not covers(deal, sold.name) or juniors == [] or seniors == [] { continue }
+  for_small_and_crowded_estates(seed, expect_promises_kept)
+  for_pools_as_boats(seed, expect_promises_kept)
+}
 
-        is_canceled =
-          result.circles.any(each => each.boat == sold.name and each.canceled.has(deal.id))
-        expect is_canceled == is_contradicted(given, result, deal, sold.name)
-        if is_canceled or juniors.all(each => each.paid == 0) { continue }
-        for senior in seniors {
-          expect received(result, senior.claim_id) == shortfall(result, claim_of(given, senior))
-        }
+fn expect_promises_kept(given: Estate, result: Settlement) {
+  for deal in given.agreements {
+    for sold in given.boats {
+      juniors = payouts_to(result, deal.creditor, sold.name)
+      seniors = payouts_to(result, deal.behind, sold.name)
+      if not covers(deal, sold.name) or juniors == [] or seniors == [] { continue }
+
+      is_canceled =
+        result.circles.any(each => each.boat == sold.name and each.canceled.has(deal.id))
+      expect is_canceled == is_contradicted(given, result, deal, sold.name)
+      if is_canceled or juniors.all(each => each.paid == 0) { continue }
+      for senior in seniors {
+        expect received(result, senior.claim_id) == shortfall(result, claim_of(given, senior))
       }
     }
-  })
+  }
 }
 
 // Whether `a` mustn't be paid after `b`, on their boat.
@@ -192,7 +198,7 @@ fn precedes(given: Estate, a: Payout, b: Payout) -> Bool {
 }
 
 test "any three claims that can't be put in order are in a reported circle" (seed: u64) {
-  for_random_estates(seed, (given, result) => {
+  for_boats_and_pools(seed, (given, result) => {
     for _, here in result.payouts.group_by(each => each.boat) {
       steps = here.map(a => here.map(b => precedes(given, a, b)))
       for a in 0..here.size {
@@ -246,7 +252,7 @@ fn payout_of(result: Settlement, id: Str, boat_name: Str) -> Payout {
 }
 
 test "circles of any length are reported, and nothing else is" (seed: u64) {
-  for_random_estates(seed, (given, result) => {
+  for_boats_and_pools(seed, (given, result) => {
     expected = given.boats.flat_map(sold => {
       here = result.payouts.filter(each => each.boat == sold.name)
       knots(given, here).map(ids => (Text(sold.name), ids))
@@ -258,7 +264,7 @@ test "circles of any length are reported, and nothing else is" (seed: u64) {
 }
 
 test "a circle's links go round it, and each gives the true reason" (seed: u64) {
-  for_random_estates(seed, (given, result) => {
+  for_boats_and_pools(seed, (given, result) => {
     for circle in result.circles {
       expect circle.links.any(link => link.reason is :agreement(_))
       for at, link in circle.links {
@@ -283,7 +289,7 @@ test "a circle's links go round it, and each gives the true reason" (seed: u64) 
 test "a circle says what became of each member, and which of its agreements were canceled" (
   seed: u64,
 ) {
-  for_random_estates(seed, (given, result) => {
+  for_boats_and_pools(seed, (given, result) => {
     for circle in result.circles {
       payouts = circle.members.map(member => payout_of(result, member.claim_id, circle.boat))
       for at, member in circle.members {

@@ -1,6 +1,6 @@
 // An agreement on the side mustn't change what the parties to other agreements are paid.
 import ./estate { Boat, Claim, Class, Estate }
-import ./random_estates { for_small_and_crowded_estates }
+import ./random_estates { for_pooled_estates, for_small_and_crowded_estates }
 import ./samples { agreement, boat, debt, usual_classes }
 import ./settlement { Payout, Settlement, settle }
 
@@ -128,19 +128,24 @@ test "a side agreement between claims of the same ranks doesn't move another lin
 test "a first step behind a creditor who signed nothing else changes only those two's payouts" (
   seed: u64,
 ) {
-  for_small_and_crowded_estates(seed, (given, before) => {
-    everyone = Set.of(given.claims.map(owed => owed.creditor)).keys()
-    never_behind = everyone.filter(name => given.agreements.all(deal => deal.creditor != name))
-    unsigned = never_behind.filter(name => given.agreements.all(deal => deal.behind != name))
-    for junior in never_behind {
-      for senior in unsigned.filter(name => name != junior) {
-        side = agreement("{junior} behind {senior}")
-        after = settle(Estate { ..given, agreements: [side] + given.agreements })
-        expect after.payouts_to_others([junior, senior])
-          == before.payouts_to_others([junior, senior])
-      }
+  for_small_and_crowded_estates(seed, (given, before) => expect_others_unchanged(given, before))
+  for_pooled_estates(seed, (given, before) => expect_others_unchanged(given, before))
+}
+
+fn expect_others_unchanged(given: Estate, before: Settlement) {
+  everyone = Set.of(given.claims.map(owed => owed.creditor)).keys()
+  never_behind = everyone.filter(name => given.agreements.all(deal => deal.creditor != name))
+  unsigned = never_behind.filter(name => given.agreements.all(deal => deal.behind != name))
+  for junior in never_behind {
+    for senior in unsigned.filter(name => name != junior) {
+      side = agreement("{junior} behind {senior}")
+      after = settle(Estate { ..given, agreements: [side] + given.agreements })
+      parties: List<Text> = [junior, senior]
+      expect after.payouts_to_others(parties) == before.payouts_to_others(parties)
+      expect after.claims.filter(each => not parties.has(each.creditor))
+        == before.claims.filter(each => not parties.has(each.creditor))
     }
-  })
+  }
 }
 
 fn Settlement.payouts_to_others(self, parties: [Text]) -> List<Payout> {

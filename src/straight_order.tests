@@ -2,9 +2,9 @@
 // and that order has to be respected. These tests don't know how handovers take turns.
 import random
 import ./estate { Agreement, Estate, Money }
-import ./random_estates { for_small_and_crowded_estates }
+import ./random_estates { for_pooled_estates, for_pools_as_boats, for_small_and_crowded_estates }
 import ./samples { agreement, boat, debt, usual_classes }
-import ./settlement { Payout, settle }
+import ./settlement { Payout, Settlement, settle }
 
 // A creditor's only claim. It's to be paid by its tier, and then by its ordinary rank.
 data Entrant { name: Text, tier: Int, rank: Int, cents: Int }
@@ -75,12 +75,16 @@ fn comes_before(given: Estate, a: Payout, b: Payout) -> Bool {
 test "on a boat with no circle, no claim loses money while one that comes after it keeps any" (
   seed: u64,
 ) {
-  for_small_and_crowded_estates(seed, (given, result) => {
-    for name, here in result.payouts.group_by(each => each.boat) {
-      if result.circles.any(circle => circle.boat == name) { continue }
-      for loser in here.filter(each => each.paid < each.ordinary) {
-        expect here.filter(other => comes_before(given, loser, other) and other.paid > 0) == []
-      }
+  for_small_and_crowded_estates(seed, expect_straight_order)
+  for_pooled_estates(seed, expect_straight_order)
+  for_pools_as_boats(seed, expect_straight_order)
+}
+
+fn expect_straight_order(given: Estate, result: Settlement) {
+  for name, here in result.payouts.group_by(each => each.boat) {
+    if result.circles.any(circle => circle.boat == name) { continue }
+    for loser in here.filter(each => each.paid < each.ordinary) {
+      expect here.filter(other => comes_before(given, loser, other) and other.paid > 0) == []
     }
-  })
+  }
 }

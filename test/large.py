@@ -77,6 +77,29 @@ def check(estate):
     assert sorted(rows) == sorted([creditor, f"{total:,.2f}"] for creditor, total in to_pay.items())
 
 
+def check_pool(estate, rule):
+    """Every other boat fetches nothing, and the surpluses of the rest are too little for the short claims."""
+    boats = [{**boat, "price": boat["price"] * 2 * (n % 2)} for n, boat in enumerate(estate["boats"])]
+    estate = {**estate, "boats": boats, "pool": rule}
+    started = time.monotonic()
+    assert "\nPool of " in run(estate)
+    print(f"a pool {rule}, {len(estate['claims'])} claims: {time.monotonic() - started:.1f} s")
+
+    result, without = settle(estate), settle({**estate, "agreements": []})
+    pool = result["pool"]
+    assert pool["transfers"] and pool["circles"] and pool["returned"] == 0
+    surplus = sum(account["surplus"] for account in result["boats"])
+    assert sum(each["paid"] for each in pool["costs"] + pool["dividends"]) == pool["total"] == surplus
+
+    signers = {deal[role] for deal in estate["agreements"] for role in ("creditor", "behind")}
+    by_claim = collections.Counter()
+    for each in result["payouts"] + pool["dividends"]:
+        by_claim[each["claim_id"]] += each["paid"]
+    for account, plain in zip(result["claims"], without["claims"]):
+        assert by_claim[account["id"]] == account["paid"] <= account["amount"], account
+        assert account["creditor"] in signers or account == plain, account
+
+
 def equal_claims(count, price):
     """One boat, and a claim of 1.00 for each of `count` creditors."""
     claims = [{"id": f"c{n}", "creditor": f"c{n}", "class": "wages", "amount": 1, "boats": ["A"]} for n in range(count)]
@@ -149,6 +172,8 @@ def check_wide_circle(count):
 
 check(make_estate(boat_count=500, claim_count=50_000, creditor_count=2_000, agreement_count=2_000))
 check(make_estate(boat_count=1, claim_count=50_000, creditor_count=2_000, agreement_count=500))
+for rule in ("by_rank", "pro_rata"):
+    check_pool(make_estate(boat_count=500, claim_count=50_000, creditor_count=2_000, agreement_count=2_000), rule)
 check_one_cent_over_or_under(50_000)
 check_long_chain_and_ring(20_000)
 check_shapes_of_agreements(20_000)

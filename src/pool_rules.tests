@@ -1,0 +1,81 @@
+// Tries the rules that must hold with a pool, on random estates. The checks read only the estate
+// and the settlement. Those on circles and promises in the pool are in rules.tests, with the
+// boats'.
+import random
+import ./estate { Estate }
+import ./random_estates { for_pooled_estates, random_pooled_estate }
+import ./samples { pool_of }
+import ./settlement { settle }
+
+test "nothing is returned to the owner while any claim or cost is unpaid" (seed: u64) {
+  for_pooled_estates(seed, (given, result) => {
+    pool = pool_of(result)
+    if pool.returned == 0 { return }
+    expect result.claims.all(account => account.unpaid == 0)
+    expect result.boats.sum(each => each.costs) + pool.costs.sum(each => each.paid)
+      == given.boats.sum(each => each.costs)
+  })
+}
+
+test "the pool pays out just the surpluses, and no claim gets more than it's owed" (seed: u64) {
+  for_pooled_estates(seed, (given, result) => {
+    pool = pool_of(result)
+    expect pool.costs.sum(each => each.paid) + pool.dividends.sum(each => each.paid) + pool.returned
+      == result.boats.sum(each => each.surplus)
+
+    for at, owed in given.claims {
+      paid = result.payouts.filter(each => each.claim_id == owed.id).sum(each => each.paid)
+        + pool.dividends.filter(each => each.claim_id == owed.id).sum(each => each.paid)
+      expect paid <= owed.amount
+      expect result.claims[at].paid == paid and result.claims[at].unpaid == owed.amount - paid
+    }
+  })
+}
+
+test "a creditor who signed nothing gets what it would with no agreements" (seed: u64) {
+  for_pooled_estates(seed, (given, result) => {
+    without = settle(Estate { ..given, agreements: [] })
+    expect pool_of(result).costs == pool_of(without).costs
+    expect pool_of(result).returned == pool_of(without).returned
+    for at, owed in given.claims {
+      if given.agreements.any(
+        deal => deal.creditor == owed.creditor or deal.behind == owed.creditor
+      ) {
+        continue
+      }
+
+      expect result.claims[at] == without.claims[at]
+    }
+  })
+}
+
+test "a pool changes no boat's account, ordinary shares or circles' links" (seed: u64) {
+  for_pooled_estates(seed, (given, result) => {
+    without = settle(Estate { ..given, pool: none })
+    expect result.boats == without.boats
+    expect result.payouts.map(each => each.ordinary) == without.payouts.map(each => each.ordinary)
+    expect result.circles.map(each => (each.boat, each.links, each.canceled))
+      == without.circles.map(each => (each.boat, each.links, each.canceled))
+  })
+}
+
+test "an agreement is idle just if it moved no money on a boat or in the pool" (seed: u64) {
+  for_pooled_estates(seed, (given, result) => {
+    used = result.transfers.map(each => each.agreement)
+      + pool_of(result).transfers.map(each => each.agreement)
+    expect result.idle_agreements
+      == given.agreements.map(deal => Text(deal.id)).filter(id => not used.has(id))
+  })
+}
+
+test "the random pools often pay costs, dividends and the owner, and have transfers and rings" {
+  var rng = random.new(1)
+  results = List.filled_by(500, _ => settle(random_pooled_estate(edit rng)))
+  pools = results.map(pool_of)
+  expect pools.count(pool => pool.costs.any(each => each.paid > 0)) > 50
+  expect pools.count(pool => pool.costs.any(each => 0 < each.paid < each.unpaid)) > 5
+  expect pools.count(pool => pool.dividends.any(each => 0 < each.ordinary < each.short)) > 100
+  expect pools.count(pool => pool.returned > 0 and pool.dividends != []) > 50
+  expect pools.count(pool => pool.circles.any(circle => circle.canceled != [])) > 10
+  expect results.count(result => result.transfers != [] and pool_of(result).transfers != []) > 10
+}

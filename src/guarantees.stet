@@ -23,12 +23,12 @@ pub spec fn accounts_for_every_cent(estate: Estate, settled: Settlement) -> Bool
   }
 }
 
-// A claim's payouts add up to what its account says, which is no more than it's owed.
+// A claim's payouts and dividend add up to what its account says, which is no more than it's owed.
 pub spec fn pays_no_claim_twice(estate: Estate, settled: Settlement) -> Bool {
   settled.claims.size == estate.claims.size and every at, debt in estate.claims {
-    cents_paid_to(settled.payouts, debt.id) <= debt.amount.units
+    cents_paid_in_all(settled, debt.id) <= debt.amount.units
       and is_account_of(debt, settled.claims[at])
-      and settled.claims[at].paid.units == cents_paid_to(settled.payouts, debt.id)
+      and settled.claims[at].paid.units == cents_paid_in_all(settled, debt.id)
   }
 }
 
@@ -134,22 +134,33 @@ pub spec fn differs_by_its_transfers(payout: Payout, transfers: [Transfer]) -> B
       - cents_given(transfers, payout.claim_id, payout.boat)
 }
 
-// No claim is handed more than the ordinary shares left it short, even if it gave some away.
-pub spec fn makes_good_only_shortfalls(estate: Estate, settled: Settlement) -> Bool {
-  every debt in estate.claims { cents_still_short(settled, debt) >= 0 }
+// No claim is handed more than the ordinary shares and its credits left it short, even if it gave
+// some away.
+pub spec fn makes_good_only_shortfalls(
+  estate: Estate,
+  settled: Settlement,
+  credits: [Credit],
+) -> Bool {
+  every debt in estate.claims { cents_still_short(settled, credits, debt) >= 0 }
 }
 
 // On each boat that an agreement covers, each claim of the creditor who stepped behind hands over
 // its whole ordinary share, unless the other creditor's claims on that boat are made good first.
 // The only exception is a ring of agreements.
-pub spec fn is_carried_out(estate: Estate, settled: Settlement, deal: Agreement) -> Bool {
+pub spec fn is_carried_out(
+  estate: Estate,
+  settled: Settlement,
+  credits: [Credit],
+  deal: Agreement,
+) -> Bool {
   every junior in settled.payouts {
     junior.creditor != deal.creditor
       or not deal.covers(junior.boat)
       or is_in_ring(estate, deal, junior.boat)
       or cents_given(settled.transfers, junior.claim_id, junior.boat) >= junior.ordinary.units
       or every debt in estate.claims {
-        not is_against(debt, deal.behind, junior.boat) or cents_still_short(settled, debt) == 0
+        not is_against(debt, deal.behind, junior.boat)
+          or cents_still_short(settled, credits, debt) == 0
       }
   }
 }
@@ -176,14 +187,19 @@ pub spec fn acts_on(estate: Estate, deal: Agreement, boat: Str) -> Bool {
     and any debt in estate.claims { is_against(debt, deal.behind, boat) }
 }
 
-// The idle agreements are exactly those under which there's no transfer.
-pub spec fn lists_the_idle(agreements: [Agreement], transfers: [Transfer], idle: [Text]) -> Bool {
+// The idle agreements are exactly those under which there's no transfer, on a boat or in the pool.
+pub spec fn lists_the_idle(agreements: [Agreement], settled: Settlement) -> Bool {
   every deal in agreements {
-    idle.has(deal.id) == every moved in transfers { moved.agreement != deal.id }
+    settled.idle_agreements.has(deal.id) == not moved_money(settled, deal.id)
   }
-    and every id in idle {
+    and every id in settled.idle_agreements {
       any deal in agreements { deal.id == id }
     }
+}
+
+pub spec fn moved_money(settled: Settlement, agreement: Str) -> Bool {
+  any moved in settled.transfers { moved.agreement == agreement }
+    or (settled.pool is some(pool) and any moved in pool.transfers { moved.agreement == agreement })
 }
 
 // Whatever the agreements are, a creditor who signed none is paid what it would be with none at
@@ -203,12 +219,60 @@ pub proof fn agreements_leave_others_alone(estate: Estate, plain: Estate) {
   }
 }
 
+// The same goes for its dividends and its accounts, and for the pool's costs and its return.
+pub proof fn agreements_leave_others_alone_in_the_pool(estate: Estate, plain: Estate) {
+  require plain == Estate { ..estate, agreements: [] }
+
+  claim if settle(estate) returns settled and settle(plain) returns without {
+    if settled.pool is some(pool) {
+      without.pool is some(other)
+        and pool.total == other.total
+        and pool.costs == other.costs
+        and pool.returned == other.returned
+        and pool.dividends.size == other.dividends.size
+        and every at, dividend in pool.dividends {
+          dividend.ordinary == other.dividends[at].paid
+            and (dividend == other.dividends[at]
+              or circles.is_party(dividend.creditor, estate.agreements))
+        }
+    }
+  }
+
+  claim if settle(estate) returns settled and settle(plain) returns without {
+    settled.claims.size == without.claims.size and every at, account in settled.claims {
+      account == without.claims[at] or circles.is_party(account.creditor, estate.agreements)
+    }
+  }
+
+  if settle(estate) returns settled and settle(plain) returns without {
+    others_keep_what_is_ordinary(estate, settled)
+    others_keep_what_is_ordinary(plain, without)
+    prove credits_of(settled) == credits_of(without)
+    prove settled.payouts.size == without.payouts.size and every at, payout in settled.payouts {
+      payout.claim_id == without.payouts[at].claim_id
+        and payout.ordinary == without.payouts[at].ordinary
+    }
+
+    prove every id: Text {
+      ordinary_cents_of(settled.payouts, id) == ordinary_cents_of(without.payouts, id)
+    }
+  }
+}
+
 pub spec fn cents_paid_from(payouts: [Payout], boat: Str) -> Int {
   payouts.sum(payout => if payout.boat == boat { payout.paid.units } else { 0 })
 }
 
 pub spec fn cents_paid_to(payouts: [Payout], claim_id: Str) -> Int {
   payouts.sum(payout => if payout.claim_id == claim_id { payout.paid.units } else { 0 })
+}
+
+pub spec fn cents_paid_in_all(settled: Settlement, claim_id: Str) -> Int {
+  cents_paid_to(settled.payouts, claim_id) + cents_pooled_to(dividends_of(settled), claim_id)
+}
+
+pub spec fn cents_credited(credits: [Credit], claim_id: Str) -> Int {
+  credits.sum(credit => if credit.claim_id == claim_id { credit.amount.units } else { 0 })
 }
 
 pub spec fn ordinary_cents_of(payouts: [Payout], claim_id: Str) -> Int {
@@ -235,9 +299,11 @@ pub spec fn cents_handed_to(transfers: [Transfer], claim_id: Str) -> Int {
   transfers.sum(moved => if moved.to_claim == claim_id { moved.amount.units } else { 0 })
 }
 
-// What's left of a claim after its ordinary shares and all that it was handed, on all its boats.
-pub spec fn cents_still_short(settled: Settlement, debt: Claim) -> Int {
+// What's left of a claim after its ordinary shares, its credits and all that it was handed, on all
+// its boats.
+pub spec fn cents_still_short(settled: Settlement, credits: [Credit], debt: Claim) -> Int {
   debt.amount.units
     - ordinary_cents_of(settled.payouts, debt.id)
+    - cents_credited(credits, debt.id)
     - cents_handed_to(settled.transfers, debt.id)
 }

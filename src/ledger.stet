@@ -37,7 +37,14 @@ pub fn Ledger.new(liens: [Lien], take proceeds: List<Money>, take debts: List<Mo
 
 // Lowers each claim's room by what it's paid outside this ledger.
 pub fn Ledger.allow_for(edit self, paid_elsewhere: [Money]) {
-  for debt, amount in paid_elsewhere { @room[debt] -= amount }
+  proved require paid_elsewhere.size == @room.size
+    and every debt, amount in paid_elsewhere { amount <= @room[debt] }
+  claim @shares == old @shares and @proceeds == old @proceeds
+  claim @room.size == paid_elsewhere.size and every debt, left in @room {
+    left.units == (old @room)[debt].units - paid_elsewhere[debt].units
+  }
+
+  @room = List.filled_by(@room.size, debt => @room[debt] - paid_elsewhere[debt])
 }
 
 // Pays along routes of equal rank until each one's fund is empty or its claim has no more room, and

@@ -52,10 +52,30 @@ data OrdinaryPool {
 // A claim against the pool for a shortfall, and its rank there.
 data Shortfall { debt: Claim, rank: Size }
 
-fn settle_with_pool(estate: Estate, rule: PoolRule, liens: [Lien], ordinary: Ledger) -> Settlement {
-  start = ordinary_pool(rule, estate.boats, estate.claims, liens, ordinary)
-  on_boats = carry_out_agreements(estate, liens, ordinary, ordinary_dividends(start))
+// Carries out the agreements in the pool, and adds it to the settlement of the boats.
+fn add_pool(estate: Estate, on_boats: Settlement, start: OrdinaryPool) -> Settlement {
+  proved require start.is_one_boat(), start.comes_from(estate, on_boats), on_boats.pool is none
+  proved require ranking.are_distinct(estate.claims.map(debt => debt.id))
+  proved require ranking.are_distinct(estate.agreements.map(deal => deal.id))
+  proved require accounts_for_every_cent(estate, on_boats), pays_no_claim_twice(estate, on_boats)
+  proved require makes_good_only_shortfalls(estate, on_boats, start.credits())
+  proved require gains_only_what_is_handed(estate, on_boats)
+  proved require every moved in on_boats.transfers { is_between_its_parties(estate, moved) }
+  proved require every payout in on_boats.payouts {
+    differs_by_its_transfers(payout, on_boats.transfers)
+  }
 
+  claim result.boats == on_boats.boats
+    and result.payouts == on_boats.payouts
+    and result.transfers == on_boats.transfers
+    and result.circles == on_boats.circles
+  claim credits_of(result) == start.credits()
+  claim pays_no_claim_twice(estate, result)
+  claim lists_the_idle(estate.agreements, result)
+  claim result.pool is some(pool) and keeps_the_pool_rules(estate, result, pool)
+  claim result.pool is some(pool) and pool.began_as(start)
+
+  proof credits_are_the_dividends(start, start.credits())
   pooled = Estate {
     classes: [],
     boats: [start.boat],
@@ -63,11 +83,27 @@ fn settle_with_pool(estate: Estate, rule: PoolRule, liens: [Lien], ordinary: Led
     agreements: estate.agreements.map(as_in_the_pool),
   }
 
+  prove has_the_agreements(pooled, estate)
   handed =
     on_boats.transfers.map(moved => Credit { claim_id: moved.to_claim, amount: moved.amount })
+  prove every id: Text {
+    cents_credited(handed, id) == cents_handed_to(on_boats.transfers, id)
+  }
+
   in_pool = carry_out_agreements(pooled, start.liens, start.books, handed)
 
   pool = pool_account(start, in_pool)
+  prove pool.shows(pooled, in_pool)
+  prove lists_the_short_claims(estate, on_boats, pool)
+  proof pool_adds_up(pool, pooled, in_pool)
+  prove pays_out_the_surpluses(on_boats, pool)
+  proof dividends_follow_the_ranks(pool, pooled, in_pool)
+  proof pool_transfers_were_agreed(pool, estate, pooled, in_pool)
+  proof pool_circles_are_true(pool, estate, pooled, in_pool)
+  proof pool_agreements_were_carried_out(pool, estate, on_boats, pooled, in_pool, handed)
+  proof dividends_fit(pool, estate, on_boats)
+  proof return_means_paid_in_full(pool, estate, on_boats, start.credits())
+
   Settlement {
     ..on_boats,
     claims: with_dividends(on_boats.claims, pool.dividends),
@@ -88,6 +124,22 @@ fn ordinary_pool(
   liens: [Lien],
   ordinary: Ledger,
 ) -> OrdinaryPool {
+  proved require ranking.are_distinct(claims.map(debt => debt.id)),
+    ordinary.room.size == claims.size
+  claim result.is_one_boat()
+  claim result.boat.price.units == ordinary.proceeds.sum(left => left.units)
+  claim pays_costs_first(boats, result.boat.price, result.costs)
+  claim every place, short in result.claims {
+    any at in 0..claims.size {
+      is_shortfall_of(claims, ordinary, at, short)
+        and is_rank_in_pool(rule, liens, at, result.liens[place].rank)
+    }
+  }
+
+  claim every at, debt in claims {
+    ordinary.room[at] == 0 or any short in result.claims { short.id == debt.id }
+  }
+
   total = ordinary.proceeds.sum()
   costs = pool_costs(boats, total)
   boat = Boat { name: pool_name, price: total, costs: costs.sum(cost => cost.paid) }
@@ -101,21 +153,55 @@ fn ordinary_pool(
 
 // Pays the costs that the prices didn't cover, in proportion if `total` is too little.
 fn pool_costs(boats: [Boat], total: Money) -> List<PoolCost> {
+  claim pays_costs_first(boats, total, result)
+
   in_full = boats.filter(boat => boat.costs > boat.price).map(boat => {
     unpaid = boat.costs - boat.price
     PoolCost { boat: boat.name, unpaid, paid: unpaid }
   })
+
+  prove in_full.sum(cost => cost.unpaid.units)
+    == boats.sum(boat => max(boat.costs.units - boat.price.units, 0))
 
   // Unlike the prices, the costs may add up to more than an amount can hold.
   if in_full.sum(cost => i128(cost.unpaid.units)) <= total.units { return in_full }
 
   parts = total.split_by_weights(in_full.map(cost => cost.unpaid.units))
     else panic("some costs are unpaid")
-  List.filled_by(in_full.size, at => PoolCost { ..in_full[at], paid: parts[at] })
+  prove every at, part in parts { part <= in_full[at].unpaid }
+  costs = List.filled_by(in_full.size, at => PoolCost { ..in_full[at], paid: parts[at] })
+  prove costs.sum(cost => cost.paid.units) == total.units
+  prove every cost in in_full {
+    any each in costs { each.boat == cost.boat and each.unpaid == cost.unpaid }
+  }
+
+  prove every boat in boats {
+    boat.costs <= boat.price or any cost in in_full { is_cost_of(boat, cost) }
+  }
+
+  prove every at in 0..costs.size {
+    any boat in boats { is_cost_of(boat, in_full[at]) }
+  }
+
+  costs
 }
 
 // Returns the short claims by their rank in the pool, and then in the estate's order.
 fn shortfalls(rule: PoolRule, claims: [Claim], liens: [Lien], ordinary: Ledger) -> List<Shortfall> {
+  proved require ranking.are_distinct(claims.map(debt => debt.id)),
+    ordinary.room.size == claims.size
+  claim ranking.are_distinct(result.map(each => each.debt.id))
+  claim every each in result {
+    any at in 0..claims.size {
+      is_shortfall_of(claims, ordinary, at, each.debt)
+        and is_rank_in_pool(rule, liens, at, each.rank)
+    }
+  }
+
+  claim every at, debt in claims {
+    ordinary.room[at] == 0 or any each in result { each.debt.id == debt.id }
+  }
+
   usual_ranks = Map.of(liens, lien => (lien.debt, lien.rank))
   everyone = List.filled_by(claims.size, at => Shortfall {
     debt: Claim { ..claims[at], amount: ordinary.room[at], boats: [pool_name] },
@@ -129,6 +215,9 @@ fn shortfalls(rule: PoolRule, claims: [Claim], liens: [Lien], ordinary: Ledger) 
 }
 
 fn ordinary_dividends(start: OrdinaryPool) -> List<Credit> {
+  proved require start.is_one_boat()
+  claim result == start.credits()
+
   List.filled_by(start.claims.size, at => Credit {
     claim_id: start.claims[at].id,
     amount: start.books.shares[at].held,
@@ -150,6 +239,18 @@ fn pool_account(start: OrdinaryPool, in_pool: Settlement) -> Pool {
 }
 
 fn with_dividends(accounts: [ClaimAccount], dividends: [Dividend]) -> List<ClaimAccount> {
+  proved require every account in accounts {
+    cents_pooled_to(dividends, account.id) <= account.unpaid.units
+  }
+
+  claim result.size == accounts.size and every at, account in result {
+    account.id == accounts[at].id
+      and account.creditor == accounts[at].creditor
+      and account.amount == accounts[at].amount
+      and account.paid.units == accounts[at].paid.units + cents_pooled_to(dividends, account.id)
+      and account.unpaid.units == accounts[at].unpaid.units - cents_pooled_to(dividends, account.id)
+  }
+
   totals =
     totals_by_claim(dividends.map(each => Credit { claim_id: each.claim_id, amount: each.paid }))
   accounts.map(account => {

@@ -1,5 +1,5 @@
 // The library's entry point: `settle` takes an estate, and says who is paid what.
-part pool, guarantees, settlement_lemmas
+part pool, guarantees, pool_guarantees, settlement_lemmas, pool_lemmas
 
 import json { Json }
 import ./chains { Sorted }
@@ -47,7 +47,7 @@ pub data Transfer { boat: Text, agreement: Text, from_claim: Text, to_claim: Tex
 pub Settlement is Json
 
 // Money that a claim is paid in another part of the settlement: in the pool, or on the boats.
-data Credit { claim_id: Text, amount: Money }
+pub data Credit { claim_id: Text, amount: Money }
 
 // Divides the price of every boat, or fails with the first mistake that it finds in the estate.
 pub fn settle(estate: Estate) -> Settlement {
@@ -60,9 +60,7 @@ pub fn settle(estate: Estate) -> Settlement {
 
   claim if succeeds { ranks_by_the_rules(estate, result) }
   claim if succeeds { follows_the_ranks(estate, result) }
-  claim if succeeds {
-    lists_the_idle(estate.agreements, result.transfers, result.idle_agreements)
-  }
+  claim if succeeds { lists_the_idle(estate.agreements, result) }
 
   claim if succeeds {
     every payout in result.payouts { is_on_a_claimed_boat(estate, payout) }
@@ -80,13 +78,45 @@ pub fn settle(estate: Estate) -> Settlement {
     every payout in result.payouts { differs_by_its_transfers(payout, result.transfers) }
   }
 
-  claim if succeeds { makes_good_only_shortfalls(estate, result) }
   claim if succeeds {
-    every deal in estate.agreements { is_carried_out(estate, result, deal) }
+    makes_good_only_shortfalls(estate, result, credits_of(result))
+  }
+
+  claim if succeeds {
+    every deal in estate.agreements { is_carried_out(estate, result, credits_of(result), deal) }
   }
 
   claim if succeeds {
     every circle in result.circles { circle.is_true_to(estate.agreements, result.payouts) }
+  }
+
+  claim if succeeds { (result.pool is none) == (estate.pool is none) }
+  claim if succeeds and result.pool is some(pool) { keeps_the_pool_rules(estate, result, pool) }
+
+  // What's ordinary is worked out without the agreements.
+  claim if succeeds
+      and ranking.ranked_liens(estate.classes, estate.boats, estate.claims) returns ranked {
+    has_ordinary_shares(
+      estate,
+      ranked,
+      ordinary_shares(estate.boats, estate.claims, ranked),
+      result,
+    )
+  }
+
+  claim if succeeds
+      and ranking.ranked_liens(estate.classes, estate.boats, estate.claims) returns ranked
+      and estate.pool is some(pooled)
+      and result.pool is some(pool) {
+    pool.began_as(
+      ordinary_pool(
+        pooled,
+        estate.boats,
+        estate.claims,
+        ranked,
+        ordinary_shares(estate.boats, estate.claims, ranked),
+      )
+    )
   }
 
   check_total_price(estate.boats)
@@ -96,7 +126,11 @@ pub fn settle(estate: Estate) -> Settlement {
 
   ordinary = ordinary_shares(estate.boats, estate.claims, liens)
   rule = estate.pool else return carry_out_agreements(estate, liens, ordinary, [])
-  settle_with_pool(estate, rule, liens, ordinary)
+
+  start = ordinary_pool(rule, estate.boats, estate.claims, liens, ordinary)
+  proof credits_are_the_dividends(start, start.credits())
+  on_boats = carry_out_agreements(estate, liens, ordinary, ordinary_dividends(start))
+  add_pool(estate, on_boats, start)
 }
 
 // Returns what the agreements make of the ordinary shares. A claim is handed no more than those and
@@ -110,22 +144,26 @@ fn carry_out_agreements(
   proved require are_liens_of(estate, liens)
   proved require are_ordinary_shares(estate.boats, estate.claims, liens, ordinary)
   proved require ranking.are_distinct(estate.agreements.map(deal => deal.id))
-  claim result.payouts.size == liens.size and every at, payout in result.payouts {
-    is_payout_of(estate, liens[at], payout) and payout.ordinary == ordinary.shares[at].held
+  proved require every at, debt in estate.claims {
+    cents_credited(credits, debt.id) <= ordinary.room[at].units
   }
 
-  claim result.boats.size == estate.boats.size
-    and every at, boat in result.boats { boat.surplus == ordinary.proceeds[at] }
+  claim result.pool is none
+  claim every at, debt in estate.claims {
+    ordinary_cents_of(result.payouts, debt.id) + ordinary.room[at].units == debt.amount.units
+  }
 
+  claim gains_only_what_is_handed(estate, result)
+  claim has_ordinary_shares(estate, liens, ordinary, result)
   claim accounts_for_every_cent(estate, result)
   claim pays_no_claim_twice(estate, result)
   claim follows_the_ranks(estate, result)
-  claim lists_the_idle(estate.agreements, result.transfers, result.idle_agreements)
+  claim lists_the_idle(estate.agreements, result)
   claim every payout in result.payouts { differs_only_as_agreed(estate, payout) }
   claim every moved in result.transfers { is_between_its_parties(estate, moved) }
   claim every payout in result.payouts { differs_by_its_transfers(payout, result.transfers) }
-  claim makes_good_only_shortfalls(estate, result)
-  claim every deal in estate.agreements { is_carried_out(estate, result, deal) }
+  claim makes_good_only_shortfalls(estate, result, credits)
+  claim every deal in estate.agreements { is_carried_out(estate, result, credits, deal) }
   claim every circle in result.circles { circle.is_true_to(estate.agreements, result.payouts) }
 
   promised = promises.promises_in(estate, liens)
@@ -134,6 +172,7 @@ fn carry_out_agreements(
   credited = totals_by_claim(credits)
   var books = copy ordinary
   books.allow_for(estate.claims.map(debt => credited.get(debt.id) else 0))
+  spec before = books
   handovers = redistribution.redistribute(edit books, standing)
 
   payouts = list_payouts(estate, ordinary, books)
@@ -166,15 +205,19 @@ fn carry_out_agreements(
   proof ranks_were_followed(estate, liens, ordinary, settled)
 
   spec flows = redistribution.flows_of(handovers)
-  proof promises_were_met(estate, liens, promised, ordinary, books, flows)
-  prove every deal in estate.agreements { is_carried_out(estate, settled, deal) } by {
-    agreement_was_carried_out(estate, liens, deal, ordinary, books, flows, settled)
+  proof promises_were_met(estate, liens, promised, before, books, flows)
+  prove every deal in estate.agreements { is_carried_out(estate, settled, credits, deal) } by {
+    agreement_was_carried_out(estate, liens, deal, before, books, flows, settled, credits)
   }
 
   settled
 }
 
 fn totals_by_claim(credits: [Credit]) -> Map<Text, Money> {
+  claim every id: Text {
+    (result.get(id)?.units else 0) == cents_credited(credits, id)
+  }
+
   var totals = Map<Text, Money>()
   for credit in credits { totals.get_or_insert(credit.claim_id, 0) += credit.amount }
 
@@ -298,7 +341,13 @@ fn transfer(estate: Estate, liens: [Lien], handover: Handover) -> Transfer {
 }
 
 fn idle_agreements(agreements: [Agreement], transfers: [Transfer]) -> List<Text> {
-  claim lists_the_idle(agreements, transfers, result)
+  claim every deal in agreements {
+    result.has(deal.id) == every moved in transfers { moved.agreement != deal.id }
+  }
+
+  claim every id in result {
+    any deal in agreements { deal.id == id }
+  }
 
   used = Set.of(transfers.map(transfer => transfer.agreement))
   agreements.map(agreement => Text(agreement.id)).filter(id => not used.has(id))

@@ -25,6 +25,21 @@ spec fn are_ordinary_shares(boats: [Boat], claims: [Claim], liens: [Lien], books
     and every lien in liens { is_respected(lien, books) }
 }
 
+spec fn has_ordinary_shares(
+  estate: Estate,
+  liens: [Lien],
+  ordinary: Ledger,
+  settled: Settlement,
+) -> Bool {
+  settled.payouts.size == liens.size
+    and settled.payouts.size == ordinary.shares.size
+    and every at, payout in settled.payouts {
+      is_payout_of(estate, liens[at], payout) and payout.ordinary == ordinary.shares[at].held
+    }
+    and settled.boats.size == ordinary.proceeds.size
+    and every at, boat in settled.boats { boat.surplus == ordinary.proceeds[at] }
+}
+
 spec fn is_payout_of(estate: Estate, lien: Lien, payout: Payout) -> Bool {
   boat = estate.boats.get(lien.boat) else return false
   debt = estate.claims.get(lien.debt) else return false
@@ -251,6 +266,7 @@ proof fn agreement_was_carried_out(
   books: Ledger,
   flows: [Flow],
   settled: Settlement,
+  credits: [Credit],
 ) {
   require are_claimed(estate, liens)
   require ranking.are_distinct(estate.boats.map(boat => boat.name))
@@ -268,8 +284,10 @@ proof fn agreement_was_carried_out(
         == ledger.drawn(flows, :share(at))
   }
 
-  require books.room.size == estate.claims.size
-    and every at, debt in estate.claims { cents_still_short(settled, debt) == books.room[at].units }
+  require books.room.size == estate.claims.size and every at, debt in estate.claims {
+    cents_still_short(settled, credits, debt) == books.room[at].units
+  }
+
   require is_met_on_every_boat(estate, liens, deal, ordinary, books, flows)
-  claim is_carried_out(estate, settled, deal)
+  claim is_carried_out(estate, settled, credits, deal)
 }

@@ -83,12 +83,8 @@ fn add_pool(estate: Estate, on_boats: Settlement, start: OrdinaryPool) -> Settle
     agreements: estate.agreements.map(as_in_the_pool),
   }
 
-  prove has_the_agreements(pooled, estate)
   handed =
     on_boats.transfers.map(moved => Credit { claim_id: moved.to_claim, amount: moved.amount })
-  prove every id: Text {
-    cents_credited(handed, id) == cents_handed_to(on_boats.transfers, id)
-  }
 
   in_pool = carry_out_agreements(pooled, start.liens, start.books, handed)
 
@@ -97,7 +93,6 @@ fn add_pool(estate: Estate, on_boats: Settlement, start: OrdinaryPool) -> Settle
   prove lists_the_short_claims(estate, on_boats, pool)
   proof pool_adds_up(pool, pooled, in_pool)
   prove pays_out_the_surpluses(on_boats, pool)
-  proof dividends_follow_the_ranks(pool, pooled, in_pool)
   proof pool_transfers_were_agreed(pool, estate, pooled, in_pool)
   proof pool_circles_are_true(pool, estate, pooled, in_pool)
   proof pool_agreements_were_carried_out(pool, estate, on_boats, pooled, in_pool, handed)

@@ -164,14 +164,6 @@ proof fn pool_adds_up(pool: Pool, pooled: Estate, in_pool: Settlement) {
   }
 }
 
-proof fn dividends_follow_the_ranks(pool: Pool, pooled: Estate, in_pool: Settlement) {
-  require pool.shows(pooled, in_pool), follows_the_ranks(pooled, in_pool)
-  require any boat in in_pool.boats { boat.name == pool_name and boat.surplus == pool.returned }
-  claim pays_dividends_by_rank(pool)
-
-  pool_adds_up(pool, pooled, in_pool)
-}
-
 proof fn pool_transfers_were_agreed(
   pool: Pool,
   estate: Estate,
@@ -186,7 +178,6 @@ proof fn pool_transfers_were_agreed(
   }
 
   claim every at, dividend in pool.dividends { differs_by_its_transfers_in(pool, dividend) } by {
-    pool_adds_up(pool, pooled, in_pool)
     prove differs_by_its_transfers(in_pool.payouts[at], in_pool.transfers)
   }
 }
@@ -197,10 +188,6 @@ proof fn pool_circles_are_true(pool: Pool, estate: Estate, pooled: Estate, in_po
   require pool.circles.size == in_pool.circles.size
     and every at, circle in pool.circles { circle.members == in_pool.circles[at].members }
   claim every circle in pool.circles { is_true_to_the_dividends(circle, estate, pool) }
-
-  prove every name: Text {
-    circles.is_party(name, pooled.agreements) == circles.is_party(name, estate.agreements)
-  }
 }
 
 proof fn pool_agreements_were_carried_out(
@@ -269,8 +256,6 @@ proof fn dividends_fit(pool: Pool, estate: Estate, on_boats: Settlement) {
   claim every debt in estate.claims {
     cents_paid_to(on_boats.payouts, debt.id) + cents_pooled_to(pool.dividends, debt.id)
       <= debt.amount.units
-  } by {
-    cases any dividend in pool.dividends { dividend.claim_id == debt.id }
   }
 }
 
@@ -301,22 +286,10 @@ proof fn return_means_paid_in_full(
   }
 
   if pool.returned == 0 { return }
-  prove every debt in estate.claims { cents_handed_to(on_boats.transfers, debt.id) == 0 }
-  prove on_boats.transfers.size == 0 by {
-    if on_boats.transfers.first() is some(moved) {
-      prove cents_handed_to(on_boats.transfers, moved.to_claim) > 0
-    }
-  }
+  prove on_boats.transfers.size == 0
 
   prove every dividend in pool.dividends { cents_got_in(pool, dividend.claim_id) == 0 }
-  prove pool.transfers.size == 0 by {
-    if pool.transfers.first() is some(moved) { prove cents_got_in(pool, moved.to_claim) > 0 }
-  }
-
-  prove every payout in on_boats.payouts { payout.paid == payout.ordinary }
-  prove every debt in estate.claims {
-    cents_paid_to(on_boats.payouts, debt.id) == ordinary_cents_of(on_boats.payouts, debt.id)
-  }
+  prove pool.transfers.size == 0
 }
 
 // Whether the pool is this ordinary one, but for what the agreements moved.

@@ -7,6 +7,7 @@ A Stet library, with a small command, that divides the sale proceeds of a charte
     stet build
     tmp/main examples/fleet.json           # prints examples/fleet.txt
     tmp/main --json < examples/fleet.json  # prints examples/fleet.settled.json
+    tmp/main examples/pooled.json          # prints examples/pooled.txt
 
 It exits with 1 for a mistake in the estate, 2 for a wrong option or unreadable input, and 3 if output was lost. The report has each boat's payouts, what each claim and creditor gets, and an explanation of each circle:
 
@@ -28,23 +29,46 @@ The input is a JSON object with these lists, as in [examples/fleet.json](example
 | `classes` | `name`, [`order`] | The ranking, highest first. Within a class, the order is `pro_rata` (the default), `oldest_first` or `newest_first`. |
 | `boats` | `name`, `price`, [`costs`] | Costs are paid before any claim. |
 | `claims` | `id`, `creditor`, `class`, `amount`, `boats`, [`date`] | One debt, against one or more boats. A class that ranks by date needs the date, as `2026-03-02`. |
-| [`agreements`] | `id`, `creditor`, `behind`, [`boats`] | `creditor` steps behind the creditor `behind`, on those boats or else on all. |
+| [`agreements`] | `id`, `creditor`, `behind`, [`boats`] | `creditor` steps behind the creditor `behind`, on those boats, or else on all and in the pool. |
+
+It may also have a field `pool`, which is `by_rank` or `pro_rata`. Without it, each boat's surplus is left for the owner.
 
 The estate is refused, even with no agreements, if two claims have creditors whose names differ only in upper and lower case, in whitespace at the ends, in how much or what kind there is between words, or in whether an accented letter was typed as one character or two. The message gives both ids and both spellings. Any other difference makes two creditors, as with "Cafe Nord" and "Café Nord", "Quay Yard" and "QuayYard", or a name with a zero-width space in it. An agreement must spell its parties exactly as their claims do.
 
-[NOTES.md](NOTES.md) has the finer rules, and the questions that the spec leaves open.
+[NOTES.md](NOTES.md) has the finer rules.
+
+## The pool
+
+With `pool`, the boats' ordinary shares are the same, and their surpluses together pay, in this order:
+
+1. The costs that any boat's price didn't cover.
+2. A dividend on each claim that its ordinary shares left short, whichever boats it's against. The claims take their usual ranks under `by_rank`, and all rank equally under `pro_rata`. Equals share in proportion to their shortfalls.
+3. The rest, to the owner.
+
+Agreements are then carried out on the boats, as far as a claim is short after its dividend. Those that list no boats are then carried out in the pool, as on a single boat that has only the short claims.
+
+The report has a section for the pool after the boats, and "Claims" and "To pay" include the dividends. So does `claims` in the JSON, while `boats`, `payouts`, `transfers` and `circles` are about the boats alone. The object `pool` has the rest, as in [examples/pooled.settled.json](examples/pooled.settled.json):
+
+| Field | Meaning |
+|-|-|
+| `total` | The sum of the surpluses. |
+| `costs` | Each `boat` whose price left costs `unpaid`, and what the pool `paid` of them. |
+| `dividends` | Each short claim's `claim_id`, `creditor`, `rank` in the pool, shortfall (`short`), `ordinary` dividend and payment (`paid`). They're listed by rank, and then in the estate's order. |
+| `transfers`, `circles` | Like the boats', but with no `boat`. |
+| `returned` | What goes back to the owner. |
 
 ## Limits
 
+- A creditor in the middle of a chain can end with less than it would with no pool. Say that a bank has 30,000 and a yard 20,000 against a boat that fetches 30,000. The bank steps behind the yard, and the yard behind a fund that has 20,000 against a worthless boat. With no pool, the bank hands the yard 20,000. With a pool of 20,000 by rank, the yard's dividend makes it good, so the bank hands over nothing. The yard then hands that dividend to the fund, and ends with nothing.
 - Creditors that step behind the same creditor form a line, which decides who pays first. In a circle within one line, an agreement can still change which of the other signers pays first. Say that a bank and a lower yard both step behind a fund, and the bank also behind a still lower dock. The yard pays the fund first. But once the dock steps behind the fund too, it's in their line, and the bank pays first.
 - Each boat's offers, and each claim's handovers, are rounded to the cent by themselves. On a single boat the ordinary shares are exact, rounded up or down. Elsewhere the odd cents add up:
   - A claim on several boats can be paid in full by an odd cent from each, and then the rest is offered again. Against two boats of 10.00, a thousand claims of 0.01 get 7.75 in all, and not 0.20, beside one of 1,000.00. It's slow too: 16,000 such claims can take 6 seconds.
   - A thousand claims of 1.00 that step behind three equals give them 340.00, 330.00 and 330.00, since the first listed wins every tie.
-- There's a transfer for each pair of claims. If a creditor with 250 equal claims on a boat steps behind another with 250, that's 62,500 transfers, and 2,000 each need 1.8 GB.
+- There's a transfer for each pair of claims. If a creditor with 250 equal claims on a boat steps behind another with 250, that's 62,500 transfers, and 2,000 each need 1.8 GB. In the pool, all of a creditor's short claims count, whichever boats they're against.
 
 ## Use the library
 
-In your own project, run `stet add THIS_FOLDER fleet/yacht_claims`. [yacht_claims.stet](yacht_claims.stet) has `read_estate`, `settle`, `text_report` and their types, and needs no grants. `settle` reads and writes nothing, and fails with a `Problem` if the estate has a mistake.
+In your own project, run `stet add THIS_FOLDER fleet/yacht_claims`. [yacht_claims.stet](yacht_claims.stet) has `read_estate`, `settle`, `text_report` and their types, and needs no grants. `settle` reads and writes nothing, and fails with a `Problem` if the estate has a mistake. If the `Estate` has `pool: :by_rank` or `:pro_rata`, the settlement's `pool` has a `Pool`, and otherwise it's none.
 
 ```stet
 import fleet/yacht_claims { Agreement, Boat, Claim, Class, Estate }
@@ -71,13 +95,23 @@ fn main() {
 `settle` is **proved** to refuse an estate only for a mistake that NOTES.md lists, and never to settle one that has such a mistake. Whether two names count as spellings of one is only tested. These are proved of every settlement that it returns (src/guarantees.stet):
 
 - Costs, payouts and surplus equal each boat's price, to the cent.
-- A claim's payouts, from all its boats together, are never more than it's owed, and its account has their sum. It has one payout from each boat that it's against, and none from any other.
-- A creditor who signed no agreement is paid exactly what it would be with no agreements at all. The costs and the surplus are the same too.
+- A claim's payouts and dividend, from all its boats and the pool together, are never more than it's owed, and its account has their sum. It has one payout from each boat that it's against, and none from any other.
+- A creditor who signed no agreement is paid exactly what it would be with no agreements at all, its dividends included. The costs, the surplus and the pool's return are the same too.
 - The ranks are in the order that the classes and dates give, newest or oldest first. If the ordinary shares leave a claim short, its boats have no surplus, and no ordinary share for a lower rank.
-- Each transfer goes from the creditor who stepped behind in its agreement to the one that it stepped behind, on a boat that the agreement covers. The transfers are the whole difference between a payout and its ordinary share, and no claim is handed more than its ordinary shares left it short.
-- An agreement is carried out on each boat that it covers, unless it's in a ring of agreements there. That is, the creditor who stepped behind hands over as much as its ordinary share, to this creditor or to others that it let ahead, or else the other's claims on that boat have been handed all that their ordinary shares left them short. That it also passes on what it was handed is only tested.
-- The agreements listed as idle are exactly those with no transfer.
+- Each transfer on a boat goes from the creditor who stepped behind in its agreement to the one that it stepped behind, on a boat that the agreement covers. The transfers are the whole difference between a payout and its ordinary share, and no claim is handed more than its ordinary shares and ordinary dividend left it short.
+- An agreement is carried out on each boat that it covers, unless it's in a ring of agreements there. That is, the creditor who stepped behind hands over as much as its ordinary share, to this creditor or to others that it let ahead, or else the other's claims on that boat have been handed all that their ordinary shares and ordinary dividends left them short. That it also passes on what it was handed is only tested.
+- The agreements listed as idle are exactly those with no transfer, on a boat or in the pool.
 - A circle's members have their true ordinary shares and payouts, and are said to have signed just if they did. Finding the circles is only tested.
+
+A settlement has a pool just if its estate asks for one. These are proved of every pool (src/pool_guarantees.stet):
+
+- Its costs, dividends and return equal the boats' surpluses, to the cent.
+- Nothing is returned to the owner while any claim or cost is unpaid.
+- The costs that the prices left unpaid are paid in full, or else take the whole pool. None is overpaid.
+- Each claim that its ordinary shares left short has one dividend, and no other claim has any. Its rank is its usual one, or 1 under `pro_rata`. If its ordinary dividend leaves it short, there's none for a lower rank.
+- Each transfer is between the parties to an agreement that lists no boats. The transfers are the whole difference between a payment and the ordinary dividend, and no claim is handed more than it's still short after the boats' transfers.
+- An agreement that lists no boats is carried out in the pool, in the same sense as on a boat, unless it's in a ring there.
+- A circle's members have their true ordinary dividends and payments, and are said to have signed just if they signed any agreement.
 
 The totals for the "To pay" list are proved to leave out no creditor, and to be the sums of what each one's claims are paid. Printing them is only tested.
 
@@ -85,12 +119,12 @@ These are **checked on every call**, and would end it with a panic: that the agr
 
 These are **only tested**, on examples and on random estates:
 
-- How equals share, how a claim draws on several boats, who gets the odd cents, who is in which line, and in what order money is handed over. Every payout and transfer is compared with a plain version (src/model.tests).
-- That a boat with no circle pays in the straight order that its ranking and agreements leave (src/straight_order.tests).
-- That if a creditor that has stepped behind nobody steps behind one that has signed nothing else, no other creditor's payout changes (src/side_agreements.tests).
-- That every ring of agreements is canceled, and every circle is found, with true links and the right agreements named. They're compared with a search of every pair.
+- How equals share, how costs share a pool that's too small, how a claim draws on several boats, who gets the odd cents, who is in which line, and in what order money is handed over. Every payout, dividend and transfer, and the order of the dividends, is compared with a plain version (src/model.tests).
+- That a boat or a pool with no circle pays in the straight order that its ranking and agreements leave (src/straight_order.tests).
+- That if a creditor that has stepped behind nobody steps behind one that has signed nothing else, no other creditor's payout or dividend changes (src/side_agreements.tests).
+- That every ring of agreements is canceled, and every circle is found, on the boats and in the pool, with true links and the right agreements named. They're compared with a search of every pair.
 - Which differences between creditors' names are refused, and which two claims the message names (src/spellings.tests).
 - That the report shows the settlement's figures and sentences.
 - That a valid estate is settled without a panic or a hang.
 
-Reading and writing JSON, the messages and the exit codes are tested on examples. A script settles 50,000 claims on 500 boats, which takes about a second, and a chain and a ring of 20,000 agreements. Some of the estates under Limits are much slower. Another script uses the library from a new project.
+Reading and writing JSON, the messages and the exit codes are tested on examples. A script settles 50,000 claims on 500 boats, with and without a pool, which takes about a second, and a chain and a ring of 20,000 agreements. Some of the estates under Limits are much slower. Another script uses the library from a new project.

@@ -41,7 +41,8 @@ pub type Problem = estate.Problem
 // Reads an estate from JSON, and refuses any unknown field.
 pub fn read_estate(source: [u8]) -> Estate fails json.Error { estate.read_estate(source) }
 
-// Divides the price of every boat, or fails with the first mistake that it finds in the estate.
+// Divides the price of every boat and any pool, or fails with the first mistake that it finds in
+// the estate.
 pub fn settle(given: Estate) -> Settlement fails Problem { settlement.settle(given) }
 
 // Writes a settlement for people to read.

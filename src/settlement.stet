@@ -49,7 +49,8 @@ pub Settlement is Json
 // Money that a claim is paid in another part of the settlement: in the pool, or on the boats.
 pub data Credit { claim_id: Text, amount: Money }
 
-// Divides the price of every boat, or fails with the first mistake that it finds in the estate.
+// Divides the price of every boat and any pool, or fails with the first mistake that it finds in
+// the estate.
 pub fn settle(estate: Estate) -> Settlement {
   claim succeeds == is_valid(estate)
   claim if succeeds { accounts_for_every_cent(estate, result) }

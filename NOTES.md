@@ -2,7 +2,8 @@
 
 ## Open questions about the spec
 
-There are none.
+1. **Who gets what the second division leaves?** The ticket for `minimum_dividend` gives a passed-over claim 0.00. If the other short claims are then paid in full, the rest would go to the owner while that claim is unpaid, against rule 12. So the rest goes to the passed-over claims, even in amounts under the minimum. With a minimum of 25, a `pro_rata` pool of 1,000 pays a bank's 990 in full, and 10.00 on a guest's 20. Should that money be held back instead?
+2. **Is rule 9's exception acceptable?** A `by_rank` pool of 1,000 with a minimum of 25 pays a bank 500, passes over a guest's 20, and pays a yard the other 500. If the bank steps behind the guest, it hands over 20 (rule 7), and the yard still keeps 500 (rule 3), though it comes after the bank. Rules 3, 7 and 9 can't all hold there, unless the guest isn't passed over even with no agreement. So the bank pays, as the ticket has it, and no circle is reported.
 
 ## Rules that must always hold
 
@@ -14,11 +15,13 @@ There are none.
 6. Every circle of priorities is reported, on a boat or in the pool, with how it was settled.
 7. Unless it's canceled in a ring, an agreement is carried out: the creditor who stepped behind keeps nothing on that boat, or in the pool, while the other is still short. The other's ordinary dividend counts as paid, and what it has itself handed over doesn't count as short.
 8. The "To pay" list has each creditor once, with the sum of its payouts and dividends.
-9. If the ranking and the agreements leave a straight order on a boat or in the pool, no claim there loses money while one that comes after it keeps any.
+9. If the ranking and the agreements leave a straight order on a boat or in the pool, no claim there loses money while one that comes after it keeps any. The one exception is a claim that hands money, in the pool, to one that was passed over for a lower rank (question 2).
 10. If a creditor that has stepped behind nobody steps behind one that has signed nothing else, only those two creditors' payouts and dividends change.
 11. An estate is never settled if two claims' creditors aren't identical, but differ only in case, in whitespace at the ends or between words, or in how an accent was typed.
 12. With a pool, nothing is returned to the owner while any claim or cost is unpaid.
 13. The pool's costs, dividends and return equal the boats' surpluses, to the cent.
+14. A minimum dividend changes no boat's ordinary shares or surplus, and no costs that a boat or the pool pays.
+15. With no `minimum_dividend`, neither the report nor the JSON has any trace of one.
 
 ## Other rules
 
@@ -48,7 +51,7 @@ There are none.
 - Ids, and the names of boats and classes, are compared exactly.
 - Creditors' names are compared by Unicode's usual rules for case and whitespace. So "Großwerft" clashes with "GROSSWERFT" and "Grosswerft". But the Turkish "Işık" and "IŞIK" are two creditors, and so are names that differ by an invisible character that isn't whitespace.
 - For a creditor spelled two ways, the message names the first listed claim that clashes with an earlier one, and the first one that it clashes with. It's looked for after every other mistake.
-- The whole estate is refused for an unknown field, class, boat or party, a `pool` other than `by_rank` or `pro_rata` (even `null`), a blank or repeated name or id, a claim that names a boat twice or lacks a date that it needs, an empty list of boats in a claim or an agreement, a creditor who steps behind itself or is spelled two ways (rule 11), or prices that add up to more than 92,233,720,368,547,758.07.
+- The whole estate is refused for an unknown field, class, boat or party, a `pool` other than `by_rank` or `pro_rata` (even `null`), a `minimum_dividend` that isn't an amount (even `null`) or has no `pool` (even 0), a blank or repeated name or id, a claim that names a boat twice or lacks a date that it needs, an empty list of boats in a claim or an agreement, a creditor who steps behind itself or is spelled two ways (rule 11), or prices that add up to more than 92,233,720,368,547,758.07.
 
 ### With a pool
 
@@ -59,3 +62,10 @@ There are none.
 - The pool has its own lines, rings and circles, which change nothing on the boats. An agreement is idle only if it moved money neither on a boat nor in the pool.
 - The pool's costs list only the boats whose price left some unpaid, in the estate's order. `unpaid` is what the price left, before the pool paid any.
 - The pool's transfers and circles have a boat's fields, apart from `boat`.
+
+### With a minimum dividend
+
+- A short claim is passed over if its ordinary dividend with no minimum would be less than the minimum, even if that's nothing or its whole shortfall. Each claim is judged by itself, and only once.
+- The pool is then divided again among the other short claims. The passed-over claims get nothing, unless all the others are paid in full. Then they share the rest by the usual rules (question 1).
+- A passed-over claim is still short, keeps its rank and its row, and can be handed money on a boat or in the pool. Whatever an agreement leaves a claim is paid, however little.
+- `passed_over` lists the passed-over claims whose ordinary dividend is less than it would be with no minimum. So one that gets some of the rest is listed, unless it gets as much as it would have.

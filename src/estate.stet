@@ -12,7 +12,8 @@ pub data Estate {
   boats: List<Boat>,
   claims: List<Claim>,
   agreements: List<Agreement> = [],
-  pool: PoolRule? = none,  // With none, each boat's surplus goes back to the owner.
+  pool: PoolRule? = none,           // With none, each boat's surplus goes back to the owner.
+  minimum_dividend: Money? = none,  // The pool passes over a claim that would get less.
 }
 
 // How the short claims rank in the pool of the boats' surpluses: as usual, or all equally.
@@ -49,8 +50,8 @@ pub fn Agreement.covers(self, boat: Str) -> Bool {
   if @boats is some(names) { names.any(name => name == boat) } else { true }
 }
 
-// A pool of null is refused like any other wrong value. A claim's or an agreement's null is still
-// none.
+// A pool or a minimum of null is refused like any other wrong value. A claim's or an agreement's
+// null is still none.
 pub Estate is Json { null_is_none = false }
 
 // A mistake in an estate, which the administrator has to correct before anything is paid.
@@ -67,6 +68,7 @@ pub type Problem =
   | unknown_covered_boat(agreement: Text, boat: Text)
   | behind_itself(agreement: Text)
   | prices_too_large
+  | minimum_without_pool
   | spelled_two_ways(first_id: Text, first: Text, second_id: Text, second: Text)
 
 pub Problem is Shown {
@@ -84,6 +86,7 @@ pub Problem is Shown {
       :unknown_covered_boat(id, boat) => "agreement \"{id}\": there's no boat named \"{boat}\""
       :behind_itself(id) => "agreement \"{id}\": a creditor can't step behind itself"
       :prices_too_large => "the prices add up to more than {Amount.units(Int.max_value())}"
+      :minimum_without_pool => "there's a \"minimum_dividend\", but no \"pool\""
       :spelled_two_ways(first_id, first, second_id, second) =>
         "claims \"{first_id}\" and \"{second_id}\" spell a creditor in two ways, "
           + "\"{first}\" and \"{second}\" (check the capitals, spaces and accents)"

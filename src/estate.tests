@@ -54,6 +54,7 @@ test message {
   :unknown_covered_boat("d", "A") => `agreement "d": there's no boat named "A"`
   :behind_itself("d")             => `agreement "d": a creditor can't step behind itself`
   :prices_too_large               => "the prices add up to more than 92233720368547758.07"
+  :minimum_without_pool           => `there's a "minimum_dividend", but no "pool"`
 }
 
 fn with_claim(fields: Str) -> Text {
@@ -93,6 +94,24 @@ test "a pool is by rank or pro rata, and any other value is refused" {
 
   wrong = each(`"yes"`, `""`, `"BY_RANK"`, `"oldest_first"`, "true", "0", "null", "[]")
   expect read_estate(with_pool(wrong)) fails json.Error { path: "pool", .. }
+}
+
+test "a minimum dividend is read, or refused, like any other amount" {
+  expect read_estate(with_pool(`"by_rank"`)).minimum_dividend is none
+
+  value =
+    each("0", "25", "10.01", "1e2", `"25"`, "-1", "0.001", "92233720368547758.08", "null", "[]")
+  as_costs = read_estate(with_boat(`{"name": "A", "price": 1, "costs": ` + value + "}")) catch _ {
+    expect read_estate(with_pool(`"by_rank", "minimum_dividend": ` + value)) fails json.Error {
+      path: "minimum_dividend",
+      ..,
+    }
+
+    return
+  }
+
+  expect read_estate(with_pool(`"by_rank", "minimum_dividend": ` + value)).minimum_dividend
+    == as_costs.boats[0].costs
 }
 
 test "a claim's date and an agreement's boats may be null" {

@@ -6,6 +6,7 @@ pub spec fn is_valid(estate: Estate) -> Bool {
   estate.boats.sum(boat => boat.price.units) <= Int.max_value()
     and ranking.can_be_ranked(estate.classes, estate.boats, estate.claims)
     and promises.has_valid_agreements(estate)
+    and (estate.minimum_dividend is none or estate.pool is not none)
     and spellings.has_no_clash(estate.claims)
 }
 

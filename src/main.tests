@@ -122,6 +122,39 @@ test "a pool of \"yes\" is refused, and no report is printed" with scenarios {
   })
 }
 
+// `fields` are the estate's first, each with a comma after it.
+fn with_small_guest(fields: Str) -> Text {
+  "\{{fields}" + `
+    "classes": [{"name": "1"}, {"name": "2"}, {"name": "3"}],
+    "boats": [{"name": "A", "price": 0}, {"name": "C", "price": 1000}],
+    "claims": [
+      {"id": "bank", "creditor": "Bank", "class": "1", "amount": 6000, "boats": ["A"]},
+      {"id": "yard", "creditor": "Yard", "class": "2", "amount": 3900, "boats": ["A"]},
+      {"id": "guest", "creditor": "Guest", "class": "3", "amount": 100, "boats": ["A"]}
+    ]}
+    `
+}
+
+test "a minimum dividend with no pool is refused, even if it's 0" with scenarios {
+  source = with_small_guest("\"minimum_dividend\": {each(25, 0)},")
+  with_tool(() => {
+    expect run_command(each("", "--json"), input: source) == CommandResult {
+      exit_code: 1,
+      stderr: "yacht-claims: there's a \"minimum_dividend\", but no \"pool\"\n",
+    }
+  })
+}
+
+test "a minimum dividend that isn't an amount is refused" with scenarios {
+  value = each("-1", "0.001", `"some"`)
+  source = with_small_guest("\"pool\": \"pro_rata\", \"minimum_dividend\": {value},")
+  with_tool(() => {
+    ran = run_command(each("", "--json"), input: source)
+    expect ran.exit_code == 1 and ran.stdout == ""
+    expect ran.stderr.starts_with(`yacht-claims: "minimum_dividend": `)
+  })
+}
+
 const stray_space = `
   {
     "classes": [{"name": "mortgage"}, {"name": "loans"}],

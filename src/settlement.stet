@@ -123,6 +123,7 @@ pub fn settle(estate: Estate) -> Settlement {
   check_total_price(estate.boats)
   liens = ranking.ranked_liens(estate.classes, estate.boats, estate.claims)
   promises.check_agreements(estate)
+  check_minimum(estate)
   spellings.check_creditors(estate.claims)
 
   ordinary = ordinary_shares(estate.boats, estate.claims, liens)
@@ -228,6 +229,12 @@ fn totals_by_claim(credits: [Credit]) -> Map<Text, Money> {
 // No sum of payments can be more than the total price, so none overflows if this doesn't.
 fn check_total_price(boats: [Boat]) {
   if boats.sum(boat => i128(boat.price.units)) > Int.max_value() { fail Problem.prices_too_large }
+}
+
+fn check_minimum(estate: Estate) {
+  if estate.minimum_dividend is not none and estate.pool is none {
+    fail Problem.minimum_without_pool
+  }
 }
 
 fn costs_paid(boat: Boat) -> Money { min(boat.costs, boat.price) }

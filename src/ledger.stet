@@ -47,6 +47,11 @@ pub fn Ledger.allow_for(edit self, paid_elsewhere: [Money]) {
   @room = List.filled_by(@room.size, debt => @room[debt] - paid_elsewhere[debt])
 }
 
+// Gives each share the rank of the lien at its position, and moves no money.
+pub fn Ledger.set_ranks(edit self, liens: [Lien]) {
+  for at, lien in liens { @shares[at].lien.rank = lien.rank }
+}
+
 // Pays along routes of equal rank until each one's fund is empty or its claim has no more room, and
 // returns the payments. No route is paid more than once.
 //

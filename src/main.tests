@@ -188,3 +188,12 @@ test "damaged input is settled or refused, and never panics" (position: u16, new
   if new_byte is some(byte) { input[index] = byte } else { input.truncate(index) }
   _ = settlement_text(input, false) catch _ { "" }
 }
+
+test "with a minimum, the JSON's pool has it and the list, even if that's empty" {
+  (minimum, ending) = each(
+    ("25", `"returned":0.00,"minimum_dividend":25.00,"passed_over":["guest"]}}`),
+    ("0", `"returned":0.00,"minimum_dividend":0.00,"passed_over":[]}}`),
+  )
+  source = with_small_guest("\"pool\": \"pro_rata\", \"minimum_dividend\": {minimum},")
+  expect settlement_text(source, true).words().list().join("").ends_with(ending)
+}

@@ -9,6 +9,10 @@ pub data Pool {
   transfers: List<PoolTransfer>,  // In the order they were made.
   circles: List<PoolCircle>,
   returned: Money,  // What goes back to the owner.
+  minimum_dividend: Money? = none,
+  // The passed-over claims that have a smaller ordinary dividend than with no minimum, in the order
+  // of `dividends`. It's none if there's no minimum.
+  passed_over: List<Text>? = none,
 }
 
 // `unpaid` is what the boat's price left, and `paid` is the part of that which the pool pays.
@@ -47,6 +51,7 @@ data OrdinaryPool {
   claims: List<Claim>,
   liens: List<Lien>,
   books: Ledger,
+  passed_over: List<Text>? = none,
 }
 
 // A claim against the pool for a shortfall, and its rank there.
@@ -88,7 +93,7 @@ fn add_pool(estate: Estate, on_boats: Settlement, start: OrdinaryPool) -> Settle
 
   in_pool = carry_out_agreements(pooled, start.liens, start.books, handed)
 
-  pool = pool_account(start, in_pool)
+  pool = pool_account(start, in_pool, estate.minimum_dividend)
   prove pool.shows(pooled, in_pool)
   prove lists_the_short_claims(estate, on_boats, pool)
   proof pool_adds_up(pool, pooled, in_pool)
@@ -209,6 +214,27 @@ fn shortfalls(rule: PoolRule, claims: [Claim], liens: [Lien], ordinary: Ledger) 
   everyone.filter(each => each.debt.amount > 0).sorted_by(each => each.rank)
 }
 
+// Divides the pool again, with the claims that got less than the minimum after all the others. So
+// they get only what would otherwise go back to the owner while they're unpaid.
+fn with_minimum(take first: OrdinaryPool, minimum_dividend: Money?) -> OrdinaryPool {
+  minimum = minimum_dividend else return first
+
+  lowest = first.liens.map(lien => lien.rank).max() else 0
+  in_turn = first.books.shares.map(share => if share.held < minimum {
+    Lien { ..share.lien, rank: lowest + 1 + share.lien.rank }
+  } else {
+    share.lien
+  })
+
+  var books = ordinary_shares([first.boat], first.claims, in_turn)
+  books.set_ranks(first.liens)  // The agreements go by the usual ranks.
+
+  passed_over = first.liens
+    .filter(lien => books.shares[lien.debt].held < first.books.shares[lien.debt].held < minimum)
+    .map(lien => Text(first.claims[lien.debt].id))
+  OrdinaryPool { ..first, books, passed_over }
+}
+
 fn ordinary_dividends(start: OrdinaryPool) -> List<Credit> {
   proved require start.is_one_boat()
   claim result == start.credits()
@@ -219,7 +245,7 @@ fn ordinary_dividends(start: OrdinaryPool) -> List<Credit> {
   })
 }
 
-fn pool_account(start: OrdinaryPool, in_pool: Settlement) -> Pool {
+fn pool_account(start: OrdinaryPool, in_pool: Settlement, minimum_dividend: Money?) -> Pool {
   Pool {
     total: start.boat.price,
     costs: start.costs,
@@ -230,6 +256,8 @@ fn pool_account(start: OrdinaryPool, in_pool: Settlement) -> Pool {
     transfers: in_pool.transfers.map(PoolTransfer.of),
     circles: in_pool.circles.map(PoolCircle.of),
     returned: in_pool.boats[0].surplus,
+    minimum_dividend,
+    passed_over: start.passed_over,
   }
 }
 

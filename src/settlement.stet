@@ -129,7 +129,8 @@ pub fn settle(estate: Estate) -> Settlement {
   ordinary = ordinary_shares(estate.boats, estate.claims, liens)
   rule = estate.pool else return carry_out_agreements(estate, liens, ordinary, [])
 
-  start = ordinary_pool(rule, estate.boats, estate.claims, liens, ordinary)
+  first = ordinary_pool(rule, estate.boats, estate.claims, liens, ordinary)
+  start = with_minimum(first, estate.minimum_dividend)
   proof credits_are_the_dividends(start, start.credits())
   on_boats = carry_out_agreements(estate, liens, ordinary, ordinary_dividends(start))
   add_pool(estate, on_boats, start)

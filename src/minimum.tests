@@ -1,0 +1,165 @@
+// The minimum dividend, on examples.
+import ./estate { Amount, Estate, Money, PoolRule }
+import ./samples { agreement, boat, debt, pool_of, pooled_in_order }
+import ./settlement { PoolCost, Settlement, settle }
+
+// The claims are against A, which fetches nothing, and they rank as they're listed. C's price is
+// the pool, and the minimum is 25.
+fn pool_for(rule: PoolRule, price: Money, owed: [(Str, Money)], agreements: [Str] = []) -> Estate {
+  claims = owed.map(((id, amount)) => debt(id, id, amount))
+  Estate {
+    ..pooled_in_order(rule, [boat("A", 0), boat("C", price)], claims, agreements),
+    minimum_dividend: 25,
+  }
+}
+
+fn with_small_guest(agreements: [Str] = []) -> Estate {
+  pool_for(:pro_rata, 1_000, [("bank", 6_000), ("yard", 3_900), ("guest", 100)], agreements)
+}
+
+fn with_no_minimum(given: Estate) -> Settlement {
+  settle(Estate { ..given, minimum_dividend: none })
+}
+
+fn Settlement.ordinary(self) -> List<Amount> { pool_of(self).dividends.map(each => each.ordinary) }
+
+fn Settlement.paid(self) -> List<Amount> { @claims.map(account => account.paid) }
+
+fn Settlement.passed_over(self) -> List<Text> {
+  pool_of(self).passed_over else panic("the estate has a minimum")
+}
+
+test "a claim that would get less than the minimum is passed over, and the others share its part" {
+  minimum = each<Money>(25, 10.01)
+  result = settle(Estate { ..with_small_guest(), minimum_dividend: minimum })
+  expect result.ordinary() == [606.06, 393.94, 0] and result.paid() == [606.06, 393.94, 0]
+  expect result.passed_over() == ["guest"] and pool_of(result).minimum_dividend == minimum
+
+  without = with_no_minimum(with_small_guest())
+  expect without.paid() == [600, 390, 10]
+  expect pool_of(without).passed_over is none and pool_of(without).minimum_dividend is none
+}
+
+test "exactly the minimum is enough" {
+  result = settle(Estate { ..with_small_guest(), minimum_dividend: each<Money>(10, 0) })
+  expect result.paid() == [600, 390, 10] and result.passed_over() == []
+}
+
+test "a claim that would be paid in full is passed over, and one that had nothing isn't listed" {
+  result = settle(pool_for(:by_rank, 1_000, [("crew", 20), ("bank", 5_000), ("yard", 1_000)]))
+  expect result.paid() == [0, 1_000, 0] and result.passed_over() == ["crew"]
+  expect pool_of(result).dividends.map(each => each.rank) == [1, 2, 3]
+}
+
+test "a claim that had nothing is passed over too, so it can't take a higher one's dividend" {
+  result = settle(pool_for(:by_rank, 520, [("crew", 20), ("bank", 500), ("yard", 1_000)]))
+  expect result.paid() == [20, 500, 0] and result.passed_over() == []
+}
+
+test "each claim is judged by itself, and only by the first division" {
+  given = pool_for(:pro_rata, 100, [("bank", 560), ("guest/1", 240), ("guest/2", 200)])
+  expect with_no_minimum(given).paid() == [56, 24, 20]
+  expect settle(given).paid() == [100, 0, 0]
+  expect settle(given).passed_over() == ["guest/1", "guest/2"]
+}
+
+test "the minimum doesn't apply to a boat's shares, or to costs" {
+  var given =
+    pool_for(:pro_rata, 1_015, [("bank", 6_000), ("yard", 3_900), ("guest", 100), ("crew", 10)])
+  given.boats[0].costs = 5
+  given.claims[3].boats = ["C"]
+  result = settle(given)
+  expect pool_of(result).total == 1_005
+  expect pool_of(result).costs == [PoolCost { boat: "A", unpaid: 5, paid: 5 }]
+  expect result.ordinary() == [606.06, 393.94, 0] and result.paid() == [606.06, 393.94, 0, 10]
+  expect result.passed_over() == ["guest"]
+}
+
+test "a claim that was passed over can be handed money in the pool" {
+  result = settle(with_small_guest(["bank behind guest"]))
+  expect result.ordinary() == [606.06, 393.94, 0] and result.paid() == [506.06, 393.94, 100]
+  expect pool_of(result).transfers.map(moved => moved.amount) == [100]
+  expect result.passed_over() == ["guest"]
+}
+
+test "a claim that was passed over has nothing to hand over" {
+  result = settle(with_small_guest(["guest behind bank"]))
+  expect result.paid() == [606.06, 393.94, 0] and result.idle_agreements == ["guest behind bank"]
+}
+
+test "whatever an agreement leaves a claim is paid, however little" {
+  result = settle(
+    pool_for(:pro_rata, 500, [("bank", 420), ("yard", 180), ("fund", 400)], ["bank behind fund"])
+  )
+  expect result.ordinary() == [210, 90, 200] and result.paid() == [10, 90, 400]
+  expect result.passed_over() == []
+}
+
+test "a claim that was passed over is handed more on its boat" {
+  var given = pool_for(
+    :pro_rata,
+    400,
+    [("bank", 500), ("yard", 3_900), ("guest", 100)],
+    ["bank behind guest"],
+  )
+  given.boats[0].price = 500
+  result = settle(given)
+  expect result.ordinary() == [400, 0] and result.passed_over() == ["guest"]
+  expect result.transfers.map(moved => moved.amount) == [100] and result.paid() == [400, 400, 100]
+  expect with_no_minimum(given).transfers.map(moved => moved.amount) == [90]
+}
+
+test "a claim that was passed over keeps its rank when money is handed over" {
+  result = settle(
+    pool_for(
+      :by_rank,
+      1_000,
+      [("crew", 20), ("dock", 950), ("bank", 5_000), ("fund", 90)],
+      ["bank behind crew", "bank behind fund"],
+    )
+  )
+  expect result.ordinary() == [0, 950, 50, 0] and result.paid() == [20, 950, 0, 30]
+}
+
+// This keeps rule 12 of NOTES.md.
+test "what the others don't need goes to the passed-over claims, and not to the owner" {
+  result = settle(pool_for(:pro_rata, 1_000, [("bank", 990), ("guest", 20)]))
+  expect result.paid() == [990, 10] and pool_of(result).returned == 0
+  expect result.passed_over() == ["guest"]
+}
+
+test "a pool that can pay everyone does, whatever the minimum" {
+  given = pool_for(each(PoolRule.all), 1_000, [("bank", 900), ("guest", 20)])
+  result =
+    settle(Estate { ..given, minimum_dividend: each<Money>(25, Money.units(Int.max_value())) })
+  expect result.paid() == [900, 20] and pool_of(result).returned == 80
+  expect result.passed_over() == []
+}
+
+test "the passed-over claims share the rest by the usual rules" {
+  owed: List<(Str, Money)> = [("crew", 10), ("cook", 20), ("bank", 985)]
+  by_rank = settle(pool_for(:by_rank, 1_000, owed))
+  expect by_rank.paid() == [10, 5, 985] and by_rank.passed_over() == ["cook"]
+
+  equally = settle(pool_for(:pro_rata, 1_000, owed))
+  expect equally.paid() == [5, 10, 985] and equally.passed_over() == ["crew", "cook"]
+}
+
+test "if every claim is passed over, they get what they would with no minimum" {
+  result = settle(pool_for(:pro_rata, 30, [("bank", 200), ("guest", 100)]))
+  expect result.paid() == [20, 10] and result.passed_over() == []
+}
+
+test "a minimum is no trouble with no short claims" {
+  result = settle(pool_for(each(PoolRule.all), 30, []))
+  expect pool_of(result).returned == 30 and result.passed_over() == []
+}
+
+// This is the exception to rule 9 of NOTES.md.
+test "a lower rank keeps a passed-over claim's dividend, even if another has to make that good" {
+  given = pool_for(:by_rank, 1_000, [("bank", 500), ("guest", 20), ("yard", 1_000)])
+  expect settle(given).paid() == [500, 0, 500]
+
+  result = settle(Estate { ..given, agreements: [agreement("bank behind guest")] })
+  expect result.paid() == [480, 20, 500] and pool_of(result).circles == []
+}

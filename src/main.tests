@@ -197,3 +197,18 @@ test "with a minimum, the JSON's pool has it and the list, even if that's empty"
   source = with_small_guest("\"pool\": \"pro_rata\", \"minimum_dividend\": {minimum},")
   expect settlement_text(source, true).words().list().join("").ends_with(ending)
 }
+
+fn report_with_minimum(minimum: Str, guest: Str = "guest") -> Text {
+  source = with_small_guest("\"pool\": \"pro_rata\", \"minimum_dividend\": {minimum},")
+  settlement_text(source.replace("guest", guest), false)
+}
+
+test "the report says who was passed over, and has no such line if nobody was" {
+  expect report_with_minimum("25").lines().has("  Passed over as less than 25.00: guest.")
+  expect report_with_minimum(each("10", "0"))
+    == settlement_text(with_small_guest(`"pool": "pro_rata",`), false)
+}
+
+test "the id of a claim that was passed over can't forge a line" {
+  expect report_with_minimum("25", `guest\n`).lines().size == report_with_minimum("25").lines().size
+}

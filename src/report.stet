@@ -84,8 +84,15 @@ fn pool_section(pool: Pool) -> Text {
 
   rows.push(["", "Returned to the owner", "", "", "", figure(pool.returned)])
 
-  line("Pool of {figure(pool.total)}")
-    + indented(unicode.format_table(rows, [:right, :left, :left, :right, :right, :right]))
+  var text = line("Pool of {figure(pool.total)}")
+  text += indented(unicode.format_table(rows, [:right, :left, :left, :right, :right, :right]))
+  if pool.minimum_dividend is some(minimum)
+      and pool.passed_over is some(ids)
+      and not ids.is_empty() {
+    text += line("  Passed over as less than {figure(minimum)}: {ids.join(", ")}.")
+  }
+
+  text
 }
 
 fn transfers_section(transfers: [PoolTransfer]) -> Text {

@@ -43,6 +43,27 @@ test "agreements that are canceled in the pool are reported there" {
     """)
 }
 
+test "the claims that were passed over are named directly under the pool's table" {
+  given = pooled_in_order(
+    :pro_rata,
+    [boat("A", 0), boat("C", 10_000)],
+    [debt("bank", "1", 56_000), debt("guest-1", "2", 24_000), debt("guest-2", "3", 20_000)],
+    ["bank behind guest-2"],
+  )
+
+  expect text_report(settlement.settle(Estate { ..given, minimum_dividend: 2_500 })).contains("""
+    Pool of 10,000.00
+      Rank  Claim                  Creditor      Short   Ordinary       Paid
+         1  bank                   bank      56,000.00  10,000.00       0.00
+         1  guest-1                guest-1   24,000.00       0.00       0.00
+         1  guest-2                guest-2   20,000.00       0.00  10,000.00
+            Returned to the owner                                       0.00
+      Passed over as less than 2,500.00: guest-1, guest-2.
+
+      Under bank behind guest-2, bank hands 10,000.00 to guest-2.
+    """)
+}
+
 test "a circle through equal claims and contradicting agreements" {
   settled = settlement.settle(Estate {
     classes: usual_classes(),

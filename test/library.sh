@@ -32,6 +32,13 @@ fn main() {
   pool: Pool = yacht_claims.settle(given).pool else panic("it has a pool")
   Console.print("{pool.returned}")
 
+  var short = Estate { ..given, minimum_dividend: 25 }
+  short.boats.push(Boat { name: "B", price: 0 })
+  short.claims.push(Claim { id: "x", creditor: "Cy", class: "wages", amount: 90, boats: ["B"] })
+  short.claims.push(Claim { id: "y", creditor: "Di", class: "wages", amount: 10, boats: ["B"] })
+  divided = yacht_claims.settle(short).pool else panic("it has a pool")
+  Console.print("{divided.minimum_dividend else 0} {(divided.passed_over else []).join(" ")}")
+
   given.agreements.push(Agreement { id: "deed", creditor: "Ann", behind: "Bob" })
   _ = yacht_claims.settle(given) catch e {
     if e is :unknown_party(_, name) { Console.print("{name}: {e}") }
@@ -44,6 +51,7 @@ stet run > printed
 cat "$project/examples/fleet.txt" "$project/examples/fleet.settled.json" - > expected <<'END'
 50.00
 30.00
+25.00 y
 Bob: agreement "deed": "Bob" has no claim
 END
 diff expected printed

@@ -320,6 +320,19 @@ fn pay_from(edit left: Int, owed: [Int]) -> List<Int> {
   paid
 }
 
+// Pays the shortfalls of these claims by rank, and returns what every claim gets.
+fn divide_pool(edit left: Int, among: [Int], needs: [Int], rank_of: [Int]) -> List<Int> {
+  var dividends = List.filled(needs.size, 0)
+  for rank in 1..=needs.size {
+    equals = among.filter(debt => rank_of[debt] == rank)
+    for at, cents in pay_from(edit left, equals.map(debt => needs[debt])) {
+      dividends[equals[at]] = cents
+    }
+  }
+
+  dividends
+}
+
 test "with a pool, every cost, dividend, payout and transfer is the plain version's" (seed: u64) {
   for_pooled_estates(seed, (given, result) => {
     (pool, boat) = (pool_of(result), given.boats.size)
@@ -336,15 +349,24 @@ test "with a pool, every cost, dividend, payout and transfer is the plain versio
 
     short = positions(given.claims.size).filter(debt => shares.needs[debt] > 0)
     rank_of = if given.pool == :by_rank { ranks(given) } else { List.filled(given.claims.size, 1) }
+    var all_of_it = left
+    first = divide_pool(edit all_of_it, short, shares.needs, rank_of)
+    passed =
+      short.filter(debt => given.minimum_dividend is some(least) and first[debt] < least.units)
+    second =
+      divide_pool(edit left, short.filter(debt => not passed.has(debt)), shares.needs, rank_of)
+    rest = divide_pool(edit left, passed, shares.needs, rank_of)
+
     var ordinary = copy shares
-    for rank in 1..=given.claims.size {
-      equals = short.filter(debt => rank_of[debt] == rank)
-      for at, cents in pay_from(edit left, equals.map(debt => shares.needs[debt])) {
-        ordinary.pay(Tap { pot: Pot { boat, holder: none }, debt: equals[at] }, cents)
-      }
+    for debt in short {
+      ordinary.pay(Tap { pot: Pot { boat, holder: none }, debt }, second[debt] + rest[debt])
     }
 
     expect pool.returned.units == left
+    expect pool.minimum_dividend == given.minimum_dividend
+    losers = passed.filter(debt => rest[debt] < first[debt]).sorted_by(debt => rank_of[debt])
+    expect pool.passed_over
+      == given.minimum_dividend.map(_ => losers.map(debt => Text(given.claims[debt].id)))
 
     var model = copy ordinary
     site = Site {

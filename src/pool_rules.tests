@@ -3,7 +3,7 @@
 // boats'.
 import random
 import ./estate { Estate }
-import ./random_estates { for_pooled_estates, random_pooled_estate }
+import ./random_estates { for_pooled_estates, random_pooled_estate, with_random_minimum }
 import ./samples { pool_of }
 import ./settlement { settle }
 
@@ -51,11 +51,21 @@ test "a creditor who signed nothing gets what it would with no agreements" (seed
 
 test "a pool changes no boat's account, ordinary shares or circles' links" (seed: u64) {
   for_pooled_estates(seed, (given, result) => {
-    without = settle(Estate { ..given, pool: none })
+    without = settle(Estate { ..given, pool: none, minimum_dividend: none })
     expect result.boats == without.boats
     expect result.payouts.map(each => each.ordinary) == without.payouts.map(each => each.ordinary)
     expect result.circles.map(each => (each.boat, each.links, each.canceled))
       == without.circles.map(each => (each.boat, each.links, each.canceled))
+  })
+}
+
+test "a minimum changes no boat's ordinary shares or surplus, no costs and no return" (seed: u64) {
+  for_pooled_estates(seed, (given, result) => {
+    without = settle(Estate { ..given, minimum_dividend: none })
+    expect result.boats == without.boats
+    expect result.payouts.map(each => each.ordinary) == without.payouts.map(each => each.ordinary)
+    expect pool_of(result).costs == pool_of(without).costs
+    expect pool_of(result).returned == pool_of(without).returned
   })
 }
 
@@ -78,4 +88,19 @@ test "the random pools often pay costs, dividends and the owner, and have transf
   expect pools.count(pool => pool.returned > 0 and pool.dividends != []) > 50
   expect pools.count(pool => pool.circles.any(circle => circle.canceled != [])) > 10
   expect results.count(result => result.transfers != [] and pool_of(result).transfers != []) > 10
+}
+
+test "the random minimums often pass over claims, which may get the rest or be handed money" {
+  var rng = random.new(1)
+  pools = List.filled_by(500, _ => {
+    given = random_pooled_estate(edit rng)
+    pool_of(settle(with_random_minimum(edit rng, given)))
+  })
+
+  passed = pools.flat_map(
+    pool => pool.dividends.filter(each => (pool.passed_over else []).has(each.claim_id))
+  )
+  expect passed.count(each => each.ordinary == 0) > 50
+  expect passed.count(each => each.ordinary > 0) > 10
+  expect passed.count(each => each.paid > each.ordinary) > 5
 }

@@ -83,12 +83,27 @@ pub fn random_pooled_estate(edit rng: random.Rng, most: Limits = Limits {}) -> E
   given
 }
 
+// The minimum is one of the ordinary dividends, a cent more, or any amount up to that.
+pub fn with_random_minimum(edit rng: random.Rng, given: Estate) -> Estate {
+  dividends =
+    pool_of(settle(given)).dividends.map(each => each.ordinary.units).filter(cents => cents > 0)
+  near = rng.choice(dividends) else 0
+  Estate {
+    ..given,
+    minimum_dividend: Money.units([near, near + 1, rng.below(near + 2)][rng.below(3)]),
+  }
+}
+
+// Tries each estate with no minimum dividend, and then with one.
 pub fn for_pooled_estates(seed: u64, check: fn(Estate, Settlement)) {
   var rng = random.new(seed)
   for most in [Limits {}, Limits { creditors: 12, claims: 18, agreements: 14 }] {
     for _ in 0..10 {
       given = random_pooled_estate(edit rng, most)
       check(given, settle(given))
+
+      with_minimum = with_random_minimum(edit rng, given)
+      check(with_minimum, settle(with_minimum))
     }
   }
 }
@@ -122,6 +137,7 @@ pub fn for_pools_as_boats(seed: u64, check: fn(Estate, Settlement)) {
           members: each.members,
         }),
         idle_agreements: [],
+        pool,
       },
     )
   })

@@ -209,6 +209,11 @@ fn rest_of_lines(report: Str, start: Str) -> List<Text> {
 
 fn ids_in(list: Text) -> List<Text> { list.split_text(", ").map(id => Text(id)) }
 
+fn passed_over_rows(pool: Pool) -> List<Text> {
+  (some(minimum), some(ids)) = (pool.minimum_dividend, pool.passed_over) else return []
+  if ids == [] { [] } else { ["Passed over as less than {minimum}: {ids.join(" ")}."] }
+}
+
 test "the pool's section has its figures, and is followed by just its own transfers and circles" (
   seed: u64,
 ) {
@@ -221,6 +226,7 @@ test "the pool's section has its figures, and is followed by just its own transf
           each => "{each.rank} {each.claim_id} {each.creditor} {each.short} {each.ordinary} {each.paid}"
         )
         + ["Returned to the owner {pool.returned}"]
+        + passed_over_rows(pool)
 
     (boats, some(rest)) = report.cut_text(heading) else panic("the heading is there")
     expect rest_of_lines(boats, "  Under ").size == result.transfers.size

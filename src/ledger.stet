@@ -49,6 +49,18 @@ pub fn Ledger.allow_for(edit self, paid_elsewhere: [Money]) {
 
 // Gives each share the rank of the lien at its position, and moves no money.
 pub fn Ledger.set_ranks(edit self, liens: [Lien]) {
+  proved require liens.size == @shares.size and every at, lien in liens {
+    lien.boat == @shares[at].lien.boat and lien.debt == @shares[at].lien.debt
+  }
+
+  claim @proceeds == old @proceeds and @room == old @room
+  claim @shares.size == liens.size and every at, share in @shares {
+    share.lien == liens[at] and share.held == (old @shares)[at].held
+  }
+
+  claim every boat: Int { @cents_paid_on(boat) == (old self).cents_paid_on(boat) }
+  claim every debt: Int { @cents_held_by(debt) == (old self).cents_held_by(debt) }
+
   for at, lien in liens { @shares[at].lien.rank = lien.rank }
 }
 

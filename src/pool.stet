@@ -60,6 +60,8 @@ data Shortfall { debt: Claim, rank: Size }
 // Carries out the agreements in the pool, and adds it to the settlement of the boats.
 fn add_pool(estate: Estate, on_boats: Settlement, start: OrdinaryPool) -> Settlement {
   proved require start.is_one_boat(), start.comes_from(estate, on_boats), on_boats.pool is none
+  proved require start.pays_by_rank(),
+    (start.passed_over is none) == (estate.minimum_dividend is none)
   proved require ranking.are_distinct(estate.claims.map(debt => debt.id))
   proved require ranking.are_distinct(estate.agreements.map(deal => deal.id))
   proved require accounts_for_every_cent(estate, on_boats), pays_no_claim_twice(estate, on_boats)
@@ -126,7 +128,7 @@ fn ordinary_pool(
 ) -> OrdinaryPool {
   proved require ranking.are_distinct(claims.map(debt => debt.id)),
     ordinary.room.size == claims.size
-  claim result.is_one_boat()
+  claim result.is_one_boat() and result.pays_by_rank() and result.passed_over is none
   claim result.boat.price.units == ordinary.proceeds.sum(left => left.units)
   claim pays_costs_first(boats, result.boat.price, result.costs)
   claim every place, short in result.claims {
@@ -217,6 +219,19 @@ fn shortfalls(rule: PoolRule, claims: [Claim], liens: [Lien], ordinary: Ledger) 
 // Divides the pool again, with the claims that got less than the minimum after all the others. So
 // they get only what would otherwise go back to the owner while they're unpaid.
 fn with_minimum(take first: OrdinaryPool, minimum_dividend: Money?) -> OrdinaryPool {
+  proved require first.is_one_boat(), first.pays_by_rank(), first.passed_over is none
+  claim result.is_one_boat() and result.pays_by_rank()
+  claim result.costs == first.costs
+    and result.boat == first.boat
+    and result.claims == first.claims
+    and result.liens == first.liens
+  claim result.books.proceeds[0] == first.books.proceeds[0]
+  claim if minimum_dividend is some(least) {
+    result.passes_over(first, least)
+  } else {
+    result == first
+  }
+
   minimum = minimum_dividend else return first
 
   lowest = first.liens.map(lien => lien.rank).max() else 0
@@ -227,12 +242,35 @@ fn with_minimum(take first: OrdinaryPool, minimum_dividend: Money?) -> OrdinaryP
   })
 
   var books = ordinary_shares([first.boat], first.claims, in_turn)
+  prove every at, share in books.shares { books.cents_held_by(at) == share.held.units }
+  prove every at, share in books.shares {
+    share.held == first.claims[at].amount
+      or (books.proceeds[0] == 0 and every other, later in books.shares {
+        in_turn[other].rank <= in_turn[at].rank or later.held == 0
+      })
+  }
+
+  prove every a, lien in first.liens {
+    every b, other in first.liens {
+      (in_turn[a].rank < in_turn[b].rank) == is_paid_sooner(
+        first.cents_for(a) < minimum.units,
+        lien.rank,
+        first.cents_for(b) < minimum.units,
+        other.rank,
+      )
+    }
+  }
+
   books.set_ranks(first.liens)  // The agreements go by the usual ranks.
 
   passed_over = first.liens
     .filter(lien => books.shares[lien.debt].held < first.books.shares[lien.debt].held < minimum)
     .map(lien => Text(first.claims[lien.debt].id))
-  OrdinaryPool { ..first, books, passed_over }
+  second = OrdinaryPool { ..first, books, passed_over }
+  prove second.passes_over(old first, minimum)
+  proof returns_what_nobody_is_owed(old first)
+  proof returns_what_nobody_is_owed(second)
+  second
 }
 
 fn ordinary_dividends(start: OrdinaryPool) -> List<Credit> {

@@ -21,7 +21,7 @@ spec fn is_rank_in_pool(rule: PoolRule, liens: [Lien], debt: Int, rank: Int) -> 
   }
 }
 
-// Whether the pool's one boat has paid its claims their ordinary shares.
+// Whether the pool's one boat has shared its money among its claims.
 spec fn OrdinaryPool.is_one_boat(self) -> Bool {
   @boat.name == pool_name
     and @boat.costs.units == @costs.sum(cost => cost.paid.units)
@@ -30,7 +30,44 @@ spec fn OrdinaryPool.is_one_boat(self) -> Bool {
     and every debt in @claims { debt.boats.size == 1 and debt.boats[0] == pool_name }
     and @liens.size == @claims.size
     and every at, lien in @liens { lien.boat == 0 and lien.debt == at }
-    and are_ordinary_shares([@boat], @claims, @liens, @books)
+    and are_shares([@boat], @claims, @liens, @books)
+}
+
+// The ordinary dividend of the claim at this position.
+spec fn OrdinaryPool.cents_for(self, at: Int) -> Int { @books.shares.get(at)?.held.units else 0 }
+
+// This is `pays_dividends_by_rank`, in terms of the ledger.
+spec fn OrdinaryPool.pays_by_rank(self) -> Bool {
+  @liens.size == @claims.size and every at, short in @claims {
+    @cents_for(at) == short.amount.units
+      or (@books.cents_in(:proceeds(0)) == 0
+        and (is_listed(@passed_over, short.id) or every other, lien in @liens {
+          lien.rank <= @liens[at].rank or @cents_for(other) == 0
+        }))
+  }
+}
+
+// This is `passes_over_small_dividends`, in terms of the ledgers.
+spec fn OrdinaryPool.passes_over(self, first: OrdinaryPool, minimum: Money) -> Bool {
+  ids = @passed_over else return false
+  @liens.size == @claims.size
+    and every id in ids {
+      any short in @claims { short.id == id }
+    }
+    and every at, short in @claims {
+      ids.has(short.id) == (@cents_for(at) < first.cents_for(at) < minimum.units)
+    }
+    and every at, short in @claims {
+      @cents_for(at) == short.amount.units or every other, lien in @liens {
+        @cents_for(other) == 0
+          or not is_paid_sooner(
+            first.cents_for(at) < minimum.units,
+            @liens[at].rank,
+            first.cents_for(other) < minimum.units,
+            lien.rank,
+          )
+      }
+    }
 }
 
 // Whether the pool has the boats' surpluses, their unpaid costs and the claims that they left
@@ -53,6 +90,24 @@ spec fn OrdinaryPool.comes_from(self, estate: Estate, on_boats: Settlement) -> B
     and every at, short in @claims {
       has_rank(estate.pool, on_boats.payouts, short.id, @liens[at].rank)
     }
+}
+
+// The return doesn't depend on the order in which the claims are paid.
+proof fn returns_what_nobody_is_owed(start: OrdinaryPool) {
+  require start.is_one_boat(), start.pays_by_rank()
+
+  spec owed = start.claims.sum(short => short.amount.units)
+  claim start.books.proceeds[0].units
+    == max(start.boat.price.units - start.boat.costs.units - owed, 0)
+
+  spec paid = start.books.shares.sum(share => share.held.units)
+  prove start.books.cents_paid_on(0) == paid
+  prove every at, share in start.books.shares { share.held <= start.claims[at].amount }
+  prove paid <= owed
+  if start.books.proceeds[0] > 0 {
+    prove every at, share in start.books.shares { share.held == start.claims[at].amount }
+    prove paid == owed
+  }
 }
 
 // The ordinary dividends.
@@ -296,6 +351,7 @@ proof fn return_means_paid_in_full(
 spec fn Pool.began_as(self, start: OrdinaryPool) -> Bool {
   @total == start.boat.price
     and @costs == start.costs
+    and @passed_over == start.passed_over
     and start.books.proceeds.size == 1
     and @returned == start.books.proceeds[0]
     and @dividends.size == start.claims.size
@@ -307,6 +363,26 @@ spec fn Pool.began_as(self, start: OrdinaryPool) -> Bool {
         and dividend.rank == start.books.shares[at].lien.rank
         and dividend.ordinary == start.books.shares[at].held
     }
+}
+
+proof fn small_dividends_were_passed_over(
+  pool: Pool,
+  without: Pool,
+  second: OrdinaryPool,
+  first: OrdinaryPool,
+  minimum: Money,
+) {
+  require pool.began_as(second), without.began_as(first)
+  require second.is_one_boat(), first.is_one_boat()
+  require second.claims == first.claims, second.liens == first.liens
+  require second.passes_over(first, minimum)
+  claim passes_over_small_dividends(pool, without, minimum)
+
+  prove every at, each in pool.dividends {
+    each.ordinary.units == second.cents_for(at)
+      and without.dividends[at].ordinary.units == first.cents_for(at)
+      and each.rank == second.liens[at].rank
+  }
 }
 
 // A creditor who signed nothing has no transfers, so it's paid its ordinary shares and dividends.

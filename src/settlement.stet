@@ -110,12 +110,15 @@ pub fn settle(estate: Estate) -> Settlement {
       and estate.pool is some(pooled)
       and result.pool is some(pool) {
     pool.began_as(
-      ordinary_pool(
-        pooled,
-        estate.boats,
-        estate.claims,
-        ranked,
-        ordinary_shares(estate.boats, estate.claims, ranked),
+      with_minimum(
+        ordinary_pool(
+          pooled,
+          estate.boats,
+          estate.claims,
+          ranked,
+          ordinary_shares(estate.boats, estate.claims, ranked),
+        ),
+        estate.minimum_dividend,
       )
     )
   }
@@ -145,7 +148,7 @@ fn carry_out_agreements(
   credits: [Credit],
 ) -> Settlement {
   proved require are_liens_of(estate, liens)
-  proved require are_ordinary_shares(estate.boats, estate.claims, liens, ordinary)
+  proved require are_shares(estate.boats, estate.claims, liens, ordinary)
   proved require ranking.are_distinct(estate.agreements.map(deal => deal.id))
   proved require every at, debt in estate.claims {
     cents_credited(credits, debt.id) <= ordinary.room[at].units
@@ -160,7 +163,10 @@ fn carry_out_agreements(
   claim has_ordinary_shares(estate, liens, ordinary, result)
   claim accounts_for_every_cent(estate, result)
   claim pays_no_claim_twice(estate, result)
-  claim follows_the_ranks(estate, result)
+  claim if every lien in liens { is_respected(lien, ordinary) } {
+    follows_the_ranks(estate, result)
+  }
+
   claim lists_the_idle(estate.agreements, result)
   claim every payout in result.payouts { differs_only_as_agreed(estate, payout) }
   claim every moved in result.transfers { is_between_its_parties(estate, moved) }
@@ -205,7 +211,11 @@ fn carry_out_agreements(
   }
 
   // The prover can do without this, but only by a long search.
-  proof ranks_were_followed(estate, liens, ordinary, settled)
+  prove if every lien in liens { is_respected(lien, ordinary) } {
+    follows_the_ranks(estate, settled)
+  } by {
+    ranks_were_followed(estate, liens, ordinary, settled)
+  }
 
   spec flows = redistribution.flows_of(handovers)
   proof promises_were_met(estate, liens, promised, before, books, flows)

@@ -14,6 +14,11 @@ spec fn are_liens_of(estate: Estate, liens: [Lien]) -> Bool {
 
 // Whether the ledger has paid out what the costs left of each price, by rank.
 spec fn are_ordinary_shares(boats: [Boat], claims: [Claim], liens: [Lien], books: Ledger) -> Bool {
+  are_shares(boats, claims, liens, books) and every lien in liens { is_respected(lien, books) }
+}
+
+// The same, in any order.
+spec fn are_shares(boats: [Boat], claims: [Claim], liens: [Lien], books: Ledger) -> Bool {
   books.shares.size == liens.size
     and books.proceeds.size == boats.size
     and books.room.size == claims.size
@@ -22,7 +27,6 @@ spec fn are_ordinary_shares(boats: [Boat], claims: [Claim], liens: [Lien], books
       costs_paid(boat).units + books.cents_on(at) == boat.price.units
     }
     and every at, debt in claims { books.ceiling(at) == debt.amount.units }
-    and every lien in liens { is_respected(lien, books) }
 }
 
 spec fn has_ordinary_shares(

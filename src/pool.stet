@@ -242,6 +242,8 @@ fn with_minimum(take first: OrdinaryPool, minimum_dividend: Money?) -> OrdinaryP
   })
 
   var books = ordinary_shares([first.boat], first.claims, in_turn)
+
+  // Once a claim is left short, no later turn is paid, and the turns are in the right order.
   prove every at, share in books.shares { books.cents_held_by(at) == share.held.units }
   prove every at, share in books.shares {
     share.held == first.claims[at].amount

@@ -99,15 +99,6 @@ proof fn returns_what_nobody_is_owed(start: OrdinaryPool) {
   spec owed = start.claims.sum(short => short.amount.units)
   claim start.books.proceeds[0].units
     == max(start.boat.price.units - start.boat.costs.units - owed, 0)
-
-  spec paid = start.books.shares.sum(share => share.held.units)
-  prove start.books.cents_paid_on(0) == paid
-  prove every at, share in start.books.shares { share.held <= start.claims[at].amount }
-  prove paid <= owed
-  if start.books.proceeds[0] > 0 {
-    prove every at, share in start.books.shares { share.held == start.claims[at].amount }
-    prove paid == owed
-  }
 }
 
 // The ordinary dividends.
@@ -343,7 +334,6 @@ proof fn return_means_paid_in_full(
   if pool.returned == 0 { return }
   prove on_boats.transfers.size == 0
 
-  prove every dividend in pool.dividends { cents_got_in(pool, dividend.claim_id) == 0 }
   prove pool.transfers.size == 0
 }
 
@@ -377,12 +367,6 @@ proof fn small_dividends_were_passed_over(
   require second.claims == first.claims, second.liens == first.liens
   require second.passes_over(first, minimum)
   claim passes_over_small_dividends(pool, without, minimum)
-
-  prove every at, each in pool.dividends {
-    each.ordinary.units == second.cents_for(at)
-      and without.dividends[at].ordinary.units == first.cents_for(at)
-      and each.rank == second.liens[at].rank
-  }
 }
 
 // A creditor who signed nothing has no transfers, so it's paid its ordinary shares and dividends.

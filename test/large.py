@@ -99,6 +99,24 @@ def check_pool(estate, rule):
         assert by_claim[account["id"]] == account["paid"] <= account["amount"], account
         assert account["creditor"] in signers or account == plain, account
 
+    check_minimum(estate, pool)
+
+
+def check_minimum(estate, first):
+    """`first` is the pool with no minimum. Some of the claims that it pays in part reach this one, and many don't."""
+    minimum = int(max(each["ordinary"] for each in first["dividends"] if each["ordinary"] < each["short"]) / 2)
+    pool = settle({**estate, "minimum_dividend": minimum})["pool"]
+    assert (pool["costs"], pool["returned"]) == (first["costs"], 0)
+    assert sum(each["paid"] for each in pool["costs"] + pool["dividends"]) == first["total"]
+
+    before = {each["claim_id"]: each["ordinary"] for each in first["dividends"]}
+    small = [each for each in pool["dividends"] if before[each["claim_id"]] < minimum]
+    assert pool["passed_over"] == [each["claim_id"] for each in small if each["ordinary"] < before[each["claim_id"]]]
+    assert len(pool["passed_over"]) > 50
+
+    others = [each for each in pool["dividends"] if before[each["claim_id"]] >= minimum]
+    assert all(each["ordinary"] == 0 for each in small) or all(each["ordinary"] == each["short"] for each in others)
+
 
 def equal_claims(count, price):
     """One boat, and a claim of 1.00 for each of `count` creditors."""

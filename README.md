@@ -31,7 +31,7 @@ The input is a JSON object with these lists, as in [examples/fleet.json](example
 | `claims` | `id`, `creditor`, `class`, `amount`, `boats`, [`date`] | One debt, against one or more boats. A class that ranks by date needs the date, as `2026-03-02`. |
 | [`agreements`] | `id`, `creditor`, `behind`, [`boats`] | `creditor` steps behind the creditor `behind`, on those boats, or else on all and in the pool. |
 
-It may also have a field `pool`, which is `by_rank` or `pro_rata`. Without it, each boat's surplus is left for the owner.
+It may also have a field `pool`, which is `by_rank` or `pro_rata`. Without it, each boat's surplus is left for the owner. With it, it may have an amount `minimum_dividend`.
 
 The estate is refused, even with no agreements, if two claims have creditors whose names differ only in upper and lower case, in whitespace at the ends, in how much or what kind there is between words, or in whether an accented letter was typed as one character or two. The message gives both ids and both spellings. Any other difference makes two creditors, as with "Cafe Nord" and "Café Nord", "Quay Yard" and "QuayYard", or a name with a zero-width space in it. An agreement must spell its parties exactly as their claims do.
 
@@ -56,9 +56,22 @@ The report has a section for the pool after the boats, and "Claims" and "To pay"
 | `dividends` | Each short claim's `claim_id`, `creditor`, `rank` in the pool, shortfall (`short`), `ordinary` dividend and payment (`paid`). They're listed by rank, and then in the estate's order. |
 | `transfers`, `circles` | Like the boats', but with no `boat`. |
 | `returned` | What goes back to the owner. |
+| `minimum_dividend`, `passed_over` | Only if the estate has a minimum. See below. |
+
+### A minimum dividend
+
+With `minimum_dividend`, a short claim whose ordinary dividend would be less than that is passed over, even if it would be paid in full. The pool is then divided again, just once, among the other short claims. If that pays them all in full, the passed-over claims share the rest by the usual rules, since nothing goes back to the owner while a claim is unpaid. Otherwise they get nothing.
+
+Agreements are carried out from these ordinary dividends. A passed-over claim is still short, keeps its rank and can be handed money. Whatever an agreement leaves a claim is paid, however little.
+
+`passed_over` lists the ids of the passed-over claims whose ordinary dividend is less than with no minimum, in the order of `dividends`. If there are any, the report has them under the pool's table:
+
+    Passed over as less than 25.00: guest-1, guest-2.
 
 ## Limits
 
+- A minimum doesn't stop every small dividend. What the other claims don't need is paid to the passed-over ones, however little. So a pool that can pay everyone, or in which every claim is passed over, is divided as with no minimum.
+- Under `by_rank`, a passed-over claim's dividend can go to a lower rank. That one keeps it, even if a higher creditor has stepped behind the passed-over claim and has to make it good ([NOTES.md](NOTES.md), question 2).
 - A creditor in the middle of a chain can end with less than it would with no pool. Say that a bank has 30,000 and a yard 20,000 against a boat that fetches 30,000. The bank steps behind the yard, and the yard behind a fund that has 20,000 against a worthless boat. With no pool, the bank hands the yard 20,000. With a pool of 20,000 by rank, the yard's dividend makes it good, so the bank hands over nothing. The yard then hands that dividend to the fund, and ends with nothing.
 - Creditors that step behind the same creditor form a line, which decides who pays first. In a circle within one line, an agreement can still change which of the other signers pays first. Say that a bank and a lower yard both step behind a fund, and the bank also behind a still lower dock. The yard pays the fund first. But once the dock steps behind the fund too, it's in their line, and the bank pays first.
 - Each boat's offers, and each claim's handovers, are rounded to the cent by themselves. On a single boat the ordinary shares are exact, rounded up or down. Elsewhere the odd cents add up:
@@ -68,7 +81,7 @@ The report has a section for the pool after the boats, and "Claims" and "To pay"
 
 ## Use the library
 
-In your own project, run `stet add THIS_FOLDER fleet/yacht_claims`. [yacht_claims.stet](yacht_claims.stet) has `read_estate`, `settle`, `text_report` and their types, and needs no grants. `settle` reads and writes nothing, and fails with a `Problem` if the estate has a mistake. If the `Estate` has `pool: :by_rank` or `:pro_rata`, the settlement's `pool` has a `Pool`, and otherwise it's none.
+In your own project, run `stet add THIS_FOLDER fleet/yacht_claims`. [yacht_claims.stet](yacht_claims.stet) has `read_estate`, `settle`, `text_report` and their types, and needs no grants. `settle` reads and writes nothing, and fails with a `Problem` if the estate has a mistake. If the `Estate` has `pool: :by_rank` or `:pro_rata`, the settlement's `pool` has a `Pool`, and otherwise it's none. The `Pool`'s `minimum_dividend` and `passed_over` are none unless the `Estate` has a `minimum_dividend`.
 
 ```stet
 import fleet/yacht_claims { Agreement, Boat, Claim, Class, Estate }
@@ -108,10 +121,17 @@ A settlement has a pool just if its estate asks for one. These are proved of eve
 - Its costs, dividends and return equal the boats' surpluses, to the cent.
 - Nothing is returned to the owner while any claim or cost is unpaid.
 - The costs that the prices left unpaid are paid in full, or else take the whole pool. None is overpaid.
-- Each claim that its ordinary shares left short has one dividend, and no other claim has any. Its rank is its usual one, or 1 under `pro_rata`. If its ordinary dividend leaves it short, there's none for a lower rank.
+- Each claim that its ordinary shares left short has one dividend, and no other claim has any. Its rank is its usual one, or 1 under `pro_rata`. If its ordinary dividend leaves it short, there's none for a lower rank, unless it's listed as passed over.
 - Each transfer is between the parties to an agreement that lists no boats. The transfers are the whole difference between a payment and the ordinary dividend, and no claim is handed more than it's still short after the boats' transfers.
 - An agreement that lists no boats is carried out in the pool, in the same sense as on a boat, unless it's in a ring there.
 - A circle's members have their true ordinary dividends and payments, and are said to have signed just if they signed any agreement.
+
+These are proved of a minimum dividend, by comparing with the same estate with none:
+
+- It changes no boat's ordinary shares or surplus, no costs that a boat or the pool pays, and nothing that's returned to the owner. Each short claim keeps its row, rank and shortfall.
+- A passed-over claim has no ordinary dividend unless every other short claim's is its whole shortfall. The passed-over claims follow their ranks among themselves, and so do the others.
+- `passed_over` has just the claims whose ordinary dividend would have been less than the minimum, and is now less than it would have been. Their order is only tested.
+- The pool has the two fields just if the estate has a minimum. That the output leaves them out otherwise is only tested.
 
 The totals for the "To pay" list are proved to leave out no creditor, and to be the sums of what each one's claims are paid. Printing them is only tested.
 
@@ -120,11 +140,11 @@ These are **checked on every call**, and would end it with a panic: that the agr
 These are **only tested**, on examples and on random estates:
 
 - How equals share, how costs share a pool that's too small, how a claim draws on several boats, who gets the odd cents, who is in which line, and in what order money is handed over. Every payout, dividend and transfer, and the order of the dividends, is compared with a plain version (src/model.tests).
-- That a boat or a pool with no circle pays in the straight order that its ranking and agreements leave (src/straight_order.tests).
+- That a boat or a pool with no circle pays in the straight order that its ranking and agreements leave, apart from the limit above on passed-over claims (src/straight_order.tests).
 - That if a creditor that has stepped behind nobody steps behind one that has signed nothing else, no other creditor's payout or dividend changes (src/side_agreements.tests).
 - That every ring of agreements is canceled, and every circle is found, on the boats and in the pool, with true links and the right agreements named. They're compared with a search of every pair.
 - Which differences between creditors' names are refused, and which two claims the message names (src/spellings.tests).
 - That the report shows the settlement's figures and sentences.
 - That a valid estate is settled without a panic or a hang.
 
-Reading and writing JSON, the messages and the exit codes are tested on examples. A script settles 50,000 claims on 500 boats, with and without a pool, which takes about a second, and a chain and a ring of 20,000 agreements. Some of the estates under Limits are much slower. Another script uses the library from a new project.
+Reading and writing JSON, the messages and the exit codes are tested on examples. A script settles 50,000 claims on 500 boats, with and without a pool and a minimum, which takes about a second, and a chain and a ring of 20,000 agreements. Some of the estates under Limits are much slower. Another script uses the library from a new project.

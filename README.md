@@ -71,6 +71,7 @@ Agreements are carried out from these ordinary dividends. A passed-over claim is
 ## Limits
 
 - A minimum doesn't stop every small dividend. What the other claims don't need is paid to the passed-over ones, however little. So a pool that can pay everyone, or in which every claim is passed over, is divided as with no minimum.
+- An odd cent can decide who reaches the minimum, so identical claims can get very different dividends. With a minimum of 25, a pool of 7,498.50 among 300 claims of 500 pays 49.99 to the 150 that are listed first, and nothing to the rest.
 - Under `by_rank`, a passed-over claim's dividend can go to a lower rank. That one keeps it, even if a higher creditor has stepped behind the passed-over claim and has to make it good ([NOTES.md](NOTES.md), question 2).
 - A creditor in the middle of a chain can end with less than it would with no pool. Say that a bank has 30,000 and a yard 20,000 against a boat that fetches 30,000. The bank steps behind the yard, and the yard behind a fund that has 20,000 against a worthless boat. With no pool, the bank hands the yard 20,000. With a pool of 20,000 by rank, the yard's dividend makes it good, so the bank hands over nothing. The yard then hands that dividend to the fund, and ends with nothing.
 - Creditors that step behind the same creditor form a line, which decides who pays first. In a circle within one line, an agreement can still change which of the other signers pays first. Say that a bank and a lower yard both step behind a fund, and the bank also behind a still lower dock. The yard pays the fund first. But once the dock steps behind the fund too, it's in their line, and the bank pays first.
@@ -105,35 +106,42 @@ fn main() {
 
 ## What's proved, and what's tested
 
-`settle` is **proved** to refuse an estate only for a mistake that NOTES.md lists, and never to settle one that has such a mistake. Whether two names count as spellings of one is only tested. These are proved of every settlement that it returns (src/guarantees.stet):
+An ordinary share or dividend is what a claim would get with no agreements. A claim is short if its ordinary shares don't pay it in full.
+
+The proofs have two gaps throughout. They don't say **how equals share**, so the size of each dividend in a `pro_rata` pool is only tested. And they're about `settle`, so **reading the JSON and printing the result** are only tested. That includes refusing an unknown field or a malformed value.
+
+`settle` is **proved** to refuse an estate for each of the other mistakes that NOTES.md lists, and for nothing else. Whether two names count as spellings of one is only tested.
+
+These are proved of every settlement (src/guarantees.stet):
 
 - Costs, payouts and surplus equal each boat's price, to the cent.
-- A claim's payouts and dividend, from all its boats and the pool together, are never more than it's owed, and its account has their sum. It has one payout from each boat that it's against, and none from any other.
-- A creditor who signed no agreement is paid exactly what it would be with no agreements at all, its dividends included. The costs, the surplus and the pool's return are the same too.
-- The ranks are in the order that the classes and dates give, newest or oldest first. If the ordinary shares leave a claim short, its boats have no surplus, and no ordinary share for a lower rank.
-- Each transfer on a boat goes from the creditor who stepped behind in its agreement to the one that it stepped behind, on a boat that the agreement covers. The transfers are the whole difference between a payout and its ordinary share, and no claim is handed more than its ordinary shares and ordinary dividend left it short.
-- An agreement is carried out on each boat that it covers, unless it's in a ring of agreements there. That is, the creditor who stepped behind hands over as much as its ordinary share, to this creditor or to others that it let ahead, or else the other's claims on that boat have been handed all that their ordinary shares and ordinary dividends left them short. That it also passes on what it was handed is only tested.
-- The agreements listed as idle are exactly those with no transfer, on a boat or in the pool.
-- A circle's members have their true ordinary shares and payouts, and are said to have signed just if they did. Finding the circles is only tested.
+- No claim is paid more than it's owed, from all its boats and the pool together. Its total under "Claims" is the sum of those payments.
+- A claim has one payout from each boat that it's against, and none from any other.
+- A creditor who signed no agreement is paid exactly what it would be with no agreements at all, its dividends included. The costs, the surplus and what the pool returns to the owner are the same too.
+- The ranks follow the classes, and the dates where a class ranks by date. If a claim is short, its boats have no surplus, and no ordinary share for a lower rank.
+- Each transfer on a boat is made under an agreement that covers that boat. It goes from the creditor who stepped behind to the one that it let ahead.
+- A payout differs from its ordinary share only by its transfers. No claim is handed more than it still lacks after its ordinary shares and ordinary dividend.
+- An agreement is carried out on each boat that it covers, unless it's in a ring of agreements there. Either the other creditor's claims on that boat are handed all that they still lack, or the one who stepped behind hands its whole ordinary share to those that it let ahead. That it also passes on what it was handed is only tested.
+- The agreements listed as moving no money are exactly those with no transfer, on a boat or in the pool.
+- A reported circle shows each member's true ordinary share and payout, and whether its creditor signed an agreement. Finding the circles is only tested.
+- The totals for the "To pay" list leave out no creditor, and each is the sum of what its claims are paid (src/report.stet).
 
-A settlement has a pool just if its estate asks for one. These are proved of every pool (src/pool_guarantees.stet):
+These are proved of the pool (src/pool_guarantees.stet):
 
+- There's a pool if the estate asks for one, and otherwise none.
 - Its costs, dividends and return equal the boats' surpluses, to the cent.
 - Nothing is returned to the owner while any claim or cost is unpaid.
-- The costs that the prices left unpaid are paid in full, or else take the whole pool. None is overpaid.
-- Each claim that its ordinary shares left short has one dividend, and no other claim has any. Its rank is its usual one, or 1 under `pro_rata`. If its ordinary dividend leaves it short, there's none for a lower rank, unless it's listed as passed over.
-- Each transfer is between the parties to an agreement that lists no boats. The transfers are the whole difference between a payment and the ordinary dividend, and no claim is handed more than it's still short after the boats' transfers.
-- An agreement that lists no boats is carried out in the pool, in the same sense as on a boat, unless it's in a ring there.
-- A circle's members have their true ordinary dividends and payments, and are said to have signed just if they signed any agreement.
+- The costs that the prices left unpaid are paid exactly in full, or else take the whole pool. How much of it each boat's costs then get is only tested.
+- Each short claim has one row among the dividends, and no other claim has any. It has its usual rank, or 1 under `pro_rata`.
+- A lower rank gets no ordinary dividend until a higher claim's covers its whole shortfall, unless that claim is listed as passed over.
+- The rules above on transfers, carrying out agreements and circles hold in the pool too. Only the agreements that list no boats act there, and what a claim was handed on the boats counts as paid.
 
 These are proved of a minimum dividend, by comparing with the same estate with none:
 
 - It changes no boat's ordinary shares or surplus, no costs that a boat or the pool pays, and nothing that's returned to the owner. Each short claim keeps its row, rank and shortfall.
-- A passed-over claim has no ordinary dividend unless every other short claim's is its whole shortfall. The passed-over claims follow their ranks among themselves, and so do the others.
-- `passed_over` has just the claims whose ordinary dividend would have been less than the minimum, and is now less than it would have been. Their order is only tested.
-- The pool has the two fields just if the estate has a minimum. That the output leaves them out otherwise is only tested.
-
-The totals for the "To pay" list are proved to leave out no creditor, and to be the sums of what each one's claims are paid. Printing them is only tested.
+- The passed-over claims get no ordinary dividend until all the claims that weren't passed over have their whole shortfall. Within each of those two groups, the higher ranks come first.
+- `passed_over` lists exactly the claims whose ordinary dividend would have been under the minimum, and is now smaller still. Their order is only tested.
+- A `Pool` has `minimum_dividend` and `passed_over` if the estate has a minimum, and otherwise neither.
 
 These are **checked on every call**, and would end it with a panic: that the agreements which are canceled really form a ring, and that indexes and sums are in range.
 

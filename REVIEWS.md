@@ -1,5 +1,58 @@
 # Reviews
 
+## 2027-01-09, a second review, at 2b55535
+
+**One bug found.** This review looked where the one below didn't.
+
+### Bug: the order in which equal claims are listed can move thousands
+
+```json
+{
+  "classes": [{"name": "liens"}],
+  "boats": [{"name": "A", "price": 100000}, {"name": "B", "price": 200000}, {"name": "C", "price": 400000}],
+  "claims": [
+    {"id": "bank", "creditor": "Bank", "class": "liens", "amount": 100000, "boats": ["A", "B"]},
+    {"id": "yard", "creditor": "Yard", "class": "liens", "amount": 100000, "boats": ["A"]},
+    {"id": "fuel", "creditor": "Fuel", "class": "liens", "amount": 100000, "boats": ["A"]},
+    {"id": "dock", "creditor": "Dock", "class": "liens", "amount": 100000, "boats": ["B", "C"]},
+    {"id": "fund", "creditor": "Fund", "class": "liens", "amount": 100000, "boats": ["B", "C"]}
+  ]
+}
+```
+
+**What the program did.** It pays Bank, Dock and Fund in full in any order, and gives no warning.
+
+| Bank's claim is listed | Yard and Fuel each get | The surpluses add up to |
+|-|-|-|
+| first, as above | 33,333.33 | 333,333.34 |
+| last | 40,909.09 | 318,181.82 |
+
+**The right answer** is the same in every order, to within odd cents. The claims rank equally, and the only money that NOTES.md lets their order decide is a tied odd cent. Here it decides whether 15,151.52 goes to two unpaid creditors or to the owner. By NOTES.md's rule for claims on several boats, worked in exact fractions, Yard and Fuel get 40,909.09 each. The program gives them that in 36 of the 120 orders. README.md's Limits say that an odd cent can pay a claim in full, but only as cents that add up over many claims or boats.
+
+The same estate shows it in other ways, with Bank listed first and then last:
+
+- **Between creditors.** A lower claim of 100,000 against B gets 83,333.34 or 68,181.82.
+- **With a `pro_rata` pool,** and a lower claim of 1,000,000 against A, Yard gets 52,941.18 or 57,723.58.
+- **In handovers.** If a higher claim of 700,000 against all three boats steps behind all five, it keeps 333,333.34 or 318,181.82.
+
+It's rare. Of 200,000 small random estates in round amounts, 18 changed a claim's payment by more than 1.00 when their claims were reversed.
+
+### What was tried
+
+- 100,000 random estates against a separate model in exact fractions, written from NOTES.md, which has the lines and the handovers too. Each payout and dividend was within 0.03 in all but 12. Those 12 still differed with no agreements and no pool, and led to the bug and to case 1 below.
+- 60,000 estates were changed in one way and compared: a claim split in two, a separate fleet added, one more agreement, and amounts up to the largest. Some had boats named "pool", "fleet" or "Costs". None panicked, and only the added agreement gave a surprise (case 3).
+- Every Unicode 14 character in a creditor's name, and 16,669 pairs that differ in case or in how an accent was typed. Only the Turkish "ı" that NOTES.md names got through. Also line separators and direction marks in names, amounts with huge exponents or 400 digits, values of the wrong type, and deep nesting.
+- From a new project, writing an `Estate` and a `Settlement` as JSON and reading them back.
+- Large estates: 3,000 claims on 200 boats that fetch almost exactly what's owed, 50,000 overlapping claims, a bank behind each of 5,000 guests and the reverse, and 2,000 agreements that each list 500 boats. The last was the slowest, at 3 seconds and 0.9 GB.
+
+### For the owner to decide
+
+Each of these was run, and follows NOTES.md as written.
+
+1. **A boat that fetches a little more can pay its creditor much less.** Three equals claim 100,000 each: a bank against A and B, a yard against A, and a dock against B and C. B sells for 100,000, and C for 900,000. If A sells for 99,999, the yard gets 65,453.77. If A sells for 100,001, it gets 50,000.75, and the owner has the difference. Should equals share in a way that has no such jump?
+2. **A creditor who stepped behind on every boat can keep money while the other is short.** A and B sell for 100 each, and a bank's 200 against both takes it all. It steps behind a fund that has 100 against both, and a lower 100 against B. The fund gets 150 and the bank keeps 50 on A, though A could have paid the fund's first claim and B its second.
+3. **An agreement can cost the creditor that it lets ahead.** A sells for 2,000, and B for 1,000. A bank's 10,000 and a fund's 1,000 rank equally against both. Then come the fund's 8,000 against B, a yard's 7,000 against B, and the yard's 10,000 against both. The bank steps behind the yard, and the yard behind the fund, which gets 1,909.09. If the bank also steps behind the fund, the fund gets 1,666.67.
+
 ## 2027-01-09, at d279545
 
 **No bug found.** The first five cases under "For the owner to decide" matter most.

@@ -2,7 +2,7 @@
 import random
 import ./circles { Circle }
 import ./estate { Agreement, Claim, Estate, Money, PoolRule }
-import ./samples { boat, debt, pool_of, transfers_in_pool, usual_classes }
+import ./samples { agreement, boat, debt, pool_of, transfers_in_pool, usual_classes }
 import ./settlement { Dividend, Payout, Settlement, settle }
 
 // How many of each an estate may have.
@@ -64,6 +64,31 @@ pub fn for_small_and_crowded_estates(seed: u64, check: fn(Estate, Settlement)) {
   for _ in 0..20 {
     given = random_estate(edit rng, Limits { creditors: 12, claims: 18, agreements: 14 })
     check(given, settle(given))
+  }
+}
+
+// Tries equal claims in round amounts, so that one is often offered just what it lacks. They're
+// paid in ordinary shares, and then by a higher claim that steps behind them all.
+pub fn for_round_estates(seed: u64, check: fn(Estate, Settlement)) {
+  var rng = random.new(seed)
+  fleet = ["A", "B", "C", "D"].map(name => Text(name))
+  for _ in 0..10 {
+    boats = fleet.map(name => boat(name, Money.units(10_000_000 * (1 + rng.below(4)))))
+    claims = List.filled_by(3 + rng.below(5), at => {
+      named = some_of(edit rng, fleet).first_items(2).join(" ")
+      debt("c{at}", "loans", Money.units(10_000_000 * (1 + rng.below(2))), named)
+    })
+
+    given = Estate { classes: usual_classes(), boats, claims }
+    check(given, settle(given))
+
+    handed = Estate {
+      ..given,
+      claims: claims + [debt("giver", "mortgage", 2_000_000, fleet.join(" "))],
+      agreements: claims.map(owed => agreement("giver behind {owed.creditor}")),
+    }
+
+    check(handed, settle(handed))
   }
 }
 

@@ -1,0 +1,61 @@
+// A change that's worth a cent or nothing mustn't move more than odd cents. These tests compare two
+// settlements, and don't know how equals share.
+import random
+import ./estate { Estate, Money }
+import ./random_estates { for_pooled_estates, for_round_estates, for_small_and_crowded_estates }
+import ./settlement { Settlement, settle }
+
+// What each boat and the pool pay to each claim, and what each boat has left.
+fn Settlement.cents(self) -> Map<(Text, Text), Int> {
+  var cents = Map.of(@payouts, each => ((each.boat, each.claim_id), each.paid.units))
+  for sold in @boats { cents[(sold.name, "")] = sold.surplus.units }
+  for account in @claims { cents[("", account.id)] = account.paid.units }
+  cents
+}
+
+// The cents of several rounds and handovers can add up, and these estates have few of either.
+const odd_cents = 25
+
+fn expect_only_odd_cents_moved(before: Settlement, after: Settlement) {
+  now = after.cents()
+  expect before.cents().filter((key, cents) => (now[key] - cents).abs() > odd_cents).is_empty()
+}
+
+fn Settlement.short_claims(self) -> Set<Text> {
+  if @pool is some(pool) { Set.of(pool.dividends.map(each => each.claim_id)) } else { Set() }
+}
+
+test "listing the claims or boats in another order moves only odd cents" (seed: u64) {
+  var rng = random.new(seed)
+  for_round_estates(seed, (given, result) => expect_order_is_ignored(edit rng, given, result))
+  for_small_and_crowded_estates(seed, (given, result) => {
+    expect_order_is_ignored(edit rng, given, result)
+  })
+
+  for_pooled_estates(seed, (given, result) => {
+    if given.minimum_dividend is none { expect_order_is_ignored(edit rng, given, result) }
+  })
+}
+
+fn expect_order_is_ignored(edit rng: random.Rng, given: Estate, result: Settlement) {
+  var shuffled = copy given
+  rng.shuffle(edit shuffled.claims)
+  rng.shuffle(edit shuffled.boats)
+  other = settle(shuffled)
+
+  // A claim that's a cent short takes part in the pool's rings and lines (NOTES.md, question 1).
+  if other.short_claims() != result.short_claims() and not given.agreements.is_empty() { return }
+  expect_only_odd_cents_moved(result, other)
+}
+
+test "a boat that fetches a cent more or less moves only odd cents" (seed: u64) {
+  for_round_estates(seed, (given, result) => {
+    for at in 0..given.boats.size {
+      for change in [1, -1] {
+        var changed = copy given
+        changed.boats[at].price = Money.units(given.boats[at].price.units + change)
+        expect_only_odd_cents_moved(result, settle(changed))
+      }
+    }
+  })
+}

@@ -4,6 +4,7 @@
 
 1. **Who gets what the second division leaves?** The ticket for `minimum_dividend` gives a passed-over claim 0.00. If the other short claims are then paid in full, the rest would go to the owner while that claim is unpaid, against rule 12. So the rest goes to the passed-over claims, even in amounts under the minimum. With a minimum of 25, a `pro_rata` pool of 1,000 pays a bank's 990 in full, and 10.00 on a guest's 20. Should that money be held back instead?
 2. **Is rule 9's exception acceptable?** A `by_rank` pool of 1,000 with a minimum of 25 pays a bank 500, passes over a guest's 20, and pays a yard the other 500. If the bank steps behind the guest, it hands over 20 (rule 7), and the yard still keeps 500 (rule 3), though it comes after the bank. Rules 3, 7 and 9 can't all hold there, unless the guest isn't passed over even with no agreement. So the bank pays, as the ticket has it, and no circle is reported.
+3. **Should a claim that's short by just an odd cent take part in the pool's agreements?** It does, so there the order of the claims can move more than odd cents, against rule 16. A dock and a fuel supplier claim 100 each against a boat that fetches 199.99, and the one that's listed second is a cent short. A `by_rank` pool of 100 also has a bank's 100 and a fund's 100, which rank above them in that order. The bank steps behind the fund, the fund behind the dock, and the dock behind the bank. If the dock is listed first, it isn't in the pool, and the fund gets the 100. If it's second, it closes the ring, and the bank keeps the 100. Such a claim can join two lines too. Leaving it out would break rules 6 and 7, and a claim of 0.01 is meant to close a ring.
 
 ## Rules that must always hold
 
@@ -22,17 +23,21 @@
 13. The pool's costs, dividends and return equal the boats' surpluses, to the cent.
 14. A minimum dividend changes no boat's ordinary shares or surplus, and no costs that a boat or the pool pays.
 15. With no `minimum_dividend`, neither the report nor the JSON has any trace of one.
+16. Listing the claims or boats in another order moves only odd cents, unless those take a dividend across the minimum, or decide whether a party to an agreement is in the pool (see the open question).
 
 ## Other rules
 
 - Costs above a boat's price are paid up to the price. The rest is reported as unpaid, and only a pool pays it.
 - A claim has one class and one date, and the ranking rules are the same for the whole fleet. So it can't rank differently on different boats.
 - Claims of the same date, in a class that ranks by date, share pro rata.
-- Among equals, a claim on several boats counts in full against each. If that offers it more than it's owed, it takes the same fraction of each offer, and the rest is offered again to the others.
+- Among equals, each boat offers all its money in proportion to the claims, and a claim on several boats counts in full against each. Every claim takes its offers at once. One that's offered more than it lacks takes the same fraction of each.
+- What's left on each boat is offered again to the claims still short, in the same proportions as at first. But in these later offers, a boat offers no claim more than it still lacks, and shares the difference among the others in the same way. This repeats while a boat has money and a short claim.
+- Equals share a handover by the same rule. Each giver's money on a boat takes the boat's place, and a claim counts for what it lacks when its turn begins.
+- Equals that are both left short get the same rate from a boat, odd cents apart.
 - A claim on several boats isn't steered away from a boat that others need (marshalling). So one boat can have a surplus while a lower claim on another goes short. Only a pool pays that claim from it.
 - A creditor who stepped behind never makes up its loss from a surplus, with or without a pool.
 - Odd cents go to the largest fractions. In a tie they go to the claim, or come from the boat, that's listed first.
-- Each boat's offers, and each claim's handovers, are rounded to the cent by themselves.
+- Each boat's offers, and each claim's handovers, are rounded to the cent by themselves, and afresh in each round. Ordinary shares on a lone boat, and ordinary dividends, are rounded only once.
 - Each line deals its own odd cents, even if another has claims of the same ranks. A bank that hands 6,499.97 to equals of 1,000, 500 and 5,000 always gives them 999.99, 500.00 and 4,999.98.
 - An agreement covers all the claims of both creditors, but acts only on boats where both have one, and in the pool if both have a short one. It never moves money between boats.
 - Agreements that form a ring on a boat, as when A steps behind B and B behind A, cancel each other there, and the report says so. A later agreement doesn't replace an earlier one.

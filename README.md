@@ -76,8 +76,9 @@ Agreements are carried out from these ordinary dividends. A passed-over claim is
 - A creditor in the middle of a chain can end with less than it would with no pool. Say that a bank has 30,000 and a yard 20,000 against a boat that fetches 30,000. The bank steps behind the yard, and the yard behind a fund that has 20,000 against a worthless boat. With no pool, the bank hands the yard 20,000. With a pool of 20,000 by rank, the yard's dividend makes it good, so the bank hands over nothing. The yard then hands that dividend to the fund, and ends with nothing.
 - Creditors that step behind the same creditor form a line, which decides who pays first. In a circle within one line, an agreement can still change which of the other signers pays first. Say that a bank and a lower yard both step behind a fund, and the bank also behind a still lower dock. The yard pays the fund first. But once the dock steps behind the fund too, it's in their line, and the bank pays first.
 - Each boat's offers, and each claim's handovers, are rounded to the cent by themselves. On a single boat the ordinary shares are exact, rounded up or down. Elsewhere the odd cents add up:
-  - A claim on several boats can be paid in full by an odd cent from each, and then the rest is offered again. Against two boats of 10.00, a thousand claims of 0.01 get 7.75 in all, and not 0.20, beside one of 1,000.00. It's slow too: 16,000 such claims can take 6 seconds.
+  - 300 claims of 500 against 50 boats of 151.50 get 25.50 (the first 150) or 25.00, and not 25.25 each. What's offered again is rounded again.
   - A thousand claims of 1.00 that step behind three equals give them 340.00, 330.00 and 330.00, since the first listed wins every tie.
+- An odd cent can leave a claim short, which brings it into the pool. There it can close a ring of agreements or join two lines, so the order of the claims can then move more than odd cents (see the open question in [NOTES.md](NOTES.md)).
 - There's a transfer for each pair of claims. If a creditor with 250 equal claims on a boat steps behind another with 250, that's 62,500 transfers, and 2,000 each need 1.8 GB. In the pool, all of a creditor's short claims count, whichever boats they're against.
 
 ## Use the library
@@ -148,6 +149,7 @@ These are **checked on every call**, and would end it with a panic: that the agr
 These are **only tested**, on examples and on random estates:
 
 - How equals share, how costs share a pool that's too small, how a claim draws on several boats, who gets the odd cents, who is in which line, and in what order money is handed over. Every payout, dividend and transfer, and the order of the dividends, is compared with a plain version (src/model.tests).
+- That listing the claims or boats in another order moves only odd cents, in estates with no minimum, and apart from the limit above on a claim that's a cent short. So does a cent more or less on a price, in estates of equal claims with no pool (src/odd_cents.tests).
 - That a boat or a pool with no circle pays in the straight order that its ranking and agreements leave, apart from the limit above on passed-over claims (src/straight_order.tests).
 - That if a creditor that has stepped behind nobody steps behind one that has signed nothing else, no other creditor's payout or dividend changes (src/side_agreements.tests).
 - That every ring of agreements is canceled, and every circle is found, on the boats and in the pool, with true links and the right agreements named. They're compared with a search of every pair.

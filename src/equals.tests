@@ -98,3 +98,21 @@ test "later offers are in the first proportions, and not by what the claims stil
   expect result.summary()
     == "A bank 100.00, B dock 20.00, B yard 90.00, B bank 90.00, C dock 180.00"
 }
+
+test "a claim that's handed money in several rounds has one transfer from each boat" {
+  result = handed_to(
+    fleet([150, 450, 450]),
+    equals([("yard", 600, "B"), ("bank", 200, "A B"), ("dock", 100, "B C"), ("fund", 200, "A C")]),
+  )
+  expect result.transfers.map(moved => "{moved.boat} {moved.to_claim} {moved.amount}").sorted() == [
+    "A bank 95.00", "A fund 40.00", "B bank 105.00", "B dock 25.00", "B yard 320.00",
+    "C dock 75.00", "C fund 160.00",
+  ]
+}
+
+test "the odd cents that tiny claims don't need aren't dealt to more of them" {
+  // The large claim's exact share is 19.80, and each boat has nine odd cents for the tiny ones.
+  tiny = List.filled_by(1000, at => debt("tiny/{at}", "loans", 0.01, "A B"))
+  result = shared_among(fleet([10, 10]), tiny + [debt("large", "loans", 1000, "A B")])
+  expect result.paid_to("large") == 19.91
+}

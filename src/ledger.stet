@@ -65,11 +65,11 @@ pub fn Ledger.set_ranks(edit self, liens: [Lien]) {
 }
 
 // Pays along routes of equal rank until each one's fund is empty or its claim has no more room, and
-// returns the payments. No route is paid more than once.
+// returns one payment for each route that was paid.
 //
-// In each round, every fund offers all that it has, pro rata. If any claim is offered too much,
-// those that are offered enough take just what they need and drop out, which leaves more for the
-// others in the next round. Once no claim is offered too much, they all take what they're offered.
+// In each round, the funds make their offers in proportion to the room that the claims began with,
+// and every claim takes what it can. After the first, no offer is for more than its claim lacks. So
+// it makes little difference whether a claim was paid in full, or left a cent short.
 pub fn Ledger.divide(edit self, routes: [Route]) -> List<Flow> {
   proved require every route in routes { @stays_on_one_boat(route) }
   claim @follows(old self)
@@ -79,23 +79,32 @@ pub fn Ledger.divide(edit self, routes: [Route]) -> List<Flow> {
   claim every flow in result { routes.has(flow.route) and flow.amount > 0 }
   claim @changed_by(result, old self)
 
+  wants = routes.map(route => Flow { route, amount: @room[@debt_of(route)] })
   var paid = List<Flow>()
   loop {
     invariant @changed_only_along(routes, old self)
     invariant @changed_by(paid, old self)
     invariant every flow in paid { routes.has(flow.route) and flow.amount > 0 }
 
-    open = routes.filter(route => @is_open(route))
-    if open.is_empty() { return paid }
+    open = wants.filter(want => @is_open(want.route))
+    if open.is_empty() { break }
 
-    offers = @offers(open)
-    in_full = @payments_in_full(offers)
-    flows = if in_full.is_empty() { offers } else { in_full }
+    flows = @taken(@offers(open, is_first: paid.is_empty()))
     prove every flow in flows { routes.has(flow.route) }
     @apply_all(flows)
 
     paid.extend(flows.filter(flow => flow.amount > 0))
   }
+
+  totals = @merged(paid)
+  prove every debt in 0..@room.size {
+    (old self).credited(totals, debt) == (old self).credited(paid, debt)
+  } by {
+    prove (old self).credited(totals, debt) == @credited(totals, debt)
+    prove (old self).credited(paid, debt) == @credited(paid, debt)
+  }
+
+  totals
 }
 
 fn Ledger.balance(self, fund: Fund) -> Money {
@@ -111,20 +120,20 @@ fn Ledger.is_open(self, route: Route) -> Bool {
   @balance(route.fund) > 0 and @room[@debt_of(route)] > 0
 }
 
-// Splits each fund among its routes, in proportion to the whole of what their claims may receive.
-fn Ledger.offers(self, routes: [Route]) -> List<Flow> {
-  claim every offer in result { routes.has(offer.route) }
+// Splits each fund among its routes, in proportion to their wants.
+fn Ledger.offers(self, wants: [Flow], is_first: Bool) -> List<Flow> {
+  claim every offer in result { has_route(wants, offer.route) }
   claim every fund: Fund { drawn(result, fund) <= @cents_in(fund) }
 
-  by_fund = routes.group_by(route => route.fund)
+  by_fund = wants.group_by(want => want.route.fund)
   var offers = List<Flow>()
   for fund, rivals in by_fund {
     invariant every other: Fund {
       drawn(offers, other) <= if _rest.has(other) { 0 } else { @cents_in(other) }
     }
 
-    wants = rivals.map(route => Flow { route, amount: @room[@debt_of(route)] })
-    parts = scaled(wants, @balance(fund))
+    money = @balance(fund)
+    parts = if is_first { scaled(rivals, money) } else { @later_offers(rivals, money) }
     prove every part in parts { part.route.fund == fund }
 
     offers.extend(parts)
@@ -133,39 +142,70 @@ fn Ledger.offers(self, routes: [Route]) -> List<Flow> {
   offers
 }
 
-// Returns what each claim that's offered enough takes, which is in proportion to its offers.
-//
-// It returns nothing unless one is offered too much. There'd be no rest to offer again, and another
-// round would only deal out the odd cents a second time, at the cost of those who got them in this.
-fn Ledger.payments_in_full(self, offers: [Flow]) -> List<Flow> {
-  proved require every offer in offers { offer.route.lien < @shares.size }
-  claim every payment in result {
-    any offer in offers { offer.route == payment.route }
+// Offers each claim its part of the money, but no more than it lacks. The others share the
+// difference in the same way.
+fn Ledger.later_offers(self, wants: [Flow], money: Money) -> List<Flow> {
+  claim every offer in result { has_route(wants, offer.route) }
+  claim result.sum(offer => offer.amount.units) <= money.units
+
+  var offers = List<Flow>(), rivals = copy wants, left: Money = money
+  while not rivals.is_empty() {
+    invariant every offer in offers { has_route(wants, offer.route) }
+    invariant every want in rivals { wants.has(want) }
+    invariant offers.sum(offer => offer.amount.units) + left.units == money.units
+
+    whole = rivals.sum(want => i128(want.amount.units))
+    in_full = rivals
+      .filter(want => @is_covered(want, left, whole))
+      .map(want => Flow { ..want, amount: @room[@debt_of(want.route)] })
+    if in_full.is_empty() { return offers + scaled(rivals, left) }
+
+    rivals.retain(want => not @is_covered(want, left, whole))
+    left -= in_full.sum(offer => offer.amount)
+    offers.extend(in_full)
   }
 
+  offers
+}
+
+// Whether a want's exact part of the money is all that its claim lacks, or more.
+fn Ledger.is_covered(self, want: Flow, money: Money, whole: i128) -> Bool {
+  i128(money.units) * want.amount.units / whole >= @room[@debt_of(want.route)].units
+}
+
+// Returns what the claims take. One that's offered too much takes the same fraction of each offer.
+fn Ledger.taken(self, offers: [Flow]) -> List<Flow> {
+  proved require every offer in offers { offer.route.lien < @shares.size }
+  claim every payment in result { has_route(offers, payment.route) }
   claim every fund: Fund { drawn(result, fund) <= drawn(offers, fund) }
   claim every debt in 0..@room.size { @credited(result, debt) <= @room[debt].units }
-  claim if result.is_empty() {
-    every debt in 0..@room.size { @credited(offers, debt) <= @room[debt].units }
-  }
 
   by_debt = offers.group_by(offer => @debt_of(offer.route))
   spec var done: [Int] = []
-  var payments = List<Flow>(), has_excess = false
+  var in_full = List<Flow>(), paid_off = Set<Size>(), has_excess = false
   for debt, offered in by_debt {
     // Each claim comes up once and takes no more than its own offers, so no fund is overdrawn.
     invariant every other in 0..@room.size {
-      @credited(payments, other) <= if _rest.has(other) { 0 } else { @room[other].units }
+      @credited(in_full, other) <= if paid_off.has(other) { @room[other].units } else { 0 }
     }
 
-    invariant if payments.is_empty() or not has_excess {
-      every other in 0..@room.size {
-        _rest.has(other) or @credited(offers, other) <= @room[other].units
-      }
+    invariant every other in 0..@room.size {
+      _rest.has(other)
+        or (has_excess and paid_off.has(other))
+        or @credited(offers, other) <= @room[other].units
     }
 
-    invariant every other, _ in _rest { not done.has(other) }
-    invariant every fund: Fund { drawn(payments, fund) <= @drawn_by(done, offers, fund) }
+    invariant every payment in in_full { has_route(offers, payment.route) }
+    invariant every other, _ in _rest { not paid_off.has(other) }
+    invariant every other: Size { done.has(other) == paid_off.has(other) }
+    invariant every fund: Fund { drawn(in_full, fund) <= @drawn_by(done, offers, fund) }
+
+    prove offered == offers.filter(offer => @is_for(offer.route, debt))
+    prove every offer in offered { @is_for(offer.route, debt) }
+    prove @credited(offers, debt) == offered.sum(offer => offer.amount.units)
+    total = offered.sum(offer => offer.amount)
+    if total < @room[debt] { continue }
+    if total > @room[debt] { has_excess = true }
 
     prove every fund: Fund {
       @drawn_by(done + [debt], offers, fund)
@@ -176,24 +216,53 @@ fn Ledger.payments_in_full(self, offers: [Flow]) -> List<Flow> {
     }
 
     spec done = done + [debt]
-    prove offered == offers.filter(offer => @is_for(offer.route, debt))
-    prove every offer in offered { @is_for(offer.route, debt) }
-    prove @credited(offers, debt) == offered.sum(offer => offer.amount.units)
-    total = offered.sum(offer => offer.amount)
-    if total > @room[debt] { has_excess = true }
-    if total >= @room[debt] {
-      parts = scaled(offered, @room[debt])
-      prove every part in parts { @is_for(part.route, debt) }
-      prove every other in 0..@room.size {
-        @credited(parts, other) == if other == debt { @room[debt].units } else { 0 }
-      }
+    parts = scaled(offered, @room[debt])
+    prove every part in parts { @is_for(part.route, debt) }
+    prove every other in 0..@room.size {
+      @credited(parts, other) == if other == debt { @room[debt].units } else { 0 }
+    }
 
-      prove every fund: Fund { drawn(parts, fund) <= drawn(offered, fund) }
-      payments.extend(parts)
+    prove every fund: Fund { drawn(parts, fund) <= drawn(offered, fund) }
+    in_full.extend(parts)
+    paid_off.add(debt)
+  }
+
+  if not has_excess { return offers }
+
+  in_part = offers.filter(offer => not paid_off.has(@debt_of(offer.route)))
+  prove every fund: Fund {
+    drawn(in_part, fund) + @drawn_by(done, offers, fund) == drawn(offers, fund)
+  }
+
+  prove every debt in 0..@room.size {
+    @credited(in_part, debt) == if paid_off.has(debt) { 0 } else { @credited(offers, debt) }
+  }
+
+  prove every payment in in_part { has_route(offers, payment.route) }
+  in_full + in_part
+}
+
+// Adds up the flows along each route.
+fn Ledger.merged(self, flows: [Flow]) -> List<Flow> {
+  proved require every flow in flows { flow.amount > 0 }
+  claim every total in result { has_route(flows, total.route) and total.amount > 0 }
+  claim every lien: Int { brought(result, lien) == brought(flows, lien) }
+  claim every fund: Fund { drawn(result, fund) == drawn(flows, fund) }
+  claim every debt: Int { @credited(result, debt) == @credited(flows, debt) }
+
+  var totals = List<Flow>(), positions = Map<Route, Size>()
+  for flow in flows {
+    invariant every route, at in positions { at < totals.size and totals[at].route == route }
+
+    if positions.get(flow.route) is some(at) {
+      totals[at].amount += flow.amount
+    } else {
+      positions[flow.route] = totals.size
+      totals.push(flow)
     }
   }
 
-  if has_excess { payments } else { [] }
+  totals
 }
 
 // Scales flows up or down so that they add up to exactly `total`. The odd cents go to the largest

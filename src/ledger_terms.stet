@@ -74,6 +74,10 @@ pub spec fn Ledger.changed_by(self, flows: [Flow], earlier: Ledger) -> Bool {
     }
 }
 
+spec fn has_route(flows: [Flow], route: Route) -> Bool {
+  any flow in flows { flow.route == route }
+}
+
 // The cents that these flows bring to a lien.
 pub spec fn brought(flows: [Flow], lien: Int) -> Int {
   claim result >= 0

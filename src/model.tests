@@ -39,6 +39,9 @@ fn Model.pay(edit self, tap: Tap, amount: Int) {
   @cents.get_or_insert(tap.pot, 0) -= amount
   @cents.get_or_insert(Pot { boat: tap.pot.boat, holder: tap.debt }, 0) += amount
   @needs[tap.debt] -= amount
+}
+
+fn Model.record(edit self, tap: Tap, amount: Int) {
   if amount > 0 and tap.pot.holder is some(giver) {
     claims = @given.claims
     boat = @given.boats.get(tap.pot.boat)?.name else "the pool"
@@ -46,30 +49,52 @@ fn Model.pay(edit self, tap: Tap, amount: Int) {
   }
 }
 
+// Shares pro rata, but gives none more than its limit. It takes out one of those at a time.
+fn pro_rata_up_to(total: Int, weights: [Int], limits: [Int]) -> List<Int> {
+  whole = weights.sum(weight => i128(weight))
+  if whole == 0 { return weights }
+  at = positions(weights.size)
+      .find_where(at => weights[at] > 0 and i128(total) * weights[at] / whole >= limits[at])
+    else return pro_rata(total, weights)
+
+  var others = copy weights
+  others[at] = 0
+  var parts = pro_rata_up_to(total - limits[at], others, limits)
+  parts[at] = limits[at]
+  parts
+}
+
 fn Model.share_among_equals(edit self, taps: [Tap]) {
-  open = taps.filter(tap => @cents_in(tap.pot) > 0 and @needs[tap.debt] > 0)
-  offers = open.map(tap => {
-    rivals = open.filter(other => other.pot == tap.pot)
-    pro_rata(@cents_in(tap.pot), rivals.map(other => @needs[other.debt]))[
-      rivals.find(tap) else panic("it's there")
-    ]
-  })
+  at_first = copy @needs
+  var totals = Map<Tap, Int>(), is_first = true
+  loop {
+    open = taps.filter(tap => @cents_in(tap.pot) > 0 and @needs[tap.debt] > 0)
+    if open.is_empty() { break }
+    offers = open.map(tap => {
+      rivals = open.filter(other => other.pot == tap.pot)
+      weights = rivals.map(other => at_first[other.debt])
+      parts = if is_first {
+        pro_rata(@cents_in(tap.pot), weights)
+      } else {
+        pro_rata_up_to(@cents_in(tap.pot), weights, rivals.map(other => @needs[other.debt]))
+      }
 
-  offers_to =
-    positions(@needs.size).map(debt => positions(open.size).filter(at => open[at].debt == debt))
-  excess = positions(@needs.size).map(debt => offers_to[debt].sum(at => offers[at]) - @needs[debt])
-  if excess.all(cents => cents <= 0) {
-    for at, tap in open { @pay(tap, offers[at]) }
-    return
+      parts[rivals.find(tap) else panic("it's there")]
+    })
+
+    for debt, own in positions(open.size).group_by(at => open[at].debt) {
+      offered = own.map(at => offers[at])
+      taken = if offered.sum() > @needs[debt] { pro_rata(@needs[debt], offered) } else { offered }
+      for nth, at in own {
+        @pay(open[at], taken[nth])
+        totals.get_or_insert(open[at], 0) += taken[nth]
+      }
+    }
+
+    is_first = false
   }
 
-  for debt, own in offers_to {
-    if own.is_empty() or excess[debt] < 0 { continue }
-    taken = pro_rata(@needs[debt], own.map(at => offers[at]))
-    for nth, at in own { @pay(open[at], taken[nth]) }
-  }
-
-  @share_among_equals(taps)
+  for tap, amount in totals { @record(tap, amount) }
 }
 
 // A claim with a lower place is paid sooner.

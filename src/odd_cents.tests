@@ -1,8 +1,9 @@
 // A change that's worth a cent or nothing mustn't move more than odd cents. These tests compare two
 // settlements, and don't know how equals share.
 import random
-import ./estate { Estate, Money }
+import ./estate { Amount, Estate, Money }
 import ./random_estates { for_pooled_estates, for_round_estates, for_small_and_crowded_estates }
+import ./samples { agreement, boat, debt, usual_classes }
 import ./settlement { Settlement, settle }
 
 // What each boat and the pool pay to each claim, and what each boat has left.
@@ -43,7 +44,7 @@ fn expect_order_is_ignored(edit rng: random.Rng, given: Estate, result: Settleme
   rng.shuffle(edit shuffled.boats)
   other = settle(shuffled)
 
-  // A claim that's a cent short takes part in the pool's rings and lines (NOTES.md, question 1).
+  // A claim that's a cent short takes part in the pool's rings and lines (see NOTES.md).
   if other.short_claims() != result.short_claims() and not given.agreements.is_empty() { return }
   expect_only_odd_cents_moved(result, other)
 }
@@ -58,4 +59,23 @@ test "a boat that fetches a cent more or less moves only odd cents" (seed: u64) 
       }
     }
   })
+}
+
+// This is the open question in NOTES.md.
+test "a claim that an odd cent leaves short closes a ring in the pool" {
+  (first, second, to_fund) = each<(Str, Str, Amount)>(("dock", "fuel", 100), ("fuel", "dock", 0))
+  result = settle(Estate {
+    classes: usual_classes(),
+    boats: [boat("A", 0), boat("B", 199.99), boat("C", 100)],
+    claims: [
+      debt("bank", "mortgage", 100),
+      debt("fund", "repairs", 100),
+      debt(first, "loans", 100, "B"),
+      debt(second, "loans", 100, "B"),
+    ],
+    agreements: ["bank behind fund", "fund behind dock", "dock behind bank"].map(agreement),
+    pool: :by_rank,
+  })
+
+  expect result.claims.map(account => account.paid) == [100 - to_fund, to_fund, 100, 99.99]
 }

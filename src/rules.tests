@@ -114,7 +114,7 @@ test "no ordinary share or surplus is paid past a claim that's short" (seed: u64
   })
 }
 
-test "equals who are both short get the same rate from a boat, to the cent" (seed: u64) {
+test "equals who are both short get the same rate from a boat, odd cents apart" (seed: u64) {
   for_random_estates(seed, (given, result) => {
     short = result.payouts.filter(each => shortfall(result, claim_of(given, each)) > 0)
     for payout in short {
@@ -129,9 +129,20 @@ test "equals who are both short get the same rate from a boat, to the cent" (see
       pot = equals.sum(each => i128(each.ordinary.units))
       whole = equals.sum(each => i128(claim_of(given, each).amount.units))
       exact = pot * owed.amount.units
-      expect exact / whole <= payout.ordinary.units <= (exact + whole - 1) / whole
+      slack = most_later_offers(given, result, payout.rank)
+      expect exact / whole - slack <= payout.ordinary.units <= (exact + whole - 1) / whole + slack
     }
   })
+}
+
+// Each offer is rounded by itself. A short claim gets a later one only if some of its equals are on
+// several boats, and then only after one more has been paid in full.
+fn most_later_offers(given: Estate, result: Settlement, rank: Int) -> Int {
+  equals = given.claims.filter(
+    owed => result.payouts.any(each => each.claim_id == owed.id and each.rank == rank)
+  )
+  if equals.all(owed => owed.boats.size == 1) { return 0 }
+  equals.count(owed => shortfall(result, owed) == 0)
 }
 
 test "the transfers account for every change, and each is between an agreement's parties" (

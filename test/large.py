@@ -77,6 +77,17 @@ def check(estate):
     assert sorted(rows) == sorted([creditor, f"{total:,.2f}"] for creditor, total in to_pay.items())
 
 
+def check_equals_on_many_boats(estate):
+    """All the claims rank equally, and the boats fetch about what's owed, so there are many rounds of offers."""
+    boats = [{**boat, "price": boat["price"] * 4 // 3} for boat in estate["boats"]]
+    claims = [{**claim, "class": "wages"} for claim in estate["claims"]]
+    result = settle({**estate, "boats": boats, "claims": claims})
+    backward = settle({**estate, "boats": boats[::-1], "claims": claims[::-1]})
+    assert 0.1 < sum(account["unpaid"] > 0 for account in result["claims"]) / len(claims) < 0.9
+    for account, other in zip(result["claims"], backward["claims"][::-1]):
+        assert abs(account["paid"] - other["paid"]) <= decimal.Decimal("0.25"), (account, other)
+
+
 def check_pool(estate, rule):
     """Every other boat fetches nothing, and the surpluses of the rest are too little for the short claims."""
     boats = [{**boat, "price": boat["price"] * 2 * (n % 2)} for n, boat in enumerate(estate["boats"])]
@@ -112,7 +123,7 @@ def check_minimum(estate, first):
     before = {each["claim_id"]: each["ordinary"] for each in first["dividends"]}
     small = [each for each in pool["dividends"] if before[each["claim_id"]] < minimum]
     assert pool["passed_over"] == [each["claim_id"] for each in small if each["ordinary"] < before[each["claim_id"]]]
-    assert len(pool["passed_over"]) > 50
+    assert pool["passed_over"] and sum(before[each["claim_id"]] > 0 for each in small) > 50
 
     others = [each for each in pool["dividends"] if before[each["claim_id"]] >= minimum]
     assert all(each["ordinary"] == 0 for each in small) or all(each["ordinary"] == each["short"] for each in others)
@@ -190,6 +201,7 @@ def check_wide_circle(count):
 
 check(make_estate(boat_count=500, claim_count=50_000, creditor_count=2_000, agreement_count=2_000))
 check(make_estate(boat_count=1, claim_count=50_000, creditor_count=2_000, agreement_count=500))
+check_equals_on_many_boats(make_estate(boat_count=500, claim_count=50_000, creditor_count=2_000, agreement_count=0))
 for rule in ("by_rank", "pro_rata"):
     check_pool(make_estate(boat_count=500, claim_count=50_000, creditor_count=2_000, agreement_count=2_000), rule)
 check_one_cent_over_or_under(50_000)

@@ -45,6 +45,26 @@ test "exactly the minimum is enough" {
   expect result.paid() == [600, 390, 10] and result.passed_over() == []
 }
 
+test "an odd cent doesn't lift some of 300 identical guests to the minimum" {
+  (price, lucky) = each<(Money, Size)>((7_497, 0), (7_497.01, 1), (7_498.50, 150), (7_500, 300))
+  result = settle(Estate {
+    ..pool_for(:pro_rata, price, [("guest", 500)]),
+    claims: List.filled_by(300, at => debt("guest-{at}", "guest", 500)),
+  })
+
+  expect result.paid() == List<Amount>.filled(lucky, 25) + List<Amount>.filled(300 - lucky, 24.99)
+  expect result.passed_over() == []
+}
+
+test "a dividend is judged before it's rounded, so 24.995 is less than 25" {
+  owed: List<(Str, Money)> = [("bank", 9_000), ("guest-1", 500), ("guest-2", 500)]
+  under = settle(pool_for(:pro_rata, 499.90, owed))
+  expect under.paid() == [499.90, 0, 0] and under.passed_over() == ["guest-1", "guest-2"]
+
+  enough = settle(pool_for(:pro_rata, 500, owed))
+  expect enough.paid() == [450, 25, 25] and enough.passed_over() == []
+}
+
 test "a claim that would be paid in full is passed over, and one that had nothing isn't listed" {
   result = settle(pool_for(:by_rank, 1_000, [("crew", 20), ("bank", 5_000), ("yard", 1_000)]))
   expect result.paid() == [0, 1_000, 0] and result.passed_over() == ["crew"]

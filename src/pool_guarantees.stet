@@ -139,8 +139,8 @@ pub proof fn a_minimum_changes_only_dividends(estate: Estate, plain: Estate) {
 }
 
 // `first` is the pool with no minimum. Every claim keeps its row, and the list has just those that
-// got less than the minimum there, and get less than that here. If its ordinary dividend leaves a
-// claim short, there's none for a claim that's paid later.
+// are passed over, and get less here than there. If its ordinary dividend leaves a claim short,
+// there's none for a claim that's paid later.
 pub spec fn passes_over_small_dividends(pool: Pool, first: Pool, minimum: Money) -> Bool {
   ids = pool.passed_over else return false
   pool.dividends.size == first.dividends.size
@@ -149,19 +149,27 @@ pub spec fn passes_over_small_dividends(pool: Pool, first: Pool, minimum: Money)
     }
     and every at, each in pool.dividends {
       each == Dividend { ..first.dividends[at], ordinary: each.ordinary, paid: each.paid }
-        and ids.has(each.claim_id) == (each.ordinary < first.dividends[at].ordinary < minimum)
+        and ids.has(each.claim_id) == (is_passed_over(each, first, minimum) and each.ordinary < first.dividends[at].ordinary)
     }
     and every a, each in pool.dividends {
       each.ordinary == each.short or every b, other in pool.dividends {
         other.ordinary == 0
           or not is_paid_sooner(
-            first.dividends[a].ordinary < minimum,
+            is_passed_over(each, first, minimum),
             each.rank,
-            first.dividends[b].ordinary < minimum,
+            is_passed_over(other, first, minimum),
             other.rank,
           )
       }
     }
+}
+
+// Whether a claim's exact part of what its rank gets with no minimum is less than the minimum. That
+// depends only on its rank and its shortfall, so it's the same for identical claims.
+pub spec fn is_passed_over(dividend: Dividend, first: Pool, minimum: Money) -> Bool {
+  paid = first.dividends.sum(each => if each.rank == dividend.rank { each.ordinary.units } else { 0 })
+  owed = first.dividends.sum(each => if each.rank == dividend.rank { each.short.units } else { 0 })
+  dividend.short.units * paid < minimum.units * owed
 }
 
 // The passed-over claims come after all the others, and each group is paid by rank.

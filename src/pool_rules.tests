@@ -2,7 +2,7 @@
 // and the settlement. Those on circles and promises in the pool are in rules.tests, with the
 // boats'.
 import random
-import ./estate { Estate }
+import ./estate { Claim, Estate }
 import ./random_estates { for_pooled_estates, random_pooled_estate, with_random_minimum }
 import ./samples { pool_of }
 import ./settlement { settle }
@@ -67,6 +67,20 @@ test "a minimum changes no boat's ordinary shares or surplus, no costs and no re
     expect pool_of(result).costs == pool_of(without).costs
     expect pool_of(result).returned == pool_of(without).returned
   })
+}
+
+test "claims of the same rank and shortfall get the same ordinary dividend, but for a cent" (
+  seed: u64,
+) {
+  var rng = random.new(seed)
+  for _ in 0..20 {
+    var given = random_pooled_estate(edit rng)
+    given.claims.append(given.claims.map(owed => Claim { ..owed, id: "{owed.id}/twin" }))
+    dividends = pool_of(settle(with_random_minimum(edit rng, given))).dividends
+    for _, same in dividends.group_by(each => (each.rank, each.short)) {
+      expect same.all(each => 0 <= same[0].ordinary - each.ordinary <= 0.01)
+    }
+  }
 }
 
 test "an agreement is idle just if it moved no money on a boat or in the pool" (seed: u64) {

@@ -24,6 +24,7 @@
 14. A minimum dividend changes no boat's ordinary shares or surplus, and no costs that a boat or the pool pays.
 15. With no `minimum_dividend`, neither the report nor the JSON has any trace of one.
 16. Listing the claims or boats in another order moves only odd cents, unless those take a dividend across the minimum, or decide whether a party to an agreement is in the pool (see the open question).
+17. Claims of the same rank in the pool, with the same shortfall, are passed over together or not at all.
 
 ## Other rules
 
@@ -70,7 +71,7 @@
 
 ### With a minimum dividend
 
-- A short claim is passed over if its ordinary dividend with no minimum would be less than the minimum, even if that's nothing or its whole shortfall. Each claim is judged by itself, and only once.
+- A short claim is passed over if its exact dividend with no minimum, before any rounding, would be less than the minimum, even if that's nothing or its whole shortfall. So 24.995 is under 25. Each claim is judged by itself, and only once.
 - The pool is then divided again among the other short claims. The passed-over claims get nothing, unless all the others are paid in full. Then they share the rest by the usual rules (question 1).
 - A passed-over claim is still short, keeps its rank and its row, and can be handed money on a boat or in the pool. Whatever an agreement leaves a claim is paid, however little.
-- `passed_over` lists the passed-over claims whose ordinary dividend is less than it would be with no minimum. So one that gets some of the rest is listed, unless it gets as much as it would have.
+- `passed_over` lists the passed-over claims whose ordinary dividend is less than it would be with no minimum. So one that gets some of the rest is listed, unless it gets as much as it would have. This compares the rounded dividends, so of two identical claims that would have had 0.01 and nothing, only the first is listed.

@@ -60,7 +60,7 @@ The report has a section for the pool after the boats, and "Claims" and "To pay"
 
 ### A minimum dividend
 
-With `minimum_dividend`, a short claim whose ordinary dividend would be less than that is passed over, even if it would be paid in full. The pool is then divided again, just once, among the other short claims. If that pays them all in full, the passed-over claims share the rest by the usual rules, since nothing goes back to the owner while a claim is unpaid. Otherwise they get nothing.
+With `minimum_dividend`, a short claim whose ordinary dividend, before any rounding, would be less than that is passed over, even if it would be paid in full. The pool is then divided again, just once, among the other short claims. If that pays them all in full, the passed-over claims share the rest by the usual rules, since nothing goes back to the owner while a claim is unpaid. Otherwise they get nothing.
 
 Agreements are carried out from these ordinary dividends. A passed-over claim is still short, keeps its rank and can be handed money. Whatever an agreement leaves a claim is paid, however little.
 
@@ -71,7 +71,7 @@ Agreements are carried out from these ordinary dividends. A passed-over claim is
 ## Limits
 
 - A minimum doesn't stop every small dividend. What the other claims don't need is paid to the passed-over ones, however little. So a pool that can pay everyone, or in which every claim is passed over, is divided as with no minimum.
-- An odd cent can decide who reaches the minimum, so identical claims can get very different dividends. With a minimum of 25, a pool of 7,498.50 among 300 claims of 500 pays 49.99 to the 150 that are listed first, and nothing to the rest.
+- Odd cents on the boats change the shortfalls and the pool, and so can take a dividend across the minimum.
 - Under `by_rank`, a passed-over claim's dividend can go to a lower rank. That one keeps it, even if a higher creditor has stepped behind the passed-over claim and has to make it good ([NOTES.md](NOTES.md), question 2).
 - A creditor in the middle of a chain can end with less than it would with no pool. Say that a bank has 30,000 and a yard 20,000 against a boat that fetches 30,000. The bank steps behind the yard, and the yard behind a fund that has 20,000 against a worthless boat. With no pool, the bank hands the yard 20,000. With a pool of 20,000 by rank, the yard's dividend makes it good, so the bank hands over nothing. The yard then hands that dividend to the fund, and ends with nothing.
 - Creditors that step behind the same creditor form a line, which decides who pays first. In a circle within one line, an agreement can still change which of the other signers pays first. Say that a bank and a lower yard both step behind a fund, and the bank also behind a still lower dock. The yard pays the fund first. But once the dock steps behind the fund too, it's in their line, and the bank pays first.
@@ -140,8 +140,9 @@ These are proved of the pool (src/pool_guarantees.stet):
 These are proved of a minimum dividend, by comparing with the same estate with none:
 
 - It changes no boat's ordinary shares or surplus, no costs that a boat or the pool pays, and nothing that's returned to the owner. Each short claim keeps its row, rank and shortfall.
+- A claim is passed over just if its exact part of what its rank would get, by the shortfalls, is under the minimum. So claims of the same rank and shortfall are passed over together.
 - The passed-over claims get no ordinary dividend until all the claims that weren't passed over have their whole shortfall. Within each of those two groups, the higher ranks come first.
-- `passed_over` lists exactly the claims whose ordinary dividend would have been under the minimum, and is now smaller still. Their order is only tested.
+- `passed_over` lists exactly the passed-over claims whose ordinary dividend is now smaller. Their order is only tested.
 - A `Pool` has `minimum_dividend` and `passed_over` if the estate has a minimum, and otherwise neither.
 
 These are **checked on every call**, and would end it with a panic: that the agreements which are canceled really form a ring, and that indexes and sums are in range.

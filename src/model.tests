@@ -376,8 +376,18 @@ test "with a pool, every cost, dividend, payout and transfer is the plain versio
     rank_of = if given.pool == :by_rank { ranks(given) } else { List.filled(given.claims.size, 1) }
     var all_of_it = left
     first = divide_pool(edit all_of_it, short, shares.needs, rank_of)
-    passed =
-      short.filter(debt => given.minimum_dividend is some(least) and first[debt] < least.units)
+    passed = short.filter(debt => {
+      least = given.minimum_dividend else return false
+      owed_ahead = short
+        .filter(other => rank_of[other] < rank_of[debt])
+        .sum(other => i128(shares.needs[other]))
+      owed_here = short
+        .filter(other => rank_of[other] == rank_of[debt])
+        .sum(other => i128(shares.needs[other]))
+      due_here = min(max(left - owed_ahead, 0), owed_here)
+      due_here * shares.needs[debt] / owed_here < least.units
+    })
+
     second =
       divide_pool(edit left, short.filter(debt => not passed.has(debt)), shares.needs, rank_of)
     rest = divide_pool(edit left, passed, shares.needs, rank_of)

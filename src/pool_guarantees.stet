@@ -149,10 +149,11 @@ pub spec fn passes_over_small_dividends(pool: Pool, first: Pool, minimum: Money)
     }
     and every at, each in pool.dividends {
       each == Dividend { ..first.dividends[at], ordinary: each.ordinary, paid: each.paid }
-        and ids.has(each.claim_id) == (is_passed_over(each, first, minimum) and each.ordinary < first.dividends[at].ordinary)
+        and ids.has(each.claim_id)
+          == (is_passed_over(each, first, minimum) and each.ordinary < first.dividends[at].ordinary)
     }
-    and every a, each in pool.dividends {
-      each.ordinary == each.short or every b, other in pool.dividends {
+    and every each in pool.dividends {
+      each.ordinary == each.short or every other in pool.dividends {
         other.ordinary == 0
           or not is_paid_sooner(
             is_passed_over(each, first, minimum),
@@ -167,7 +168,8 @@ pub spec fn passes_over_small_dividends(pool: Pool, first: Pool, minimum: Money)
 // Whether a claim's exact part of what its rank gets with no minimum is less than the minimum. That
 // depends only on its rank and its shortfall, so it's the same for identical claims.
 pub spec fn is_passed_over(dividend: Dividend, first: Pool, minimum: Money) -> Bool {
-  paid = first.dividends.sum(each => if each.rank == dividend.rank { each.ordinary.units } else { 0 })
+  paid =
+    first.dividends.sum(each => if each.rank == dividend.rank { each.ordinary.units } else { 0 })
   owed = first.dividends.sum(each => if each.rank == dividend.rank { each.short.units } else { 0 })
   dividend.short.units * paid < minimum.units * owed
 }

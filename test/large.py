@@ -3,6 +3,7 @@
 import collections
 import datetime
 import decimal
+import fractions
 import json
 import os
 import random
@@ -121,11 +122,16 @@ def check_minimum(estate, first):
     assert sum(each["paid"] for each in pool["costs"] + pool["dividends"]) == first["total"]
 
     before = {each["claim_id"]: each["ordinary"] for each in first["dividends"]}
-    small = [each for each in pool["dividends"] if before[each["claim_id"]] < minimum]
+    paid, owed = collections.Counter(), collections.Counter()
+    for each in first["dividends"]:
+        paid[each["rank"]] += fractions.Fraction(each["ordinary"])
+        owed[each["rank"]] += fractions.Fraction(each["short"])
+    exact = {each["claim_id"]: fractions.Fraction(each["short"]) * paid[each["rank"]] / owed[each["rank"]] for each in first["dividends"]}
+    small = [each for each in pool["dividends"] if exact[each["claim_id"]] < minimum]
     assert pool["passed_over"] == [each["claim_id"] for each in small if each["ordinary"] < before[each["claim_id"]]]
     assert pool["passed_over"] and sum(before[each["claim_id"]] > 0 for each in small) > 50
 
-    others = [each for each in pool["dividends"] if before[each["claim_id"]] >= minimum]
+    others = [each for each in pool["dividends"] if exact[each["claim_id"]] >= minimum]
     assert all(each["ordinary"] == 0 for each in small) or all(each["ordinary"] == each["short"] for each in others)
 
 

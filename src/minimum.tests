@@ -1,5 +1,7 @@
 // The minimum dividend, on examples.
+import json
 import ./estate { Amount, Estate, Money, PoolRule }
+import ./report { text_report }
 import ./samples { agreement, boat, debt, pool_of, pooled_in_order }
 import ./settlement { PoolCost, Settlement, settle }
 
@@ -175,11 +177,44 @@ test "a minimum is no trouble with no short claims" {
   expect pool_of(result).returned == 30 and result.passed_over() == []
 }
 
-// This is the exception to rule 9 of NOTES.md.
-test "a lower rank keeps a passed-over claim's dividend, even if another has to make that good" {
-  given = pool_for(:by_rank, 1_000, [("bank", 500), ("guest", 20), ("yard", 1_000)])
-  expect settle(given).paid() == [500, 0, 500]
+fn with_guest_in_the_middle(agreements: [Str]) -> Estate {
+  pool_for(:by_rank, 1_000, [("bank", 500), ("guest", 20), ("yard", 1_000)], agreements)
+}
 
-  result = settle(Estate { ..given, agreements: [agreement("bank behind guest")] })
-  expect result.paid() == [480, 20, 500] and pool_of(result).circles == []
+// Lists the members of each of the pool's circles.
+fn Settlement.circle_members(self) -> List<Text> {
+  pool_of(self).circles.map(circle => circle.members.map(member => member.claim_id).join(" "))
+}
+
+test "there's a circle if a lower rank keeps a passed-over dividend that another makes good" {
+  result = settle(with_guest_in_the_middle(["bank behind guest"]))
+  expect result.paid() == [480, 20, 500] and result.circle_members() == ["bank guest yard"]
+  expect json.encode(result).contains(`{"ahead":"yard","behind":"guest","reason":"passed_over"}`)
+  expect text_report(result).contains("""
+      These priorities run in a circle:
+        bank ranks ahead of yard.
+        yard goes ahead of guest, which was passed over.
+        guest goes ahead of bank under bank behind guest.
+      Each claim was given its ordinary dividend, and only the parties' money was moved:
+        bank goes from 500.00 to 480.00 under bank behind guest.
+        guest goes from 0.00 to 20.00 under bank behind guest.
+        yard stays at 500.00, since its creditor signed no agreement.
+    """)
+}
+
+test "there's a circle too if it's an agreement that puts the other claim after the giver" {
+  owed: List<(Str, Money)> = [("guest", 20), ("yard", 500), ("bank", 500)]
+  result = settle(pool_for(:by_rank, 1_000, owed, ["bank behind guest", "yard behind bank"]))
+  expect result.paid() == [20, 500, 480] and result.circle_members() == ["guest yard bank"]
+}
+
+test "there's no circle with no minimum, with no agreement, or if both step behind the guest" {
+  without = with_no_minimum(with_guest_in_the_middle(["bank behind guest"]))
+  expect without.paid() == [500, 20, 480] and without.circle_members() == []
+
+  both = settle(with_guest_in_the_middle(["bank behind guest", "yard behind guest"]))
+  expect both.paid() == [500, 20, 480] and both.circle_members() == []
+
+  neither = settle(with_guest_in_the_middle([]))
+  expect neither.paid() == [500, 0, 500] and neither.circle_members() == []
 }

@@ -119,7 +119,36 @@ pub fn with_random_minimum(edit rng: random.Rng, given: Estate) -> Estate {
   }
 }
 
-// Tries each estate with no minimum dividend, and then with one.
+// A pool by rank that pays most of the claims. Half are under its minimum, so their dividends often
+// go to lower ranks, and what those don't need comes back.
+pub fn random_estate_with_small_claims(edit rng: random.Rng) -> Estate {
+  claims = List.filled_by(3 + rng.below(5), at => {
+    amount = Money.units([1_000, 2_000, 3_000, 10_000][rng.below(4)])
+    debt("c{rng.below(8)}/{at}", "mortgage", amount, date: "2026-01-0{1 + rng.below(9)}")
+  })
+
+  var agreements = List<Agreement>()
+  for at in 0..1 + rng.below(4) {
+    creditor = claims[rng.below(claims.size)].creditor
+    behind = claims[rng.below(claims.size)].creditor
+    if creditor != behind {
+      agreements.push(Agreement { id: "deed {at}", creditor, behind })
+    }
+  }
+
+  total = Money.units(claims.sum(owed => owed.amount.units) * (5 + rng.below(6)) / 10)
+  Estate {
+    classes: usual_classes(),
+    boats: [boat("A", 0), boat("B", total)],
+    claims,
+    agreements,
+    pool: :by_rank,
+    minimum_dividend: 25,
+  }
+}
+
+// Tries each estate with no minimum dividend, and then with one. Then it tries some with small
+// claims.
 pub fn for_pooled_estates(seed: u64, check: fn(Estate, Settlement)) {
   var rng = random.new(seed)
   for most in [Limits {}, Limits { creditors: 12, claims: 18, agreements: 14 }] {
@@ -130,6 +159,11 @@ pub fn for_pooled_estates(seed: u64, check: fn(Estate, Settlement)) {
       with_minimum = with_random_minimum(edit rng, given)
       check(with_minimum, settle(with_minimum))
     }
+  }
+
+  for _ in 0..20 {
+    given = random_estate_with_small_claims(edit rng)
+    check(given, settle(given))
   }
 }
 

@@ -84,21 +84,7 @@ fn expect_straight_order(given: Estate, result: Settlement) {
   for name, here in result.payouts.group_by(each => each.boat) {
     if result.circles.any(circle => circle.boat == name) { continue }
     for loser in here.filter(each => each.paid < each.ordinary) {
-      if pays_one_passed_over_for_a_lower_rank(result, loser) { continue }
       expect here.filter(other => comes_before(given, loser, other) and other.paid > 0) == []
     }
   }
-}
-
-// This is the exception to rule 9 in NOTES.md. The lower rank keeps its dividend under rule 3.
-fn pays_one_passed_over_for_a_lower_rank(result: Settlement, giver: Payout) -> Bool {
-  pool = result.pool else return false
-  passed_over = pool.passed_over else return false
-  giver.boat == "the pool" and pool.dividends.any(passed => {
-    passed_over.has(passed.claim_id)
-      and pool.dividends.any(lower => lower.rank > passed.rank and lower.ordinary > 0)
-      and pool.transfers.any(
-        moved => moved.from_claim == giver.claim_id and moved.to_claim == passed.claim_id
-      )
-  })
 }

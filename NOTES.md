@@ -3,8 +3,7 @@
 ## Open questions about the spec
 
 1. **Who gets what the second division leaves?** The ticket for `minimum_dividend` gives a passed-over claim 0.00. If the other short claims are then paid in full, the rest would go to the owner while that claim is unpaid, against rule 12. So the rest goes to the passed-over claims, even in amounts under the minimum. With a minimum of 25, a `pro_rata` pool of 1,000 pays a bank's 990 in full, and 10.00 on a guest's 20. Should that money be held back instead?
-2. **Is rule 9's exception acceptable?** A `by_rank` pool of 1,000 with a minimum of 25 pays a bank 500, passes over a guest's 20, and pays a yard the other 500. If the bank steps behind the guest, it hands over 20 (rule 7), and the yard still keeps 500 (rule 3), though it comes after the bank. Rules 3, 7 and 9 can't all hold there, unless the guest isn't passed over even with no agreement. So the bank pays, as the ticket has it, and no circle is reported.
-3. **Should a claim that's short by just an odd cent take part in the pool's agreements?** It does, so there the order of the claims can move more than odd cents, against rule 16. A dock and a fuel supplier claim 100 each against a boat that fetches 199.99, and the one that's listed second is a cent short. A `by_rank` pool of 100 also has a bank's 100 and a fund's 100, which rank above them in that order. The bank steps behind the fund, the fund behind the dock, and the dock behind the bank. If the dock is listed first, it isn't in the pool, and the fund gets the 100. If it's second, it closes the ring, and the bank keeps the 100. Such a claim can join two lines too. Leaving it out would break rules 6 and 7, and a claim of 0.01 is meant to close a ring.
+2. **Should a claim that's short by just an odd cent take part in the pool's agreements?** It does, so there the order of the claims can move more than odd cents, against rule 16. A dock and a fuel supplier claim 100 each against a boat that fetches 199.99, and the one that's listed second is a cent short. A `by_rank` pool of 100 also has a bank's 100 and a fund's 100, which rank above them in that order. The bank steps behind the fund, the fund behind the dock, and the dock behind the bank. If the dock is listed first, it isn't in the pool, and the fund gets the 100. If it's second, it closes the ring, and the bank keeps the 100. Such a claim can join two lines too. Leaving it out would break rules 6 and 7, and a claim of 0.01 is meant to close a ring.
 
 ## Rules that must always hold
 
@@ -16,7 +15,7 @@
 6. Every circle of priorities is reported, on a boat or in the pool, with how it was settled.
 7. Unless it's canceled in a ring, an agreement is carried out: the creditor who stepped behind keeps nothing on that boat, or in the pool, while the other is still short. The other's ordinary dividend counts as paid, and what it has itself handed over doesn't count as short.
 8. The "To pay" list has each creditor once, with the sum of its payouts and dividends.
-9. If the ranking and the agreements leave a straight order on a boat or in the pool, no claim there loses money while one that comes after it keeps any. The one exception is a claim that hands money, in the pool, to one that was passed over for a lower rank (question 2).
+9. If the ranking and the agreements leave a straight order on a boat or in the pool, no claim there loses money while one that comes after it keeps any.
 10. If a creditor that has stepped behind nobody steps behind one that has signed nothing else, only those two creditors' payouts and dividends change.
 11. An estate is never settled if two claims' creditors aren't identical, but differ only in case, in whitespace at the ends or between words, or in how an accent was typed.
 12. With a pool, nothing is returned to the owner while any claim or cost is unpaid.
@@ -75,3 +74,6 @@
 - The pool is then divided again among the other short claims. The passed-over claims get nothing, unless all the others are paid in full. Then they share the rest by the usual rules (question 1).
 - A passed-over claim is still short, keeps its rank and its row, and can be handed money on a boat or in the pool. Whatever an agreement leaves a claim is paid, however little.
 - `passed_over` lists the passed-over claims whose ordinary dividend is less than it would be with no minimum. So one that gets some of the rest is listed, unless it gets as much as it would have. This compares the rounded dividends, so of two identical claims that would have had 0.01 and nothing, only the first is listed.
+- In the pool's circles, a claim that's listed in `passed_over`, and that an agreement lets ahead, also comes after each lower claim that has an ordinary dividend and hasn't stepped behind it. That link has the reason `passed_over`. It makes a circle only if the agreements lead round to it. So a minimum that lists nobody adds no circle.
+- Two passed-over claims are both behind the lower ranks, so an agreement between them makes no circle with those. But one that gets some of the rest, and then loses money under an agreement, keeps its usual place (rule 9).
+- The circles that the usual ranks make are all still reported. If one has a member in common with a circle through a passed-over claim, they're reported as one.

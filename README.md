@@ -68,11 +68,18 @@ Agreements are carried out from these ordinary dividends. A passed-over claim is
 
     Passed over as less than 25.00: guest-1, guest-2.
 
+If an agreement lets one of those ahead, the lower rank that took its dividend can be caught in a circle. That link has the reason `passed_over` in the JSON:
+
+    These priorities run in a circle:
+      bank ranks ahead of yard.
+      yard goes ahead of guest, which was passed over.
+      guest goes ahead of bank under deed-1.
+
 ## Limits
 
 - A minimum doesn't stop every small dividend. What the other claims don't need is paid to the passed-over ones, however little. So a pool that can pay everyone, or in which every claim is passed over, is divided as with no minimum.
 - Odd cents on the boats change the shortfalls and the pool, and so can take a dividend across the minimum.
-- Under `by_rank`, a passed-over claim's dividend can go to a lower rank. That one keeps it, even if a higher creditor has stepped behind the passed-over claim and has to make it good ([NOTES.md](NOTES.md), question 2).
+- Under `by_rank`, a passed-over claim's dividend can go to a lower rank. That one keeps it, even if a higher creditor has stepped behind the passed-over claim and has to make it good. This is reported as a circle.
 - A creditor in the middle of a chain can end with less than it would with no pool. Say that a bank has 30,000 and a yard 20,000 against a boat that fetches 30,000. The bank steps behind the yard, and the yard behind a fund that has 20,000 against a worthless boat. With no pool, the bank hands the yard 20,000. With a pool of 20,000 by rank, the yard's dividend makes it good, so the bank hands over nothing. The yard then hands that dividend to the fund, and ends with nothing.
 - Creditors that step behind the same creditor form a line, which decides who pays first. In a circle within one line, an agreement can still change which of the other signers pays first. Say that a bank and a lower yard both step behind a fund, and the bank also behind a still lower dock. The yard pays the fund first. But once the dock steps behind the fund too, it's in their line, and the bank pays first.
 - Each boat's offers, and each claim's handovers, are rounded to the cent by themselves. On a single boat the ordinary shares are exact, rounded up or down. Elsewhere the odd cents add up:
@@ -151,9 +158,9 @@ These are **only tested**, on examples and on random estates:
 
 - How equals share, how costs share a pool that's too small, how a claim draws on several boats, who gets the odd cents, who is in which line, and in what order money is handed over. Every payout, dividend and transfer, and the order of the dividends, is compared with a plain version (src/model.tests).
 - That listing the claims or boats in another order moves only odd cents, in estates with no minimum, and apart from the limit above on a claim that's a cent short. So does a cent more or less on a price, in estates of equal claims with no pool (src/odd_cents.tests).
-- That a boat or a pool with no circle pays in the straight order that its ranking and agreements leave, apart from the limit above on passed-over claims (src/straight_order.tests).
+- That a boat or a pool with no circle pays in the straight order that its ranking and agreements leave, with or without a minimum (src/straight_order.tests).
 - That if a creditor that has stepped behind nobody steps behind one that has signed nothing else, no other creditor's payout or dividend changes (src/side_agreements.tests).
-- That every ring of agreements is canceled, and every circle is found, on the boats and in the pool, with true links and the right agreements named. They're compared with a search of every pair.
+- That every ring of agreements is canceled, and every circle is found, on the boats and in the pool, including those through a passed-over claim, with true links and the right agreements named. They're compared with a search of every pair.
 - Which differences between creditors' names are refused, and which two claims the message names (src/spellings.tests).
 - That the report shows the settlement's figures and sentences.
 - That a valid estate is settled without a panic or a hang.

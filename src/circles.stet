@@ -4,7 +4,8 @@ import ./precedence { Precedence, Step }
 import ./promises { Promise }
 import ./settlement { Payout, Transfer }
 
-// Claims on one boat for which no order of payment satisfies both the ranking and the agreements.
+// Claims on one boat for which no order of payment satisfies the ranking, the agreements and
+// any minimum dividend.
 pub data Circle {
   boat: Text,
   links: List<Link>,      // One way round. The last link leads back to the first.
@@ -14,7 +15,7 @@ pub data Circle {
 
 // One claim that mustn't be paid after another, and why.
 pub data Link { ahead: Text, behind: Text, reason: Reason }
-pub type Reason = higher_rank | equal_rank | agreement(Text)
+pub type Reason = higher_rank | equal_rank | agreement(Text) | passed_over
 
 pub data Member {
   claim_id: Text,
@@ -30,6 +31,7 @@ pub data Outcome {
   canceled: [Promise],
   payouts: [Payout],
   transfers: [Transfer],
+  passed_over: [Text],  // The claims that the pool lists as passed over.
 }
 
 // Whether each member has the figures of its payout on the circle's boat, and is said to have
@@ -66,7 +68,8 @@ pub fn explain(estate: Estate, outcome: Outcome) -> List<Circle> {
   for payouts in outcome.payouts.chunks_by(payout => payout.boat[..]) {
     boat = payouts[0].boat
     if promised.get(boat) is some(promises) {
-      for tangle in precedence_on_boat(payouts, first, promises).tangles() {
+      late = late_claims(payouts, outcome.passed_over)
+      for tangle in precedence_on_boat(payouts, first, promises).tangles_with(late) {
         dropped = tangle.members.filter_map(at => canceled.get(first + at)).join([])
         circles.push(Circle {
           boat,
@@ -103,6 +106,20 @@ fn precedence_on_boat(payouts: [Payout], first: Int, promises: [Promise]) -> Pre
   order
 }
 
+// Returns the claims that a minimum has put after the others: those that were passed over, and
+// those that the pool didn't reach. One that's paid some of the rest, and loses it under an
+// agreement, keeps its place. It would otherwise lose money to no visible circle, while a lower
+// rank kept some.
+fn late_claims(payouts: [Payout], passed_over: [Text]) -> Set<Int> {
+  if passed_over.is_empty() { return Set() }
+
+  listed = Set.of(passed_over)
+  Set.of(List.filled_by(payouts.size, at => at).filter(at => {
+    Payout { claim_id, ordinary, paid, .. } = payouts[at]
+    ordinary == 0 or (listed.has(claim_id) and paid >= ordinary)
+  }))
+}
+
 // For each lien, the canceled agreements in which its creditor stepped behind.
 fn canceled_by_lien(canceled: [Promise]) -> Map<Int, List<Size>> {
   var by_lien = Map<Int, List<Size>>()
@@ -132,6 +149,7 @@ fn link(estate: Estate, payouts: [Payout], step: Step) -> Link {
     :higher_rank => :higher_rank
     :equal_rank => :equal_rank
     :agreement(at) => :agreement(estate.agreements[at].id)
+    :passed_over => :passed_over
   }
 
   Link { ahead: payouts[step.ahead].claim_id, behind: payouts[step.behind].claim_id, reason }

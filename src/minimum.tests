@@ -218,3 +218,48 @@ test "there's no circle with no minimum, with no agreement, or if both step behi
   neither = settle(with_guest_in_the_middle([]))
   expect neither.paid() == [500, 0, 500] and neither.circle_members() == []
 }
+
+test "a circle that only the usual ranks make is still reported" {
+  owed: List<(Str, Money)> = [("bank", 500), ("guest", 20), ("fund", 1_000)]
+  result = settle(pool_for(:by_rank, 1_000, owed, ["bank behind fund"]))
+  expect result.passed_over() == ["guest"] and result.circle_members() == ["bank guest fund"]
+}
+
+test "a circle of the usual ranks is joined to one through a passed-over claim" {
+  owed: List<(Str, Money)> = [("bank", 500), ("guest", 20), ("yard", 1_000), ("fund", 100)]
+  given = pool_for(:by_rank, 1_000, owed, ["bank behind fund", "bank behind guest"])
+  expect with_no_minimum(given).circle_members() == ["bank yard fund"]
+
+  result = settle(given)
+  expect result.circle_members() == ["bank guest yard fund"]
+  expect pool_of(result).circles[0].links.any(link => link.reason == :passed_over)
+}
+
+test "a passed-over claim is in no circle if the order is straight with it last, and without" {
+  owed: List<(Str, Money)> = [("guest", 20), ("yard", 500), ("bank", 500), ("fund", 100)]
+  deal = each("bank behind guest", "yard behind bank", "fund behind guest")
+  result = settle(pool_for(:by_rank, 1_000, owed, [deal]))
+  expect result.passed_over() == ["guest"] and result.circle_members() == []
+}
+
+test "a passed-over claim that no agreement lets ahead makes no circle" {
+  owed: List<(Str, Money)> = [("guest", 20), ("bank", 5_000), ("fund", 100)]
+  result = settle(pool_for(:by_rank, 1_000, owed, ["bank behind fund"]))
+  expect result.paid() == [0, 900, 100] and result.circle_members() == []
+}
+
+test "two passed-over claims make a circle with a lower rank only if one of them loses money" {
+  (bank, paid, members) = each<(Money, List<Amount>, List<Text>)>(
+    (995, [0, 5, 995], ["crew cook bank"]),
+    (1_000, [0, 0, 1_000], []),
+  )
+  owed: List<(Str, Money)> = [("crew", 10), ("cook", 20), ("bank", bank)]
+  result = settle(pool_for(:by_rank, 1_000, owed, ["crew behind cook"]))
+  expect result.paid() == paid and result.circle_members() == members
+}
+
+test "a minimum that costs nobody anything adds no circle" {
+  var given = with_guest_in_the_middle(["bank behind guest"])
+  given.boats[1].price = 2_000
+  expect settle(given).passed_over() == [] and settle(given).circle_members() == []
+}

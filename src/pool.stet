@@ -93,7 +93,8 @@ fn add_pool(estate: Estate, on_boats: Settlement, start: OrdinaryPool) -> Settle
   handed =
     on_boats.transfers.map(moved => Credit { claim_id: moved.to_claim, amount: moved.amount })
 
-  in_pool = carry_out_agreements(pooled, start.liens, start.books, handed)
+  in_pool =
+    carry_out_agreements(pooled, start.liens, start.books, handed, start.passed_over else [])
 
   pool = pool_account(start, in_pool, estate.minimum_dividend)
   prove pool.shows(pooled, in_pool)

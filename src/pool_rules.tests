@@ -3,7 +3,9 @@
 // boats'.
 import random
 import ./estate { Claim, Estate }
-import ./random_estates { for_pooled_estates, random_pooled_estate, with_random_minimum }
+import ./random_estates {
+  for_pooled_estates, random_estate_with_small_claims, random_pooled_estate, with_random_minimum,
+}
 import ./samples { pool_of }
 import ./settlement { settle }
 
@@ -69,6 +71,26 @@ test "a minimum changes no boat's ordinary shares or surplus, no costs and no re
   })
 }
 
+test "a minimum loses no circle, and adds none unless a passed-over claim is let ahead" (
+  seed: u64,
+) {
+  for_pooled_estates(seed, (given, result) => {
+    listed = pool_of(result).passed_over else return
+    (pool, without) = (pool_of(result), pool_of(settle(Estate { ..given, minimum_dividend: none })))
+    for before in without.circles {
+      expect pool.circles.any(circle => {
+        before.canceled.all(id => circle.canceled.has(id))
+          and before.members.all(a => circle.members.any(b => a.claim_id == b.claim_id))
+      })
+    }
+
+    passed = pool.dividends.filter(each => listed.has(each.claim_id)).map(each => each.creditor)
+    if given.agreements.any(deal => deal.boats is none and passed.has(deal.behind)) { return }
+    expect pool.circles.map(each => (each.links, each.members.size))
+      == without.circles.map(each => (each.links, each.members.size))
+  })
+}
+
 test "claims of the same rank and shortfall get the same ordinary dividend, but for a cent" (
   seed: u64,
 ) {
@@ -117,4 +139,12 @@ test "the random minimums often pass over claims, which may get the rest or be h
   expect passed.count(each => each.ordinary == 0) > 50
   expect passed.count(each => each.ordinary > 0) > 10
   expect passed.count(each => each.paid > each.ordinary) > 5
+}
+
+test "the pools with small claims often have a circle through one that was passed over" {
+  var rng = random.new(1)
+  found = List
+    .filled_by(500, _ => pool_of(settle(random_estate_with_small_claims(edit rng))))
+    .flat_map(pool => pool.circles)
+  expect found.count(circle => circle.links.any(link => link.reason == :passed_over)) > 10
 }

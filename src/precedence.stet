@@ -1,5 +1,6 @@
 // Who is ahead of whom on one boat, once its agreements are laid over the ordinary ranking, and
 // where that runs in a circle. Claims are numbered from 0, in their ordinary order.
+import graph
 
 pub type Precedence {
   ranks: List<Size>,
@@ -7,7 +8,7 @@ pub type Precedence {
   agreed: Map<(Int, Int), Size> = Map(),
 }
 
-pub type Reason = higher_rank | equal_rank | agreement(Size)
+pub type Reason = higher_rank | equal_rank | agreement(Size) | passed_over
 
 // `ahead` mustn't be paid after `behind`.
 pub data Step { ahead: Int, behind: Int, reason: Reason }
@@ -30,11 +31,7 @@ pub fn Precedence.agree(edit self, ahead: Int, behind: Int, agreement: Size) {
 // no tangle, so each one has an agreement in it.
 pub fn Precedence.tangles(self) -> List<Tangle> {
   groups = @groups()
-  var group_of = List.filled(@ranks.size, 0)
-  for group, members in groups {
-    for member in members { group_of[member] = group }
-  }
-
+  group_of = @group_of_each(groups)
   inside = @agreed.keys()
     .filter(pair => group_of[pair.0] == group_of[pair.1])
     .group_by(pair => group_of[pair.0])
@@ -48,6 +45,75 @@ pub fn Precedence.tangles(self) -> List<Tangle> {
   }
 
   tangles
+}
+
+// Returns the usual tangles, and those that arise because the `late` claims were passed over for
+// all the others. Tangles with a member in common are one.
+pub fn Precedence.tangles_with(self, late: Set<Int>) -> List<Tangle> {
+  if late.is_empty() { return @tangles() }
+
+  group_of = @group_of_each(@groups())
+  added = @tangles_if_last(late)
+    .filter(tangle => tangle.members.any(at => group_of[at] != group_of[tangle.members[0]]))
+  joined(added + @tangles()).sorted_by(tangle => group_of[tangle.members[0]])
+}
+
+// Returns the tangles that there would be if the `late` claims ranked below all the others. Those
+// that no agreement lets ahead just go without, so they're left out.
+fn Precedence.tangles_if_last(self, late: Set<Int>) -> List<Tangle> {
+  let_ahead = Set.of(@agreed.keys().map(pair => pair.0))
+  in_turn = List
+    .filled_by(@ranks.size, at => at)
+    .filter(at => not late.has(at) or let_ahead.has(at))
+    .sorted_by(at => late.has(at))
+  turn_of = Map.of_pairs(List.filled_by(in_turn.size, turn => (in_turn[turn], turn)))
+  lowest = @ranks.last() else 0
+  var order = Precedence.new(in_turn.map(at => if late.has(at) {
+    lowest + 1 + @ranks[at]
+  } else {
+    @ranks[at]
+  }))
+
+  // An example is built on the first pair, so begin with the highest late claim that's let ahead.
+  for (ahead, behind) in @agreed.keys().sorted_by(((a, b)) => (not late.has(a), late.has(b), a)) {
+    turn = turn_of.get(behind) else continue
+    order.agree(turn_of[ahead], turn, @agreed[(ahead, behind)])
+  }
+
+  order.tangles().map(tangle => Tangle {
+    members: tangle.members.map(turn => in_turn[turn]),
+    example: tangle.example.map(step => {
+      (ahead, behind) = (in_turn[step.ahead], in_turn[step.behind])
+      Step { ahead, behind, reason: @reason(ahead, behind) else :passed_over }
+    }),
+  })
+}
+
+// Joins the tangles that have a member in common, and keeps the example of the first.
+fn joined(tangles: [Tangle]) -> List<Tangle> {
+  var first_with = Map<Int, Int>(), links = List<(Int, Int)>()
+  for at, tangle in tangles {
+    for member in tangle.members {
+      first = first_with.get_or_insert(member, at)
+      if first != at { links.extend([(first, at), (at, first)]) }
+    }
+  }
+
+  graph.strongly_connected_components(List.filled_by(tangles.size, at => at), links).map(parts => {
+    Tangle {
+      members: Set.of(parts.flat_map(at => tangles[at].members)).keys().sorted(),
+      example: tangles[parts.min() else panic("a component has a member")].example,
+    }
+  })
+}
+
+fn Precedence.group_of_each(self, groups: [List<Int>]) -> List<Int> {
+  var group_of = List.filled(@ranks.size, 0)
+  for group, members in groups {
+    for member in members { group_of[member] = group }
+  }
+
+  group_of
 }
 
 // Returns why `ahead` mustn't be paid after `behind`, or none if it may be.

@@ -127,6 +127,7 @@ fn link_sentence(link: Link) -> Text {
     :higher_rank => "{link.ahead} ranks ahead of {link.behind}."
     :equal_rank => "{link.ahead} ranks equally with {link.behind}."
     :agreement(id) => "{link.ahead} goes ahead of {link.behind} under {id}."
+    :passed_over => "{link.ahead} goes ahead of {link.behind}, which was passed over."
   }
 }
 

@@ -198,6 +198,7 @@ test "every link, canceled agreement and idle agreement is reported" (seed: u64)
           :higher_rank => "{link.ahead} ranks ahead of {link.behind}."
           :equal_rank => "{link.ahead} ranks equally with {link.behind}."
           :agreement(id) => "{link.ahead} goes ahead of {link.behind} under {id}."
+          :passed_over => panic("only the pool passes a claim over")
         })
     }
   })

@@ -228,10 +228,24 @@ test "any three claims that can't be put in order are in a reported circle" (see
   })
 }
 
-// Returns the largest groups of a boat's claims that all precede each other, by way of any others,
-// and have an agreement among them. They're in order of payment.
-fn knots(given: Estate, here: [Payout]) -> List<List<Text>> {
-  var reaches = here.map(a => here.map(b => precedes(given, a, b)))
+// Whether a minimum has put this claim after the others, in the pool's circles.
+fn is_late(result: Settlement, payout: Payout) -> Bool {
+  listed = result.pool?.passed_over else []
+  listed != []
+    and (payout.ordinary == 0 or (listed.has(payout.claim_id) and payout.paid >= payout.ordinary))
+}
+
+// This is `precedes`, if the late claims rank below all the others.
+fn precedes_as_paid(given: Estate, result: Settlement, a: Payout, b: Payout) -> Bool {
+  is_agreed = deal_between(given, a, b) is not none or deal_between(given, b, a) is not none
+  if is_agreed or is_late(result, a) == is_late(result, b) { return precedes(given, a, b) }
+  is_late(result, b)
+}
+
+// Returns the largest groups of a boat's claims that all come before each other, by way of any
+// others, and have an agreement among them. They're in order of payment.
+fn knots(given: Estate, here: [Payout], is_step: fn(Payout, Payout) -> Bool) -> List<List<Text>> {
+  var reaches = here.map(a => here.map(b => is_step(a, b)))
   everyone = List.filled_by(here.size, at => at)
   for via in everyone {
     for a in everyone {
@@ -264,14 +278,35 @@ fn payout_of(result: Settlement, id: Str, boat_name: Str) -> Payout {
 
 test "circles of any length are reported, and nothing else is" (seed: u64) {
   for_boats_and_pools(seed, (given, result) => {
-    expected = given.boats.flat_map(sold => {
-      here = result.payouts.filter(each => each.boat == sold.name)
-      knots(given, here).map(ids => (Text(sold.name), ids))
-    })
+    var usual = List<(Text, List<Text>)>(), expected = List<(Text, List<Text>)>()
+    for name, here in result.payouts.group_by(each => each.boat) {
+      by_rank = knots(given, here, (a, b) => precedes(given, a, b))
+      in_play = here.filter(
+        a => not is_late(result, a) or here.any(b => deal_between(given, a, b) is not none)
+      )
+      as_paid = knots(given, in_play, (a, b) => precedes_as_paid(given, result, a, b))
+      usual.extend(by_rank.map(ids => (name, ids)))
+      expected.extend(joined(here, by_rank + as_paid).map(ids => (name, ids)))
+    }
 
-    expect result.circles.map(circle => (circle.boat, circle.members.map(each => each.claim_id)))
-      == expected
+    found = result.circles.map(circle => (circle.boat, circle.members.map(each => each.claim_id)))
+    expect found.sorted() == expected.sorted()
+
+    // Those that a minimum doesn't add to are in order of payment.
+    expect found.filter(circle => usual.has(circle)) == usual.filter(circle => found.has(circle))
   })
+}
+
+// Joins the groups that have a claim in common.
+fn joined(here: [Payout], groups: [List<Text>]) -> List<List<Text>> {
+  Set.of(groups.map(group => {
+    var ids = Set.of(group)
+    for _ in groups {
+      for other in groups.filter(other => other.any(id => ids.has(id))) { ids.extend(other) }
+    }
+
+    here.map(each => each.claim_id).filter(id => ids.has(id))
+  })).keys()
 }
 
 test "a circle's links go round it, and each gives the true reason" (seed: u64) {
@@ -284,8 +319,10 @@ test "a circle's links go round it, and each gives the true reason" (seed: u64) 
 
         ahead = payout_of(result, link.ahead, circle.boat)
         behind = payout_of(result, link.behind, circle.boat)
-        expect precedes(given, ahead, behind)
-        if deal_between(given, ahead, behind) is some(deal) {
+        if not precedes(given, ahead, behind) {
+          expect link.reason == :passed_over and deal_between(given, behind, ahead) is none
+          expect ahead.ordinary > 0 and (result.pool?.passed_over else []).has(link.behind)
+        } else if deal_between(given, ahead, behind) is some(deal) {
           expect link.reason == :agreement(deal.id)
         } else if outranks(given, claim_of(given, ahead), claim_of(given, behind)) {
           expect link.reason == :higher_rank

@@ -140,12 +140,13 @@ pub fn settle(estate: Estate) -> Settlement {
 }
 
 // Returns what the agreements make of the ordinary shares. A claim is handed no more than those and
-// its credits leave it short.
+// its credits leave it short. `passed_over` is only for explaining the pool's circles.
 fn carry_out_agreements(
   estate: Estate,
   liens: [Lien],
   ordinary: Ledger,
   credits: [Credit],
+  passed_over: [Text] = [],
 ) -> Settlement {
   proved require are_liens_of(estate, liens)
   proved require are_shares(estate.boats, estate.claims, liens, ordinary)
@@ -204,7 +205,13 @@ fn carry_out_agreements(
       at => boat_account(estate.boats[at], books.proceeds[at]),
     ),
     claims: claim_accounts(estate.claims, books),
-    circles: circles.explain(estate, Outcome { promises: promised, canceled, payouts, transfers }),
+    circles: circles.explain(estate, Outcome {
+      promises: promised,
+      canceled,
+      payouts,
+      transfers,
+      passed_over,
+    }),
     idle_agreements: idle_agreements(estate.agreements, transfers),
     payouts,
     transfers,

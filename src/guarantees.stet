@@ -182,10 +182,11 @@ pub spec fn links_on(estate: Estate, boat: Str) -> [Link] {
     .map(deal => (deal.creditor, deal.behind))
 }
 
+// An agreement acts on a boat that it covers, if each of its parties is owed something there.
 pub spec fn acts_on(estate: Estate, deal: Agreement, boat: Str) -> Bool {
   deal.covers(boat)
-    and any debt in estate.claims { is_against(debt, deal.creditor, boat) }
-    and any debt in estate.claims { is_against(debt, deal.behind, boat) }
+    and any debt in estate.claims { debt.amount > 0 and is_against(debt, deal.creditor, boat) }
+    and any debt in estate.claims { debt.amount > 0 and is_against(debt, deal.behind, boat) }
 }
 
 // The idle agreements are exactly those under which there's no transfer, on a boat or in the pool.

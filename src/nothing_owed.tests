@@ -1,5 +1,7 @@
 // A claim for 0.00 takes no part in any agreement, ring, line or circle.
-import ./estate { Amount, Class, Estate, Money }
+import random
+import ./estate { Amount, Claim, Class, Estate, Money }
+import ./random_estates { for_pooled_estates, for_small_and_crowded_estates }
 import ./samples { agreement, boat, debt }
 import ./settlement { Settlement, settle }
 
@@ -51,4 +53,24 @@ test "a claim for nothing makes no circle, and is no member of one" {
   result = settled_in_order(100, [("bank", 100), ("dock", 0), ("yard", 5), ("fund", 100)], deal)
   expect result.circles.map(circle => circle.members.map(each => each.claim_id).join(" "))
     == ["bank yard fund"]
+}
+
+test "adding a claim for nothing changes no payment, transfer or circle" (seed: u64) {
+  var rng = random.new(seed)
+  for_small_and_crowded_estates(seed, (given, result) => expect_no_change(edit rng, given, result))
+  for_pooled_estates(seed, (given, result) => expect_no_change(edit rng, given, result))
+}
+
+// The new claim has one claim's creditor, and another's rank and boats.
+fn expect_no_change(edit rng: random.Rng, given: Estate, before: Settlement) {
+  count = given.claims.size
+  creditor = given.claims[rng.below(count)].creditor
+  nil = Claim { ..given.claims[rng.below(count)], id: "nil", creditor, amount: 0 }
+  var changed = copy given
+  changed.claims.insert(rng.below(count + 1), nil)
+
+  var after = settle(changed)
+  after.claims.retain(account => account.id != "nil")
+  after.payouts.retain(payout => payout.claim_id != "nil")
+  expect after == before
 }

@@ -24,6 +24,7 @@
 15. With no `minimum_dividend`, neither the report nor the JSON has any trace of one.
 16. Listing the claims or boats in another order moves only odd cents, unless those take a dividend across the minimum, or decide whether a party to an agreement is in the pool (see the open question).
 17. Claims of the same rank in the pool, with the same shortfall, are passed over together or not at all.
+18. Adding a claim for 0.00 changes nobody's payment.
 
 ## Other rules
 
@@ -40,6 +41,7 @@
 - Each boat's offers, and each claim's handovers, are rounded to the cent by themselves, and afresh in each round. Ordinary shares on a lone boat, and ordinary dividends, are rounded only once.
 - Each line deals its own odd cents, even if another has claims of the same ranks. A bank that hands 6,499.97 to equals of 1,000, 500 and 5,000 always gives them 999.99, 500.00 and 4,999.98.
 - An agreement covers all the claims of both creditors, but acts only on boats where both have one, and in the pool if both have a short one. It never moves money between boats.
+- A claim for 0.00 takes no part in any agreement, ring, line or circle, so the rules for those don't count it as a claim. It keeps its rank and its rows, and an agreement may still name its creditor.
 - Agreements that form a ring on a boat, as when A steps behind B and B behind A, cancel each other there, and the report says so. A later agreement doesn't replace an earlier one.
 - If A steps behind B, and B gives its share to C, A needn't refill B. It answers only for what the ordinary ranking left B short.
 - A chain of agreements is worked from the back: a creditor hands over after everyone who stands behind it has, and passes on what it got from them.

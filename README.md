@@ -35,6 +35,8 @@ It may also have a field `pool`, which is `by_rank` or `pro_rata`. Without it, e
 
 The estate is refused, even with no agreements, if two claims have creditors whose names differ only in upper and lower case, in whitespace at the ends, in how much or what kind there is between words, or in whether an accented letter was typed as one character or two. The message gives both ids and both spellings. Any other difference makes two creditors, as with "Cafe Nord" and "Café Nord", "Quay Yard" and "QuayYard", or a name with a zero-width space in it. An agreement must spell its parties exactly as their claims do.
 
+A claim for 0.00 keeps its rank and its rows, but takes no part in any agreement or circle.
+
 [NOTES.md](NOTES.md) has the finer rules.
 
 ## The pool
@@ -129,7 +131,7 @@ These are proved of every settlement (src/guarantees.stet):
 - The ranks follow the classes, and the dates where a class ranks by date. If a claim is short, its boats have no surplus, and no ordinary share for a lower rank.
 - Each transfer on a boat is made under an agreement that covers that boat. It goes from the creditor who stepped behind to the one that it let ahead.
 - A payout differs from its ordinary share only by its transfers. No claim is handed more than it still lacks after its ordinary shares and ordinary dividend.
-- An agreement is carried out on each boat that it covers, unless it's in a ring of agreements there. Either the other creditor's claims on that boat are handed all that they still lack, or the one who stepped behind hands its whole ordinary share to those that it let ahead. That it also passes on what it was handed is only tested.
+- An agreement is carried out on each boat that it covers, unless it's in a ring of agreements among creditors who are owed something there. Either the other creditor's claims on that boat are handed all that they still lack, or the one who stepped behind hands its whole ordinary share to those that it let ahead. That it also passes on what it was handed is only tested.
 - The agreements listed as moving no money are exactly those with no transfer, on a boat or in the pool.
 - A reported circle shows each member's true ordinary share and payout, and whether its creditor signed an agreement. Finding the circles is only tested.
 - The totals for the "To pay" list leave out no creditor, and each is the sum of what its claims are paid (src/report.stet).
@@ -158,6 +160,7 @@ These are **only tested**, on examples and on random estates:
 
 - How equals share, how costs share a pool that's too small, how a claim draws on several boats, who gets the odd cents, who is in which line, and in what order money is handed over. Every payout, dividend and transfer, and the order of the dividends, is compared with a plain version (src/model.tests).
 - That listing the claims or boats in another order moves only odd cents, in estates with no minimum, and apart from the limit above on a claim that's a cent short. So does a cent more or less on a price, in estates of equal claims with no pool (src/odd_cents.tests).
+- That adding a claim for 0.00 changes no payment, transfer or circle (src/nothing_owed.tests).
 - That a boat or a pool with no circle pays in the straight order that its ranking and agreements leave, with or without a minimum (src/straight_order.tests).
 - That if a creditor that has stepped behind nobody steps behind one that has signed nothing else, no other creditor's payout or dividend changes (src/side_agreements.tests).
 - That every ring of agreements is canceled, and every circle is found, on the boats and in the pool, including those through a passed-over claim, with true links and the right agreements named. They're compared with a search of every pair.

@@ -64,23 +64,30 @@ pub fn explain(estate: Estate, outcome: Outcome) -> List<Circle> {
   canceled = canceled_by_lien(outcome.canceled)
   movers = movers_by_claim(outcome.transfers)
 
-  var circles = List<Circle>(), first = 0
-  for payouts in outcome.payouts.chunks_by(payout => payout.boat[..]) {
-    boat = payouts[0].boat
-    if promised.get(boat) is some(promises) {
-      late = late_claims(payouts, outcome.passed_over)
-      for tangle in precedence_on_boat(payouts, first, promises).tangles_with(late) {
-        dropped = tangle.members.filter_map(at => canceled.get(first + at)).join([])
-        circles.push(Circle {
-          boat,
-          links: tangle.example.map(step => link(estate, payouts, step)),
-          canceled: Set.of(dropped.sorted()).keys().map(at => estate.agreements[at].id),
-          members: tangle.members.map(at => member(payouts[at], signers, movers)),
-        })
-      }
-    }
+  // A claim for nothing is in no circle.
+  for_nothing = Set.of(estate.claims.filter(debt => debt.amount == 0).map(debt => Text(debt.id)))
+  owed = List<Size>
+    .filled_by(outcome.payouts.size, lien => lien)
+    .filter(lien => not for_nothing.has(outcome.payouts[lien].claim_id))
 
-    first += payouts.size
+  var circles = List<Circle>()
+  for liens in owed.chunks_by(lien => outcome.payouts[lien].boat[..]) {
+    boat = outcome.payouts[liens[0]].boat
+    promises = promised.get(boat) else continue
+    payouts = liens.map(lien => outcome.payouts[lien])
+    prove every lien in liens { outcome.payouts[lien].boat == boat }
+    prove every payout in payouts { payout.boat == boat and outcome.payouts.has(payout) }
+
+    late = late_claims(payouts, outcome.passed_over)
+    for tangle in precedence_on_boat(payouts, liens, promises).tangles_with(late) {
+      dropped = tangle.members.filter_map(at => canceled.get(liens[at])).join([])
+      circles.push(Circle {
+        boat,
+        links: tangle.example.map(step => link(estate, payouts, step)),
+        canceled: Set.of(dropped.sorted()).keys().map(at => estate.agreements[at].id),
+        members: tangle.members.map(at => member(payouts[at], signers, movers)),
+      })
+    }
   }
 
   circles
@@ -92,13 +99,14 @@ fn signers_of(agreements: [Agreement]) -> Set<Text> {
   Set<Text>.of(agreements.flat_map(each => [each.creditor, each.behind]))
 }
 
-// `first` is the position of the boat's first lien in the fleet.
-fn precedence_on_boat(payouts: [Payout], first: Int, promises: [Promise]) -> Precedence {
+// `liens` has each payout's position in the fleet.
+fn precedence_on_boat(payouts: [Payout], liens: [Size], promises: [Promise]) -> Precedence {
+  place_of = Map.of_pairs(List.filled_by(liens.size, at => (liens[at], at)))
   var order = Precedence.new(payouts.map(payout => payout.rank))
   for promise in promises {
     for ahead in promise.senior.liens {
       for behind in promise.junior.liens {
-        order.agree(ahead - first, behind - first, promise.agreement)
+        order.agree(place_of[ahead], place_of[behind], promise.agreement)
       }
     }
   }

@@ -136,13 +136,14 @@ fn pay_ordinary_shares(given: Estate) -> Model {
   model
 }
 
-// A boat or the pool, with the claims on it and the agreements that cover it.
+// A boat or the pool, with the claims on it that are owed something, and the agreements that cover
+// it.
 data Site { boat: Int, claims: List<Int>, agreements: List<Agreement> }
 
 fn fleet_of(given: Estate) -> List<Site> {
   positions(given.boats.size).map(boat => Site {
     boat,
-    claims: claims_on(given, boat),
+    claims: claims_on(given, boat).filter(debt => given.claims[debt].amount > 0),
     agreements: given.agreements.filter(each => if each.boats is some(names) {
       names.has(given.boats[boat].name)
     } else {

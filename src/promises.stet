@@ -3,6 +3,7 @@ import ./estate { Agreement, Estate, Problem }
 import ./ranking { Lien }
 
 // An agreement as it applies on one boat, which it covers and on which both parties have liens.
+// The lien of a claim for nothing doesn't count, and is in no promise.
 pub data Promise {
   agreement: Size,
   boat: Size,
@@ -39,6 +40,7 @@ pub spec fn is_held(estate: Estate, liens: [Lien], at: Int, boat: Int, creditor:
   lien.boat == boat
     and lien.debt < estate.claims.size
     and estate.claims[lien.debt].creditor == creditor
+    and estate.claims[lien.debt].amount > 0
 }
 
 // Whether a promise binds each lien of the agreement's junior on this boat to each of its senior's.
@@ -87,10 +89,13 @@ pub fn promises_in(estate: Estate, liens: [Lien]) -> List<Promise> {
 
   holdings: Holdings = List<Size>
     .filled_by(liens.size, at => at)
+    .filter(at => estate.claims[liens[at].debt].amount > 0)
     .group_by(at => (liens[at].boat, estate.claims[liens[at].debt].creditor))
 
   prove every at, lien in liens {
-    holdings.get((lien.boat, estate.claims[lien.debt].creditor)) is some(group) and group.has(at)
+    estate.claims[lien.debt].amount == 0
+      or (holdings.get((lien.boat, estate.claims[lien.debt].creditor)) is some(group)
+        and group.has(at))
   }
 
   var promises = List<Promise>()

@@ -41,8 +41,15 @@ fn covers(deal: Agreement, boat_name: Str) -> Bool {
   if deal.boats is some(names) { names.any(name => name == boat_name) } else { true }
 }
 
+// The payouts of the claims that take part in agreements and circles, which are those for more than
+// nothing. A pool that's passed on as a boat has no accounts, and no such claim.
+fn taking_part(result: Settlement) -> List<Payout> {
+  for_nothing = result.claims.filter(account => account.amount == 0).map(account => account.id)
+  result.payouts.filter(each => not for_nothing.has(each.claim_id))
+}
+
 fn payouts_to(result: Settlement, creditor: Str, boat_name: Str) -> List<Payout> {
-  result.payouts.filter(each => each.creditor == creditor and each.boat == boat_name)
+  taking_part(result).filter(each => each.creditor == creditor and each.boat == boat_name)
 }
 
 // Whether agreements on this boat lead from the creditor who was let ahead back to the other.
@@ -210,7 +217,7 @@ fn precedes(given: Estate, a: Payout, b: Payout) -> Bool {
 
 test "any three claims that can't be put in order are in a reported circle" (seed: u64) {
   for_boats_and_pools(seed, (given, result) => {
-    for _, here in result.payouts.group_by(each => each.boat) {
+    for _, here in taking_part(result).group_by(each => each.boat) {
       steps = here.map(a => here.map(b => precedes(given, a, b)))
       for a in 0..here.size {
         for b in 0..here.size {
@@ -279,7 +286,7 @@ fn payout_of(result: Settlement, id: Str, boat_name: Str) -> Payout {
 test "circles of any length are reported, and nothing else is" (seed: u64) {
   for_boats_and_pools(seed, (given, result) => {
     var usual = List<(Text, List<Text>)>(), expected = List<(Text, List<Text>)>()
-    for name, here in result.payouts.group_by(each => each.boat) {
+    for name, here in taking_part(result).group_by(each => each.boat) {
       by_rank = knots(given, here, (a, b) => precedes(given, a, b))
       in_play = here.filter(
         a => not is_late(result, a) or here.any(b => deal_between(given, a, b) is not none)

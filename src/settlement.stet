@@ -224,6 +224,16 @@ fn carry_out_agreements(
     ranks_were_followed(estate, liens, ordinary, settled)
   }
 
+  prove every share in ordinary.shares {
+    share.held.units <= ordinary.cents_held_by(share.lien.debt)
+  }
+
+  prove every at, lien in liens {
+    estate.claims[lien.debt].amount > 0 or before.shares[at].held == 0
+  }
+
+  prove every at, debt in estate.claims { debt.amount > 0 or books.room[at] == 0 }
+
   spec flows = redistribution.flows_of(handovers)
   proof promises_were_met(estate, liens, promised, before, books, flows)
   prove every deal in estate.agreements { is_carried_out(estate, settled, credits, deal) } by {

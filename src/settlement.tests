@@ -148,7 +148,7 @@ test "the lower still pays first if a third has stepped behind it" {
 }
 
 test "nor does it matter how that third one ranks" {
-  claims = three_creditors(50, 40, 45) + [debt("late", each("loans", "wages"), 0)]
+  claims = three_creditors(50, 40, 45) + [debt("late", each("loans", "wages"), each<Money>(0, 5))]
   deals = ["bank behind fund", "yard behind fund", "late behind yard"]
   expect settled([boat("A", 90)], claims, deals).claims.map(account => account.paid)
     == [45, 0, 45, 0]

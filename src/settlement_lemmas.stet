@@ -292,6 +292,13 @@ proof fn agreement_was_carried_out(
     cents_still_short(settled, credits, debt) == books.room[at].units
   }
 
+  // A claim for nothing is in no promise, but it has nothing to hand over, and needs nothing.
+  require every at, lien in liens {
+    estate.claims[lien.debt].amount > 0 or ordinary.shares[at].held == 0
+  }
+
+  require every at, debt in estate.claims { debt.amount > 0 or books.room[at] == 0 }
+
   require is_met_on_every_boat(estate, liens, deal, ordinary, books, flows)
   claim is_carried_out(estate, settled, credits, deal)
 }

@@ -2,8 +2,7 @@
 
 ## Open questions about the spec
 
-1. **Who gets what the second division leaves?** The ticket for `minimum_dividend` gives a passed-over claim 0.00. If the other short claims are then paid in full, the rest would go to the owner while that claim is unpaid, against rule 12. So the rest goes to the passed-over claims, even in amounts under the minimum. With a minimum of 25, a `pro_rata` pool of 1,000 pays a bank's 990 in full, and 10.00 on a guest's 20. Should that money be held back instead?
-2. **Should a claim that's short by just an odd cent take part in the pool's agreements?** It does, so there the order of the claims can move more than odd cents, against rule 16. A dock and a fuel supplier claim 100 each against a boat that fetches 199.99, and the one that's listed second is a cent short. A `by_rank` pool of 100 also has a bank's 100 and a fund's 100, which rank above them in that order. The bank steps behind the fund, the fund behind the dock, and the dock behind the bank. If the dock is listed first, it isn't in the pool, and the fund gets the 100. If it's second, it closes the ring, and the bank keeps the 100. Such a claim can join two lines too. Leaving it out would break rules 6 and 7, and a claim of 0.01 is meant to close a ring.
+1. **Should a claim that's short by just an odd cent take part in the pool's agreements?** It does, so there the order of the claims can move more than odd cents, against rule 16. A dock and a fuel supplier claim 100 each against a boat that fetches 199.99, and the one that's listed second is a cent short. A `by_rank` pool of 100 also has a bank's 100 and a fund's 100, which rank above them in that order. The bank steps behind the fund, the fund behind the dock, and the dock behind the bank. If the dock is listed first, it isn't in the pool, and the fund gets the 100. If it's second, it closes the ring, and the bank keeps the 100. Such a claim can join two lines too. Leaving it out would break rules 6 and 7, and a claim of 0.01 is meant to close a ring.
 
 ## Rules that must always hold
 
@@ -73,7 +72,7 @@
 ### With a minimum dividend
 
 - A short claim is passed over if its exact dividend with no minimum, before any rounding, would be less than the minimum, even if that's nothing or its whole shortfall. So 24.995 is under 25. Each claim is judged by itself, and only once.
-- The pool is then divided again among the other short claims. The passed-over claims get nothing, unless all the others are paid in full. Then they share the rest by the usual rules (question 1).
+- The pool is then divided again among the other short claims. The passed-over claims get nothing, unless all the others are paid in full. Then they share the rest by the usual rules, even in amounts under the minimum (rule 12).
 - A passed-over claim is still short, keeps its rank and its row, and can be handed money on a boat or in the pool. Whatever an agreement leaves a claim is paid, however little.
 - `passed_over` lists the passed-over claims whose ordinary dividend is less than it would be with no minimum. So one that gets some of the rest is listed, unless it gets as much as it would have. This compares the rounded dividends, so of two identical claims that would have had 0.01 and nothing, only the first is listed.
 - In the pool's circles, a claim that's listed in `passed_over`, and that an agreement lets ahead, also comes after each lower claim that has an ordinary dividend and hasn't stepped behind it. That link has the reason `passed_over`. It makes a circle only if the agreements lead round to it. So a minimum that lists nobody adds no circle.

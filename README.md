@@ -84,6 +84,9 @@ If an agreement lets one of those ahead, the lower rank that took its dividend c
 - Under `by_rank`, a passed-over claim's dividend can go to a lower rank. That one keeps it, even if a higher creditor has stepped behind the passed-over claim and has to make it good. This is reported as a circle.
 - A creditor in the middle of a chain can end with less than it would with no pool. Say that a bank has 30,000 and a yard 20,000 against a boat that fetches 30,000. The bank steps behind the yard, and the yard behind a fund that has 20,000 against a worthless boat. With no pool, the bank hands the yard 20,000. With a pool of 20,000 by rank, the yard's dividend makes it good, so the bank hands over nothing. The yard then hands that dividend to the fund, and ends with nothing.
 - Creditors that step behind the same creditor form a line, which decides who pays first. In a circle within one line, an agreement can still change which of the other signers pays first. Say that a bank and a lower yard both step behind a fund, and the bank also behind a still lower dock. The yard pays the fund first. But once the dock steps behind the fund too, it's in their line, and the bank pays first.
+- A creditor who stepped behind on every boat can keep money on one while the other is short on another. Say that A and B sell for 100 each, and a bank's 200 against both takes it all. The bank steps behind a fund that has 100 against both, and a lower 100 against B. The fund gets 150, and the bank keeps 50 on A.
+- One more agreement can cost the creditor that it lets ahead. Say that A sells for 2,000 and B for 1,000. A bank's 10,000 and a fund's 1,000 rank equally against both. Then come the fund's 8,000 against B, a yard's 7,000 against B, and the yard's 10,000 against both. The bank steps behind the yard, and the yard behind the fund, which gets 1,909.09. If the bank also steps behind the fund, the fund gets 1,666.67.
+- A curly apostrophe makes another creditor. So an agreement by "O'Neil Marine" doesn't cover a claim by "O’Neil Marine", and there's no warning.
 - Each boat's offers, and each claim's handovers, are rounded to the cent by themselves. On a single boat the ordinary shares are exact, rounded up or down. Elsewhere the odd cents add up:
   - 300 claims of 500 against 50 boats of 151.50 get 25.50 (the first 150) or 25.00, and not 25.25 each. What's offered again is rounded again.
   - A thousand claims of 1.00 that step behind three equals give them 340.00, 330.00 and 330.00, since the first listed wins every tie.

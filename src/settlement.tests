@@ -198,3 +198,33 @@ test "an agreement leaves the surplus alone, and money never changes boats" {
   expect result.summary() == "A bank 0.00, A yard 100.00, B bank 50.00"
   expect result.boats.map(account => account.surplus) == [0, 50]
 }
+
+test "a creditor who stepped behind everywhere can keep money while the other is short" {
+  claims = [
+    debt("bank", "mortgage", 200, "A B"),
+    debt("fund/1", "repairs", 100, "A B"),
+    debt("fund/2", "loans", 100, "B"),
+  ]
+  expect settled([boat("A", 100), boat("B", 100)], claims, ["bank behind fund"]).summary()
+    == "A bank 50.00, A fund/1 50.00, B bank 0.00, B fund/1 50.00, B fund/2 50.00"
+}
+
+test "one more agreement can cost the creditor that it lets ahead" {
+  claims = [
+    debt("bank", "wages", 10_000, "A B"),
+    debt("fund/1", "wages", 1_000, "A B"),
+    debt("fund/2", "mortgage", 8_000, "B"),
+    debt("yard/1", "repairs", 7_000, "B"),
+    debt("yard/2", "loans", 10_000, "A B"),
+  ]
+  deals = ["bank behind yard", "yard behind fund", "bank behind fund"]
+  (count, to_fund) = each<(Size, Money)>((2, 1_909.09), (3, 1_666.67))
+  result = settled([boat("A", 2_000), boat("B", 1_000)], claims, deals[..count])
+  expect result.claims[1].paid + result.claims[2].paid == to_fund
+}
+
+test "a curly apostrophe makes another creditor" {
+  claims = [debt("O'Neil", "wages", 50), debt("O’Neil", "wages", 50), debt("fund", "loans", 100)]
+  expect settled([boat("A", 100)], claims, ["O'Neil behind fund"]).summary()
+    == "A O'Neil 0.00, A O’Neil 50.00, A fund 50.00"
+}

@@ -79,6 +79,7 @@ pub fn Ledger.divide(edit self, routes: [Route]) -> List<Flow> {
   claim every flow in result { routes.has(flow.route) and flow.amount > 0 }
   claim @changed_by(result, old self)
 
+  // What each claim lacks now is what it counts for in every round.
   wants = routes.map(route => Flow { route, amount: @room[@debt_of(route)] })
   var paid = List<Flow>()
   loop {
@@ -174,6 +175,7 @@ fn Ledger.is_covered(self, want: Flow, money: Money, whole: i128) -> Bool {
 }
 
 // Returns what the claims take. One that's offered too much takes the same fraction of each offer.
+// If there's such a claim, those that are paid in full are listed first.
 fn Ledger.taken(self, offers: [Flow]) -> List<Flow> {
   proved require every offer in offers { offer.route.lien < @shares.size }
   claim every payment in result { has_route(offers, payment.route) }

@@ -1,9 +1,5 @@
 # Notes
 
-## Open questions about the spec
-
-1. **Should a claim that's short by just an odd cent take part in the pool's agreements?** It does, so there the order of the claims can move more than odd cents, against rule 16. A dock and a fuel supplier claim 100 each against a boat that fetches 199.99, and the one that's listed second is a cent short. A `by_rank` pool of 100 also has a bank's 100 and a fund's 100, which rank above them in that order. The bank steps behind the fund, the fund behind the dock, and the dock behind the bank. If the dock is listed first, it isn't in the pool, and the fund gets the 100. If it's second, it closes the ring, and the bank keeps the 100. Such a claim can join two lines too. Leaving it out would break rules 6 and 7, and a claim of 0.01 is meant to close a ring.
-
 ## Rules that must always hold
 
 1. Costs, payouts and surplus equal each boat's price, to the cent.
@@ -21,7 +17,7 @@
 13. The pool's costs, dividends and return equal the boats' surpluses, to the cent.
 14. A minimum dividend changes no boat's ordinary shares or surplus, and no costs that a boat or the pool pays.
 15. With no `minimum_dividend`, neither the report nor the JSON has any trace of one.
-16. Listing the claims or boats in another order moves only odd cents, unless those take a dividend across the minimum, or decide whether a party to an agreement is in the pool (see the open question).
+16. Listing the claims or boats in another order moves only odd cents, unless those take a dividend across the minimum, or decide whether a party to an agreement is in the pool. A claim that's short by a cent takes part in the pool's agreements like any other, since leaving it out would break rules 6 and 7.
 17. Claims of the same rank in the pool, with the same shortfall, are passed over together or not at all.
 18. Adding a claim for 0.00 changes nobody's payment.
 

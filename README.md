@@ -90,7 +90,7 @@ If an agreement lets one of those ahead, the lower rank that took its dividend c
 - Each boat's offers, and each claim's handovers, are rounded to the cent by themselves. On a single boat the ordinary shares are exact, rounded up or down. Elsewhere the odd cents add up:
   - 300 claims of 500 against 50 boats of 151.50 get 25.50 (the first 150) or 25.00, and not 25.25 each. What's offered again is rounded again.
   - A thousand claims of 1.00 that step behind three equals give them 340.00, 330.00 and 330.00, since the first listed wins every tie.
-- An odd cent can leave a claim short, which brings it into the pool. There it can close a ring of agreements or join two lines, so the order of the claims can then move more than odd cents (see the open question in [NOTES.md](NOTES.md)).
+- An odd cent can leave a claim short, which brings it into the pool. There it can close a ring of agreements or join two lines, so the order of the claims can then move more than odd cents. Say that a dock and a fuel supplier claim 100 each against a boat that fetches 199.99, so the one that's listed second is a cent short. A `by_rank` pool of 100 also has a bank's 100 and a fund's 100, which rank above them in that order. The bank steps behind the fund, the fund behind the dock, and the dock behind the bank. If the dock is listed first, it isn't in the pool, and the fund gets the 100. If it's second, it closes the ring, and the bank keeps the 100.
 - There's a transfer for each pair of claims. If a creditor with 250 equal claims on a boat steps behind another with 250, that's 62,500 transfers, and 2,000 each need 1.8 GB. In the pool, all of a creditor's short claims count, whichever boats they're against.
 
 ## Use the library

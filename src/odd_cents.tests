@@ -44,7 +44,7 @@ fn expect_order_is_ignored(edit rng: random.Rng, given: Estate, result: Settleme
   rng.shuffle(edit shuffled.boats)
   other = settle(shuffled)
 
-  // A claim that's a cent short takes part in the pool's rings and lines (see NOTES.md).
+  // A claim that's a cent short takes part in the pool's rings and lines (NOTES.md, rule 16).
   if other.short_claims() != result.short_claims() and not given.agreements.is_empty() { return }
   expect_only_odd_cents_moved(result, other)
 }
@@ -61,7 +61,7 @@ test "a boat that fetches a cent more or less moves only odd cents" (seed: u64) 
   })
 }
 
-// This is the open question in NOTES.md.
+// This is the exception to rule 16 of NOTES.md, with README.md's example.
 test "a claim that an odd cent leaves short closes a ring in the pool" {
   (first, second, to_fund) = each<(Str, Str, Amount)>(("dock", "fuel", 100), ("fuel", "dock", 0))
   result = settle(Estate {

@@ -1,6 +1,6 @@
 // How equal claims share several boats.
-import ./estate { Amount, Boat, Claim, Estate, Money }
-import ./samples { agreement, boat, debt, usual_classes }
+import ./estate { Amount, Boat, Claim, Money }
+import ./samples { amounts_paid, boat, debt, settled, summary, usual_estate, with_giver }
 import ./settlement { Settlement, settle }
 
 // Each claim is given as its id, its amount and its boats.
@@ -13,27 +13,13 @@ fn fleet(prices: [Money]) -> List<Boat> {
   List.filled_by(prices.size, at => boat("{Char(u8(at) + 'A')}", prices[at]))
 }
 
-fn shared_among(boats: [Boat], claims: [Claim]) -> Settlement {
-  settle(Estate { classes: usual_classes(), boats, claims })
-}
-
 // A higher claim takes all the money, and steps behind each of the equals.
 fn handed_to(boats: [Boat], claims: [Claim]) -> Settlement {
-  everywhere = boats.map(sold => sold.name).join(" ")
-  settle(Estate {
-    classes: usual_classes(),
-    boats,
-    claims: claims + [debt("giver", "mortgage", boats.sum(sold => sold.price), everywhere)],
-    agreements: claims.map(owed => agreement("giver behind {owed.creditor}")),
-  })
+  settle(with_giver(usual_estate(boats, claims), boats.sum(sold => sold.price)))
 }
 
 fn Settlement.paid_to(self, id: Str) -> Amount {
   @claims.first_where(account => account.id == id)?.paid else panic("no such claim")
-}
-
-fn Settlement.summary(self) -> Text {
-  @payouts.map(payout => "{payout.boat} {payout.claim_id} {payout.paid}").join(", ")
 }
 
 fn is_near(amount: Amount, expected: Amount) -> Bool { (amount - expected).abs() <= 0.02 }
@@ -57,7 +43,7 @@ test "five equals get the same in all 120 orders, in ordinary shares and in hand
 
   expect orders.size == 120
   for claims in orders {
-    (ordinary, handed) = (shared_among(boats, claims), handed_to(boats, claims))
+    (ordinary, handed) = (settled(boats, claims), handed_to(boats, claims))
     for result in [ordinary, handed] {
       expect ["bank", "dock", "fund"].all(id => result.paid_to(id) == 100_000)
       expect ["yard", "fuel"].all(id => is_near(result.paid_to(id), 33_333.33))
@@ -72,31 +58,30 @@ test "five equals get the same in all 120 orders, in ordinary shares and in hand
 test "a boat that fetches a little more pays its creditor a little more" {
   (price, to_yard) =
     each<(Money, Money)>((99_999, 49_999.50), (100_000, 50_000), (100_001, 50_000.75))
-  result = shared_among(
+  result = settled(
     fleet([price, 100_000, 900_000]),
     equals([("bank", 100_000, "A B"), ("yard", 100_000, "A"), ("dock", 100_000, "B C")]),
   )
-  expect result.claims.map(account => account.paid) == [100_000, to_yard, 100_000]
+  expect amounts_paid(result) == [100_000, to_yard, 100_000]
 }
 
 test "a later offer is for no more than the claim still lacks" {
-  result = shared_among(
+  result = settled(
     fleet([150, 450, 450]),
     equals([("yard", 600, "B"), ("bank", 200, "A B"), ("dock", 100, "B C"), ("fund", 200, "A C")]),
   )
-  expect result.summary()
+  expect summary(result)
     == "A bank 95.00, A fund 40.00, "
       + "B yard 320.00, B bank 105.00, B dock 25.00, C dock 75.00, C fund 160.00"
   expect result.boats.map(account => account.surplus) == [15, 0, 215]
 }
 
 test "later offers are in the first proportions, and not by what the claims still lack" {
-  result = shared_among(
+  result = settled(
     fleet([100, 200, 450]),
     equals([("dock", 200, "B C"), ("yard", 300, "B"), ("bank", 300, "A B")]),
   )
-  expect result.summary()
-    == "A bank 100.00, B dock 20.00, B yard 90.00, B bank 90.00, C dock 180.00"
+  expect summary(result) == "A bank 100.00, B dock 20.00, B yard 90.00, B bank 90.00, C dock 180.00"
 }
 
 test "a claim that's handed money in several rounds has one transfer from each boat" {
@@ -113,6 +98,6 @@ test "a claim that's handed money in several rounds has one transfer from each b
 test "the odd cents that tiny claims don't need aren't dealt to more of them" {
   // The large claim's exact share is 19.80, and each boat has nine odd cents for the tiny ones.
   tiny = List.filled_by(1000, at => debt("tiny/{at}", "loans", 0.01, "A B"))
-  result = shared_among(fleet([10, 10]), tiny + [debt("large", "loans", 1000, "A B")])
+  result = settled(fleet([10, 10]), tiny + [debt("large", "loans", 1000, "A B")])
   expect result.paid_to("large") == 19.91
 }

@@ -2,17 +2,14 @@
 import json
 import ./estate { Amount, Estate, Money, PoolRule }
 import ./report { text_report }
-import ./samples { agreement, boat, debt, pool_of, pooled_in_order }
+import ./samples { amounts_paid, boat, debt, debts, in_order, pool_of }
 import ./settlement { PoolCost, Settlement, settle }
 
 // The claims are against A, which fetches nothing, and they rank as they're listed. C's price is
 // the pool, and the minimum is 25.
 fn pool_for(rule: PoolRule, price: Money, owed: [(Str, Money)], agreements: [Str] = []) -> Estate {
-  claims = owed.map(((id, amount)) => debt(id, id, amount))
-  Estate {
-    ..pooled_in_order(rule, [boat("A", 0), boat("C", price)], claims, agreements),
-    minimum_dividend: 25,
-  }
+  given = in_order([boat("A", 0), boat("C", price)], debts(owed), agreements, rule)
+  Estate { ..given, minimum_dividend: 25 }
 }
 
 fn with_small_guest(agreements: [Str] = []) -> Estate {
@@ -25,8 +22,6 @@ fn with_no_minimum(given: Estate) -> Settlement {
 
 fn Settlement.ordinary(self) -> List<Amount> { pool_of(self).dividends.map(each => each.ordinary) }
 
-fn Settlement.paid(self) -> List<Amount> { @claims.map(account => account.paid) }
-
 fn Settlement.passed_over(self) -> List<Text> {
   pool_of(self).passed_over else panic("the estate has a minimum")
 }
@@ -34,17 +29,17 @@ fn Settlement.passed_over(self) -> List<Text> {
 test "a claim that would get less than the minimum is passed over, and the others share its part" {
   minimum = each<Money>(25, 10.01)
   result = settle(Estate { ..with_small_guest(), minimum_dividend: minimum })
-  expect result.ordinary() == [606.06, 393.94, 0] and result.paid() == [606.06, 393.94, 0]
+  expect result.ordinary() == [606.06, 393.94, 0] and amounts_paid(result) == [606.06, 393.94, 0]
   expect result.passed_over() == ["guest"] and pool_of(result).minimum_dividend == minimum
 
   without = with_no_minimum(with_small_guest())
-  expect without.paid() == [600, 390, 10]
+  expect amounts_paid(without) == [600, 390, 10]
   expect pool_of(without).passed_over is none and pool_of(without).minimum_dividend is none
 }
 
 test "exactly the minimum is enough" {
   result = settle(Estate { ..with_small_guest(), minimum_dividend: each<Money>(10, 0) })
-  expect result.paid() == [600, 390, 10] and result.passed_over() == []
+  expect amounts_paid(result) == [600, 390, 10] and result.passed_over() == []
 }
 
 test "an odd cent doesn't lift some of 300 identical guests to the minimum" {
@@ -54,34 +49,35 @@ test "an odd cent doesn't lift some of 300 identical guests to the minimum" {
     claims: List.filled_by(300, at => debt("guest-{at}", "guest", 500)),
   })
 
-  expect result.paid() == List<Amount>.filled(lucky, 25) + List<Amount>.filled(300 - lucky, 24.99)
+  expect amounts_paid(result)
+    == List<Amount>.filled(lucky, 25) + List<Amount>.filled(300 - lucky, 24.99)
   expect result.passed_over() == []
 }
 
 test "a dividend is judged before it's rounded, so 24.995 is less than 25" {
   owed: List<(Str, Money)> = [("bank", 9_000), ("guest-1", 500), ("guest-2", 500)]
   under = settle(pool_for(:pro_rata, 499.90, owed))
-  expect under.paid() == [499.90, 0, 0] and under.passed_over() == ["guest-1", "guest-2"]
+  expect amounts_paid(under) == [499.90, 0, 0] and under.passed_over() == ["guest-1", "guest-2"]
 
   enough = settle(pool_for(:pro_rata, 500, owed))
-  expect enough.paid() == [450, 25, 25] and enough.passed_over() == []
+  expect amounts_paid(enough) == [450, 25, 25] and enough.passed_over() == []
 }
 
 test "a claim that would be paid in full is passed over, and one that had nothing isn't listed" {
   result = settle(pool_for(:by_rank, 1_000, [("crew", 20), ("bank", 5_000), ("yard", 1_000)]))
-  expect result.paid() == [0, 1_000, 0] and result.passed_over() == ["crew"]
+  expect amounts_paid(result) == [0, 1_000, 0] and result.passed_over() == ["crew"]
   expect pool_of(result).dividends.map(each => each.rank) == [1, 2, 3]
 }
 
 test "a claim that had nothing is passed over too, so it can't take a higher one's dividend" {
   result = settle(pool_for(:by_rank, 520, [("crew", 20), ("bank", 500), ("yard", 1_000)]))
-  expect result.paid() == [20, 500, 0] and result.passed_over() == []
+  expect amounts_paid(result) == [20, 500, 0] and result.passed_over() == []
 }
 
 test "each claim is judged by itself, and only by the first division" {
   given = pool_for(:pro_rata, 100, [("bank", 560), ("guest/1", 240), ("guest/2", 200)])
-  expect with_no_minimum(given).paid() == [56, 24, 20]
-  expect settle(given).paid() == [100, 0, 0]
+  expect amounts_paid(with_no_minimum(given)) == [56, 24, 20]
+  expect amounts_paid(settle(given)) == [100, 0, 0]
   expect settle(given).passed_over() == ["guest/1", "guest/2"]
 }
 
@@ -93,27 +89,29 @@ test "the minimum doesn't apply to a boat's shares, or to costs" {
   result = settle(given)
   expect pool_of(result).total == 1_005
   expect pool_of(result).costs == [PoolCost { boat: "A", unpaid: 5, paid: 5 }]
-  expect result.ordinary() == [606.06, 393.94, 0] and result.paid() == [606.06, 393.94, 0, 10]
+  expect result.ordinary() == [606.06, 393.94, 0]
+    and amounts_paid(result) == [606.06, 393.94, 0, 10]
   expect result.passed_over() == ["guest"]
 }
 
 test "a claim that was passed over can be handed money in the pool" {
   result = settle(with_small_guest(["bank behind guest"]))
-  expect result.ordinary() == [606.06, 393.94, 0] and result.paid() == [506.06, 393.94, 100]
+  expect result.ordinary() == [606.06, 393.94, 0] and amounts_paid(result) == [506.06, 393.94, 100]
   expect pool_of(result).transfers.map(moved => moved.amount) == [100]
   expect result.passed_over() == ["guest"]
 }
 
 test "a claim that was passed over has nothing to hand over" {
   result = settle(with_small_guest(["guest behind bank"]))
-  expect result.paid() == [606.06, 393.94, 0] and result.idle_agreements == ["guest behind bank"]
+  expect amounts_paid(result) == [606.06, 393.94, 0]
+    and result.idle_agreements == ["guest behind bank"]
 }
 
 test "whatever an agreement leaves a claim is paid, however little" {
   result = settle(
     pool_for(:pro_rata, 500, [("bank", 420), ("yard", 180), ("fund", 400)], ["bank behind fund"])
   )
-  expect result.ordinary() == [210, 90, 200] and result.paid() == [10, 90, 400]
+  expect result.ordinary() == [210, 90, 200] and amounts_paid(result) == [10, 90, 400]
   expect result.passed_over() == []
 }
 
@@ -127,7 +125,8 @@ test "a claim that was passed over is handed more on its boat" {
   given.boats[0].price = 500
   result = settle(given)
   expect result.ordinary() == [400, 0] and result.passed_over() == ["guest"]
-  expect result.transfers.map(moved => moved.amount) == [100] and result.paid() == [400, 400, 100]
+  expect result.transfers.map(moved => moved.amount) == [100]
+    and amounts_paid(result) == [400, 400, 100]
   expect with_no_minimum(given).transfers.map(moved => moved.amount) == [90]
 }
 
@@ -140,13 +139,13 @@ test "a claim that was passed over keeps its rank when money is handed over" {
       ["bank behind crew", "bank behind fund"],
     )
   )
-  expect result.ordinary() == [0, 950, 50, 0] and result.paid() == [20, 950, 0, 30]
+  expect result.ordinary() == [0, 950, 50, 0] and amounts_paid(result) == [20, 950, 0, 30]
 }
 
 // This keeps rule 12 of NOTES.md.
 test "what the others don't need goes to the passed-over claims, and not to the owner" {
   result = settle(pool_for(:pro_rata, 1_000, [("bank", 990), ("guest", 20)]))
-  expect result.paid() == [990, 10] and pool_of(result).returned == 0
+  expect amounts_paid(result) == [990, 10] and pool_of(result).returned == 0
   expect result.passed_over() == ["guest"]
 }
 
@@ -154,22 +153,22 @@ test "a pool that can pay everyone does, whatever the minimum" {
   given = pool_for(each(PoolRule.all), 1_000, [("bank", 900), ("guest", 20)])
   result =
     settle(Estate { ..given, minimum_dividend: each<Money>(25, Money.units(Int.max_value())) })
-  expect result.paid() == [900, 20] and pool_of(result).returned == 80
+  expect amounts_paid(result) == [900, 20] and pool_of(result).returned == 80
   expect result.passed_over() == []
 }
 
 test "the passed-over claims share the rest by the usual rules" {
   owed: List<(Str, Money)> = [("crew", 10), ("cook", 20), ("bank", 985)]
   by_rank = settle(pool_for(:by_rank, 1_000, owed))
-  expect by_rank.paid() == [10, 5, 985] and by_rank.passed_over() == ["cook"]
+  expect amounts_paid(by_rank) == [10, 5, 985] and by_rank.passed_over() == ["cook"]
 
   equally = settle(pool_for(:pro_rata, 1_000, owed))
-  expect equally.paid() == [5, 10, 985] and equally.passed_over() == ["crew", "cook"]
+  expect amounts_paid(equally) == [5, 10, 985] and equally.passed_over() == ["crew", "cook"]
 }
 
 test "if every claim is passed over, they get what they would with no minimum" {
   result = settle(pool_for(:pro_rata, 30, [("bank", 200), ("guest", 100)]))
-  expect result.paid() == [20, 10] and result.passed_over() == []
+  expect amounts_paid(result) == [20, 10] and result.passed_over() == []
 }
 
 test "a minimum is no trouble with no short claims" {
@@ -188,7 +187,7 @@ fn Settlement.circle_members(self) -> List<Text> {
 
 test "there's a circle if a lower rank keeps a passed-over dividend that another makes good" {
   result = settle(with_guest_in_the_middle(["bank behind guest"]))
-  expect result.paid() == [480, 20, 500] and result.circle_members() == ["bank guest yard"]
+  expect amounts_paid(result) == [480, 20, 500] and result.circle_members() == ["bank guest yard"]
   expect json.encode(result).contains(`{"ahead":"yard","behind":"guest","reason":"passed_over"}`)
   expect text_report(result).contains("""
       These priorities run in a circle:
@@ -205,18 +204,18 @@ test "there's a circle if a lower rank keeps a passed-over dividend that another
 test "there's a circle too if it's an agreement that puts the other claim after the giver" {
   owed: List<(Str, Money)> = [("guest", 20), ("yard", 500), ("bank", 500)]
   result = settle(pool_for(:by_rank, 1_000, owed, ["bank behind guest", "yard behind bank"]))
-  expect result.paid() == [20, 500, 480] and result.circle_members() == ["guest yard bank"]
+  expect amounts_paid(result) == [20, 500, 480] and result.circle_members() == ["guest yard bank"]
 }
 
 test "there's no circle with no minimum, with no agreement, or if both step behind the guest" {
   without = with_no_minimum(with_guest_in_the_middle(["bank behind guest"]))
-  expect without.paid() == [500, 20, 480] and without.circle_members() == []
+  expect amounts_paid(without) == [500, 20, 480] and without.circle_members() == []
 
   both = settle(with_guest_in_the_middle(["bank behind guest", "yard behind guest"]))
-  expect both.paid() == [500, 20, 480] and both.circle_members() == []
+  expect amounts_paid(both) == [500, 20, 480] and both.circle_members() == []
 
   neither = settle(with_guest_in_the_middle([]))
-  expect neither.paid() == [500, 0, 500] and neither.circle_members() == []
+  expect amounts_paid(neither) == [500, 0, 500] and neither.circle_members() == []
 }
 
 test "a circle that only the usual ranks make is still reported" {
@@ -245,7 +244,7 @@ test "a passed-over claim is in no circle if the order is straight with it last,
 test "a passed-over claim that no agreement lets ahead makes no circle" {
   owed: List<(Str, Money)> = [("guest", 20), ("bank", 5_000), ("fund", 100)]
   result = settle(pool_for(:by_rank, 1_000, owed, ["bank behind fund"]))
-  expect result.paid() == [0, 900, 100] and result.circle_members() == []
+  expect amounts_paid(result) == [0, 900, 100] and result.circle_members() == []
 }
 
 test "two passed-over claims make a circle with a lower rank only if one of them loses money" {
@@ -255,7 +254,7 @@ test "two passed-over claims make a circle with a lower rank only if one of them
   )
   owed: List<(Str, Money)> = [("crew", 10), ("cook", 20), ("bank", bank)]
   result = settle(pool_for(:by_rank, 1_000, owed, ["crew behind cook"]))
-  expect result.paid() == paid and result.circle_members() == members
+  expect amounts_paid(result) == paid and result.circle_members() == members
 }
 
 test "a minimum that costs nobody anything adds no circle" {

@@ -1,56 +1,44 @@
 // A claim for 0.00 takes no part in any agreement, ring, line or circle.
 import random
-import ./estate { Amount, Claim, Class, Estate, Money }
+import ./estate { Claim, Estate, Money }
 import ./random_estates { for_pooled_estates, for_small_and_crowded_estates }
-import ./samples { agreement, boat, debt }
+import ./samples { amounts_paid, boat, debts, in_order }
 import ./settlement { Settlement, settle }
-
-// The claims are against A, and rank as they're listed.
-fn settled_in_order(price: Money, owed: [(Str, Money)], agreements: [Str]) -> Settlement {
-  settle(Estate {
-    classes: owed.map(((id, _)) => Class { name: id }),
-    boats: [boat("A", price)],
-    claims: owed.map(((id, amount)) => debt(id, id, amount)),
-    agreements: agreements.map(agreement),
-  })
-}
-
-fn Settlement.paid(self) -> List<Amount> { @claims.map(account => account.paid) }
 
 const ring: List<Text> = ["bank behind fund", "fund behind dock", "dock behind bank"]
 
 fn ring_through_dock(amount: Money) -> Settlement {
-  settled_in_order(
-    100,
-    [("bank", 100), ("fund", 100), ("dock", amount)],
-    ring.map(words => words[..]),
-  )
+  claims = debts([("bank", 100), ("fund", 100), ("dock", amount)])
+  settle(in_order([boat("A", 100)], claims, ring.map(words => words[..])))
 }
 
 test "a claim for nothing closes no ring, and keeps its rank and its rows" {
   result = ring_through_dock(0)
-  expect result.paid() == [0, 100, 0] and result.circles == []
+  expect amounts_paid(result) == [0, 100, 0] and result.circles == []
   expect result.idle_agreements == ring[1..]
   expect result.payouts.map(each => "{each.claim_id} {each.rank}") == ["bank 1", "fund 2", "dock 3"]
 }
 
 test "a claim for a cent closes a ring" {
   result = ring_through_dock(0.01)
-  expect result.paid() == [100, 0, 0] and result.circles.map(circle => circle.canceled) == [ring]
+  expect amounts_paid(result) == [100, 0, 0]
+    and result.circles.map(circle => circle.canceled) == [ring]
 }
 
 test "a claim for nothing joins no line, and sends nobody back in one" {
   // With a claim of 10, the dock would be in the line, and the bank would pay first.
-  owed: List<(Str, Money)> = [("bank", 50), ("yard", 50), ("fund", 30), ("dock", 0)]
+  claims = debts([("bank", 50), ("yard", 50), ("fund", 30), ("dock", 0)])
   deals = ["bank behind fund", "yard behind fund", "bank behind dock", "dock behind fund"]
-  expect settled_in_order(100, owed, deals).paid() == [50, 20, 30, 0]
+  expect amounts_paid(settle(in_order([boat("A", 100)], claims, deals))) == [50, 20, 30, 0]
 }
 
 test "a claim for nothing makes no circle, and is no member of one" {
-  deal = ["bank behind fund"]
-  expect settled_in_order(100, [("bank", 100), ("dock", 0), ("fund", 100)], deal).circles == []
+  (boats, deal) = ([boat("A", 100)], ["bank behind fund"])
+  three = debts([("bank", 100), ("dock", 0), ("fund", 100)])
+  expect settle(in_order(boats, three, deal)).circles == []
 
-  result = settled_in_order(100, [("bank", 100), ("dock", 0), ("yard", 5), ("fund", 100)], deal)
+  four = debts([("bank", 100), ("dock", 0), ("yard", 5), ("fund", 100)])
+  result = settle(in_order(boats, four, deal))
   expect result.circles.map(circle => circle.members.map(each => each.claim_id).join(" "))
     == ["bank yard fund"]
 }

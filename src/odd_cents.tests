@@ -3,7 +3,7 @@
 import random
 import ./estate { Amount, Estate, Money }
 import ./random_estates { for_pooled_estates, for_round_estates, for_small_and_crowded_estates }
-import ./samples { agreement, boat, debt, usual_classes }
+import ./samples { agreement, amounts_paid, boat, debt, usual_classes }
 import ./settlement { Settlement, settle }
 
 // What each boat and the pool pay to each claim, and what each boat has left.
@@ -77,5 +77,5 @@ test "a claim that an odd cent leaves short closes a ring in the pool" {
     pool: :by_rank,
   })
 
-  expect result.claims.map(account => account.paid) == [100 - to_fund, to_fund, 100, 99.99]
+  expect amounts_paid(result) == [100 - to_fund, to_fund, 100, 99.99]
 }

@@ -2,7 +2,7 @@
 import random
 import ./circles { Circle }
 import ./estate { Agreement, Claim, Estate, Money, PoolRule }
-import ./samples { agreement, boat, debt, pool_of, transfers_in_pool, usual_classes }
+import ./samples { boat, debt, pool_of, transfers_in_pool, usual_classes, usual_estate, with_giver }
 import ./settlement { Dividend, Payout, Settlement, settle }
 
 // How many of each an estate may have.
@@ -79,15 +79,10 @@ pub fn for_round_estates(seed: u64, check: fn(Estate, Settlement)) {
       debt("c{at}", "loans", Money.units(10_000_000 * (1 + rng.below(2))), named)
     })
 
-    given = Estate { classes: usual_classes(), boats, claims }
+    given = usual_estate(boats, claims)
     check(given, settle(given))
 
-    handed = Estate {
-      ..given,
-      claims: claims + [debt("giver", "mortgage", 2_000_000, fleet.join(" "))],
-      agreements: claims.map(owed => agreement("giver behind {owed.creditor}")),
-    }
-
+    handed = with_giver(given, 2_000_000)
     check(handed, settle(handed))
   }
 }

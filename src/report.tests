@@ -1,6 +1,6 @@
 import ./estate { Estate }
 import ./random_estates { for_pooled_estates, for_random_estates }
-import ./samples { agreement, boat, debt, pool_of, pooled_in_order, usual_classes }
+import ./samples { agreement, boat, debt, in_order, pool_of, usual_classes }
 
 const fleet: [u8] = embed "../examples/fleet.json"
 const fleet_report: [u8] = embed "../examples/fleet.txt"
@@ -25,11 +25,11 @@ test "the example fleet's list to pay includes the dividends" {
 
 test "agreements that are canceled in the pool are reported there" {
   settled = settlement.settle(
-    pooled_in_order(
-      :by_rank,
+    in_order(
       [boat("A", 0), boat("B", 0), boat("Pool", 8)],
       [debt("x", "1", 5), debt("y", "2", 4, "B")],
       ["x behind y", "y behind x"],
+      pool: :by_rank,
     )
   )
 
@@ -44,11 +44,11 @@ test "agreements that are canceled in the pool are reported there" {
 }
 
 test "the claims that were passed over are named directly under the pool's table" {
-  given = pooled_in_order(
-    :pro_rata,
+  given = in_order(
     [boat("A", 0), boat("C", 10_000)],
     [debt("bank", "1", 56_000), debt("guest-1", "2", 24_000), debt("guest-2", "3", 20_000)],
     ["bank behind guest-2"],
+    pool: :pro_rata,
   )
 
   expect text_report(settlement.settle(Estate { ..given, minimum_dividend: 2_500 })).contains("""

@@ -1,7 +1,7 @@
-// Short ways to write an estate in a test.
+// Short ways to write an estate in a test, and to read its settlement.
 import time
-import ./settlement { Pool, PoolTransfer, Settlement, Transfer }
-import ./estate { Agreement, Boat, Claim, Class, Estate, Money, PoolRule }
+import ./settlement { Pool, PoolTransfer, Settlement, Transfer, settle }
+import ./estate { Agreement, Amount, Boat, Claim, Class, Estate, Money, PoolRule }
 
 pub fn usual_classes() -> List<Class> {
   [
@@ -42,15 +42,49 @@ pub fn agreement(words: Str) -> Agreement {
   Agreement { id: words, creditor, behind, boats: (boats else "").words().map(name => Text(name)) }
 }
 
+// Claims against A, each in a class that's named after it.
+pub fn debts(owed: [(Str, Money)]) -> List<Claim> {
+  owed.map(((id, amount)) => debt(id, id, amount))
+}
+
+// The claims rank by the usual classes.
+pub fn usual_estate(boats: [Boat], claims: [Claim], agreements: [Str] = []) -> Estate {
+  Estate { classes: usual_classes(), boats, claims, agreements: agreements.map(agreement) }
+}
+
+pub fn settled(boats: [Boat], claims: [Claim], agreements: [Str] = []) -> Settlement {
+  settle(usual_estate(boats, claims, agreements))
+}
+
 // The claims are each in a class of their own, and rank as they're listed.
-pub fn pooled_in_order(
-  pool: PoolRule,
+pub fn in_order(
   boats: [Boat],
   claims: [Claim],
   agreements: [Str] = [],
+  pool: PoolRule? = none,
 ) -> Estate {
   classes = claims.map(owed => Class { name: owed.class })
   Estate { classes, boats, claims, agreements: agreements.map(agreement), pool }
+}
+
+// Adds a mortgage against every boat, whose creditor steps behind all the others.
+pub fn with_giver(given: Estate, amount: Money) -> Estate {
+  everywhere = given.boats.map(sold => sold.name).join(" ")
+  Estate {
+    ..given,
+    claims: given.claims + [debt("giver", "mortgage", amount, everywhere)],
+    agreements: given.claims.map(owed => agreement("giver behind {owed.creditor}")),
+  }
+}
+
+// What each claim is paid in all, in the estate's order.
+pub fn amounts_paid(result: Settlement) -> List<Amount> {
+  result.claims.map(account => account.paid)
+}
+
+// Lists the payouts, as in "A cook 10.00, A bank 5.00".
+pub fn summary(result: Settlement) -> Text {
+  result.payouts.map(payout => "{payout.boat} {payout.claim_id} {payout.paid}").join(", ")
 }
 
 pub fn pool_of(result: Settlement) -> Pool { result.pool else panic("the estate has a pool") }

@@ -1,16 +1,8 @@
 // An agreement on the side mustn't change what the parties to other agreements are paid.
-import ./estate { Boat, Claim, Class, Estate }
+import ./estate { Estate, Money }
 import ./random_estates { for_pooled_estates, for_small_and_crowded_estates }
-import ./samples { agreement, boat, debt, usual_classes }
+import ./samples { agreement, amounts_paid, boat, debt, in_order, settled }
 import ./settlement { Payout, Settlement, settle }
-
-// The claims are each in a class of their own, and rank as they're listed.
-fn settled_in_order(boats: [Boat], claims: [Claim], agreements: [Str]) -> Settlement {
-  classes = claims.map(owed => Class { name: owed.class })
-  settle(Estate { classes, boats, claims, agreements: agreements.map(agreement) })
-}
-
-fn Settlement.paid(self) -> Text { @claims.map(each => "{each.id} {each.paid}").join(", ") }
 
 fn with_side_agreements(agreements: [Str]) -> Settlement {
   claims = [
@@ -21,31 +13,31 @@ fn with_side_agreements(agreements: [Str]) -> Settlement {
     debt("Agent", "5", 10_000),
   ]
   usual: List<Str> = ["Bank behind Fund", "Yard behind Fund", "Bank behind Dock"]
-  settled_in_order([boat("A", 90_000)], claims, usual + agreements)
+  settle(in_order([boat("A", 90_000)], claims, usual + agreements))
 }
 
 test "a side agreement moves only its own parties' money" {
-  expect with_side_agreements([]).paid()
-    == "Bank 35000.00, Yard 0.00, Fund 45000.00, Dock 10000.00, Agent 0.00"
+  expect amounts_paid(with_side_agreements([])) == [35_000, 0, 45_000, 10_000, 0]
 
   result = with_side_agreements(["Dock behind Agent"])
-  expect result.paid() == "Bank 35000.00, Yard 0.00, Fund 45000.00, Dock 0.00, Agent 10000.00"
+  expect amounts_paid(result) == [35_000, 0, 45_000, 0, 10_000]
   expect result.transfers.map(each => "{each.from_claim} {each.to_claim} {each.amount}")
     == ["Yard Fund 40000.00", "Bank Fund 5000.00", "Bank Dock 10000.00", "Dock Agent 10000.00"]
 }
 
 test "stepping behind a member of the same line sends a claim back" {
-  expect with_side_agreements(["Dock behind Agent", "Dock behind Fund"]).paid()
-    == "Bank 0.00, Yard 40000.00, Fund 45000.00, Dock 0.00, Agent 5000.00"
+  expect amounts_paid(with_side_agreements(["Dock behind Agent", "Dock behind Fund"]))
+    == [0, 40_000, 45_000, 0, 5_000]
 }
 
 test "an agreement that's canceled in a ring joins no lines" {
-  expect with_side_agreements(["Dock behind Agent", "Dock behind Fund", "Fund behind Dock"]).paid()
-    == with_side_agreements(["Dock behind Agent"]).paid()
+  expect amounts_paid(with_side_agreements([
+    "Dock behind Agent", "Dock behind Fund", "Fund behind Dock",
+  ])) == amounts_paid(with_side_agreements(["Dock behind Agent"]))
 }
 
 test "an agreement for another boat joins the lines only if both parties have a claim there" {
-  (fund_boats, bank_paid) = each(("A", "Bank 35.00"), ("A B", "Bank 0.00"))
+  (fund_boats, to_bank) = each<(Str, Money)>(("A", 35), ("A B", 0))
   claims = [
     debt("Bank", "1", 50),
     debt("Yard", "2", 40),
@@ -60,9 +52,7 @@ test "an agreement for another boat joins the lines only if both parties have a 
     "Dock behind Agent",
     "Dock behind Fund on B",
   ]
-  expect settled_in_order([boat("A", 90), boat("B", 0)], claims, deals)
-    .paid()
-    .starts_with(bank_paid)
+  expect settle(in_order([boat("A", 90), boat("B", 0)], claims, deals)).claims[0].paid == to_bank
 }
 
 test "a side agreement on one boat doesn't change what another boat pays" {
@@ -73,7 +63,7 @@ test "a side agreement on one boat doesn't change what another boat pays" {
     debt("Agent", "4", 30_000, "Aurora"),
   ]
   deals = ["Bank behind Fund", "Bank behind Dock", "Dock behind Agent"]
-  result = settled_in_order([boat("Aurora", 60_000), boat("Breeze", 60_000)], claims, deals)
+  result = settle(in_order([boat("Aurora", 60_000), boat("Breeze", 60_000)], claims, deals))
   expect result.payouts.map(each => "{each.boat} {each.claim_id} {each.paid}") == [
     "Aurora Bank 0.00",
     "Aurora Fund 40000.00",
@@ -91,16 +81,16 @@ test "a line hands over before both a long chain and a short one that wait for i
     "Bank behind Fund", "Yard behind Fund", "Bank behind A", "A behind B", "B behind C",
     "Bank behind X", "X behind Y",
   ]
-  expect settled_in_order([boat("A", 90)], claims, deals).paid()
-    == "Bank 25.00, Yard 0.00, Fund 45.00, A 0.00, B 0.00, C 10.00, X 0.00, Y 10.00"
+  expect amounts_paid(settle(in_order([boat("A", 90)], claims, deals)))
+    == [25, 0, 45, 0, 0, 10, 0, 10]
 }
 
 test "lines that would wait for each other are one" {
   claims = ["P", "Q", "R", "S"].map(name => debt(name, name, 10_000))
     + ["X", "Y"].map(name => debt(name, name, 5_000))
   deals = ["P behind X", "R behind X", "Q behind Y", "S behind Y", "P behind S", "Q behind R"]
-  expect settled_in_order([boat("A", 30_000)], claims, deals).paid()
-    == "P 0.00, Q 10000.00, R 5000.00, S 5000.00, X 5000.00, Y 5000.00"
+  expect amounts_paid(settle(in_order([boat("A", 30_000)], claims, deals)))
+    == [0, 10_000, 5_000, 5_000, 5_000, 5_000]
 }
 
 test "a side agreement between claims of the same ranks doesn't move another line's odd cent" {
@@ -114,14 +104,8 @@ test "a side agreement between claims of the same ranks doesn't move another lin
     debt("agent", "loans", 10, "B"),
   ]
   deals = ["bank behind x", "bank behind y", "bank behind z", "dock behind agent"]
-  result = settle(Estate {
-    classes: usual_classes(),
-    boats: [boat("A", 6499.97), boat("B", 100)],
-    claims,
-    agreements: deals.map(agreement),
-  })
-
-  expect result.paid() == "bank 0.00, x 999.99, y 500.00, z 4999.98, dock 90.00, agent 10.00"
+  result = settled([boat("A", 6499.97), boat("B", 100)], claims, deals)
+  expect amounts_paid(result) == [0, 999.99, 500, 4_999.98, 90, 10]
 }
 
 // This doesn't know how handovers take turns.

@@ -8,6 +8,9 @@ import ./settlement { Dividend, Payout, Settlement, settle }
 // How many of each an estate may have.
 pub data Limits { creditors: Int = 6, claims: Int = 9, agreements: Int = 6 }
 
+// It takes a crowd to have several lines of creditors, and lines that wait for each other.
+const crowded = Limits { creditors: 12, claims: 18, agreements: 14 }
+
 // There are few boats, creditors and dates, so that ties, chains and rings are common. Amounts of a
 // few cents show up rounding, and huge ones show up overflow.
 pub fn random_estate(edit rng: random.Rng, most: Limits = Limits {}) -> Estate {
@@ -30,16 +33,32 @@ pub fn random_estate(edit rng: random.Rng, most: Limits = Limits {}) -> Estate {
     claims.push(debt(id, class, amount, named, "2026-01-0{1 + rng.below(3)}"))
   }
 
+  count = rng.below(most.agreements + 1)
+  agreements = random_agreements(edit rng, count, claims, may_list: fleet)
+  Estate { classes, boats, claims, agreements }
+}
+
+// Draws this many, and drops those in which a creditor would step behind itself. If there are boats
+// that they `may_list`, a third of them list some.
+fn random_agreements(
+  edit rng: random.Rng,
+  count: Int,
+  claims: [Claim],
+  may_list: [Text],
+) -> List<Agreement> {
   var agreements = List<Agreement>()
-  for at in 0..rng.below(most.agreements + 1) {
+  for at in 0..count {
     creditor = claims[rng.below(claims.size)].creditor
     behind = claims[rng.below(claims.size)].creditor
     var deal = Agreement { id: "deed {at}", creditor, behind }
-    if rng.below(3) == 0 { deal.boats = some_of(edit rng, fleet).map(name => name) }
+    if not may_list.is_empty() and rng.below(3) == 0 {
+      deal.boats = some_of(edit rng, may_list).map(name => name)
+    }
+
     if creditor != behind { agreements.push(deal) }
   }
 
-  Estate { classes, boats, claims, agreements }
+  agreements
 }
 
 fn some_of(edit rng: random.Rng, names: [Text]) -> List<Text> {
@@ -56,13 +75,12 @@ pub fn for_random_estates(seed: u64, check: fn(Estate, Settlement)) {
   }
 }
 
-// It takes a crowd to have several lines of creditors, and lines that wait for each other.
 pub fn for_small_and_crowded_estates(seed: u64, check: fn(Estate, Settlement)) {
   for_random_estates(seed, check)
 
   var rng = random.new(seed)
   for _ in 0..20 {
-    given = random_estate(edit rng, Limits { creditors: 12, claims: 18, agreements: 14 })
+    given = random_estate(edit rng, crowded)
     check(given, settle(given))
   }
 }
@@ -122,15 +140,8 @@ pub fn random_estate_with_small_claims(edit rng: random.Rng) -> Estate {
     debt("c{rng.below(8)}/{at}", "mortgage", amount, date: "2026-01-0{1 + rng.below(9)}")
   })
 
-  var agreements = List<Agreement>()
-  for at in 0..1 + rng.below(4) {
-    creditor = claims[rng.below(claims.size)].creditor
-    behind = claims[rng.below(claims.size)].creditor
-    if creditor != behind {
-      agreements.push(Agreement { id: "deed {at}", creditor, behind })
-    }
-  }
-
+  count = 1 + rng.below(4)
+  agreements = random_agreements(edit rng, count, claims, may_list: [])
   total = Money.units(claims.sum(owed => owed.amount.units) * (5 + rng.below(6)) / 10)
   Estate {
     classes: usual_classes(),
@@ -146,7 +157,7 @@ pub fn random_estate_with_small_claims(edit rng: random.Rng) -> Estate {
 // claims.
 pub fn for_pooled_estates(seed: u64, check: fn(Estate, Settlement)) {
   var rng = random.new(seed)
-  for most in [Limits {}, Limits { creditors: 12, claims: 18, agreements: 14 }] {
+  for most in [Limits {}, crowded] {
     for _ in 0..10 {
       given = random_pooled_estate(edit rng, most)
       check(given, settle(given))

@@ -101,3 +101,19 @@ test "the odd cents that tiny claims don't need aren't dealt to more of them" {
   result = settled(fleet([10, 10]), tiny + [debt("large", "loans", 1000, "A B")])
   expect result.paid_to("large") == 19.91
 }
+
+test "if an equal is offered too much, the transfers to those that are paid in full come first" {
+  claims =
+    [debt("bank", "mortgage", 250, "A B")] + equals([("yard", 100, "A"), ("fund", 100, "A B")])
+  result = settled(fleet([100, 150]), claims, ["bank behind yard", "bank behind fund"])
+  expect result.transfers.map(moved => "{moved.boat} {moved.to_claim} {moved.amount}")
+    == ["A fund 25.00", "B fund 75.00", "A yard 75.00"]
+  expect result.paid_to("bank") == 75
+}
+
+test "a lone boat's odd cents go to the largest fractions, even if that pays a claim in full" {
+  amounts: List<Money> = [10, 0.02, 0.02, 0.02, 0.02, 0.01, 0.01, 0.01, 0.01]
+  claims = List.filled_by(amounts.size, at => debt("c{at}", "loans", amounts[at]))
+  expect amounts_paid(settled(fleet([5.07]), claims))
+    == [5.01, 0.01, 0.01, 0.01, 0.01, 0.01, 0.01, 0, 0]
+}

@@ -2,7 +2,7 @@
 import json
 import ./estate { Amount, Estate, Money, PoolRule }
 import ./report { text_report }
-import ./samples { amounts_paid, boat, debt, debts, in_order, pool_of }
+import ./samples { amounts_paid, boat, debt, debts, in_order, pool_of, usual_estate }
 import ./settlement { PoolCost, Settlement, settle }
 
 // The claims are against A, which fetches nothing, and they rank as they're listed. C's price is
@@ -72,6 +72,28 @@ test "a claim that would be paid in full is passed over, and one that had nothin
 test "a claim that had nothing is passed over too, so it can't take a higher one's dividend" {
   result = settle(pool_for(:by_rank, 520, [("crew", 20), ("bank", 500), ("yard", 1_000)]))
   expect amounts_paid(result) == [20, 500, 0] and result.passed_over() == []
+}
+
+test "of two identical claims that would have had a cent and nothing, only the first is listed" {
+  given = pool_for(:pro_rata, 100, [("bank", 9_999), ("guest-1", 0.50), ("guest-2", 0.50)])
+  expect amounts_paid(with_no_minimum(given)) == [99.99, 0.01, 0]
+
+  result = settle(given)
+  expect amounts_paid(result) == [100, 0, 0] and result.passed_over() == ["guest-1"]
+}
+
+test "an odd cent on a boat can take a dividend across the minimum" {
+  (first, second) = each(("dock", "fuel"), ("fuel", "dock"))
+  given = usual_estate(
+    [boat("A", 0), boat("B", 150.01), boat("C", 1_000)],
+    [
+      debt(first, "repairs", 100, "B"),
+      debt(second, "repairs", 100, "B"),
+      debt("bank", "loans", 5_000),
+    ],
+  )
+  result = settle(Estate { ..given, pool: :by_rank, minimum_dividend: 25 })
+  expect amounts_paid(result) == [75.01, 100, 975] and result.passed_over() == [Text(first)]
 }
 
 test "each claim is judged by itself, and only by the first division" {
@@ -232,6 +254,24 @@ test "a circle of the usual ranks is joined to one through a passed-over claim" 
   result = settle(given)
   expect result.circle_members() == ["bank guest yard fund"]
   expect pool_of(result).circles[0].links.any(link => link.reason == :passed_over)
+}
+
+test "a circle through a passed-over claim is listed in its place among the others" {
+  owed: List<(Str, Money)> = [
+    ("crew", 100),
+    ("tug", 100),
+    ("diver", 100),
+    ("bank", 500),
+    ("guest", 20),
+    ("yard", 1_000),
+    ("dock", 100),
+    ("fuel", 100),
+    ("fund", 100),
+  ]
+  deals = ["dock behind fund", "bank behind guest", "crew behind diver"]
+  result = settle(pool_for(:by_rank, 1_300, owed, deals))
+  expect amounts_paid(result) == [100, 100, 100, 480, 20, 500, 0, 0, 0]
+  expect result.circle_members() == ["crew tug diver", "bank guest yard", "dock fuel fund"]
 }
 
 test "a passed-over claim is in no circle if the order is straight with it last, and without" {

@@ -3,7 +3,7 @@
 import random
 import ./estate { Amount, Estate, Money }
 import ./random_estates { for_pooled_estates, for_round_estates, for_small_and_crowded_estates }
-import ./samples { agreement, amounts_paid, boat, debt, usual_classes }
+import ./samples { agreement, amounts_paid, boat, debt, settled, usual_classes }
 import ./settlement { Settlement, settle }
 
 // What each boat and the pool pay to each claim, and what each boat has left.
@@ -59,6 +59,22 @@ test "a boat that fetches a cent more or less moves only odd cents" (seed: u64) 
       }
     }
   })
+}
+
+// This and the next are README.md's examples.
+test "the odd cents of many boats add up" {
+  boats = List.filled_by(50, at => boat("boat-{at}", 151.50))
+  everywhere = boats.map(sold => sold.name).join(" ")
+  claims = List.filled_by(300, at => debt("guest-{at}", "loans", 500, everywhere))
+  expect amounts_paid(settled(boats, claims))
+    == List<Amount>.filled(150, 25.50) + List<Amount>.filled(150, 25)
+}
+
+test "the odd cents of many handovers add up" {
+  claims = ["x", "y", "z"].map(name => debt(name, "loans", 1_000))
+    + List.filled_by(1_000, at => debt("bank/{at}", "repairs", 1))
+  result = settled([boat("A", 1_000)], claims, ["bank behind x", "bank behind y", "bank behind z"])
+  expect amounts_paid(result)[..3] == [340, 330, 330]
 }
 
 // This is the exception to rule 16 of NOTES.md, with README.md's example.

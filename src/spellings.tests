@@ -31,6 +31,7 @@ test "creditors that differ only in case, spaces or how an accent was typed are 
     ("Quay Yard", "Quay\u{a0}Yard"),
     ("Caf\u{e9} Nord", "Cafe\u{301} Nord"),
     ("Großwerft", "GROSSWERFT"),
+    ("Großwerft", "Grosswerft"),
   )
   expect quoted_in_refusal([first, second]) == ["a", "b", first, second]
 }
@@ -51,6 +52,22 @@ test "any other difference makes two creditors, and ids may differ only in case"
       Quay Yard Ltd  100.00
 
     """
+}
+
+test "a Turkish name in capitals is another creditor" {
+  result = settle(estate_of("a b", ["Işık", "IŞIK"]))
+  expect text_report(result).ends_with("To pay\n  Işık  100.00\n  IŞIK  100.00\n")
+}
+
+test "a creditor that's spelled two ways is reported only if there's no other mistake" {
+  var given = estate_of("a b", ["Großwerft", "Grosswerft"])
+  expect settle(given) fails :spelled_two_ways("a", "Großwerft", "b", "Grosswerft")
+
+  given.minimum_dividend = 25
+  expect settle(given) fails :minimum_without_pool
+
+  given.agreements.push(agreement("Großwerft behind Nobody"))
+  expect settle(given) fails :unknown_party(_, "Nobody")
 }
 
 test "an agreement must still spell its parties exactly as their claims do" {

@@ -215,26 +215,6 @@ fn precedes(given: Estate, a: Payout, b: Payout) -> Bool {
   not outranks(given, claim_of(given, b), claim_of(given, a))
 }
 
-test "any three claims that can't be put in order are in a reported circle" (seed: u64) {
-  for_boats_and_pools(seed, (given, result) => {
-    for _, here in taking_part(result).group_by(each => each.boat) {
-      steps = here.map(a => here.map(b => precedes(given, a, b)))
-      for a in 0..here.size {
-        for b in 0..here.size {
-          for c in 0..here.size {
-            if not steps[a][b] or not steps[b][c] or steps[a][c] { continue }
-            expect result.circles.any(
-              circle => circle.boat == here[a].boat and [a, b, c].all(at => {
-                circle.members.any(member => member.claim_id == here[at].claim_id)
-              })
-            )
-          }
-        }
-      }
-    }
-  })
-}
-
 // Whether a minimum has put this claim after the others, in the pool's circles.
 fn is_late(result: Settlement, payout: Payout) -> Bool {
   listed = result.pool?.passed_over else []

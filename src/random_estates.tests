@@ -1,9 +1,8 @@
 // Makes small random estates, for tests to try their rules on.
 import random
-import ./circles { Circle }
 import ./estate { Agreement, Claim, Estate, Money, PoolRule }
-import ./samples { boat, debt, pool_of, transfers_in_pool, usual_classes, usual_estate, with_giver }
-import ./settlement { Dividend, Payout, Settlement, settle }
+import ./samples { boat, debt, pool_of, usual_classes, usual_estate, with_giver }
+import ./settlement { Settlement, settle }
 
 // How many of each an estate may have.
 pub data Limits { creditors: Int = 6, claims: Int = 9, agreements: Int = 6 }
@@ -171,44 +170,4 @@ pub fn for_pooled_estates(seed: u64, check: fn(Estate, Settlement)) {
     given = random_estate_with_small_claims(edit rng)
     check(given, settle(given))
   }
-}
-
-// Passes on each pool as a single boat, so that tests of a boat's rules can try it. Each short
-// claim is for its shortfall, less what it was handed on the boats.
-pub fn for_pools_as_boats(seed: u64, check: fn(Estate, Settlement)) {
-  for_pooled_estates(seed, (given, result) => {
-    (pool, name) = (pool_of(result), "the pool")
-    claims = given.claims.filter_map(owed => {
-      dividend = try pool.dividends.first_where(each => each.claim_id == owed.id)
-      handed = result.transfers.filter(each => each.to_claim == owed.id).sum(each => each.amount)
-      class: Text = if given.pool == :pro_rata { "loans" } else { owed.class }
-      Claim { ..owed, class, amount: dividend.short - handed, boats: [name] }
-    })
-
-    check(
-      Estate { ..given, boats: [boat(name, pool.total)], claims },
-      Settlement {
-        boats: [],
-        claims: [],
-        payouts: pool.dividends.map(each => {
-          Dividend { claim_id, creditor, rank, ordinary, paid, .. } = each
-          Payout { boat: name, claim_id, creditor, rank, ordinary, paid }
-        }),
-        transfers: transfers_in_pool(result),
-        circles: pool.circles.map(each => Circle {
-          boat: name,
-          links: each.links,
-          canceled: each.canceled,
-          members: each.members,
-        }),
-        idle_agreements: [],
-        pool,
-      },
-    )
-  })
-}
-
-pub fn for_boats_and_pools(seed: u64, check: fn(Estate, Settlement)) {
-  for_random_estates(seed, check)
-  for_pools_as_boats(seed, check)
 }

@@ -1,8 +1,9 @@
 // If the ranking and the agreements leave a straight order on a boat, there's no circle to settle,
 // and that order has to be respected. These tests don't know how handovers take turns.
 import random
+import ./divisions { Division, for_pools_as_boats }
 import ./estate { Agreement, Estate, Money }
-import ./random_estates { for_pooled_estates, for_pools_as_boats, for_small_and_crowded_estates }
+import ./random_estates { for_pooled_estates, for_small_and_crowded_estates }
 import ./samples { agreement, boat, debt, usual_classes }
 import ./settlement { Payout, Settlement, settle }
 
@@ -75,16 +76,21 @@ fn comes_before(given: Estate, a: Payout, b: Payout) -> Bool {
 test "on a boat with no circle, no claim loses money while one that comes after it keeps any" (
   seed: u64,
 ) {
-  for_small_and_crowded_estates(seed, expect_straight_order)
-  for_pooled_estates(seed, expect_straight_order)
+  for_small_and_crowded_estates(seed, expect_straight_order_on_boats)
+  for_pooled_estates(seed, expect_straight_order_on_boats)
   for_pools_as_boats(seed, expect_straight_order)
 }
 
-fn expect_straight_order(given: Estate, result: Settlement) {
-  for name, here in result.payouts.group_by(each => each.boat) {
-    if result.circles.any(circle => circle.boat == name) { continue }
+fn expect_straight_order_on_boats(given: Estate, result: Settlement) {
+  expect_straight_order(Division.of_boats(given, result))
+}
+
+fn expect_straight_order(division: Division) {
+  for name, here in division.payouts.group_by(each => each.boat) {
+    if division.circles.any(circle => circle.boat == name) { continue }
     for loser in here.filter(each => each.paid < each.ordinary) {
-      expect here.filter(other => comes_before(given, loser, other) and other.paid > 0) == []
+      expect here.filter(other => comes_before(division.given, loser, other) and other.paid > 0)
+        == []
     }
   }
 }

@@ -1,6 +1,6 @@
 // Tries the rules that must hold with a pool, on random estates. The checks read only the estate
-// and the settlement. Those on circles and promises in the pool are in rules.tests, with the
-// boats'.
+// and the settlement. The rules that the pool shares with the boats are tried in rules.tests and
+// circle_rules.tests.
 import random
 import ./estate { Claim, Estate }
 import ./random_estates {

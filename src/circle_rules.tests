@@ -1,0 +1,86 @@
+// Tries NOTES.md's rules on circles, on random boats and pools.
+import ./circles { Member }
+import ./circle_search { deal_between, precedes }
+import ./divisions { Division, covers, for_boats_and_pools }
+import ./settlement { Payout }
+
+test "circles of any length are reported, and nothing else is" (seed: u64) {
+  for_boats_and_pools(seed, division => {
+    var usual = List<(Text, List<Text>)>(), expected = List<(Text, List<Text>)>()
+    for name, here in division.taking_part.group_by(each => each.boat) {
+      usual.extend(circle_search.usual_circles(division, here).map(ids => (name, ids)))
+      expected.extend(circle_search.all_circles(division, here).map(ids => (name, ids)))
+    }
+
+    found = division.circles.map(circle => (circle.boat, circle.members.map(each => each.claim_id)))
+    expect found.sorted() == expected.sorted()
+
+    // Those that a minimum doesn't add to are in order of payment.
+    expect found.filter(circle => usual.has(circle)) == usual.filter(circle => found.has(circle))
+  })
+}
+
+fn payout_of(division: Division, id: Str, boat_name: Str) -> Payout {
+  division.payouts.first_where(each => each.claim_id == id and each.boat == boat_name)
+    else panic("no such payout")
+}
+
+test "a circle's links go round it, and each gives the true reason" (seed: u64) {
+  for_boats_and_pools(seed, division => {
+    for circle in division.circles {
+      expect circle.links.any(link => link.reason is :agreement(_))
+      for at, link in circle.links {
+        expect link.behind == circle.links[(at + 1) % circle.links.size].ahead
+        expect circle.members.any(member => member.claim_id == link.ahead)
+
+        ahead = payout_of(division, link.ahead, circle.boat)
+        behind = payout_of(division, link.behind, circle.boat)
+        if not precedes(division, ahead, behind) {
+          expect link.reason == :passed_over and deal_between(division, behind, ahead) is none
+          expect ahead.ordinary > 0 and division.passed_over.has(link.behind)
+        } else if deal_between(division, ahead, behind) is some(deal) {
+          expect link.reason == :agreement(deal.id)
+        } else if division.outranks(ahead, behind) {
+          expect link.reason == :higher_rank
+        } else {
+          expect link.reason == :equal_rank
+        }
+      }
+    }
+  })
+}
+
+test "a circle says what became of each member, and which of its agreements were canceled" (
+  seed: u64,
+) {
+  for_boats_and_pools(seed, division => {
+    for circle in division.circles {
+      payouts = circle.members.map(member => payout_of(division, member.claim_id, circle.boat))
+      for at, member in circle.members {
+        Payout { claim_id, creditor, ordinary, paid, .. } = payouts[at]
+        moves = division.transfers.filter(
+          each => each.boat == circle.boat
+            and (each.from_claim == claim_id or each.to_claim == claim_id)
+        )
+        expect member == Member {
+          claim_id,
+          has_signed: division.given.agreements.any(
+            deal => deal.creditor == creditor or deal.behind == creditor
+          ),
+          ordinary,
+          paid,
+          moved_by: Set.of(moves.map(each => each.agreement)).keys(),
+        }
+      }
+
+      canceled = division.given.agreements.filter(deal => {
+        covers(deal, circle.boat)
+          and payouts.any(each => each.creditor == deal.creditor)
+          and payouts.any(each => each.creditor == deal.behind)
+          and division.is_contradicted(deal, circle.boat)
+      })
+
+      expect circle.canceled == canceled.map(deal => Text(deal.id))
+    }
+  })
+}

@@ -1,23 +1,39 @@
 // Tries NOTES.md's rules on circles, on random boats and pools.
+import random
 import ./circles { Member }
-import ./circle_search { deal_between, precedes }
+import ./circle_search { circles_among, deal_between, precedes }
 import ./divisions { Division, covers, for_boats_and_pools }
-import ./settlement { Payout }
+import ./random_estates { random_estate_with_neighbors }
+import ./settlement { Payout, settle }
 
-test "circles of any length are reported, and nothing else is" (seed: u64) {
-  for_boats_and_pools(seed, division => {
-    var usual = List<(Text, List<Text>)>(), expected = List<(Text, List<Text>)>()
-    for name, here in division.taking_part.group_by(each => each.boat) {
-      usual.extend(circle_search.usual_circles(division, here).map(ids => (name, ids)))
-      expected.extend(circle_search.all_circles(division, here).map(ids => (name, ids)))
-    }
+test "circles of any length are reported in order of payment, and nothing else is" (seed: u64) {
+  for_boats_and_pools(seed, expect_circles_of_the_search)
 
-    found = division.circles.map(circle => (circle.boat, circle.members.map(each => each.claim_id)))
-    expect found.sorted() == expected.sorted()
+  var rng = random.new(seed)
+  for _ in 0..10 { expect_circles_of_the_search(pool_of_neighbors(edit rng)) }
+}
 
-    // Those that a minimum doesn't add to are in order of payment.
-    expect found.filter(circle => usual.has(circle)) == usual.filter(circle => found.has(circle))
-  })
+fn expect_circles_of_the_search(division: Division) {
+  var expected = List<(Text, List<Text>)>()
+  for name, here in division.taking_part.group_by(each => each.boat) {
+    expected.extend(circles_among(division, here).map(ids => (name, ids)))
+  }
+
+  found = division.circles.map(circle => (circle.boat, circle.members.map(each => each.claim_id)))
+  expect found == expected
+}
+
+fn pool_of_neighbors(edit rng: random.Rng) -> Division {
+  given = random_estate_with_neighbors(edit rng)
+  Division.of_pool(given, settle(given))
+}
+
+test "the pools of neighbors often have a circle through a passed-over claim after another" {
+  var rng = random.new(1)
+  later = List
+    .filled_by(500, _ => pool_of_neighbors(edit rng).circles)
+    .flat_map(found => found.last_items(max(found.size - 1, 0)))
+  expect later.count(circle => circle.links.any(link => link.reason == :passed_over)) > 25
 }
 
 fn payout_of(division: Division, id: Str, boat_name: Str) -> Payout {

@@ -4,18 +4,22 @@ import ./divisions { Division, covers }
 import ./estate { Agreement }
 import ./settlement { Payout }
 
-// Returns the ids in each circle that the ranks and the agreements make among one boat's claims.
-pub fn usual_circles(division: Division, here: [Payout]) -> List<List<Text>> {
-  knots(division, here, (a, b) => precedes(division, a, b))
-}
-
-// The same, with the circles that a minimum adds.
-pub fn all_circles(division: Division, here: [Payout]) -> List<List<Text>> {
+// Returns the ids in each circle among one boat's claims. The circles are in the order in which the
+// ranks and the agreements would pay their first members. In a tie, they're in the order that the
+// minimum leaves.
+pub fn circles_among(division: Division, here: [Payout]) -> List<List<Text>> {
+  usual = knots(division, here, (a, b) => precedes(division, a, b))
   in_play = here.filter(
     a => not is_paid_last(division, a) or here.any(b => deal_between(division, a, b) is not none)
   )
-  as_paid = knots(division, in_play, (a, b) => precedes_as_paid(division, a, b))
-  joined(here, usual_circles(division, here) + as_paid)
+  added = knots(division, in_play, (a, b) => precedes_as_paid(division, a, b))
+    .filter(ids => not usual.any(known => ids.all(id => known.has(id))))
+
+  reaches = reach(here, (a, b) => precedes(division, a, b))
+  joined(here, added + usual).sorted_by(ids => {
+    first = here.find_where(each => each.claim_id == ids[0]) else panic("it's on this boat")
+    reaches[first].count(is_reached => not is_reached)
+  })
 }
 
 // Returns the first agreement that lets `ahead` pass `behind` on their boat.

@@ -1,7 +1,7 @@
 // Makes small random estates, for tests to try their rules on.
 import random
 import ./estate { Agreement, Claim, Estate, Money, PoolRule }
-import ./samples { boat, debt, pool_of, usual_classes, usual_estate, with_giver }
+import ./samples { agreement, boat, debt, pool_of, usual_classes, usual_estate, with_giver }
 import ./settlement { Settlement, settle }
 
 // How many of each an estate may have.
@@ -141,6 +141,25 @@ pub fn random_estate_with_small_claims(edit rng: random.Rng) -> Estate {
 
   count = 1 + rng.below(4)
   agreements = random_agreements(edit rng, count, claims, may_list: [])
+  pool_with_minimum(edit rng, claims, agreements)
+}
+
+// A pool by rank whose claims come in threes, so there are often several separate circles. In each
+// three, the first steps behind one of the others.
+pub fn random_estate_with_neighbors(edit rng: random.Rng) -> Estate {
+  var day = 1
+  claims = List.filled_by(12, at => {
+    if rng.below(8) > 0 { day += 1 }
+    amount: Money = if rng.below(4) == 0 { 20 } else { 500 }
+    debt("c{at}", "mortgage", amount, date: "2026-01-{day.zero_pad(2)}")
+  })
+
+  agreements = [0, 3, 6, 9].map(at => agreement("c{at} behind c{at + 1 + rng.below(2)}"))
+  pool_with_minimum(edit rng, claims, agreements)
+}
+
+// The pool pays half the claims' total or more, and has a minimum of 25.
+fn pool_with_minimum(edit rng: random.Rng, claims: [Claim], agreements: [Agreement]) -> Estate {
   total = Money.units(claims.sum(owed => owed.amount.units) * (5 + rng.below(6)) / 10)
   Estate {
     classes: usual_classes(),

@@ -2,9 +2,10 @@
 // settlement, and call none of the library's helpers. Those on circles are in circle_rules.tests.
 import random
 import ./divisions { Division, covers, for_boats_and_pools, for_pools_as_boats, for_random_boats }
-import ./estate { Amount, Estate }
+import ./estate { Amount, Estate, Money }
 import ./random_estates { for_random_estates, for_small_and_crowded_estates, random_estate }
-import ./settlement { settle }
+import ./samples { amounts_paid, boat, debt, usual_estate }
+import ./settlement { Payout, settle }
 
 test "costs, payouts and surplus equal each price" (seed: u64) {
   for_random_estates(seed, (given, result) => {
@@ -52,7 +53,7 @@ test "no ordinary share or surplus is paid past a claim that's short" (seed: u64
   for_random_estates(seed, (given, result) => {
     division = Division.of_boats(given, result)
     for payout in result.payouts {
-      if division.shortfall(division.claim_of(payout)) == 0 { continue }
+      if not is_short(division, payout) { continue }
       expect result.boats.all(account => account.name != payout.boat or account.surplus == 0)
       for other in result.payouts {
         if other.boat == payout.boat and division.outranks(payout, other) {
@@ -64,34 +65,59 @@ test "no ordinary share or surplus is paid past a claim that's short" (seed: u64
 }
 
 test "equals who are both short get the same rate from a boat, odd cents apart" (seed: u64) {
-  for_random_boats(seed, division => {
-    short = division.payouts.filter(each => division.shortfall(division.claim_of(each)) > 0)
-    for payout in short {
-      owed = division.claim_of(payout)
-      equals = short.filter(each => {
-        each.boat == payout.boat
-          and not division.outranks(payout, each)
-          and not division.outranks(each, payout)
-      })
-
-      pot = equals.sum(each => i128(each.ordinary.units))
-      whole = equals.sum(each => i128(division.claim_of(each).amount.units))
-      exact = pot * owed.amount.units
-      slack = most_later_offers(division, payout.rank)
-      expect exact / whole - slack <= payout.ordinary.units <= (exact + whole - 1) / whole + slack
-    }
-  })
+  for_random_boats(seed, expect_same_rates)
 }
 
-// Each offer is rounded by itself. A short claim gets a later one only if some of its equals are on
-// several boats, and then only after one more has been paid in full.
-fn most_later_offers(division: Division, rank: Int) -> Int {
-  equals = division.given.claims.filter(
-    owed => division.payouts.any(each => each.claim_id == owed.id and each.rank == rank)
+test "the rates are the same even if odd cents pay some equals in full" {
+  amounts: List<Money> = [10, 0.02, 0.02, 0.02, 0.02, 0.01, 0.01, 0.01, 0.01]
+  claims = List.filled_by(amounts.size, at => debt("c{at}", "loans", amounts[at]))
+  given = usual_estate([boat("A", 5.07)], claims)
+  expect_same_rates(Division.of_boats(given, settle(given)))
+}
+
+test "the rates are the same even if one claim wins the odd cent of every offer" {
+  small = List.filled_by(4, at => debt("small/{at}", "loans", 0.03))
+  given = usual_estate(
+    [boat("A", 1.06), boat("B", 1_000)],
+    [debt("large", "loans", 2)] + small + [debt("bank", "loans", 0.28, "A B")],
   )
-  if equals.all(owed => owed.boats.size == 1) { return 0 }
-  equals.count(owed => division.shortfall(owed) == 0)
+  result = settle(given)
+  expect amounts_paid(result) == [1.02, 0.01, 0.01, 0.01, 0.01, 0.28]
+  expect_same_rates(Division.of_boats(given, result))
 }
+
+fn expect_same_rates(division: Division) {
+  for payout in division.payouts.filter(each => is_short(division, each)) {
+    equals = division.taking_part.filter(each => {
+      each.boat == payout.boat
+        and not division.outranks(payout, each)
+        and not division.outranks(each, payout)
+    })
+
+    (paid, owed) = (i128(payout.ordinary.units), cents_owed(division, payout))
+    in_full = equals.filter(each => not is_short(division, each))
+    if in_full.all(each => division.claim_of(each).boats.size == 1) {
+      // Every offer was taken whole, so the boat was divided once, and that's exact to the cent.
+      exact = owed * equals.sum(each => i128(each.ordinary.units))
+      whole = equals.sum(each => cents_owed(division, each))
+      expect exact / whole <= paid <= (exact + whole - 1) / whole
+    } else {
+      // The boat makes a later offer only after one more claim is paid in full. Each offer is at
+      // one rate for all, and is less than a cent out.
+      offers = 1 + in_full.size
+      for other in equals.filter(each => is_short(division, each)) {
+        expect (paid - offers) * cents_owed(division, other)
+          < (i128(other.ordinary.units) + offers) * owed
+      }
+    }
+  }
+}
+
+fn is_short(division: Division, payout: Payout) -> Bool {
+  division.shortfall(division.claim_of(payout)) > 0
+}
+
+fn cents_owed(division: Division, payout: Payout) -> i128 { division.claim_of(payout).amount.units }
 
 fn received(division: Division, id: Str) -> Amount {
   division.transfers.filter(each => each.to_claim == id).sum(each => each.amount)

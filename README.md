@@ -161,7 +161,7 @@ These are **checked on every call**, and would end it with a panic: that the agr
 
 These are **only tested**, on examples and on random estates:
 
-- How equals share, how costs share a pool that's too small, how a claim draws on several boats, who gets the odd cents, who is in which line, and in what order money is handed over. Every payout, dividend and transfer, and the order of the dividends, is compared with a plain version (src/model.tests).
+- How equals share, how costs share a pool that's too small, how a claim draws on several boats, who gets the odd cents, who is in which line, and in what order money is handed over. Every payout, dividend and transfer, and the order of the dividends, is compared with a plain version (src/model.tests and src/pool_model.tests).
 - That listing the claims or boats in another order moves only odd cents, in estates with no minimum, and apart from the limit above on a claim that's a cent short. So does a cent more or less on a price, in estates of equal claims with no pool (src/odd_cents.tests).
 - That adding a claim for 0.00 changes no payment, transfer or circle (src/nothing_owed.tests).
 - That a boat or a pool with no circle pays in the straight order that its ranking and agreements leave, with or without a minimum (src/straight_order.tests).

@@ -1,29 +1,29 @@
 // A slow, plain version of the payouts, written from NOTES.md. It decides every cent and the order
-// of the transfers, which the proofs leave open. It calls none of the library's helpers.
+// of the transfers, which the proofs leave open. It calls none of the library's helpers. The
+// pool's part is in pool_model.tests.
 import ./estate { Agreement, Claim, Estate }
-import ./random_estates { for_pooled_estates, for_small_and_crowded_estates }
-import ./samples { pool_of, transfers_in_pool }
+import ./random_estates { for_small_and_crowded_estates }
 import ./settlement { Settlement, Transfer }
 
 // Money on a boat: its proceeds if `holder` is none, or else what that claim has been paid from it.
 // The pool is numbered after the last boat.
-data Pot { boat: Int, holder: Int? }
+pub data Pot { boat: Int, holder: Int? }
 
 // A way for a claim to be paid.
-data Tap { pot: Pot, debt: Int, agreement: Text = "" }
+pub data Tap { pot: Pot, debt: Int, agreement: Text = "" }
 
-type Model {
-  given: Estate,
+pub type Model {
+  pub readonly given: Estate,
   cents: Map<Pot, Int> = Map(),
-  needs: List<Int>,
+  pub readonly needs: List<Int>,
   moves: List<Text> = [],
   stage_ends: List<Size> = [],
 }
 
-fn positions(size: Size) -> List<Int> { List.filled_by(size, at => at) }
+pub fn positions(size: Size) -> List<Int> { List.filled_by(size, at => at) }
 
 // The odd cents go to the largest fractions, and then to the first listed.
-fn pro_rata(total: Int, weights: [Int]) -> List<Int> {
+pub fn pro_rata(total: Int, weights: [Int]) -> List<Int> {
   whole = weights.sum(weight => i128(weight))
   var parts = weights.map(weight => Int(i128(total) * weight / whole))
   by_fraction = positions(weights.size).sorted_by(at => -(i128(total) * weights[at] % whole))
@@ -33,9 +33,9 @@ fn pro_rata(total: Int, weights: [Int]) -> List<Int> {
   parts
 }
 
-fn Model.cents_in(self, pot: Pot) -> Int { @cents.get(pot) else 0 }
+pub fn Model.cents_in(self, pot: Pot) -> Int { @cents.get(pot) else 0 }
 
-fn Model.pay(edit self, tap: Tap, amount: Int) {
+pub fn Model.pay(edit self, tap: Tap, amount: Int) {
   @cents.get_or_insert(tap.pot, 0) -= amount
   @cents.get_or_insert(Pot { boat: tap.pot.boat, holder: tap.debt }, 0) += amount
   @needs[tap.debt] -= amount
@@ -109,7 +109,7 @@ fn place(given: Estate, owed: Claim) -> (Int, Int) {
   }
 }
 
-fn ranks(given: Estate) -> List<Int> {
+pub fn ranks(given: Estate) -> List<Int> {
   places = given.claims.map(owed => place(given, owed))
   places.map(own => 1 + Set.of(places.filter(other => other < own)).size)
 }
@@ -118,7 +118,7 @@ fn claims_on(given: Estate, boat: Int) -> List<Int> {
   positions(given.claims.size).filter(debt => given.claims[debt].boats.has(given.boats[boat].name))
 }
 
-fn pay_ordinary_shares(given: Estate) -> Model {
+pub fn pay_ordinary_shares(given: Estate) -> Model {
   var model = Model { given, needs: given.claims.map(owed => owed.amount.units) }
   for boat, sold in given.boats {
     model.cents[Pot { boat, holder: none }] = max(sold.price.units - sold.costs.units, 0)
@@ -138,9 +138,9 @@ fn pay_ordinary_shares(given: Estate) -> Model {
 
 // A boat or the pool, with the claims on it that are owed something, and the agreements that cover
 // it.
-data Site { boat: Int, claims: List<Int>, agreements: List<Agreement> }
+pub data Site { boat: Int, claims: List<Int>, agreements: List<Agreement> }
 
-fn fleet_of(given: Estate) -> List<Site> {
+pub fn fleet_of(given: Estate) -> List<Site> {
   positions(given.boats.size).map(boat => Site {
     boat,
     claims: claims_on(given, boat).filter(debt => given.claims[debt].amount > 0),
@@ -290,7 +290,7 @@ fn Model.hand_over(edit self, line: Line, rank_of: [Int]) {
 }
 
 // Carries out the agreements on these sites, and expects the same transfers as were `made`.
-fn Model.expect_transfers(edit self, sites: [Site], rank_of: [Int], made: [Transfer]) {
+pub fn Model.expect_transfers(edit self, sites: [Site], rank_of: [Int], made: [Transfer]) {
   var waiting = lines_of(@given, sites), count = 0
   while not waiting.is_empty() {
     next = waiting.find_where(
@@ -313,7 +313,7 @@ fn Model.expect_transfers(edit self, sites: [Site], rank_of: [Int], made: [Trans
   expect made.size == count
 }
 
-fn Model.expect_payouts(self, ordinary: Model, result: Settlement) {
+pub fn Model.expect_payouts(self, ordinary: Model, result: Settlement) {
   rank_of = ranks(@given)
   var expected = List<Text>()
   for boat, sold in @given.boats {
@@ -336,91 +336,6 @@ test "every payout and transfer is the plain version's" (seed: u64) {
     var model = copy ordinary
     model.expect_transfers(fleet_of(given), ranks(given), result.transfers)
     model.expect_payouts(ordinary, result)
-  })
-}
-
-// Pays each what it's owed, or its part of what's `left` if that's too little.
-fn pay_from(edit left: Int, owed: [Int]) -> List<Int> {
-  paid = if owed.sum(cents => i128(cents)) <= left { copy owed } else { pro_rata(left, owed) }
-  left -= paid.sum()
-  paid
-}
-
-// Pays the shortfalls of these claims by rank, and returns what every claim gets.
-fn divide_pool(edit left: Int, among: [Int], needs: [Int], rank_of: [Int]) -> List<Int> {
-  var dividends = List.filled(needs.size, 0)
-  for rank in 1..=needs.size {
-    equals = among.filter(debt => rank_of[debt] == rank)
-    for at, cents in pay_from(edit left, equals.map(debt => needs[debt])) {
-      dividends[equals[at]] = cents
-    }
-  }
-
-  dividends
-}
-
-test "with a pool, every cost, dividend, payout and transfer is the plain version's" (seed: u64) {
-  for_pooled_estates(seed, (given, result) => {
-    (pool, boat) = (pool_of(result), given.boats.size)
-    shares = pay_ordinary_shares(given)
-    var left = positions(boat).sum(at => shares.cents_in(Pot { boat: at, holder: none }))
-    expect pool.total.units == left
-
-    unpaid = given.boats.map(sold => max(sold.costs.units - sold.price.units, 0))
-    costs = pay_from(edit left, unpaid)
-    expect pool.costs.map(each => "{each.boat} {each.unpaid.units} {each.paid.units}")
-      == positions(boat)
-        .filter(at => unpaid[at] > 0)
-        .map(at => "{given.boats[at].name} {unpaid[at]} {costs[at]}")
-
-    short = positions(given.claims.size).filter(debt => shares.needs[debt] > 0)
-    rank_of = if given.pool == :by_rank { ranks(given) } else { List.filled(given.claims.size, 1) }
-    var all_of_it = left
-    first = divide_pool(edit all_of_it, short, shares.needs, rank_of)
-    passed = short.filter(debt => {
-      least = given.minimum_dividend else return false
-      owed_ahead = short
-        .filter(other => rank_of[other] < rank_of[debt])
-        .sum(other => i128(shares.needs[other]))
-      owed_here = short
-        .filter(other => rank_of[other] == rank_of[debt])
-        .sum(other => i128(shares.needs[other]))
-      due_here = min(max(left - owed_ahead, 0), owed_here)
-      due_here * shares.needs[debt] / owed_here < least.units
-    })
-
-    second =
-      divide_pool(edit left, short.filter(debt => not passed.has(debt)), shares.needs, rank_of)
-    rest = divide_pool(edit left, passed, shares.needs, rank_of)
-
-    var ordinary = copy shares
-    for debt in short {
-      ordinary.pay(Tap { pot: Pot { boat, holder: none }, debt }, second[debt] + rest[debt])
-    }
-
-    expect pool.returned.units == left
-    expect pool.minimum_dividend == given.minimum_dividend
-    losers = passed.filter(debt => rest[debt] < first[debt]).sorted_by(debt => rank_of[debt])
-    expect pool.passed_over
-      == given.minimum_dividend.map(_ => losers.map(debt => Text(given.claims[debt].id)))
-
-    var model = copy ordinary
-    site = Site {
-      boat,
-      claims: short,
-      agreements: given.agreements.filter(each => each.boats is none),
-    }
-
-    model.expect_transfers(fleet_of(given), ranks(given), result.transfers)
-    model.expect_transfers([site], rank_of, transfers_in_pool(result))
-    model.expect_payouts(ordinary, result)
-    expect pool.dividends.map(
-      each => "{each.claim_id} {each.rank} {each.short.units} {each.ordinary.units} {each.paid.units}"
-    )
-      == short.sorted_by(debt => rank_of[debt]).map(debt => {
-        pot = Pot { boat, holder: debt }
-        "{given.claims[debt].id} {rank_of[debt]} {shares.needs[debt]} {ordinary.cents_in(pot)} {model.cents_in(pot)}"
-      })
   })
 }
 

@@ -78,8 +78,8 @@ pub fn explain(estate: Estate, outcome: Outcome) -> List<Circle> {
     prove every lien in liens { outcome.payouts[lien].boat == boat }
     prove every payout in payouts { payout.boat == boat and outcome.payouts.has(payout) }
 
-    late = late_claims(payouts, outcome.passed_over)
-    for tangle in precedence_on_boat(payouts, liens, promises).tangles_with(late) {
+    last = paid_last(payouts, outcome.passed_over)
+    for tangle in precedence_on_boat(payouts, liens, promises).tangles_with(last) {
       dropped = tangle.members.filter_map(at => canceled.get(liens[at])).join([])
       circles.push(Circle {
         boat,
@@ -114,17 +114,23 @@ fn precedence_on_boat(payouts: [Payout], liens: [Size], promises: [Promise]) -> 
   order
 }
 
-// Returns the claims that a minimum has put after the others: those that were passed over, and
-// those that the pool didn't reach. One that's paid some of the rest, and loses it under an
-// agreement, keeps its place. It would otherwise lose money to no visible circle, while a lower
-// rank kept some.
-fn late_claims(payouts: [Payout], passed_over: [Text]) -> Set<Int> {
+// Returns the positions of the claims that rank below all the others in the pool's circles. There
+// are none unless the minimum cost some claim money.
+fn paid_last(payouts: [Payout], passed_over: [Text]) -> Set<Int> {
   if passed_over.is_empty() { return Set() }
 
   listed = Set.of(passed_over)
   Set.of(List.filled_by(payouts.size, at => at).filter(at => {
     Payout { claim_id, ordinary, paid, .. } = payouts[at]
-    ordinary == 0 or (listed.has(claim_id) and paid >= ordinary)
+
+    // Such a claim was passed over too, though it's only listed if it would have had something.
+    has_no_dividend = ordinary == 0
+
+    // One that's paid some of the rest, and loses it under an agreement, keeps its usual place. It
+    // would otherwise lose money to no visible circle, while a lower rank kept some.
+    keeps_some_of_the_rest = listed.has(claim_id) and paid >= ordinary
+
+    has_no_dividend or keeps_some_of_the_rest
   }))
 }
 

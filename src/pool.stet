@@ -238,7 +238,7 @@ fn with_minimum(take first: OrdinaryPool, minimum_dividend: Money?) -> OrdinaryP
   lowest = first.liens.map(lien => lien.rank).max() else 0
   is_passed = under_minimum(first, minimum)
   in_turn = first.liens.map(lien => if is_passed[lien.debt] {
-    Lien { ..lien, rank: lowest + 1 + lien.rank }
+    Lien { ..lien, rank: ranking.sent_back(lien.rank, lowest) }
   } else {
     lien
   })

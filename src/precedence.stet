@@ -1,6 +1,7 @@
 // Who is ahead of whom on one boat, once its agreements are laid over the ordinary ranking, and
 // where that runs in a circle. Claims are numbered from 0, in their ordinary order.
 import graph
+import ./ranking
 
 pub type Precedence {
   ranks: List<Size>,
@@ -47,46 +48,59 @@ pub fn Precedence.tangles(self) -> List<Tangle> {
   tangles
 }
 
-// Returns the usual tangles, and those that arise because the `late` claims were passed over for
-// all the others. Tangles with a member in common are one.
-pub fn Precedence.tangles_with(self, late: Set<Int>) -> List<Tangle> {
-  if late.is_empty() { return @tangles() }
+// Returns the usual tangles, and those that arise if the `paid_last` claims rank below all the
+// others. Tangles with a member in common are one. They're listed by where their first members come
+// in the usual order of payment.
+pub fn Precedence.tangles_with(self, paid_last: Set<Int>) -> List<Tangle> {
+  if paid_last.is_empty() { return @tangles() }
 
+  turns = @turns(paid_last)
   group_of = @group_of_each(@groups())
-  added = @tangles_if_last(late)
+  added = @by_turn(turns, paid_last)
+    .tangles()
+    .map(tangle => @in_usual_numbers(tangle, turns))
     .filter(tangle => tangle.members.any(at => group_of[at] != group_of[tangle.members[0]]))
   joined(added + @tangles()).sorted_by(tangle => group_of[tangle.members[0]])
 }
 
-// Returns the tangles that there would be if the `late` claims ranked below all the others. Those
-// that no agreement lets ahead just go without, so they're left out.
-fn Precedence.tangles_if_last(self, late: Set<Int>) -> List<Tangle> {
+// Lists the claims with the `paid_last` ones at the end. Those of them that no agreement lets ahead
+// just go without, so they're left out.
+fn Precedence.turns(self, paid_last: Set<Int>) -> List<Int> {
   let_ahead = Set.of(@agreed.keys().map(pair => pair.0))
-  in_turn = List
+  List
     .filled_by(@ranks.size, at => at)
-    .filter(at => not late.has(at) or let_ahead.has(at))
-    .sorted_by(at => late.has(at))
-  turn_of = Map.of_pairs(List.filled_by(in_turn.size, turn => (in_turn[turn], turn)))
+    .filter(at => not paid_last.has(at) or let_ahead.has(at))
+    .sorted_by(at => paid_last.has(at))
+}
+
+// Returns the precedence among the claims in `turns`, which are numbered by their places there.
+fn Precedence.by_turn(self, turns: [Int], paid_last: Set<Int>) -> Precedence {
   lowest = @ranks.last() else 0
-  var order = Precedence.new(in_turn.map(at => if late.has(at) {
-    lowest + 1 + @ranks[at]
-  } else {
-    @ranks[at]
+  var order = Precedence.new(turns.map(at => {
+    if paid_last.has(at) { ranking.sent_back(@ranks[at], lowest) } else { @ranks[at] }
   }))
 
-  // An example is built on the first pair, so begin with the highest late claim that's let ahead.
-  for (ahead, behind) in @agreed.keys().sorted_by(((a, b)) => (not late.has(a), late.has(b), a)) {
+  // An example is built on the first pair, so begin with the highest claim that's paid last.
+  pairs = @agreed.keys().sorted_by(((a, b)) => (not paid_last.has(a), paid_last.has(b), a))
+  turn_of = Map.of_pairs(List.filled_by(turns.size, turn => (turns[turn], turn)))
+  for (ahead, behind) in pairs {
     turn = turn_of.get(behind) else continue
     order.agree(turn_of[ahead], turn, @agreed[(ahead, behind)])
   }
 
-  order.tangles().map(tangle => Tangle {
-    members: tangle.members.map(turn => in_turn[turn]),
+  order
+}
+
+// Translates a tangle that's numbered by `turns`. If neither the usual ranks nor an agreement gives
+// a reason for one of its steps, that's because the claim behind was passed over.
+fn Precedence.in_usual_numbers(self, tangle: Tangle, turns: [Int]) -> Tangle {
+  Tangle {
+    members: tangle.members.map(turn => turns[turn]),
     example: tangle.example.map(step => {
-      (ahead, behind) = (in_turn[step.ahead], in_turn[step.behind])
+      (ahead, behind) = (turns[step.ahead], turns[step.behind])
       Step { ahead, behind, reason: @reason(ahead, behind) else :passed_over }
     }),
-  })
+  }
 }
 
 // Joins the tangles that have a member in common, and keeps the example of the first.

@@ -6,6 +6,10 @@ import ./estate { Boat, Claim, Class, Order, Problem }
 // Rank 1 is paid first, and liens of equal rank share.
 pub data Lien { boat: Size, debt: Size, rank: Size }
 
+// Returns a rank that's paid after every usual one, of which `lowest` is the last. The claims that
+// are sent back like this keep their order among themselves.
+pub fn sent_back(rank: Size, lowest: Size) -> Size { lowest + 1 + rank }
+
 // Returns every lien, by boat and then by rank.
 pub fn ranked_liens(classes: [Class], boats: [Boat], claims: [Claim]) -> List<Lien> {
   claim succeeds == can_be_ranked(classes, boats, claims)

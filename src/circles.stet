@@ -1,8 +1,8 @@
 // Explains each circle of priorities: why it's a circle, and what became of each claim in it.
 import ./estate { Agreement, Estate, Money }
-import ./precedence { Precedence, Step }
+import ./precedence { Precedence, Step, Tangle }
 import ./promises { Promise }
-import ./settlement { Payout, Transfer }
+import ./settlement { Outcome, Payout, Transfer }
 
 // Claims on one boat for which no order of payment satisfies the ranking, the agreements and
 // any minimum dividend.
@@ -23,15 +23,6 @@ pub data Member {
   ordinary: Money,
   paid: Money,
   moved_by: List<Text>,  // The agreements under which it gave or got money on this boat.
-}
-
-// What has been decided, which is all that an explanation draws on. There's a payout for each lien.
-pub data Outcome {
-  promises: [Promise],
-  canceled: [Promise],
-  payouts: [Payout],
-  transfers: [Transfer],
-  passed_over: [Text],  // The claims that the pool lists as passed over.
 }
 
 // Whether each member has the figures of its payout on the circle's boat, and is said to have
@@ -55,8 +46,9 @@ pub spec fn is_party(creditor: Str, agreements: [Agreement]) -> Bool {
   any deal in agreements { deal.creditor == creditor or deal.behind == creditor }
 }
 
-// Returns the circles, by boat and then from the first to be paid to the last.
-pub fn explain(estate: Estate, outcome: Outcome) -> List<Circle> {
+// Returns the circles, by boat and then from the first to be paid to the last. The liens at the
+// positions in `paid_last` can also be in a circle as if they ranked below all the others.
+pub fn explain(estate: Estate, outcome: Outcome, paid_last: Set<Size>) -> List<Circle> {
   claim every circle in result { circle.is_true_to(estate.agreements, outcome.payouts) }
 
   signers = signers_of(estate.agreements)
@@ -64,22 +56,15 @@ pub fn explain(estate: Estate, outcome: Outcome) -> List<Circle> {
   canceled = canceled_by_lien(outcome.canceled)
   movers = movers_by_claim(outcome.transfers)
 
-  // A claim for nothing is in no circle.
-  for_nothing = Set.of(estate.claims.filter(debt => debt.amount == 0).map(debt => Text(debt.id)))
-  owed = List<Size>
-    .filled_by(outcome.payouts.size, lien => lien)
-    .filter(lien => not for_nothing.has(outcome.payouts[lien].claim_id))
-
   var circles = List<Circle>()
-  for liens in owed.chunks_by(lien => outcome.payouts[lien].boat[..]) {
+  for liens in outcome.taking_part.chunks_by(lien => outcome.payouts[lien].boat[..]) {
     boat = outcome.payouts[liens[0]].boat
     promises = promised.get(boat) else continue
     payouts = liens.map(lien => outcome.payouts[lien])
     prove every lien in liens { outcome.payouts[lien].boat == boat }
     prove every payout in payouts { payout.boat == boat and outcome.payouts.has(payout) }
 
-    last = paid_last(payouts, outcome.passed_over)
-    for tangle in precedence_on_boat(payouts, liens, promises).tangles_with(last) {
+    for tangle in tangles_on_boat(payouts, liens, promises, paid_last) {
       dropped = tangle.members.filter_map(at => canceled.get(liens[at])).join([])
       circles.push(Circle {
         boat,
@@ -100,7 +85,12 @@ fn signers_of(agreements: [Agreement]) -> Set<Text> {
 }
 
 // `liens` has each payout's position in the fleet.
-fn precedence_on_boat(payouts: [Payout], liens: [Size], promises: [Promise]) -> Precedence {
+fn tangles_on_boat(
+  payouts: [Payout],
+  liens: [Size],
+  promises: [Promise],
+  paid_last: Set<Size>,
+) -> List<Tangle> {
   place_of = Map.of_pairs(List.filled_by(liens.size, at => (liens[at], at)))
   var order = Precedence.new(payouts.map(payout => payout.rank))
   for promise in promises {
@@ -111,27 +101,7 @@ fn precedence_on_boat(payouts: [Payout], liens: [Size], promises: [Promise]) -> 
     }
   }
 
-  order
-}
-
-// Returns the positions of the claims that rank below all the others in the pool's circles. There
-// are none unless the minimum cost some claim money.
-fn paid_last(payouts: [Payout], passed_over: [Text]) -> Set<Int> {
-  if passed_over.is_empty() { return Set() }
-
-  listed = Set.of(passed_over)
-  Set.of(List.filled_by(payouts.size, at => at).filter(at => {
-    Payout { claim_id, ordinary, paid, .. } = payouts[at]
-
-    // Such a claim was passed over too, though it's only listed if it would have had something.
-    has_no_dividend = ordinary == 0
-
-    // One that's paid some of the rest, and loses it under an agreement, keeps its usual place. It
-    // would otherwise lose money to no visible circle, while a lower rank kept some.
-    keeps_some_of_the_rest = listed.has(claim_id) and paid >= ordinary
-
-    has_no_dividend or keeps_some_of_the_rest
-  }))
+  order.tangles_with(Set<Int>.of(paid_last.keys().filter_map(lien => place_of.get(lien))))
 }
 
 // For each lien, the canceled agreements in which its creditor stepped behind.

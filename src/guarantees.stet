@@ -139,10 +139,11 @@ pub spec fn differs_by_its_transfers(payout: Payout, transfers: [Transfer]) -> B
 // some away.
 pub spec fn makes_good_only_shortfalls(
   estate: Estate,
-  settled: Settlement,
+  payouts: [Payout],
+  transfers: [Transfer],
   credits: [Credit],
 ) -> Bool {
-  every debt in estate.claims { cents_still_short(settled, credits, debt) >= 0 }
+  every debt in estate.claims { cents_still_short(payouts, transfers, credits, debt) >= 0 }
 }
 
 // On each boat that an agreement covers, each claim of the creditor who stepped behind hands over
@@ -150,18 +151,19 @@ pub spec fn makes_good_only_shortfalls(
 // The only exception is a ring of agreements.
 pub spec fn is_carried_out(
   estate: Estate,
-  settled: Settlement,
+  payouts: [Payout],
+  transfers: [Transfer],
   credits: [Credit],
   deal: Agreement,
 ) -> Bool {
-  every junior in settled.payouts {
+  every junior in payouts {
     junior.creditor != deal.creditor
       or not deal.covers(junior.boat)
       or is_in_ring(estate, deal, junior.boat)
-      or cents_given(settled.transfers, junior.claim_id, junior.boat) >= junior.ordinary.units
+      or cents_given(transfers, junior.claim_id, junior.boat) >= junior.ordinary.units
       or every debt in estate.claims {
         not is_against(debt, deal.behind, junior.boat)
-          or cents_still_short(settled, credits, debt) == 0
+          or cents_still_short(payouts, transfers, credits, debt) == 0
       }
   }
 }
@@ -303,9 +305,14 @@ pub spec fn cents_handed_to(transfers: [Transfer], claim_id: Str) -> Int {
 
 // What's left of a claim after its ordinary shares, its credits and all that it was handed, on all
 // its boats.
-pub spec fn cents_still_short(settled: Settlement, credits: [Credit], debt: Claim) -> Int {
+pub spec fn cents_still_short(
+  payouts: [Payout],
+  transfers: [Transfer],
+  credits: [Credit],
+  debt: Claim,
+) -> Int {
   debt.amount.units
-    - ordinary_cents_of(settled.payouts, debt.id)
+    - ordinary_cents_of(payouts, debt.id)
     - cents_credited(credits, debt.id)
-    - cents_handed_to(settled.transfers, debt.id)
+    - cents_handed_to(transfers, debt.id)
 }

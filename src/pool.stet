@@ -65,12 +65,12 @@ fn add_pool(estate: Estate, on_boats: Settlement, start: OrdinaryPool) -> Settle
   proved require ranking.are_distinct(estate.claims.map(debt => debt.id))
   proved require ranking.are_distinct(estate.agreements.map(deal => deal.id))
   proved require accounts_for_every_cent(estate, on_boats), pays_no_claim_twice(estate, on_boats)
-  proved require makes_good_only_shortfalls(estate, on_boats, start.credits())
-  proved require gains_only_what_is_handed(estate, on_boats)
-  proved require every moved in on_boats.transfers { is_between_its_parties(estate, moved) }
-  proved require every payout in on_boats.payouts {
-    differs_by_its_transfers(payout, on_boats.transfers)
-  }
+  proved require keeps_to_the_agreements(
+    estate,
+    on_boats.payouts,
+    on_boats.transfers,
+    start.credits(),
+  )
 
   claim result.boats == on_boats.boats
     and result.payouts == on_boats.payouts
@@ -93,16 +93,15 @@ fn add_pool(estate: Estate, on_boats: Settlement, start: OrdinaryPool) -> Settle
   handed =
     on_boats.transfers.map(moved => Credit { claim_id: moved.to_claim, amount: moved.amount })
 
-  in_pool =
-    carry_out_agreements(pooled, start.liens, start.books, handed, start.passed_over else [])
-
-  pool = pool_account(start, in_pool, estate.minimum_dividend)
+  in_pool = carry_out_agreements(pooled, start.liens, start.books, handed)
+  found = circles.explain(pooled, in_pool, paid_last(in_pool.payouts, start.passed_over else []))
+  pool = pool_account(start, in_pool, found, estate.minimum_dividend)
   prove pool.shows(pooled, in_pool)
   prove lists_the_short_claims(estate, on_boats, pool)
   proof pool_adds_up(pool, pooled, in_pool)
   prove pays_out_the_surpluses(on_boats, pool)
   proof pool_transfers_were_agreed(pool, estate, pooled, in_pool)
-  proof pool_circles_are_true(pool, estate, pooled, in_pool)
+  proof pool_circles_are_true(pool, estate, pooled, in_pool, found)
   proof pool_agreements_were_carried_out(pool, estate, on_boats, pooled, in_pool, handed)
   proof dividends_fit(pool, estate, on_boats)
   proof return_means_paid_in_full(pool, estate, on_boats, start.credits())
@@ -321,6 +320,26 @@ fn is_part_under(short: Money, paid: i128, owed: i128, minimum: Money) -> Bool {
   short.units * paid / owed < minimum.units
 }
 
+// Returns the positions of the claims that rank below all the others in the pool's circles. There
+// are none unless the minimum cost some claim money.
+fn paid_last(payouts: [Payout], passed_over: [Text]) -> Set<Size> {
+  if passed_over.is_empty() { return Set() }
+
+  listed = Set.of(passed_over)
+  Set.of(List<Size>.filled_by(payouts.size, at => at).filter(at => {
+    Payout { claim_id, ordinary, paid, .. } = payouts[at]
+
+    // Such a claim was passed over too, though it's only listed if it would have had something.
+    has_no_dividend = ordinary == 0
+
+    // One that's paid some of the rest, and loses it under an agreement, keeps its usual place. It
+    // would otherwise lose money to no visible circle, while a lower rank kept some.
+    keeps_some_of_the_rest = listed.has(claim_id) and paid >= ordinary
+
+    has_no_dividend or keeps_some_of_the_rest
+  }))
+}
+
 fn ordinary_dividends(start: OrdinaryPool) -> List<Credit> {
   proved require start.is_one_boat()
   claim result == start.credits()
@@ -331,7 +350,12 @@ fn ordinary_dividends(start: OrdinaryPool) -> List<Credit> {
   })
 }
 
-fn pool_account(start: OrdinaryPool, in_pool: Settlement, minimum_dividend: Money?) -> Pool {
+fn pool_account(
+  start: OrdinaryPool,
+  in_pool: Outcome,
+  found: [Circle],
+  minimum_dividend: Money?,
+) -> Pool {
   Pool {
     total: start.boat.price,
     costs: start.costs,
@@ -340,8 +364,8 @@ fn pool_account(start: OrdinaryPool, in_pool: Settlement, minimum_dividend: Mone
       Dividend { claim_id, creditor, rank, short: start.claims[at].amount, ordinary, paid }
     }),
     transfers: in_pool.transfers.map(PoolTransfer.of),
-    circles: in_pool.circles.map(PoolCircle.of),
-    returned: in_pool.boats[0].surplus,
+    circles: found.map(PoolCircle.of),
+    returned: start.books.proceeds[0],
     minimum_dividend,
     passed_over: start.passed_over,
   }

@@ -150,13 +150,6 @@ spec fn OrdinaryPool.credits(self) -> [Credit] {
   })
 }
 
-spec fn gains_only_what_is_handed(estate: Estate, settled: Settlement) -> Bool {
-  every debt in estate.claims {
-    cents_paid_to(settled.payouts, debt.id)
-      <= ordinary_cents_of(settled.payouts, debt.id) + cents_handed_to(settled.transfers, debt.id)
-  }
-}
-
 proof fn only_credit(credits: [Credit], at: Int) {
   require 0 <= at < credits.size
   require ranking.are_distinct(credits.map(credit => credit.claim_id))
@@ -180,8 +173,8 @@ proof fn credits_are_the_dividends(start: OrdinaryPool, credits: [Credit]) {
   }
 }
 
-// Whether the pool shows the settlement of its own estate, which has one payout for each claim.
-spec fn Pool.shows(self, pooled: Estate, in_pool: Settlement) -> Bool {
+// Whether the pool shows the outcome in its own estate, which has one payout for each claim.
+spec fn Pool.shows(self, pooled: Estate, in_pool: Outcome) -> Bool {
   ranking.are_distinct(@dividends.map(dividend => dividend.claim_id))
     and @dividends.size == pooled.claims.size
     and @dividends.size == in_pool.payouts.size
@@ -222,7 +215,7 @@ spec fn has_the_agreements(pooled: Estate, estate: Estate) -> Bool {
   }
 }
 
-proof fn pool_adds_up(pool: Pool, pooled: Estate, in_pool: Settlement) {
+proof fn pool_adds_up(pool: Pool, pooled: Estate, in_pool: Outcome) {
   require pool.shows(pooled, in_pool)
   claim pool.dividends.sum(dividend => dividend.paid.units)
     == cents_paid_from(in_pool.payouts, pool_name)
@@ -251,12 +244,7 @@ proof fn pool_adds_up(pool: Pool, pooled: Estate, in_pool: Settlement) {
   }
 }
 
-proof fn pool_transfers_were_agreed(
-  pool: Pool,
-  estate: Estate,
-  pooled: Estate,
-  in_pool: Settlement,
-) {
+proof fn pool_transfers_were_agreed(pool: Pool, estate: Estate, pooled: Estate, in_pool: Outcome) {
   require pool.shows(pooled, in_pool), has_the_agreements(pooled, estate)
   require every moved in in_pool.transfers { is_between_its_parties(pooled, moved) }
   require every payout in in_pool.payouts { differs_by_its_transfers(payout, in_pool.transfers) }
@@ -269,11 +257,17 @@ proof fn pool_transfers_were_agreed(
   }
 }
 
-proof fn pool_circles_are_true(pool: Pool, estate: Estate, pooled: Estate, in_pool: Settlement) {
+proof fn pool_circles_are_true(
+  pool: Pool,
+  estate: Estate,
+  pooled: Estate,
+  in_pool: Outcome,
+  found: [Circle],
+) {
   require pool.shows(pooled, in_pool), has_the_agreements(pooled, estate)
-  require every circle in in_pool.circles { circle.is_true_to(pooled.agreements, in_pool.payouts) }
-  require pool.circles.size == in_pool.circles.size
-    and every at, circle in pool.circles { circle.members == in_pool.circles[at].members }
+  require every circle in found { circle.is_true_to(pooled.agreements, in_pool.payouts) }
+  require pool.circles.size == found.size
+    and every at, circle in pool.circles { circle.members == found[at].members }
   claim every circle in pool.circles { is_true_to_the_dividends(circle, estate, pool) }
 }
 
@@ -282,7 +276,7 @@ proof fn pool_agreements_were_carried_out(
   estate: Estate,
   on_boats: Settlement,
   pooled: Estate,
-  in_pool: Settlement,
+  in_pool: Outcome,
   handed: [Credit],
 ) {
   require pool.shows(pooled, in_pool), has_the_agreements(pooled, estate)
@@ -290,15 +284,18 @@ proof fn pool_agreements_were_carried_out(
     cents_credited(handed, id) == cents_handed_to(on_boats.transfers, id)
   }
 
-  require makes_good_only_shortfalls(pooled, in_pool, handed)
-  require every deal in pooled.agreements { is_carried_out(pooled, in_pool, handed, deal) }
+  require makes_good_only_shortfalls(pooled, in_pool.payouts, in_pool.transfers, handed)
+  require every deal in pooled.agreements {
+    is_carried_out(pooled, in_pool.payouts, in_pool.transfers, handed, deal)
+  }
+
   claim every dividend in pool.dividends { cents_short_at_last(on_boats, pool, dividend) >= 0 }
   claim every deal in estate.agreements { is_carried_out_in(pool, estate, on_boats, deal) }
 
   pool_adds_up(pool, pooled, in_pool)
   prove every at, dividend in pool.dividends {
     cents_short_at_last(on_boats, pool, dividend)
-      == cents_still_short(in_pool, handed, pooled.claims[at])
+      == cents_still_short(in_pool.payouts, in_pool.transfers, handed, pooled.claims[at])
   }
 
   prove every at, deal in pooled.agreements {
@@ -320,7 +317,7 @@ proof fn pool_agreements_were_carried_out(
   }
 
   prove every at, deal in estate.agreements { is_carried_out_in(pool, estate, on_boats, deal) } by {
-    prove is_carried_out(pooled, in_pool, handed, pooled.agreements[at])
+    prove is_carried_out(pooled, in_pool.payouts, in_pool.transfers, handed, pooled.agreements[at])
   }
 }
 
@@ -329,7 +326,7 @@ proof fn pool_agreements_were_carried_out(
 proof fn dividends_fit(pool: Pool, estate: Estate, on_boats: Settlement) {
   require ranking.are_distinct(estate.claims.map(debt => debt.id))
   require lists_the_short_claims(estate, on_boats, pool)
-  require gains_only_what_is_handed(estate, on_boats)
+  require gains_only_what_is_handed(estate, on_boats.payouts, on_boats.transfers)
   require every debt in estate.claims {
     cents_paid_to(on_boats.payouts, debt.id) <= debt.amount.units
   }
@@ -356,7 +353,7 @@ proof fn return_means_paid_in_full(
 ) {
   require ranking.are_distinct(estate.claims.map(debt => debt.id))
   require lists_the_short_claims(estate, on_boats, pool), pays_dividends_by_rank(pool)
-  require makes_good_only_shortfalls(estate, on_boats, credits)
+  require makes_good_only_shortfalls(estate, on_boats.payouts, on_boats.transfers, credits)
   require every moved in on_boats.transfers { is_between_its_parties(estate, moved) }
   require every payout in on_boats.payouts { differs_by_its_transfers(payout, on_boats.transfers) }
   require every moved in pool.transfers { is_between_its_parties_in(pool, estate, moved) }

@@ -79,6 +79,12 @@ pub spec fn has_valid_agreements(estate: Estate) -> Bool {
   }
 }
 
+// Returns the positions of the liens that take part in agreements and circles, which are those of
+// the claims for more than nothing.
+pub fn taking_part(estate: Estate, liens: [Lien]) -> List<Size> {
+  List<Size>.filled_by(liens.size, at => at).filter(at => estate.claims[liens[at].debt].amount > 0)
+}
+
 // Returns the agreements' promises, in the same order.
 pub fn promises_in(estate: Estate, liens: [Lien]) -> List<Promise> {
   proved require every lien in liens { lien.debt < estate.claims.size }
@@ -87,9 +93,7 @@ pub fn promises_in(estate: Estate, liens: [Lien]) -> List<Promise> {
     every boat in 0..estate.boats.size { binds_all(result, estate, liens, at, boat) }
   }
 
-  holdings: Holdings = List<Size>
-    .filled_by(liens.size, at => at)
-    .filter(at => estate.claims[liens[at].debt].amount > 0)
+  holdings: Holdings = taking_part(estate, liens)
     .group_by(at => (liens[at].boat, estate.claims[liens[at].debt].creditor))
 
   prove every at, lien in liens {

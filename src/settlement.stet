@@ -1,9 +1,9 @@
 // The library's entry point: `settle` takes an estate, and says who is paid what.
-part pool, guarantees, pool_guarantees, settlement_lemmas, pool_lemmas
+part agreements, pool, guarantees, pool_guarantees, settlement_lemmas, pool_lemmas
 
 import json { Json }
 import ./chains { Sorted }
-import ./circles { Circle, Member, Outcome }
+import ./circles { Circle, Member }
 import ./estate { Agreement, Boat, Claim, Estate, Money, PoolRule, Problem }
 import ./ledger { Flow, Ledger, Route }
 import ./promises { Promise }
@@ -46,9 +46,6 @@ pub data Transfer { boat: Text, agreement: Text, from_claim: Text, to_claim: Tex
 
 pub Settlement is Json
 
-// Money that a claim is paid in another part of the settlement: in the pool, or on the boats.
-pub data Credit { claim_id: Text, amount: Money }
-
 // Divides the price of every boat and any pool, or fails with the first mistake that it finds in
 // the estate.
 pub fn settle(estate: Estate) -> Settlement {
@@ -80,11 +77,13 @@ pub fn settle(estate: Estate) -> Settlement {
   }
 
   claim if succeeds {
-    makes_good_only_shortfalls(estate, result, credits_of(result))
+    makes_good_only_shortfalls(estate, result.payouts, result.transfers, credits_of(result))
   }
 
   claim if succeeds {
-    every deal in estate.agreements { is_carried_out(estate, result, credits_of(result), deal) }
+    every deal in estate.agreements {
+      is_carried_out(estate, result.payouts, result.transfers, credits_of(result), deal)
+    }
   }
 
   claim if succeeds {
@@ -130,128 +129,45 @@ pub fn settle(estate: Estate) -> Settlement {
   spellings.check_creditors(estate.claims)
 
   ordinary = ordinary_shares(estate.boats, estate.claims, liens)
-  rule = estate.pool else return carry_out_agreements(estate, liens, ordinary, [])
+  rule = estate.pool else return settle_boats(estate, liens, ordinary, [])
 
   first = ordinary_pool(rule, estate.boats, estate.claims, liens, ordinary)
   start = with_minimum(first, estate.minimum_dividend)
   proof credits_are_the_dividends(start, start.credits())
-  on_boats = carry_out_agreements(estate, liens, ordinary, ordinary_dividends(start))
+  on_boats = settle_boats(estate, liens, ordinary, ordinary_dividends(start))
   add_pool(estate, on_boats, start)
 }
 
-// Returns what the agreements make of the ordinary shares. A claim is handed no more than those and
-// its credits leave it short. `passed_over` is only for explaining the pool's circles.
-fn carry_out_agreements(
-  estate: Estate,
-  liens: [Lien],
-  ordinary: Ledger,
-  credits: [Credit],
-  passed_over: [Text] = [],
-) -> Settlement {
-  proved require are_liens_of(estate, liens)
-  proved require are_shares(estate.boats, estate.claims, liens, ordinary)
-  proved require ranking.are_distinct(estate.agreements.map(deal => deal.id))
-  proved require every at, debt in estate.claims {
-    cents_credited(credits, debt.id) <= ordinary.room[at].units
-  }
+// Returns the settlement of the boats, with no pool. The credits are the ordinary dividends.
+fn settle_boats(estate: Estate, liens: [Lien], ordinary: Ledger, credits: [Credit]) -> Settlement {
+  proved require can_carry_out(estate, liens, ordinary, credits)
+  proved require every lien in liens { is_respected(lien, ordinary) }
 
   claim result.pool is none
-  claim every at, debt in estate.claims {
-    ordinary_cents_of(result.payouts, debt.id) + ordinary.room[at].units == debt.amount.units
-  }
-
-  claim gains_only_what_is_handed(estate, result)
   claim has_ordinary_shares(estate, liens, ordinary, result)
+  claim keeps_to_the_agreements(estate, result.payouts, result.transfers, credits)
   claim accounts_for_every_cent(estate, result)
   claim pays_no_claim_twice(estate, result)
-  claim if every lien in liens { is_respected(lien, ordinary) } {
-    follows_the_ranks(estate, result)
-  }
-
+  claim follows_the_ranks(estate, result)
   claim lists_the_idle(estate.agreements, result)
-  claim every payout in result.payouts { differs_only_as_agreed(estate, payout) }
-  claim every moved in result.transfers { is_between_its_parties(estate, moved) }
-  claim every payout in result.payouts { differs_by_its_transfers(payout, result.transfers) }
-  claim makes_good_only_shortfalls(estate, result, credits)
-  claim every deal in estate.agreements { is_carried_out(estate, result, credits, deal) }
   claim every circle in result.circles { circle.is_true_to(estate.agreements, result.payouts) }
 
-  promised = promises.promises_in(estate, liens)
-  Sorted { standing, canceled } = chains.cancel_contradictions(promised)
-
-  credited = totals_by_claim(credits)
-  var books = copy ordinary
-  books.allow_for(estate.claims.map(debt => credited.get(debt.id) else 0))
-  spec before = books
-  handovers = redistribution.redistribute(edit books, standing)
-
-  payouts = list_payouts(estate, ordinary, books)
-
-  // This links each payout to the agreements through the promises that list its lien.
-  prove every at, payout in payouts { differs_only_as_agreed(estate, payout) } by {
-    changes_were_agreed(estate, liens, standing, at, payout)
-  }
-
-  transfers = handovers.map(handover => transfer(estate, liens, handover))
-  prove every at, moved in transfers { is_between_its_parties(estate, moved) } by {
-    transfer_was_agreed(estate, liens, standing, handovers[at], moved)
-  }
-
-  proof transfers_add_up(estate, liens, ordinary, handovers, transfers)
-
+  outcome = carry_out_agreements(estate, liens, ordinary, credits)
   settled = Settlement {
     boats: List.filled_by(
       estate.boats.size,
-      at => boat_account(estate.boats[at], books.proceeds[at]),
+      at => boat_account(estate.boats[at], ordinary.proceeds[at]),
     ),
-    claims: claim_accounts(estate.claims, books),
-    circles: circles.explain(estate, Outcome {
-      promises: promised,
-      canceled,
-      payouts,
-      transfers,
-      passed_over,
-    }),
-    idle_agreements: idle_agreements(estate.agreements, transfers),
-    payouts,
-    transfers,
+    claims: claim_accounts(estate.claims, outcome.books),
+    circles: circles.explain(estate, outcome, paid_last: Set()),
+    idle_agreements: idle_agreements(estate.agreements, outcome.transfers),
+    payouts: outcome.payouts,
+    transfers: outcome.transfers,
   }
 
   // The prover can do without this, but only by a long search.
-  prove if every lien in liens { is_respected(lien, ordinary) } {
-    follows_the_ranks(estate, settled)
-  } by {
-    ranks_were_followed(estate, liens, ordinary, settled)
-  }
-
-  prove every share in ordinary.shares {
-    share.held.units <= ordinary.cents_held_by(share.lien.debt)
-  }
-
-  prove every at, lien in liens {
-    estate.claims[lien.debt].amount > 0 or before.shares[at].held == 0
-  }
-
-  prove every at, debt in estate.claims { debt.amount > 0 or books.room[at] == 0 }
-
-  spec flows = redistribution.flows_of(handovers)
-  proof promises_were_met(estate, liens, promised, before, books, flows)
-  prove every deal in estate.agreements { is_carried_out(estate, settled, credits, deal) } by {
-    agreement_was_carried_out(estate, liens, deal, before, books, flows, settled, credits)
-  }
-
+  proof ranks_were_followed(estate, liens, ordinary, settled)
   settled
-}
-
-fn totals_by_claim(credits: [Credit]) -> Map<Text, Money> {
-  claim every id: Text {
-    (result.get(id)?.units else 0) == cents_credited(credits, id)
-  }
-
-  var totals = Map<Text, Money>()
-  for credit in credits { totals.get_or_insert(credit.claim_id, 0) += credit.amount }
-
-  totals
 }
 
 // No sum of payments can be more than the total price, so none overflows if this doesn't.
@@ -321,59 +237,6 @@ fn claim_accounts(claims: [Claim], books: Ledger) -> List<ClaimAccount> {
     Claim { id, creditor, amount, .. } = claims[at]
     ClaimAccount { id, creditor, amount, paid: totals[at], unpaid: amount - totals[at] }
   })
-}
-
-fn list_payouts(estate: Estate, ordinary: Ledger, books: Ledger) -> List<Payout> {
-  proved require books.follows(ordinary)
-  proved require every share in books.shares {
-    share.lien.boat < estate.boats.size and share.lien.debt < estate.claims.size
-  }
-
-  proved require ranking.are_distinct(estate.boats.map(boat => boat.name))
-  proved require ranking.are_distinct(estate.claims.map(debt => debt.id))
-  claim result.size == books.shares.size
-  claim every at, payout in result {
-    payout.boat == estate.boats[books.shares[at].lien.boat].name
-      and payout.claim_id == estate.claims[books.shares[at].lien.debt].id
-      and payout.creditor == estate.claims[books.shares[at].lien.debt].creditor
-      and payout.rank == books.shares[at].lien.rank
-      and payout.ordinary == ordinary.shares[at].held
-      and payout.paid == books.shares[at].held
-  }
-
-  claim every at, boat in estate.boats {
-    cents_paid_from(result, boat.name) == books.cents_paid_on(at)
-  }
-
-  claim every at, debt in estate.claims {
-    cents_paid_to(result, debt.id) == books.cents_held_by(at)
-  }
-
-  claim every at, debt in estate.claims {
-    ordinary_cents_of(result, debt.id) == ordinary.cents_held_by(at)
-  }
-
-  List.filled_by(books.shares.size, at => {
-    Lien { boat, debt, rank } = books.shares[at].lien
-    Payout {
-      boat: estate.boats[boat].name,
-      claim_id: estate.claims[debt].id,
-      creditor: estate.claims[debt].creditor,
-      rank,
-      ordinary: ordinary.shares[at].held,
-      paid: books.shares[at].held,
-    }
-  })
-}
-
-fn transfer(estate: Estate, liens: [Lien], handover: Handover) -> Transfer {
-  Transfer {
-    boat: estate.boats[liens[handover.from_lien].boat].name,
-    agreement: estate.agreements[handover.agreement].id,
-    from_claim: estate.claims[liens[handover.from_lien].debt].id,
-    to_claim: estate.claims[liens[handover.to_lien].debt].id,
-    amount: handover.amount,
-  }
 }
 
 fn idle_agreements(agreements: [Agreement], transfers: [Transfer]) -> List<Text> {

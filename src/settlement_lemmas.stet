@@ -29,19 +29,73 @@ spec fn are_shares(boats: [Boat], claims: [Claim], liens: [Lien], books: Ledger)
     and every at, debt in claims { books.ceiling(at) == debt.amount.units }
 }
 
+// Whether the ledger has the estate's ordinary shares, and they leave room for the credits.
+spec fn can_carry_out(estate: Estate, liens: [Lien], ordinary: Ledger, credits: [Credit]) -> Bool {
+  are_liens_of(estate, liens)
+    and are_shares(estate.boats, estate.claims, liens, ordinary)
+    and ranking.are_distinct(estate.agreements.map(deal => deal.id))
+    and every at, debt in estate.claims {
+      cents_credited(credits, debt.id) <= ordinary.room[at].units
+    }
+}
+
+// Whether there's a payout for each lien, with the ordinary share that the ledger has.
+spec fn shows_the_ordinary_shares(
+  estate: Estate,
+  liens: [Lien],
+  ordinary: Ledger,
+  payouts: [Payout],
+) -> Bool {
+  payouts.size == liens.size
+    and payouts.size == ordinary.shares.size
+    and every at, payout in payouts {
+      is_payout_of(estate, liens[at], payout) and payout.ordinary == ordinary.shares[at].held
+    }
+    and ordinary.room.size == estate.claims.size
+    and every at, debt in estate.claims {
+      ordinary_cents_of(payouts, debt.id) + ordinary.room[at].units == debt.amount.units
+    }
+}
+
+// The same, and the boats have its surpluses.
 spec fn has_ordinary_shares(
   estate: Estate,
   liens: [Lien],
   ordinary: Ledger,
   settled: Settlement,
 ) -> Bool {
-  settled.payouts.size == liens.size
-    and settled.payouts.size == ordinary.shares.size
-    and every at, payout in settled.payouts {
-      is_payout_of(estate, liens[at], payout) and payout.ordinary == ordinary.shares[at].held
-    }
+  shows_the_ordinary_shares(estate, liens, ordinary, settled.payouts)
     and settled.boats.size == ordinary.proceeds.size
     and every at, boat in settled.boats { boat.surplus == ordinary.proceeds[at] }
+}
+
+// All that's guaranteed of the money that agreements move.
+spec fn keeps_to_the_agreements(
+  estate: Estate,
+  payouts: [Payout],
+  transfers: [Transfer],
+  credits: [Credit],
+) -> Bool {
+  every payout in payouts {
+    differs_only_as_agreed(estate, payout) and differs_by_its_transfers(payout, transfers)
+  }
+    and every moved in transfers { is_between_its_parties(estate, moved) }
+    and gains_only_what_is_handed(estate, payouts, transfers)
+    and makes_good_only_shortfalls(estate, payouts, transfers, credits)
+    and every deal in estate.agreements {
+      is_carried_out(estate, payouts, transfers, credits, deal)
+    }
+}
+
+spec fn gains_only_what_is_handed(
+  estate: Estate,
+  payouts: [Payout],
+  transfers: [Transfer],
+) -> Bool {
+  every debt in estate.claims {
+    cents_paid_to(payouts, debt.id)
+      <= ordinary_cents_of(payouts, debt.id) + cents_handed_to(transfers, debt.id)
+  }
 }
 
 spec fn is_payout_of(estate: Estate, lien: Lien, payout: Payout) -> Bool {
@@ -269,7 +323,8 @@ proof fn agreement_was_carried_out(
   ordinary: Ledger,
   books: Ledger,
   flows: [Flow],
-  settled: Settlement,
+  payouts: [Payout],
+  transfers: [Transfer],
   credits: [Credit],
 ) {
   require are_claimed(estate, liens)
@@ -280,16 +335,15 @@ proof fn agreement_was_carried_out(
 
   require ordinary.shares.size == liens.size
     and every at, share in ordinary.shares { share.lien == liens[at] }
-  require settled.payouts.size == liens.size and every at, payout in settled.payouts {
+  require payouts.size == liens.size and every at, payout in payouts {
     payout.boat == estate.boats[liens[at].boat].name
       and payout.creditor == estate.claims[liens[at].debt].creditor
       and payout.ordinary == ordinary.shares[at].held
-      and cents_given(settled.transfers, payout.claim_id, payout.boat)
-        == ledger.drawn(flows, :share(at))
+      and cents_given(transfers, payout.claim_id, payout.boat) == ledger.drawn(flows, :share(at))
   }
 
   require books.room.size == estate.claims.size and every at, debt in estate.claims {
-    cents_still_short(settled, credits, debt) == books.room[at].units
+    cents_still_short(payouts, transfers, credits, debt) == books.room[at].units
   }
 
   // A claim for nothing is in no promise, but it has nothing to hand over, and needs nothing.
@@ -300,5 +354,5 @@ proof fn agreement_was_carried_out(
   require every at, debt in estate.claims { debt.amount > 0 or books.room[at] == 0 }
 
   require is_met_on_every_boat(estate, liens, deal, ordinary, books, flows)
-  claim is_carried_out(estate, settled, credits, deal)
+  claim is_carried_out(estate, payouts, transfers, credits, deal)
 }

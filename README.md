@@ -149,7 +149,7 @@ These are proved of the pool (src/pool_guarantees.stet):
 - A lower rank gets no ordinary dividend until a higher claim's covers its whole shortfall, unless that claim is listed as passed over.
 - The rules above on transfers, carrying out agreements and circles hold in the pool too. Only the agreements that list no boats act there, and what a claim was handed on the boats counts as paid.
 
-These are proved of a minimum dividend, by comparing with the same estate with none:
+These are proved of a minimum dividend, by comparing with the same estate with none (src/minimum_guarantees.stet):
 
 - It changes no boat's ordinary shares or surplus, no costs that a boat or the pool pays, and nothing that's returned to the owner. Each short claim keeps its row, rank and shortfall.
 - A claim is passed over just if its exact part of what its rank would get, by the shortfalls, is under the minimum. So claims of the same rank and shortfall are passed over together.

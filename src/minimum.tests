@@ -1,9 +1,7 @@
 // The minimum dividend, on examples.
-import json
-import ./estate { Amount, Estate, Money, PoolRule }
+import ./estate { Amount }
 import ./report { text_report }
 import ./samples { amounts_paid, boat, debt, debts, in_order, pool_of, usual_estate }
-import ./settlement { PoolCost, Settlement, settle }
 
 // The claims are against A, which fetches nothing, and they rank as they're listed. C's price is
 // the pool, and the minimum is 25.

@@ -1,5 +1,7 @@
 // The library's entry point: `settle` takes an estate, and says who is paid what.
-part agreements, pool, guarantees, pool_guarantees, settlement_lemmas, pool_lemmas
+part agreements, pool, pool_costs, pool_dividends, minimum, pool_agreements
+part guarantees, pool_guarantees, minimum_guarantees
+part settlement_lemmas, pool_lemmas, minimum_lemmas
 
 import json { Json }
 import ./chains { Sorted }

@@ -1,8 +1,5 @@
 // The pool, on examples.
-import ./circles { Link, Member }
-import ./estate { Estate, Money, PoolRule }
 import ./samples { amounts_paid, boat, debt, in_order, pool_of, usual_classes }
-import ./settlement { PoolCost, Settlement, settle }
 
 const fleet: [u8] = embed "../examples/fleet.json"
 
@@ -120,9 +117,9 @@ test "an agreement with no list of boats covers the pool, which has its own circ
   [circle] = pool_of(result).circles else panic("expected one circle")
   expect circle.canceled == []
     and circle.links == [
-      Link { ahead: "Bank", behind: "Yard", reason: :higher_rank },
-      Link { ahead: "Yard", behind: "Fund", reason: :higher_rank },
-      Link { ahead: "Fund", behind: "Bank", reason: :agreement(deal) },
+      circles.Link { ahead: "Bank", behind: "Yard", reason: :higher_rank },
+      circles.Link { ahead: "Yard", behind: "Fund", reason: :higher_rank },
+      circles.Link { ahead: "Fund", behind: "Bank", reason: :agreement(deal) },
     ]
 
   expect circle.members == [

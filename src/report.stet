@@ -3,9 +3,7 @@ import printf
 import unicode
 import ./circles { Link, Member }
 import ./estate { Amount }
-import ./settlement {
-  BoatAccount, ClaimAccount, Dividend, Payout, Pool, PoolCircle, PoolTransfer, Settlement,
-}
+import ./settlement { BoatAccount, ClaimAccount, Dividend, Payout, Pool, Settlement }
 
 // The words that differ between a boat's circle and the pool's.
 table Place | name: Str      | share: Str {
@@ -23,19 +21,17 @@ pub fn text_report(settled: Settlement) -> Text {
   for boat in settled.boats {
     sections.push(boat_section(boat, on_boat(payouts, boat.name), surplus_label))
     if transfers.get(boat.name) is some(made) {
-      sections.push(transfers_section(made.map(PoolTransfer.of)))
+      lines =
+        made.map(each => transfer_line(each.agreement, each.from_claim, each.to_claim, each.amount))
+      sections.push(lines.join(""))
     }
 
     for circle in on_boat(circles_by_boat, boat.name) {
-      sections.push(circle_section(PoolCircle.of(circle), :boat))
+      sections.push(circle_section(:boat, circle.links, circle.canceled, circle.members))
     }
   }
 
-  if settled.pool is some(pool) {
-    sections.push(pool_section(pool))
-    if not pool.transfers.is_empty() { sections.push(transfers_section(pool.transfers)) }
-    for circle in pool.circles { sections.push(circle_section(circle, :pool)) }
-  }
+  if settled.pool is some(pool) { sections.append(pool_sections(pool)) }
 
   if not settled.idle_agreements.is_empty() {
     sections.push(line("Agreements that moved no money: {settled.idle_agreements.join(", ")}"))
@@ -71,7 +67,23 @@ fn boat_section(boat: BoatAccount, payouts: [Payout], surplus_label: Str) -> Tex
   text
 }
 
-fn pool_section(pool: Pool) -> Text {
+fn pool_sections(pool: Pool) -> List<Text> {
+  var sections: List<Text> = [pool_table(pool)]
+  if not pool.transfers.is_empty() {
+    lines = pool.transfers.map(
+      each => transfer_line(each.agreement, each.from_claim, each.to_claim, each.amount)
+    )
+    sections.push(lines.join(""))
+  }
+
+  for circle in pool.circles {
+    sections.push(circle_section(:pool, circle.links, circle.canceled, circle.members))
+  }
+
+  sections
+}
+
+fn pool_table(pool: Pool) -> Text {
   var rows: List<List<Text>> = [["Rank", "Claim", "Creditor", "Short", "Ordinary", "Paid"]]
   for cost in pool.costs {
     rows.push(["", "Costs of {cost.boat}", "", figure(cost.unpaid), "", figure(cost.paid)])
@@ -95,29 +107,22 @@ fn pool_section(pool: Pool) -> Text {
   text
 }
 
-fn transfers_section(transfers: [PoolTransfer]) -> Text {
-  transfers.map(transfer => line("  {transfer_sentence(transfer)}")).join("")
+fn transfer_line(agreement: Str, from_claim: Str, to_claim: Str, amount: Amount) -> Text {
+  line("  Under {agreement}, {from_claim} hands {figure(amount)} to {to_claim}.")
 }
 
-fn transfer_sentence(transfer: PoolTransfer) -> Text {
-  PoolTransfer { agreement, from_claim, to_claim, amount } = transfer
-  "Under {agreement}, {from_claim} hands {figure(amount)} to {to_claim}."
-}
-
-fn circle_section(circle: PoolCircle, place: Place) -> Text {
+fn circle_section(place: Place, links: [Link], canceled: [Text], members: [Member]) -> Text {
   var text = line("  These priorities run in a circle:")
-  for link in circle.links { text += line("    {link_sentence(link)}") }
+  for link in links { text += line("    {link_sentence(link)}") }
 
-  if not circle.canceled.is_empty() {
-    text += line(
-      "  Canceled {place.name}, as they contradict each other: {circle.canceled.join(", ")}"
-    )
+  if not canceled.is_empty() {
+    text += line("  Canceled {place.name}, as they contradict each other: {canceled.join(", ")}")
   }
 
   text += line(
     "  Each claim was given its ordinary {place.share}, and only the parties' money was moved:"
   )
-  for member in circle.members { text += line("    {member_sentence(member)}") }
+  for member in members { text += line("    {member_sentence(member)}") }
 
   text
 }

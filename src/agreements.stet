@@ -34,7 +34,7 @@ fn carry_out_agreements(
   }
 
   promised = promises.promises_in(estate, liens)
-  Sorted { standing, canceled } = chains.cancel_contradictions(promised)
+  Cancellation { standing, canceled } = rings.cancel_contradictions(promised)
 
   credited = totals_by_claim(credits)
   var books = copy ordinary

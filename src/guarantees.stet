@@ -171,10 +171,10 @@ pub spec fn is_carried_out(
 // Whether the agreements that act on a boat lead from the creditor that this one lets ahead back to
 // the one who stepped behind.
 pub spec fn is_in_ring(estate: Estate, deal: Agreement, boat: Str) -> Bool {
-  rings.leads_to(links_on(estate, boat), deal.behind, deal.creditor)
+  rings.leads_to(arrows_on(estate, boat), deal.behind, deal.creditor)
 }
 
-pub spec fn links_on(estate: Estate, boat: Str) -> [Link] {
+pub spec fn arrows_on(estate: Estate, boat: Str) -> [Arrow] {
   claim every deal in estate.agreements {
     not acts_on(estate, deal, boat) or result.has((deal.creditor, deal.behind))
   }

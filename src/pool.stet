@@ -30,7 +30,7 @@ pub data Dividend {
 
 // These are a Transfer and a Circle, but on no boat.
 pub data PoolTransfer { agreement: Text, from_claim: Text, to_claim: Text, amount: Money }
-pub data PoolCircle { links: List<circles.Link>, canceled: List<Text>, members: List<Member> }
+pub data PoolCircle { links: List<Link>, canceled: List<Text>, members: List<Member> }
 
 pub fn PoolTransfer.of(moved: Transfer) -> PoolTransfer {
   Transfer { agreement, from_claim, to_claim, amount, .. } = moved

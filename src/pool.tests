@@ -117,9 +117,9 @@ test "an agreement with no list of boats covers the pool, which has its own circ
   [circle] = pool_of(result).circles else panic("expected one circle")
   expect circle.canceled == []
     and circle.links == [
-      circles.Link { ahead: "Bank", behind: "Yard", reason: :higher_rank },
-      circles.Link { ahead: "Yard", behind: "Fund", reason: :higher_rank },
-      circles.Link { ahead: "Fund", behind: "Bank", reason: :agreement(deal) },
+      Link { ahead: "Bank", behind: "Yard", reason: :higher_rank },
+      Link { ahead: "Yard", behind: "Fund", reason: :higher_rank },
+      Link { ahead: "Fund", behind: "Bank", reason: :agreement(deal) },
     ]
 
   expect circle.members == [

@@ -134,7 +134,7 @@ pub spec fn is_carried_out_in(
   deal: Agreement,
 ) -> Bool {
   deal.boats is not none
-    or rings.leads_to(links_in(pool, estate), deal.behind, deal.creditor)
+    or rings.leads_to(arrows_in(pool, estate), deal.behind, deal.creditor)
     or every junior in pool.dividends {
       junior.creditor != deal.creditor
         or cents_given_in(pool, junior.claim_id) >= junior.ordinary.units
@@ -144,7 +144,7 @@ pub spec fn is_carried_out_in(
     }
 }
 
-pub spec fn links_in(pool: Pool, estate: Estate) -> [Link] {
+pub spec fn arrows_in(pool: Pool, estate: Estate) -> [Arrow] {
   claim every deal in estate.agreements {
     not acts_in(pool, deal) or result.has((deal.creditor, deal.behind))
   }

@@ -229,15 +229,15 @@ proof fn pool_agreements_were_carried_out(
     if acts_on(pooled, deal, pool_name) { acts_in(pool, estate.agreements[at]) }
   }
 
-  prove every link in links_on(pooled, pool_name) { links_in(pool, estate).has(link) }
+  prove every arrow in arrows_on(pooled, pool_name) { arrows_in(pool, estate).has(arrow) }
   prove every deal in pooled.agreements {
     if is_in_ring(pooled, deal, pool_name) {
-      rings.leads_to(links_in(pool, estate), deal.behind, deal.creditor)
+      rings.leads_to(arrows_in(pool, estate), deal.behind, deal.creditor)
     }
   } by {
-    rings.more_links_lead_there_too(
-      links_on(pooled, pool_name),
-      links_in(pool, estate),
+    rings.more_arrows_lead_there_too(
+      arrows_on(pooled, pool_name),
+      arrows_in(pool, estate),
       deal.behind,
       deal.creditor,
     )

@@ -1,5 +1,6 @@
 // Short ways to write an estate in a test, and to read its settlement.
 import time
+import ./promises { Party, Promise }
 import ./settlement { Pool, PoolTransfer, Settlement, Transfer, settle }
 import ./estate { Agreement, Amount, Boat, Claim, Class, Estate, Money, PoolRule }
 
@@ -95,4 +96,17 @@ pub fn transfers_in_pool(result: Settlement) -> List<Transfer> {
     PoolTransfer { agreement: id, from_claim, to_claim, amount } = moved
     Transfer { boat: "the pool", agreement: id, from_claim, to_claim, amount }
   })
+}
+
+// Reads promises such as "ab0", in which a steps behind b on boat 0.
+pub fn read_promises(words: Str) -> List<Promise> {
+  words.words().map(word => {
+    boat = Size(word[2..].to_int() else panic("not a boat"))
+    Promise { agreement: 0, boat, junior: party(word[0], boat), senior: party(word[1], boat) }
+  })
+}
+
+// A creditor has one lien on each boat, which is numbered from the boat and its letter.
+fn party(letter: u8, boat: Size) -> Party {
+  Party { creditor: "{Char(letter)}", liens: [boat * 256 + letter] }
 }

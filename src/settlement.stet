@@ -4,14 +4,13 @@ part guarantees, pool_guarantees, minimum_guarantees
 part settlement_lemmas, pool_lemmas, minimum_lemmas
 
 import json { Json }
-import ./chains { Sorted }
-import ./circles { Circle, Member }
+import ./circles { Circle, Link, Member }
 import ./estate { Agreement, Boat, Claim, Estate, Money, PoolRule, Problem }
 import ./ledger { Flow, Ledger, Route }
 import ./promises { Promise }
 import ./ranking { Lien }
 import ./redistribution { Handover }
-import ./rings { Link }
+import ./rings { Arrow, Cancellation }
 import ./spellings
 
 pub data Settlement {

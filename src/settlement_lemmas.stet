@@ -242,7 +242,7 @@ proof fn transfers_add_up(
 proof fn ring_was_agreed(estate: Estate, liens: [Lien], promised: [Promise], promise: Promise) {
   require are_claimed(estate, liens)
   require every each in promised { each.is_agreed(estate, liens) }
-  require promise.is_agreed(estate, liens), chains.is_contradicted(promise, promised)
+  require promise.is_agreed(estate, liens), rings.is_contradicted(promise, promised)
 
   spec boat = estate.boats[promise.boat].name
   claim is_in_ring(estate, estate.agreements[promise.agreement], boat)
@@ -254,9 +254,9 @@ proof fn ring_was_agreed(estate: Estate, liens: [Lien], promised: [Promise], pro
     prove is_against(estate.claims[liens[each.senior.liens[0]].debt], each.senior.creditor, boat)
   }
 
-  rings.more_links_lead_there_too(
-    chains.links_on(promised, promise.boat),
-    links_on(estate, boat),
+  rings.more_arrows_lead_there_too(
+    rings.arrows_on(promised, promise.boat),
+    arrows_on(estate, boat),
     promise.senior.creditor,
     promise.junior.creditor,
   )
@@ -299,7 +299,7 @@ proof fn promises_were_met(
   }
 
   require every promise in promised {
-    chains.is_contradicted(promise, promised)
+    rings.is_contradicted(promise, promised)
       or redistribution.is_kept(promise, ordinary, books, flows)
   }
 
@@ -308,7 +308,7 @@ proof fn promises_were_met(
   }
 
   prove every promise in promised {
-    if chains.is_contradicted(promise, promised) {
+    if rings.is_contradicted(promise, promised) {
       is_in_ring(estate, estate.agreements[promise.agreement], estate.boats[promise.boat].name)
     }
   } by {

@@ -1,15 +1,4 @@
-// Reads promises such as "ab0", in which a steps behind b on boat 0.
-fn read_promises(words: Str) -> List<Promise> {
-  words.words().map(word => {
-    boat = Size(word[2..].to_int() else panic("not a boat"))
-    Promise { agreement: 0, boat, junior: party(word[0], boat), senior: party(word[1], boat) }
-  })
-}
-
-// A creditor has one lien on each boat, which is numbered from the boat and its letter.
-fn party(letter: u8, boat: Size) -> Party {
-  Party { creditor: "{Char(letter)}", liens: [boat * 256 + letter] }
-}
+import ./samples { read_promises }
 
 // Returns the line from the front, as in "a0=a1 b0". The creditors rank in alphabetical order.
 fn line_of(words: Str) -> Text {
@@ -19,12 +8,6 @@ fn line_of(words: Str) -> Text {
     .chunks_by(lien => places[lien])
     .map(equals => equals.map(lien => "{Char(u8(lien % 256))}{lien / 256}").join("="))
     .join(" ")
-}
-
-test "only the promises in a ring on one boat are canceled" {
-  sorted = cancel_contradictions(read_promises("ab0 bc0 ca0 cd0 ea0 ab1 ba2 xy1 yx1"))
-  expect sorted.canceled == read_promises("ab0 bc0 ca0 xy1 yx1")
-  expect sorted.standing == read_promises("cd0 ea0 ab1 ba2")
 }
 
 test "those who stepped behind line up by rank" { expect line_of("cz0 az0 by0") == "a0 b0 c0" }

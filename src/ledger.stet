@@ -1,8 +1,8 @@
 // Keeps track of where every cent is. Money moves only by `Ledger.divide`, which both the ordinary
 // shares and the agreements use.
-part ledger_terms
+part offers, ledger_terms, offer_lemmas
 
-import ./estate { Money }
+import ./estate { Amount, Money }
 import ./ranking { Lien }
 
 // Money that can be paid out: what's left of a boat's proceeds, or what a lien has been paid.
@@ -10,6 +10,8 @@ pub type Fund = proceeds(boat: Size) | share(lien: Size)
 
 // A way for money to reach a lien, from a fund on the same boat.
 pub data Route { fund: Fund, lien: Size }
+
+// Money that's paid along a route.
 pub data Flow { route: Route, amount: Money }
 
 // A lien, and the money that it holds.
@@ -65,7 +67,8 @@ pub fn Ledger.set_ranks(edit self, liens: [Lien]) {
 }
 
 // Pays along routes of equal rank until each one's fund is empty or its claim has no more room, and
-// returns one payment for each route that was paid.
+// returns one payment for each route that was paid. They're in the order that the routes were first
+// paid (see `taken`), and the report lists a stage's transfers in that order.
 //
 // In each round, the funds make their offers in proportion to the room that the claims began with,
 // and every claim takes what it can. After the first, no offer is for more than its claim lacks. So
@@ -79,9 +82,8 @@ pub fn Ledger.divide(edit self, routes: [Route]) -> List<Flow> {
   claim every flow in result { routes.has(flow.route) and flow.amount > 0 }
   claim @changed_by(result, old self)
 
-  // What each claim lacks now is what it counts for in every round.
-  wants = routes.map(route => Flow { route, amount: @room[@debt_of(route)] })
-  var paid = List<Flow>()
+  wants = routes.map(route => Want { route, weight: @room[@debt_of(route)] })
+  var paid = List<Flow>(), round = Round.first
   loop {
     invariant @changed_only_along(routes, old self)
     invariant @changed_by(paid, old self)
@@ -90,11 +92,12 @@ pub fn Ledger.divide(edit self, routes: [Route]) -> List<Flow> {
     open = wants.filter(want => @is_open(want.route))
     if open.is_empty() { break }
 
-    flows = @taken(@offers(open, is_first: paid.is_empty()))
+    flows = @taken(@offers(open, round))
     prove every flow in flows { routes.has(flow.route) }
     @apply_all(flows)
 
     paid.extend(flows.filter(flow => flow.amount > 0))
+    round = :later
   }
 
   totals = @merged(paid)
@@ -121,129 +124,6 @@ fn Ledger.is_open(self, route: Route) -> Bool {
   @balance(route.fund) > 0 and @room[@debt_of(route)] > 0
 }
 
-// Splits each fund among its routes, in proportion to their wants.
-fn Ledger.offers(self, wants: [Flow], is_first: Bool) -> List<Flow> {
-  claim every offer in result { has_route(wants, offer.route) }
-  claim every fund: Fund { drawn(result, fund) <= @cents_in(fund) }
-
-  by_fund = wants.group_by(want => want.route.fund)
-  var offers = List<Flow>()
-  for fund, rivals in by_fund {
-    invariant every other: Fund {
-      drawn(offers, other) <= if _rest.has(other) { 0 } else { @cents_in(other) }
-    }
-
-    money = @balance(fund)
-    parts = if is_first { scaled(rivals, money) } else { @later_offers(rivals, money) }
-    prove every part in parts { part.route.fund == fund }
-
-    offers.extend(parts)
-  }
-
-  offers
-}
-
-// Offers each claim its part of the money, but no more than it lacks. The others share the
-// difference in the same way.
-fn Ledger.later_offers(self, wants: [Flow], money: Money) -> List<Flow> {
-  claim every offer in result { has_route(wants, offer.route) }
-  claim result.sum(offer => offer.amount.units) <= money.units
-
-  var offers = List<Flow>(), rivals = copy wants, left: Money = money
-  while not rivals.is_empty() {
-    invariant every offer in offers { has_route(wants, offer.route) }
-    invariant every want in rivals { wants.has(want) }
-    invariant offers.sum(offer => offer.amount.units) + left.units == money.units
-
-    whole = rivals.sum(want => i128(want.amount.units))
-    in_full = rivals
-      .filter(want => @is_covered(want, left, whole))
-      .map(want => Flow { ..want, amount: @room[@debt_of(want.route)] })
-    if in_full.is_empty() { return offers + scaled(rivals, left) }
-
-    rivals.retain(want => not @is_covered(want, left, whole))
-    left -= in_full.sum(offer => offer.amount)
-    offers.extend(in_full)
-  }
-
-  offers
-}
-
-// Whether a want's exact part of the money is all that its claim lacks, or more.
-fn Ledger.is_covered(self, want: Flow, money: Money, whole: i128) -> Bool {
-  i128(money.units) * want.amount.units / whole >= @room[@debt_of(want.route)].units
-}
-
-// Returns what the claims take. One that's offered too much takes the same fraction of each offer.
-// If there's such a claim, those that are paid in full are listed first.
-fn Ledger.taken(self, offers: [Flow]) -> List<Flow> {
-  proved require every offer in offers { offer.route.lien < @shares.size }
-  claim every payment in result { has_route(offers, payment.route) }
-  claim every fund: Fund { drawn(result, fund) <= drawn(offers, fund) }
-  claim every debt in 0..@room.size { @credited(result, debt) <= @room[debt].units }
-
-  by_debt = offers.group_by(offer => @debt_of(offer.route))
-  spec var done: [Int] = []
-  var in_full = List<Flow>(), paid_off = Set<Size>(), has_excess = false
-  for debt, offered in by_debt {
-    // Each claim comes up once and takes no more than its own offers, so no fund is overdrawn.
-    invariant every other in 0..@room.size {
-      @credited(in_full, other) <= if paid_off.has(other) { @room[other].units } else { 0 }
-    }
-
-    invariant every other in 0..@room.size {
-      _rest.has(other)
-        or (has_excess and paid_off.has(other))
-        or @credited(offers, other) <= @room[other].units
-    }
-
-    invariant every payment in in_full { has_route(offers, payment.route) }
-    invariant every other, _ in _rest { not paid_off.has(other) }
-    invariant every other: Size { done.has(other) == paid_off.has(other) }
-    invariant every fund: Fund { drawn(in_full, fund) <= @drawn_by(done, offers, fund) }
-
-    prove offered == offers.filter(offer => @is_for(offer.route, debt))
-    prove every offer in offered { @is_for(offer.route, debt) }
-    prove @credited(offers, debt) == offered.sum(offer => offer.amount.units)
-    total = offered.sum(offer => offer.amount)
-    if total < @room[debt] { continue }
-    if total > @room[debt] { has_excess = true }
-
-    prove every fund: Fund {
-      @drawn_by(done + [debt], offers, fund)
-        == @drawn_by(done, offers, fund)
-          + drawn(offers.filter(offer => @is_for(offer.route, debt)), fund)
-    } by {
-      one_more_claim(self, done, debt, offers, fund)
-    }
-
-    spec done = done + [debt]
-    parts = scaled(offered, @room[debt])
-    prove every part in parts { @is_for(part.route, debt) }
-    prove every other in 0..@room.size {
-      @credited(parts, other) == if other == debt { @room[debt].units } else { 0 }
-    }
-
-    prove every fund: Fund { drawn(parts, fund) <= drawn(offered, fund) }
-    in_full.extend(parts)
-    paid_off.add(debt)
-  }
-
-  if not has_excess { return offers }
-
-  in_part = offers.filter(offer => not paid_off.has(@debt_of(offer.route)))
-  prove every fund: Fund {
-    drawn(in_part, fund) + @drawn_by(done, offers, fund) == drawn(offers, fund)
-  }
-
-  prove every debt in 0..@room.size {
-    @credited(in_part, debt) == if paid_off.has(debt) { 0 } else { @credited(offers, debt) }
-  }
-
-  prove every payment in in_part { has_route(offers, payment.route) }
-  in_full + in_part
-}
-
 // Adds up the flows along each route.
 fn Ledger.merged(self, flows: [Flow]) -> List<Flow> {
   proved require every flow in flows { flow.amount > 0 }
@@ -265,20 +145,6 @@ fn Ledger.merged(self, flows: [Flow]) -> List<Flow> {
   }
 
   totals
-}
-
-// Scales flows up or down so that they add up to exactly `total`. The odd cents go to the largest
-// fractions, and then to the earliest flows.
-fn scaled(flows: [Flow], total: Money) -> List<Flow> {
-  claim result.size == flows.size and every at, flow in result { flow.route == flows[at].route }
-  claim result.sum(flow => flow.amount.units) == total.units
-  claim if total.units <= flows.sum(flow => flow.amount.units) {
-    every at, flow in result { flow.amount <= flows[at].amount }
-  }
-
-  parts = total.split_by_weights(flows.map(flow => flow.amount.units))
-    else panic("an open route has something to weigh")
-  List.filled_by(flows.size, at => Flow { route: flows[at].route, amount: parts[at] })
 }
 
 fn Ledger.apply_all(edit self, flows: [Flow]) {

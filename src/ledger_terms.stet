@@ -92,28 +92,6 @@ pub spec fn drawn(flows: [Flow], fund: Fund) -> Int {
   flows.sum(flow => if flow.route.fund == fund { flow.amount.units } else { 0 })
 }
 
-// The same, counting only the flows to these claims.
-spec fn Ledger.drawn_by(self, debts: [Int], flows: [Flow], fund: Fund) -> Int {
-  claim 0 <= result <= drawn(flows, fund)
-
-  flows.sum(
-    flow => if flow.route.fund == fund
-        and flow.route.lien < @shares.size
-        and debts.has(@shares[flow.route.lien].lien.debt) {
-      flow.amount.units
-    } else {
-      0
-    }
-  )
-}
-
-proof fn one_more_claim(books: Ledger, debts: [Int], debt: Int, flows: [Flow], fund: Fund) {
-  require not debts.has(debt)
-  claim books.drawn_by(debts + [debt], flows, fund)
-    == books.drawn_by(debts, flows, fund)
-      + drawn(flows.filter(flow => books.is_for(flow.route, debt)), fund)
-}
-
 // The cents that these flows bring to a claim.
 pub spec fn Ledger.credited(self, flows: [Flow], debt: Int) -> Int {
   claim result >= 0

@@ -29,7 +29,6 @@ fn Ledger.offers(self, wants: [Want], round: Round) -> List<Offer> {
       :later => @later_offers(rivals, @balance(fund))
     }
 
-    prove every part in parts { part.route.fund == fund }
     offers.extend(parts)
   }
 

@@ -41,8 +41,8 @@ These are the rules that neither SPEC.md nor README.md gives.
 - Creditors that step behind the same creditor, on any boats, are in the same line, and lines with a member in common are one. If a creditor has stepped behind a member of another line, its own line hands over completely before that one starts. Lines that would wait for each other, directly or through others, are one too. An agreement counts toward all this only where it acts and isn't canceled in a ring.
 - A line has a place for each of its claims on each boat where that claim stepped behind. They line up by rank, but none takes its place until all those in the same line that it stepped behind on that boat have theirs. So a chain sends a claim back only on its own boat: if A stepped behind B on one boat, B may pay C there while A keeps money on another.
 - Money is handed over from the back of the line, and to the highest ranking claim first. Equals hand over on all boats at once, unless a chain has sent one back, and they share a handover in rounds, as they do a boat. Each giver's money on a boat takes the boat's place, and a claim counts for what it lacks when its turn begins.
-- A transfer is reported for each pair of claims that money moved between on a boat, and not for each pair of creditors. The transfers of lines that don't wait for each other may be mixed in the list. With no chain, it runs from the lowest ranking giver, and to the highest ranking claim first. Ties are listed a line at a time.
-- A circle is reported even if no money had to move. Passing only some of a group of equal claims counts as a circle.
+- A transfer is reported for each pair of claims that money moved between on a boat, and not for each pair of creditors. The transfers of lines that don't wait for each other may be mixed in the list. With no chain, it runs from the lowest ranking giver, and to the highest ranking claim first. Ties are listed a line at a time. If the first round offers one of several equals more than it lacks, the transfers to those that it pays in full come first.
+- A circle is reported even if no money had to move. The circles on a boat, or in the pool, are listed from the first to be paid to the last, by the usual ranks and the agreements. Passing only some of a group of equal claims counts as a circle.
 
 ### Mistakes in the estate
 
